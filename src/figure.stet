@@ -1,0 +1,28 @@
+// A figure as it was sculpted: a stack of cylinders for each pose. Lengths are in millimetres.
+import json { Json }
+
+pub type Name = Text where 1 <= it.size <= 100
+pub type Radius = Int where 2 <= it <= 50
+pub type Height = Int where 1 <= it <= 300
+pub type Allowance = Int where 1 <= it <= 600
+pub type Range = Int where 1 <= it <= 5_000
+
+pub const max_cylinders = 6
+
+pub data Cylinder { radius: Radius, height: Height }
+
+// The cylinders share one axis, and are listed from the ground up. The eyes are on that axis.
+pub type Stack = List<Cylinder> where 1 <= it.size <= max_cylinders
+
+pub data Shape { cylinders: Stack, eye_height: Height }
+  where eye_height <= cylinders.sum(cylinder => cylinder.height), "has its eyes above its head"
+
+pub data Figure {
+  name: Name,
+  allowance: Allowance,  // how far it may move in a turn
+  range: Range,          // how far it can throw
+  standing: Shape,
+  crouching: Shape,
+}
+
+pub Figure is Json

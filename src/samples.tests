@@ -1,0 +1,19 @@
+// Figures and tabletops that several modules' tests use.
+import ./figure { Cylinder, Figure, Shape }
+
+// It's 32 mm tall when it stands, and 18 mm when it crouches.
+pub fn scout() -> Figure {
+  Figure {
+    name: "Scout",
+    allowance: 120,
+    range: 400,
+    standing: Shape {
+      cylinders: [Cylinder { radius: 8, height: 24 }, Cylinder { radius: 4, height: 8 }],
+      eye_height: 29,
+    },
+    crouching: Shape {
+      cylinders: [Cylinder { radius: 10, height: 12 }, Cylinder { radius: 4, height: 6 }],
+      eye_height: 16,
+    },
+  }
+}

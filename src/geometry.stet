@@ -1,0 +1,101 @@
+// Points and lines on the tabletop, seen from above. Lengths are in millimetres, and all arithmetic
+// is on whole numbers, so no line slips through a corner by a rounding error.
+part geometry_proofs
+
+pub const max_coordinate = 3_000
+
+pub type Coordinate = Int where 0 <= it <= max_coordinate
+
+// x grows to the east, and y to the north.
+pub data Point { x: Coordinate, y: Coordinate }
+pub data Vector { x: Int, y: Int }
+
+// It includes both ends, which may be the same point.
+pub data Segment { from: Point, to: Point }
+
+// The part of a segment from `low / whole` to `high / whole` of the way along it.
+pub data Stretch { low: Int, high: Int, whole: Int }
+  where 0 <= low <= high <= whole and 1 <= whole <= max_coordinate
+
+pub const end_to_end = Stretch { low: 0, high: 1, whole: 1 }
+
+pub fn Vector.dot(self, other: Vector) -> Int { @x * other.x + @y * other.y }
+
+fn Vector.cross(self, other: Vector) -> Int { @x * other.y - @y * other.x }
+
+pub fn Point.toward(self, other: Point) -> Vector { Vector { x: other.x - @x, y: other.y - @y } }
+
+pub fn Point.squared_distance(self, other: Point) -> Int {
+  offset = @toward(other)
+  offset.dot(offset)
+}
+
+// The distance as a tape measures it, which is rounded up.
+pub fn Point.distance(self, other: Point) -> Int {
+  claim result >= 0 and is_within(self, other, result)
+  claim result == 0 or not is_within(self, other, result - 1)
+
+  squared = @squared_distance(other)
+  root = squared.isqrt()
+  if root * root == squared { root } else { root + 1 }
+}
+
+// Returns the point that's `part / whole` of the way along, rounded toward the start.
+pub fn Segment.point_at(self, part: Int, whole: Int) -> Point {
+  require 0 <= part <= whole and whole > 0
+
+  run = @from.toward(@to)
+  Point { x: @from.x + run.x * part / whole, y: @from.y + run.y * part / whole }
+}
+
+// Two segments either cross at one point, which is `part / whole` of the way along the first, or
+// overlap on one line.
+pub type Contact = crossing(part: Int, whole: Int) | overlap
+
+pub fn Segment.contact(self, other: Segment) -> Contact? {
+  (run, other_run) = (@from.toward(@to), other.from.toward(other.to))
+  offset = @from.toward(other.from)
+  (whole, part, other_part) = (run.cross(other_run), offset.cross(other_run), offset.cross(run))
+  if whole > 0 {
+    if 0 <= part <= whole and 0 <= other_part <= whole { return :crossing(part, whole) }
+  } else if whole < 0 {
+    if whole <= part <= 0 and whole <= other_part <= 0 { return :crossing(-part, -whole) }
+  } else if part == 0 and other_part == 0 and @shares_bounds(other) {
+    return :overlap
+  }
+
+  none
+}
+
+fn Segment.shares_bounds(self, other: Segment) -> Bool {
+  min(@from.x, @to.x) <= max(other.from.x, other.to.x)
+    and min(other.from.x, other.to.x) <= max(@from.x, @to.x)
+    and min(@from.y, @to.y) <= max(other.from.y, other.to.y)
+    and min(other.from.y, other.to.y) <= max(@from.y, @to.y)
+}
+
+// Returns whether some point of the stretch is `radius` or less from `center`.
+pub fn Segment.comes_within(self, radius: Int, center: Point, stretch: Stretch) -> Bool {
+  (run, offset) = (@from.toward(@to), @from.toward(center))
+  (length_squared, ahead) = (run.dot(run), run.dot(offset))
+  Stretch { low, high, whole } = stretch
+
+  // The nearest point of the whole line is `ahead / length_squared` of the way along.
+  if low * length_squared < ahead * whole < high * length_squared {
+    aside = run.cross(offset)
+    return aside * aside <= radius * radius * length_squared
+  }
+
+  end = if ahead * whole <= low * length_squared { low } else { high }
+  gap = Vector { x: run.x * end - offset.x * whole, y: run.y * end - offset.y * whole }
+  gap.dot(gap) <= (radius * whole) * (radius * whole)
+}
+
+// Returns whether the two are more than `gap` apart at every point.
+pub fn Segment.keeps_clear(self, other: Segment, gap: Int) -> Bool {
+  @contact(other) is none
+    and not @comes_within(gap, other.from, end_to_end)
+    and not @comes_within(gap, other.to, end_to_end)
+    and not other.comes_within(gap, @from, end_to_end)
+    and not other.comes_within(gap, @to, end_to_end)
+}

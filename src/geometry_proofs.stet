@@ -1,0 +1,166 @@
+// What it means for lines to meet, in the terms that other modules' claims use, and proofs that the
+// tests in geometry.stet miss no meeting. A point on a segment is any fraction of the way along it.
+part of geometry
+
+pub spec fn is_within(a: Point, b: Point, length: Int) -> Bool {
+  (a.x - b.x) * (a.x - b.x) + (a.y - b.y) * (a.y - b.y) <= length * length
+}
+
+// The number that's `part / whole` of the way from one to the other, multiplied by `whole`.
+pub spec fn between(from: Int, to: Int, part: Int, whole: Int) -> Int {
+  from * whole + (to - from) * part
+}
+
+// The point `i / whole` of the way along `a` is the point `j / whole` of the way along `b`.
+pub spec fn meet_at(a: Segment, i: Int, b: Segment, j: Int, whole: Int) -> Bool {
+  whole > 0
+    and 0 <= i <= whole
+    and 0 <= j <= whole
+    and between(a.from.x, a.to.x, i, whole) == between(b.from.x, b.to.x, j, whole)
+    and between(a.from.y, a.to.y, i, whole) == between(b.from.y, b.to.y, j, whole)
+}
+
+// The point `i / whole` of the way along `line` is in the circle.
+pub spec fn in_circle_at(line: Segment, i: Int, whole: Int, center: Point, radius: Int) -> Bool {
+  x = between(line.from.x, line.to.x, i, whole) - center.x * whole
+  y = between(line.from.y, line.to.y, i, whole) - center.y * whole
+  x * x + y * y <= (radius * whole) * (radius * whole)
+}
+
+pub proof fn contact_misses_nothing(a: Segment, i: Int, b: Segment, j: Int, whole: Int) {
+  require meet_at(a, i, b, j, whole)
+  claim a.contact(b) is not none
+  claim if a.contact(b) is some(:crossing(part, all)) { all > 0 and part * whole == i * all }
+
+  (r, s, q) = (a.from.toward(a.to), b.from.toward(b.to), a.from.toward(b.from))
+  cramers_rule(r.x, r.y, s.x, s.y, q.x, q.y, i, j, whole)
+  same_fraction(q.cross(s), r.cross(s), i, whole)
+  same_fraction(q.cross(r), r.cross(s), j, whole)
+  ranges_overlap(a.from.x, a.to.x, i, b.from.x, b.to.x, j, whole)
+  ranges_overlap(a.from.y, a.to.y, i, b.from.y, b.to.y, j, whole)
+}
+
+proof fn cramers_rule(
+  rx: Int,
+  ry: Int,
+  sx: Int,
+  sy: Int,
+  qx: Int,
+  qy: Int,
+  i: Int,
+  j: Int,
+  w: Int,
+) {
+  require qx * w == rx * i - sx * j and qy * w == ry * i - sy * j
+  claim (qx * sy - qy * sx) * w == i * (rx * sy - ry * sx)
+  claim (qx * ry - qy * rx) * w == j * (rx * sy - ry * sx)
+}
+
+proof fn same_fraction(part: Int, all: Int, i: Int, whole: Int) {
+  require part * whole == i * all and 0 <= i <= whole and whole > 0
+  claim min(0, all) <= part <= max(0, all)
+}
+
+pub proof fn stays_between(from: Int, to: Int, i: Int, whole: Int) {
+  require 0 <= i <= whole
+  claim min(from, to) * whole <= between(from, to, i, whole) <= max(from, to) * whole
+}
+
+proof fn ranges_overlap(a: Int, b: Int, i: Int, c: Int, d: Int, j: Int, whole: Int) {
+  require 0 <= i <= whole and 0 <= j <= whole and whole > 0
+  require between(a, b, i, whole) == between(c, d, j, whole)
+  claim min(a, b) <= max(c, d) and min(c, d) <= max(a, b)
+
+  stays_between(a, b, i, whole)
+  stays_between(c, d, j, whole)
+}
+
+pub proof fn comes_within_misses_nothing(
+  line: Segment,
+  radius: Int,
+  center: Point,
+  stretch: Stretch,
+  i: Int,
+  whole: Int,
+) {
+  require 0 <= radius <= max_coordinate and whole > 0
+  require stretch.low * whole <= i * stretch.whole <= stretch.high * whole
+  require in_circle_at(line, i, whole, center, radius)
+  claim line.comes_within(radius, center, stretch)
+
+  (r, q) = (line.from.toward(line.to), line.from.toward(center))
+  (length_squared, ahead) = (r.dot(r), r.dot(q))
+  prove reaches(r.x, r.y, q.x, q.y, radius, i, whole)
+  whole_line_reaches(r.x, r.y, q.x, q.y, radius, i, whole)
+  if ahead * stretch.whole <= stretch.low * length_squared {
+    nearer_end_reaches(r.x, r.y, q.x, q.y, radius, i, whole, stretch.low, stretch.whole)
+  } else if ahead * stretch.whole >= stretch.high * length_squared {
+    nearer_end_reaches(r.x, r.y, q.x, q.y, radius, i, whole, stretch.high, stretch.whole)
+  }
+}
+
+// The squared distance from q to the point `i / w` of the way along r, multiplied by w squared.
+spec fn gap_at(rx: Int, ry: Int, qx: Int, qy: Int, i: Int, w: Int) -> Int {
+  (rx * i - qx * w) * (rx * i - qx * w) + (ry * i - qy * w) * (ry * i - qy * w)
+}
+
+spec fn reaches(rx: Int, ry: Int, qx: Int, qy: Int, radius: Int, i: Int, w: Int) -> Bool {
+  gap_at(rx, ry, qx, qy, i, w) <= (radius * w) * (radius * w)
+}
+
+proof fn cancel_square(a: Int, b: Int, w: Int) {
+  require w > 0 and a * (w * w) <= b * (w * w)
+  claim a <= b
+}
+
+proof fn square_is_positive(a: Int) { claim a * a >= 0 }
+
+proof fn whole_line_reaches(rx: Int, ry: Int, qx: Int, qy: Int, radius: Int, i: Int, w: Int) {
+  require w > 0 and reaches(rx, ry, qx, qy, radius, i, w)
+  claim (rx * qy - ry * qx) * (rx * qy - ry * qx) <= radius * radius * (rx * rx + ry * ry)
+
+  // Pythagoras splits the gap into a part across the line and a part along it.
+  (length_squared, across) = (rx * rx + ry * ry, rx * qy - ry * qx)
+  along = length_squared * i - (rx * qx + ry * qy) * w
+  gap = gap_at(rx, ry, qx, qy, i, w)
+  prove gap * length_squared == across * across * (w * w) + along * along
+  square_is_positive(along)
+  mul_monotonic(gap, (radius * w) * (radius * w), length_squared)
+  cancel_square(across * across, radius * radius * length_squared, w)
+}
+
+// The point `end / all` lies between `i / w` and the line's nearest point, so it's nearer too.
+proof fn nearer_end_reaches(
+  rx: Int,
+  ry: Int,
+  qx: Int,
+  qy: Int,
+  radius: Int,
+  i: Int,
+  w: Int,
+  end: Int,
+  all: Int,
+) {
+  require w > 0 and all > 0 and reaches(rx, ry, qx, qy, radius, i, w)
+  require ((rx * qx + ry * qy) * all <= end * (rx * rx + ry * ry) and end * w <= i * all)
+    or ((rx * qx + ry * qy) * all >= end * (rx * rx + ry * ry) and end * w >= i * all)
+  claim reaches(rx, ry, qx, qy, radius, end, all)
+
+  length_squared = rx * rx + ry * ry
+  (beyond, slope) = (i * all - end * w, end * length_squared - (rx * qx + ry * qy) * all)
+  (far, near) = (gap_at(rx, ry, qx, qy, i, w), gap_at(rx, ry, qx, qy, end, all))
+  prove far * (all * all) == near * (w * w) + growth(length_squared, beyond, slope, w)
+  grows(length_squared, beyond, slope, w)
+  mul_monotonic(far, (radius * w) * (radius * w), all * all)
+  cancel_square(near, (radius * all) * (radius * all), w)
+}
+
+spec fn growth(length_squared: Int, beyond: Int, slope: Int, w: Int) -> Int {
+  length_squared * (beyond * beyond) + 2 * w * (beyond * slope)
+}
+
+proof fn grows(length_squared: Int, beyond: Int, slope: Int, w: Int) {
+  require length_squared >= 0 and w > 0
+  require (beyond >= 0 and slope >= 0) or (beyond <= 0 and slope <= 0)
+  claim growth(length_squared, beyond, slope, w) >= 0
+}

@@ -3,7 +3,7 @@ import json
 import server/access_test { Customer }
 import server/request_search
 import server/scenarios { TestClient, anonymous, as_user, day, wait }
-import ./samples { scout }
+import ./samples { garden, point, scout, wall }
 
 fn with_server(scenario: fn()) {
   scenarios.run(main, settings: ["SCULPTOR_NAME=sue", "SCULPTOR_PASSWORD=sue password"], scenario)
@@ -37,6 +37,44 @@ test "a figure's eyes can't be above its head" with scenarios {
   })
 }
 
+// A tall wall hides the west half of each side's home from the other's.
+fn walled_garden() -> Text {
+  json.encode(garden([wall(point(0, 200), point(300, 200), 60)]))
+}
+
+test "anyone can look through the catalog, until the sculptor withdraws an entry" with scenarios {
+  with_server(() => {
+    (sue, ann) = (log_in("sue"), sign_up("ann"))
+    for (kind, body) in [("figures", json.encode(scout())), ("tabletops", walled_garden())] {
+      expect ann.post("/{kind}", body).status() == 403
+      (first, second) = (sue.post("/{kind}", body), sue.post("/{kind}", body))
+      path = "/{kind}/{first.text_at("id")}"
+      expect anonymous().get(path).body == first.body
+      next = anonymous().get("/{kind}?limit=1").text_at("next")
+      expect anonymous().get("/{kind}?from={next}").int_at("{kind}.size") == 1
+
+      expect ann.delete(path).status() == 403
+      expect sue.delete(path).status() == 204
+      expect anonymous().get(path).status() == 404
+      expect anonymous().get("/{kind}").text_at("{kind}.0.id") == second.text_at("id")
+    }
+  })
+}
+
+test "a tabletop has to hold its obstacles, and keep the two homes apart" with scenarios {
+  with_server(() => {
+    sue = log_in("sue")
+    for (good, bad, why) in [
+      (`"x":300`, `"x":601`, "beyond its edge"),
+      (`"x":300`, `"x":0`, "has no length"),
+      (`"home_depth":100`, `"home_depth":200`, "home_depth"),
+    ] {
+      reply = sue.post("/tabletops", walled_garden().replace(good, bad))
+      expect reply.status() == 400 and reply.contains(why)
+    }
+  })
+}
+
 test "an old session needs the password to delete the account" with scenarios {
   with_server(() => {
     ann = sign_up("ann")
@@ -50,12 +88,20 @@ test "an old session needs the password to delete the account" with scenarios {
 fn set_up_customer(name: Str) -> Customer {
   (sue, player) = (log_in("sue"), sign_up(name))
   _ = sue.post("/figures", json.encode(scout()))
-  Customer { people: [player], staff: [sue], staff_only: ["POST /figures"] }
+  _ = sue.post("/tabletops", walled_garden())
+  Customer {
+    people: [player],
+    staff: [sue],
+    staff_only: ["POST DELETE /figures/*", "POST DELETE /tabletops/*"],
+  }
 }
 
 test "each route keeps customers apart" with scenarios {
   set_time_limit(5m)
-  access_test.run(with_server, set_up_customer)
+  access_test.run(with_server, set_up_customer, [
+    :shared("GET /figures/*"),
+    :shared("GET /tabletops/*"),
+  ])
 }
 
 test "no sequence of requests breaks a rule" (seed: request_search.Seed) with scenarios {

@@ -1,5 +1,7 @@
 // Figures and tabletops that several modules' tests use.
-import ./figure { Cylinder, Figure, Shape }
+import ./figure { Cylinder, Figure, Height, Shape }
+import ./geometry { Coordinate, Point }
+import ./tabletop { Obstacle, Obstacles, Tabletop }
 
 // It's 32 mm tall when it stands, and 18 mm when it crouches.
 pub fn scout() -> Figure {
@@ -16,4 +18,18 @@ pub fn scout() -> Figure {
       eye_height: 16,
     },
   }
+}
+
+pub fn point(x: Coordinate, y: Coordinate) -> Point { Point { x, y } }
+
+pub fn wall(from: Point, to: Point, height: Height) -> Obstacle {
+  Obstacle { kind: :wall, from, to, height }
+}
+
+pub fn hedge(from: Point, to: Point, height: Height) -> Obstacle {
+  Obstacle { kind: :hedge, from, to, height }
+}
+
+pub fn garden(obstacles: Obstacles) -> Tabletop {
+  Tabletop { name: "Garden", width: 600, depth: 400, home_depth: 100, obstacles }
 }

@@ -2,10 +2,15 @@
 import server/saved_state { Tx }
 import server/store
 import ./figure { Figure }
+import ./tabletop { Tabletop }
 
 pub const sculptor_role = 1
 
-pub type State { pub figures: store.Table<Text, Figure> = store.Table() }
+pub type State {
+  pub figures: store.Table<Text, Figure> = store.Table(),
+  pub tabletops: store.Table<Text, Tabletop> = store.Table(),
+}
+
 pub State is store.Tables
 
 pub const database = saved_state.Database<State>.new()
@@ -15,10 +20,11 @@ pub State is saved_state.Stored {
 
   fn rules(before: State, after: State, edit tx: Tx) {
     // A new table won't compile until it's listed here.
-    State { figures } = after
+    State { figures, tabletops } = after
 
     is_sculptor = tx.role >= sculptor_role
     only_sculptor = figures.all_changes(before.figures, (_, _, _) => is_sculptor)
+      and tabletops.all_changes(before.tabletops, (_, _, _) => is_sculptor)
     tx.guard_rule("only the sculptor changes the catalog", only_sculptor)
   }
 }

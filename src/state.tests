@@ -1,6 +1,6 @@
 // These tests break each rule in `State.rules` on purpose. The routes never do, so nothing else
 // would notice if a rule were weakened or removed.
-import ./samples { scout }
+import ./samples { garden, scout }
 
 // Returns whether the rules let `user_id` make this edit at the time `now`.
 fn is_allowed(before: State, user_id: Str, now: Moment, make_edit: fn(edit State)) -> Bool {
@@ -12,4 +12,10 @@ fn is_allowed(before: State, user_id: Str, now: Moment, make_edit: fn(edit State
 
 test "a player can't change the catalog" {
   expect not is_allowed(State {}, "ann", Moment.epoch(), state => state.figures.put("1", scout()))
+  expect not is_allowed(
+    State {},
+    "ann",
+    Moment.epoch(),
+    state => state.tabletops.put("1", garden([])),
+  )
 }

@@ -1,13 +1,14 @@
 // A figure as it was sculpted: a stack of cylinders for each pose. Lengths are in millimetres.
 import json { Json }
 
+pub const max_cylinders = 6
+pub const max_height = 300  // of one cylinder, or an obstacle
+
 pub type Name = Text where 1 <= it.size <= 100
 pub type Radius = Int where 2 <= it <= 50
-pub type Height = Int where 1 <= it <= 300
+pub type Height = Int where 1 <= it <= max_height
 pub type Allowance = Int where 1 <= it <= 600
 pub type Range = Int where 1 <= it <= 5_000
-
-pub const max_cylinders = 6
 
 pub data Cylinder { radius: Radius, height: Height }
 

@@ -1,5 +1,5 @@
 // Figures and tabletops that several modules' tests use.
-import ./figure { Cylinder, Figure, Height, Shape }
+import ./figure { Cylinder, Figure, Height, Radius, Shape }
 import ./geometry { Coordinate, Point }
 import ./tabletop { Obstacle, Obstacles, Tabletop }
 
@@ -18,6 +18,12 @@ pub fn scout() -> Figure {
       eye_height: 16,
     },
   }
+}
+
+// One cylinder in either pose, with its eyes at the top.
+pub fn post(radius: Radius, height: Height) -> Figure {
+  shape = Shape { cylinders: [Cylinder { radius, height }], eye_height: height }
+  Figure { ..scout(), name: "Post", standing: shape, crouching: shape }
 }
 
 pub fn point(x: Coordinate, y: Coordinate) -> Point { Point { x, y } }

@@ -1,0 +1,118 @@
+// What one figure can see of another. A sight line runs from the viewer's eyes to a spot on the
+// target, and is blocked by any wall, hedge or third figure that it so much as touches.
+part sight_proofs
+
+import ./body { Bearing, Body, Solid, Spot, heading, unit }
+import ./geometry { Point, Segment, Stretch, between, end_to_end, in_circle_at, meet_at }
+import ./tabletop { Obstacle }
+
+// Everything on the tabletop at one instant.
+pub data Scene { obstacles: List<Obstacle>, solids: List<Solid> }
+
+pub fn Scene.new(obstacles: [Obstacle], bodies: [Body]) -> Scene {
+  Scene { obstacles: copy obstacles, solids: bodies.flat_map(body => body.solids()) }
+}
+
+// Returns a spot on the target that the viewer can see.
+pub fn Scene.glimpse(self, viewer: Body, target: Body) -> Spot? {
+  claim if result is some(spot) { @is_visible(spot, viewer, target) }
+
+  eyes = viewer.eyes()
+  for solid in reverse target.solids() {
+    for spot in surface(solid) {
+      if @shows(eyes, viewer.stance.watch, solid, spot) { return spot }
+    }
+  }
+
+  none
+}
+
+// Returns how much of the target the viewer can see, in percent. Each cylinder counts by the area
+// of its outline.
+pub fn Scene.exposure(self, viewer: Body, target: Body) -> Int {
+  eyes = viewer.eyes()
+  var seen = 0, whole = 0
+  for solid in target.solids() {
+    (spots, area) = (surface(solid), solid.radius * (solid.top - solid.bottom))
+    seen += area * spots.count(spot => @shows(eyes, viewer.stance.watch, solid, spot))
+    whole += area * spots.size
+  }
+
+  (100 * seen).ceil_div(whole)
+}
+
+const rings = 4
+const degrees_between_spots = 15
+
+// The spots that sight lines are tried to: rings around the cylinder, from its top down.
+fn surface(solid: Solid) -> List<Spot> {
+  var spots = List<Spot>()
+  for bearing in 0..360 by degrees_between_spots {
+    outward = heading(bearing)
+    at = Point {
+      x: solid.center.x + outward.x * solid.radius / unit,
+      y: solid.center.y + outward.y * solid.radius / unit,
+    }
+
+    for ring in 0..rings {
+      spots.push(Spot { at, z: solid.top - (solid.top - solid.bottom) * ring / rings })
+    }
+  }
+
+  spots
+}
+
+fn Scene.shows(self, eyes: Spot, watch: Bearing, part: Solid, spot: Spot) -> Bool {
+  claim if result {
+    part.holds(spot) and is_in_view(eyes.at, watch, spot.at) and @is_clear(eyes, spot, part.center)
+  }
+
+  proof hiding_misses_nothing(eyes, spot)
+
+  // No two figures share a center, so that tells the viewer's and the target's own cylinders from
+  // the others. If those hide this spot, they're the target's, and that is visible in its place.
+  is_in_view(eyes.at, watch, spot.at)
+    and not @obstacles.any(obstacle => obstacle_hides(obstacle, eyes, spot))
+    and not @solids.any(
+      solid => solid.center != eyes.at
+        and solid.center != part.center
+        and solid_hides(solid, eyes, spot)
+    )
+    and part.contains(spot)
+}
+
+// A figure sees 60 degrees to either side of where it watches, and the cosine of that is a half.
+fn is_in_view(from: Point, watch: Bearing, to: Point) -> Bool {
+  (forward, offset) = (heading(watch), from.toward(to))
+  ahead = forward.dot(offset)
+  ahead > 0 and 4 * ahead * ahead >= forward.dot(forward) * offset.dot(offset)
+}
+
+fn obstacle_hides(obstacle: Obstacle, eyes: Spot, spot: Spot) -> Bool {
+  match Segment { from: eyes.at, to: spot.at }.contact(obstacle.line()) {
+    some(:crossing(part, whole)) =>
+      eyes.z * whole + (spot.z - eyes.z) * part <= obstacle.height * whole
+    some(:overlap) => min(eyes.z, spot.z) <= obstacle.height
+    none => false
+  }
+}
+
+fn solid_hides(solid: Solid, eyes: Spot, spot: Spot) -> Bool {
+  level = stretch_level_with(solid, eyes.z, spot.z) else return false
+  Segment { from: eyes.at, to: spot.at }.comes_within(solid.radius, solid.center, level)
+}
+
+// Returns the part of a line between these two heights that's neither above nor below the solid.
+fn stretch_level_with(solid: Solid, from: Int, to: Int) -> Stretch? {
+  if max(from, to) < solid.bottom or min(from, to) > solid.top { return none }
+  if from == to { return end_to_end }
+
+  (low, high) = if from < to {
+    (solid.bottom - from, solid.top - from)
+  } else {
+    (from - solid.top, from - solid.bottom)
+  }
+
+  whole = (to - from).abs()
+  Stretch { low: max(low, 0), high: min(high, whole), whole }
+}

@@ -1,0 +1,112 @@
+import ./body { Pose, Stance }
+import ./figure { Cylinder, Figure, Height, Shape }
+import ./samples { hedge, point, post, scout, wall }
+
+fn placed(figure: Figure, at: Point, pose: Pose = :standing, watch: Bearing = 0) -> Body {
+  Body { figure, stance: Stance { at, pose, watch } }
+}
+
+fn sees(viewer: Body, target: Body, obstacles: [Obstacle] = [], others: List<Body> = []) -> Bool {
+  Scene(obstacles, others + [viewer, target]).glimpse(viewer, target) is not none
+}
+
+fn exposure(viewer: Body, target: Body, obstacles: [Obstacle]) -> Int {
+  Scene(obstacles, [viewer, target]).exposure(viewer, target)
+}
+
+fn across(y: geometry.Coordinate, height: Height) -> Obstacle {
+  wall(point(0, y), point(600, y), height)
+}
+
+fn lookout(pose: Pose = :standing) -> Body { placed(scout(), point(300, 100), pose) }
+
+fn quarry(pose: Pose = :standing) -> Body { placed(scout(), point(300, 300), pose, watch: 180) }
+
+test "a low wall hides a figure that crouches, and only part of one that stands" {
+  low_wall = across(285, 22)
+  expect exposure(lookout(), quarry(), []) == 100
+  expect exposure(lookout(), quarry(), [low_wall]) == 36
+  expect not sees(lookout(), quarry(:crouching), [low_wall])
+  expect not sees(quarry(:crouching), lookout(), [low_wall])
+  expect exposure(quarry(), lookout(), [low_wall]) == 100
+}
+
+test "a hedge hides as a wall does" {
+  expect not sees(lookout(), quarry(), [hedge(point(0, 200), point(600, 200), 40)])
+}
+
+test "a taller sculpt sees over a wall, and is seen over it" {
+  giant = placed(post(radius: 10, height: 80), point(300, 100))
+  expect not sees(lookout(), quarry(), [across(200, 40)])
+  expect sees(giant, quarry(), [across(200, 40)]) and sees(quarry(), giant, [across(200, 40)])
+}
+
+test "a hat that shows over a wall gives away a figure that can't see over it" {
+  shape = Shape {
+    cylinders: [Cylinder { radius: 8, height: 30 }, Cylinder { radius: 3, height: 30 }],
+    eye_height: 27,
+  }
+
+  wizard = placed(Figure { ..scout(), standing: shape }, point(300, 300), watch: 180)
+  expect sees(lookout(), wizard, [across(200, 35)])
+  expect not sees(wizard, lookout(), [across(200, 35)])
+}
+
+test "a sight line that grazes the top of a wall is blocked" {
+  (viewer, target) = (placed(post(5, 30), point(300, 100)), placed(post(5, 30), point(300, 300)))
+  expect sees(viewer, target, [across(200, 29)])
+  expect not sees(viewer, target, [across(200, 30)])
+}
+
+test "a shoulder shows past the end of a wall" {
+  expect sees(lookout(), quarry(), [wall(point(0, 285), point(305, 285), 60)])
+  expect not sees(lookout(), quarry(), [wall(point(0, 285), point(308, 285), 60)])
+}
+
+test "nothing shows through the joint of two walls" {
+  joint = point(300, 200)
+  expect not sees(lookout(), quarry(), [
+    wall(point(0, 150), joint, 60),
+    wall(joint, point(600, 170), 60),
+  ])
+}
+
+test "a figure sees 60 degrees to either side" {
+  for watch in [0, 60, 300] {
+    expect sees(placed(scout(), point(300, 100), watch: watch), quarry())
+  }
+
+  for watch in [63, 180, 297] {
+    expect not sees(placed(scout(), point(300, 100), watch: watch), quarry())
+  }
+
+  expect sees(placed(scout(), point(100, 300), watch: 90), quarry())
+}
+
+test "a figure hides behind a larger one, unless that's too low or has a thin neck" {
+  middle = point(300, 200)
+  expect not sees(lookout(), quarry(), others: [placed(post(20, 50), middle)])
+  expect sees(lookout(), quarry(), others: [placed(post(20, 25), middle)])
+
+  cylinders: List<Cylinder> = [
+    Cylinder { radius: 2, height: 40 },
+    Cylinder { radius: 30, height: 20 },
+  ]
+  toadstool = Figure { ..scout(), standing: Shape { cylinders, eye_height: 50 } }
+  expect sees(lookout(), quarry(), others: [placed(toadstool, middle)])
+}
+
+// By similar triangles, the far rim of the target's top is the last of it to sink behind the wall
+// if the viewer is the taller, and otherwise the near rim is.
+test "sight over a wall agrees with similar triangles" (
+  eyes: Height,
+  top: Height,
+  wall_height: Height,
+) {
+  rim = if eyes > top { 210 } else { 190 }
+  is_visible = (wall_height - eyes) * rim < (top - eyes) * 100
+  (viewer, target) =
+    (placed(post(10, eyes), point(300, 100)), placed(post(10, top), point(300, 300)))
+  expect sees(viewer, target, [across(200, wall_height)]) == is_visible
+  expect (exposure(viewer, target, [across(200, wall_height)]) > 0) == is_visible
+}

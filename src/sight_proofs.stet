@@ -1,0 +1,112 @@
+// What "visible" means, in terms of every point on the sight line, and proofs that the tests in
+// sight.stet overlook nothing that's in the way.
+part of sight
+
+pub spec fn Scene.is_visible(self, spot: Spot, viewer: Body, target: Body) -> Bool {
+  shape = if viewer.stance.pose is :standing {
+    viewer.figure.standing
+  } else {
+    viewer.figure.crouching
+  }
+
+  target.holds(spot)
+    and is_in_view(viewer.stance.at, viewer.stance.watch, spot.at)
+    and @is_clear(Spot { at: viewer.stance.at, z: shape.eye_height }, spot, target.stance.at)
+}
+
+spec fn Scene.is_clear(self, eyes: Spot, spot: Spot, target: Point) -> Bool {
+  (every obstacle in @obstacles { misses_obstacle(eyes, spot, obstacle) })
+    and every solid in @solids {
+      solid.center == eyes.at or solid.center == target or misses_solid(eyes, spot, solid)
+    }
+}
+
+spec fn misses_obstacle(eyes: Spot, spot: Spot, obstacle: Obstacle) -> Bool {
+  every i: Int, j: Int, whole: Int { not strikes_obstacle(eyes, spot, i, obstacle, j, whole) }
+}
+
+spec fn misses_solid(eyes: Spot, spot: Spot, solid: Solid) -> Bool {
+  every i: Int, whole: Int { not strikes_solid(eyes, spot, i, solid, whole) }
+}
+
+// The point `i / whole` of the way along the sight line is on the obstacle's line, and not above
+// it.
+spec fn strikes_obstacle(
+  eyes: Spot,
+  spot: Spot,
+  i: Int,
+  obstacle: Obstacle,
+  j: Int,
+  whole: Int,
+) -> Bool {
+  meet_at(
+    Segment { from: eyes.at, to: spot.at },
+    i,
+    Segment { from: obstacle.from, to: obstacle.to },
+    j,
+    whole,
+  ) and between(eyes.z, spot.z, i, whole) <= obstacle.height * whole
+}
+
+// The point `i / whole` of the way along the sight line is in the cylinder.
+spec fn strikes_solid(eyes: Spot, spot: Spot, i: Int, solid: Solid, whole: Int) -> Bool {
+  whole > 0
+    and 0 <= i <= whole
+    and in_circle_at(Segment { from: eyes.at, to: spot.at }, i, whole, solid.center, solid.radius)
+    and solid.bottom * whole <= between(eyes.z, spot.z, i, whole) <= solid.top * whole
+}
+
+proof fn hiding_misses_nothing(eyes: Spot, spot: Spot) {
+  claim every obstacle: Obstacle {
+    obstacle_hides(obstacle, eyes, spot) or misses_obstacle(eyes, spot, obstacle)
+  }
+
+  claim every solid: Solid {
+    solid_hides(solid, eyes, spot) or misses_solid(eyes, spot, solid)
+  }
+
+  prove every obstacle: Obstacle, i: Int, j: Int, whole: Int {
+    if strikes_obstacle(eyes, spot, i, obstacle, j, whole) { obstacle_hides(obstacle, eyes, spot) }
+  } by {
+    obstacle_is_found(eyes, spot, i, obstacle, j, whole)
+  }
+
+  prove every solid: Solid, i: Int, whole: Int {
+    if strikes_solid(eyes, spot, i, solid, whole) { solid_hides(solid, eyes, spot) }
+  } by {
+    solid_is_found(eyes, spot, i, solid, whole)
+  }
+}
+
+proof fn obstacle_is_found(eyes: Spot, spot: Spot, i: Int, obstacle: Obstacle, j: Int, whole: Int) {
+  require strikes_obstacle(eyes, spot, i, obstacle, j, whole)
+  claim obstacle_hides(obstacle, eyes, spot)
+
+  line = Segment { from: eyes.at, to: spot.at }
+  geometry.contact_misses_nothing(line, i, obstacle.line(), j, whole)
+  geometry.stays_between(eyes.z, spot.z, i, whole)
+  if line.contact(obstacle.line()) is some(:crossing(part, all)) {
+    same_height(eyes.z, spot.z, obstacle.height, i, whole, part, all)
+  }
+}
+
+proof fn same_height(from: Int, to: Int, height: Int, i: Int, whole: Int, part: Int, all: Int) {
+  require whole > 0 and all > 0 and part * whole == i * all
+  require between(from, to, i, whole) <= height * whole
+  claim between(from, to, part, all) <= height * all
+
+  prove between(from, to, part, all) * whole == between(from, to, i, whole) * all
+
+  mul_monotonic(between(from, to, i, whole), height * whole, all)
+}
+
+proof fn solid_is_found(eyes: Spot, spot: Spot, i: Int, solid: Solid, whole: Int) {
+  require strikes_solid(eyes, spot, i, solid, whole)
+  claim solid_hides(solid, eyes, spot)
+
+  geometry.stays_between(eyes.z, spot.z, i, whole)
+  if stretch_level_with(solid, eyes.z, spot.z) is some(level) {
+    line = Segment { from: eyes.at, to: spot.at }
+    geometry.comes_within_misses_nothing(line, solid.radius, solid.center, level, i, whole)
+  }
+}

@@ -27,3 +27,10 @@ pub data Figure {
 }
 
 pub Figure is Json
+
+// The radius of the ground that it needs. That's the same in both poses, so it can always change.
+pub fn Figure.footprint(self) -> Radius { max(@standing.widest(), @crouching.widest()) }
+
+fn Shape.widest(self) -> Radius {
+  @cylinders.max_by(cylinder => cylinder.radius)?.radius else panic("a stack isn't empty")
+}

@@ -43,8 +43,12 @@ pub fn Point.distance(self, other: Point) -> Int {
 // Returns the point that's `part / whole` of the way along, rounded toward the start.
 pub fn Segment.point_at(self, part: Int, whole: Int) -> Point {
   require 0 <= part <= whole and whole > 0
+  claim if part == whole { result == @to }
+  claim is_within(@from, result, @from.distance(@to))
 
   run = @from.toward(@to)
+  proof fraction_is_smaller(run.x, part, whole)
+  proof fraction_is_smaller(run.y, part, whole)
   Point { x: @from.x + run.x * part / whole, y: @from.y + run.y * part / whole }
 }
 

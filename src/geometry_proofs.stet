@@ -164,3 +164,36 @@ proof fn grows(length_squared: Int, beyond: Int, slope: Int, w: Int) {
   require (beyond >= 0 and slope >= 0) or (beyond <= 0 and slope <= 0)
   claim growth(length_squared, beyond, slope, w) >= 0
 }
+
+proof fn fraction_is_smaller(run: Int, part: Int, whole: Int) {
+  require 0 <= part <= whole and whole > 0
+  claim (run * part / whole) * (run * part / whole) <= run * run
+
+  prove min(0, run) <= run * part / whole <= max(0, run)
+}
+
+// The triangle inequality.
+pub proof fn no_shortcut(a: Point, b: Point, c: Point, first: Int, second: Int, total: Int) {
+  require first >= 0 and second >= 0 and first + second <= total
+  require is_within(a, b, first) and is_within(b, c, second)
+  claim is_within(a, c, total)
+
+  cauchy_schwarz(a.x - b.x, a.y - b.y, b.x - c.x, b.y - c.y, first, second)
+  product_grows(first + second, first + second, total, total)
+}
+
+proof fn cauchy_schwarz(ux: Int, uy: Int, vx: Int, vy: Int, u: Int, v: Int) {
+  require u >= 0 and v >= 0 and ux * ux + uy * uy <= u * u and vx * vx + vy * vy <= v * v
+  claim ux * vx + uy * vy <= u * v
+
+  (dot, cross) = (ux * vx + uy * vy, ux * vy - uy * vx)
+  product_grows(ux * ux + uy * uy, vx * vx + vy * vy, u * u, v * v)
+  square_is_positive(cross)
+  prove dot * dot + cross * cross == (ux * ux + uy * uy) * (vx * vx + vy * vy)
+  take_roots(dot, u * v)
+}
+
+proof fn take_roots(a: Int, b: Int) {
+  require b >= 0 and a * a <= b * b
+  claim a <= b
+}

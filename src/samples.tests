@@ -1,4 +1,5 @@
 // Figures and tabletops that several modules' tests use.
+import ./body { Bearing, Body, Pose, Stance }
 import ./figure { Cylinder, Figure, Height, Radius, Shape }
 import ./geometry { Coordinate, Point }
 import ./tabletop { Obstacle, Obstacles, Tabletop }
@@ -27,6 +28,10 @@ pub fn post(radius: Radius, height: Height) -> Figure {
 }
 
 pub fn point(x: Coordinate, y: Coordinate) -> Point { Point { x, y } }
+
+pub fn placed(figure: Figure, at: Point, pose: Pose = :standing, watch: Bearing = 0) -> Body {
+  Body { figure, stance: Stance { at, pose, watch } }
+}
 
 pub fn wall(from: Point, to: Point, height: Height) -> Obstacle {
   Obstacle { kind: :wall, from, to, height }

@@ -1,10 +1,6 @@
-import ./body { Pose, Stance }
+import ./body { Pose }
 import ./figure { Cylinder, Figure, Height, Shape }
-import ./samples { hedge, point, post, scout, wall }
-
-fn placed(figure: Figure, at: Point, pose: Pose = :standing, watch: Bearing = 0) -> Body {
-  Body { figure, stance: Stance { at, pose, watch } }
-}
+import ./samples { hedge, placed, point, post, scout, wall }
 
 fn sees(viewer: Body, target: Body, obstacles: [Obstacle] = [], others: List<Body> = []) -> Bool {
   Scene(obstacles, others + [viewer, target]).glimpse(viewer, target) is not none

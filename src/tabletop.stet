@@ -1,7 +1,7 @@
 // A measured tabletop, with its walls and hedges. Lengths are in millimetres.
 import json { Json }
 import ./figure { Height, Name }
-import ./geometry { Point, Segment, max_coordinate }
+import ./geometry { Point, Segment, max_coordinate, meet_at }
 
 pub const max_obstacles = 64
 
@@ -32,4 +32,31 @@ pub fn Obstacle.line(self) -> Segment { Segment { from: @from, to: @to } }
 
 fn Obstacle.fits(self, width: Int, depth: Int) -> Bool {
   max(@from.x, @to.x) <= width and max(@from.y, @to.y) <= depth
+}
+
+// Returns whether a circle here is wholly on the tabletop.
+pub fn Tabletop.has_room_at(self, center: Point, radius: Int) -> Bool {
+  radius <= center.x <= @width - radius and radius <= center.y <= @depth - radius
+}
+
+// Returns whether a circle can slide along the path without touching a wall.
+pub fn Tabletop.lets_pass(self, path: Segment, radius: Int) -> Bool {
+  claim if result { @misses_walls(path) }
+
+  prove every wall: Segment, i: Int, j: Int, whole: Int {
+    if meet_at(path, i, wall, j, whole) { path.contact(wall) is not none }
+  } by {
+    geometry.contact_misses_nothing(path, i, wall, j, whole)
+  }
+
+  @obstacles.all(obstacle => obstacle.kind is :hedge or path.keeps_clear(obstacle.line(), radius))
+}
+
+// No point of the path is a point of a wall.
+pub spec fn Tabletop.misses_walls(self, path: Segment) -> Bool {
+  every obstacle in @obstacles {
+    obstacle.kind is not :wall or every i: Int, j: Int, whole: Int {
+      not meet_at(path, i, Segment { from: obstacle.from, to: obstacle.to }, j, whole)
+    }
+  }
 }

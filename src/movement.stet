@@ -1,0 +1,85 @@
+// One time step of movement, for every figure at once. Figures can't pass through one another. One
+// that would touch another waits, and tries the same step again at the next instant.
+import ./geometry { Segment, end_to_end }
+import ./piece { Piece }
+
+pub type Progress = still | moved | blocked
+
+// Returns how each piece fared.
+pub fn advance(edit pieces: List<Piece>) -> List<Progress> {
+  claim pieces.size == (old pieces).size and result.size == pieces.size
+  claim every index in 0..pieces.size { keeps_to_route((old pieces)[index], pieces[index]) }
+
+  progress = settle_right_of_way(pieces)
+  for index in 0..pieces.size {
+    if progress[index] is not :blocked { take_step(edit pieces[index]) }
+  }
+
+  progress
+}
+
+// The piece took the next step of its route or waited, and nothing else about it changed.
+spec fn keeps_to_route(before: Piece, after: Piece) -> Bool {
+  after == before
+    or (before.route.size > 0
+      and after.body.stance == before.route[0]
+      and after.route == before.route[1..]
+      and after.body.figure == before.body.figure
+      and after == Piece { ..before, body: after.body, route: after.route })
+}
+
+fn take_step(edit piece: Piece) {
+  if not piece.route.is_empty() { piece.body.stance = piece.route.remove(0) }
+}
+
+// The ground that a figure's footprint would cover during a step.
+data Sweep { path: Segment, radius: Int }
+
+fn sweep_of(piece: Piece) -> Sweep {
+  from = piece.body.stance.at
+  Sweep {
+    path: Segment { from, to: piece.route.first()?.at else from },
+    radius: piece.body.figure.footprint(),
+  }
+}
+
+// No figure has priority, so the order of the list doesn't matter. It takes two passes so that a
+// figure isn't held back by one that's following it, which has to wait anyway.
+fn settle_right_of_way(pieces: [Piece]) -> List<Progress> {
+  claim result.size == pieces.size
+
+  sweeps = pieces.map(piece => sweep_of(piece))
+  has_room = List.filled_by(sweeps.size, index => {
+    Sweep { path, radius } = sweeps[index]
+    not any_other(
+      sweeps.size,
+      index,
+      other => path.comes_within(
+        radius + sweeps[other].radius,
+        sweeps[other].path.from,
+        end_to_end,
+      ),
+    )
+  })
+
+  List.filled_by(sweeps.size, index => {
+    Sweep { path, radius } = sweeps[index]
+    if path.from == path.to { return Progress.still }
+
+    collides = any_other(
+      sweeps.size,
+      index,
+      other => has_room[other]
+        and not path.keeps_clear(sweeps[other].path, radius + sweeps[other].radius),
+    )
+    if has_room[index] and not collides { Progress.moved } else { Progress.blocked }
+  })
+}
+
+fn any_other(count: Int, index: Int, holds: fn(Int) -> Bool) -> Bool {
+  for other in 0..count {
+    if other != index and holds(other) { return true }
+  }
+
+  false
+}

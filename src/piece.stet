@@ -15,4 +15,11 @@ pub data Piece {
   number: Size,  // its place in its side's squad
   body: Body,
   route: Route = [],  // what's left of this turn's
+  hits: Size = 0,     // that it has taken
+  aim: Size = 0,      // toward its next throw
+  packing: Size = 0,  // steps until it has another snowball
 }
+
+const hits_to_put_out = 3
+
+pub fn Piece.is_out(self) -> Bool { @hits >= hits_to_put_out }

@@ -2,6 +2,7 @@
 import ./body { Bearing, Body, Pose, Stance }
 import ./figure { Cylinder, Figure, Height, Radius, Shape }
 import ./geometry { Coordinate, Point }
+import ./piece { Piece, Side }
 import ./tabletop { Obstacle, Obstacles, Tabletop }
 
 // It's 32 mm tall when it stands, and 18 mm when it crouches.
@@ -31,6 +32,11 @@ pub fn point(x: Coordinate, y: Coordinate) -> Point { Point { x, y } }
 
 pub fn placed(figure: Figure, at: Point, pose: Pose = :standing, watch: Bearing = 0) -> Body {
   Body { figure, stance: Stance { at, pose, watch } }
+}
+
+// It stands watching the other side's edge.
+pub fn scout_at(side: Side, number: Size, at: Point) -> Piece {
+  Piece { side, number, body: placed(scout(), at, watch: if side is :south { 0 } else { 180 }) }
 }
 
 pub fn wall(from: Point, to: Point, height: Height) -> Obstacle {

@@ -23,3 +23,13 @@ pub data Piece {
 const hits_to_put_out = 3
 
 pub fn Piece.is_out(self) -> Bool { @hits >= hits_to_put_out }
+
+// One value for each side.
+pub data BySide<T> { south: T, north: T }
+
+pub fn BySide.of(self, side: Side) -> edit T {
+  match side {
+    :south => @south
+    :north => @north
+  }
+}

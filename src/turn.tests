@@ -1,0 +1,126 @@
+import ./body { Bearing, Pose }
+import ./geometry { Point, Segment }
+import ./orders { Order, plan }
+import ./samples { garden, hedge, point, scout_at, wall }
+import ./tabletop { Obstacle }
+
+fn ordered(take piece: Piece, orders: [Order], tabletop: Tabletop) -> Piece {
+  piece.route = plan(piece.body, orders, tabletop)
+  piece
+}
+
+test "an even duel puts both figures out at the same instant" {
+  reports =
+    play(garden([]), [scout_at(:south, 0, point(300, 50)), scout_at(:north, 0, point(300, 350))])
+  for report in [reports.south, reports.north] {
+    expect report.survivors == [] and report.hits_landed == 3 and report.frames.size == 42
+  }
+}
+
+test "a figure that's hit from behind doesn't learn who threw" {
+  tabletop = garden([])
+  quarry =
+    ordered(scout_at(:north, 0, point(300, 350)), [:watch(0), :pause(20), :watch(180)], tabletop)
+  frames = play(tabletop, [scout_at(:south, 0, point(300, 50)), quarry]).north.frames
+  expect frames[3].enemies == []
+    and frames[3].incoming == [replay.Snowball { by: none, target: 0, is_hit: true }]
+  expect frames[22].enemies.size == 1 and frames[22].incoming[0].by == 0
+}
+
+test "a replay shows an enemy only while it crosses a gap" {
+  tabletop =
+    garden([wall(point(0, 300), point(290, 300), 60), wall(point(310, 300), point(600, 300), 60)])
+  runner = ordered(scout_at(:north, 0, point(240, 330)), [:move(point(360, 330))], tabletop)
+  frames = play(tabletop, [scout_at(:south, 0, point(300, 50)), runner]).south.frames
+  expect frames.flat_map(frame => frame.enemies.map(enemy => enemy.stance.at.x))
+    == [285, 290, 295, 300, 305, 310, 315]
+}
+
+test "a figure that's out no longer blocks the way, and a route isn't carried over" {
+  tabletop = garden([])
+  walker = ordered(scout_at(:south, 0, point(300, 100)), [:move(point(300, 220))], tabletop)
+  victim = ordered(scout_at(:north, 0, point(300, 125)), [:watch(0)], tabletop)
+  bystander = ordered(scout_at(:north, 1, point(20, 20)), [], tabletop)
+  survivors = play(tabletop, [walker, victim, bystander]).south.survivors
+  expect survivors[0].body.stance.at == point(300, 190) and survivors[0].route == []
+}
+
+type Near = Int where 100 <= it <= 300
+type Low = Int where 10 <= it <= 40
+type Drawn = go(Near, Near) | wait | look(Bearing) | stand(Pose)
+data DrawnObstacle { is_wall: Bool, ends: [Near; 4], height: Low }
+data DrawnTurn { obstacles: [DrawnObstacle; 3], orders: [[Drawn; 4]; 4] }
+
+fn DrawnTurn.tabletop(self) -> Tabletop {
+  garden(@obstacles.map(drawn => {
+    (from, to) = (point(drawn.ends[0], drawn.ends[1]), point(drawn.ends[2] + 1, drawn.ends[3]))
+    end = if from == to { point(to.x, to.y + 50) } else { to }
+    if drawn.is_wall { wall(from, end, drawn.height) } else { hedge(from, end, drawn.height) }
+  }))
+}
+
+// Each figure keeps those of its orders that it can carry out.
+fn DrawnTurn.pieces(self) -> List<Piece> {
+  starts = [
+    scout_at(:south, 0, point(150, 85)),
+    scout_at(:south, 1, point(250, 85)),
+    scout_at(:north, 0, point(150, 315)),
+    scout_at(:north, 1, point(250, 315)),
+  ]
+
+  List.filled_by(4, index => {
+    var piece = copy starts[index], kept = List<Order>()
+    for drawn in @orders[index] {
+      order: Order = match drawn {
+        :go(x, y) => :move(Segment { from: piece.body.stance.at, to: point(x, y) }.point_at(1, 2))
+        :wait => :pause(7)
+        :look(bearing) => :watch(bearing)
+        :stand(pose) => :pose(pose)
+      }
+
+      piece.route = plan(piece.body, kept + [order], @tabletop()) catch _ { continue }
+      kept.push(order)
+    }
+
+    piece
+  })
+}
+
+test "it doesn't matter who comes first, or which side is which" (drawn: DrawnTurn) {
+  reports = play(drawn.tabletop(), drawn.pieces())
+  [a, b, c, d] = drawn.pieces() else panic("there are four")
+  expect play(drawn.tabletop(), [c, d, a, b]) == reports
+
+  swapped = play(
+    drawn.tabletop(),
+    drawn.pieces().map(piece => Piece { ..piece, side: piece.side.opponent() }),
+  )
+  expect swapped.south.frames == reports.north.frames
+    and swapped.north.frames == reports.south.frames
+}
+
+test "the replays keep the rules, and agree with each other" (drawn: DrawnTurn) {
+  (tabletop, pieces) = (drawn.tabletop(), drawn.pieces())
+  reports = play(tabletop, pieces)
+  for piece in pieces {
+    (ours, theirs) = (reports.of(piece.side).frames, reports.of(piece.side.opponent()).frames)
+    var at = piece.body.stance.at, hits = 0
+    for index, frame in ours {
+      friend = frame.friends.first_where(each => each.piece == piece.number) else break
+      expect piece.body.stance.at.distance(friend.stance.at) <= piece.body.figure.allowance
+      expect tabletop.lets_pass(Segment { from: at, to: friend.stance.at }, 10)
+      at = friend.stance.at
+
+      for snowball in frame.thrown.filter(each => each.by == piece.number) {
+        expect friend.sees.has(snowball.target)
+      }
+
+      hits += theirs[index].thrown.count(each => each.is_hit and each.target == piece.number)
+      expect friend.hits == hits
+      is_shown = theirs[index].enemies.any(
+        enemy => enemy.piece == piece.number and enemy.stance == friend.stance
+      )
+      expect is_shown == theirs[index].friends.any(each => each.sees.has(piece.number))
+    }
+  }
+}

@@ -18,9 +18,10 @@ pub fn Scene.glimpse(self, viewer: Body, target: Body) -> Spot? {
   claim if result is some(spot) { @is_visible(spot, viewer, target) }
 
   eyes = viewer.eyes()
+  var suspect: Blocker? = none
   for solid in reverse target.solids() {
     for spot in surface(solid) {
-      if @shows(eyes, viewer.stance.watch, solid, spot) { return spot }
+      if @shows(eyes, viewer.stance.watch, solid, spot, edit suspect) { return spot }
     }
   }
 
@@ -31,10 +32,11 @@ pub fn Scene.glimpse(self, viewer: Body, target: Body) -> Spot? {
 // of its outline.
 pub fn Scene.exposure(self, viewer: Body, target: Body) -> Int {
   eyes = viewer.eyes()
+  var suspect: Blocker? = none
   var seen = 0, whole = 0
   for solid in target.solids() {
     (spots, area) = (surface(solid), solid.radius * (solid.top - solid.bottom))
-    seen += area * spots.count(spot => @shows(eyes, viewer.stance.watch, solid, spot))
+    seen += area * spots.count(spot => @shows(eyes, viewer.stance.watch, solid, spot, edit suspect))
     whole += area * spots.size
   }
 
@@ -62,23 +64,46 @@ fn surface(solid: Solid) -> List<Spot> {
   spots
 }
 
-fn Scene.shows(self, eyes: Spot, watch: Bearing, part: Solid, spot: Spot) -> Bool {
+type Blocker = obstacle(Obstacle) | solid(Solid)
+
+// `suspect` is what hid the spot before. It usually hides this one too, so it's tried first.
+fn Scene.shows(
+  self,
+  eyes: Spot,
+  watch: Bearing,
+  part: Solid,
+  spot: Spot,
+  edit suspect: Blocker?,
+) -> Bool {
   claim if result {
     part.holds(spot) and is_in_view(eyes.at, watch, spot.at) and @is_clear(eyes, spot, part.center)
   }
 
-  proof hiding_misses_nothing(eyes, spot)
+  if not is_in_view(eyes.at, watch, spot.at) { return false }
+  if suspect is some(:obstacle(obstacle)) and obstacle_hides(obstacle, eyes, spot) { return false }
+  if suspect is some(:solid(solid)) and solid_hides(solid, eyes, spot) { return false }
 
-  // No two figures share a center, so that tells the viewer's and the target's own cylinders from
-  // the others. If those hide this spot, they're the target's, and that is visible in its place.
-  is_in_view(eyes.at, watch, spot.at)
-    and not @obstacles.any(obstacle => obstacle_hides(obstacle, eyes, spot))
-    and not @solids.any(
-      solid => solid.center != eyes.at
-        and solid.center != part.center
-        and solid_hides(solid, eyes, spot)
-    )
-    and part.contains(spot)
+  suspect = @blocker(eyes, spot, part.center)
+  suspect is none and part.contains(spot)
+}
+
+fn Scene.blocker(self, eyes: Spot, spot: Spot, target: Point) -> Blocker? {
+  claim if result is none { @is_clear(eyes, spot, target) }
+
+  proof hiding_misses_nothing(eyes, spot)
+  for obstacle in @obstacles {
+    if obstacle_hides(obstacle, eyes, spot) { return :obstacle(obstacle) }
+  }
+
+  // No two figures share a center, so that picks out the viewer's and the target's own cylinders.
+  // The target's don't count, since a line that meets one has reached the target.
+  for solid in @solids {
+    if solid.center != eyes.at and solid.center != target and solid_hides(solid, eyes, spot) {
+      return :solid(solid)
+    }
+  }
+
+  none
 }
 
 // A figure sees 60 degrees to either side of where it watches, and the cosine of that is a half.

@@ -7,14 +7,21 @@ import server/auth
 import server/config
 import server/http
 import server/members
+import server/private_rows
 import server/saved_state
+import ./access
 import ./accounts
 import ./catalog
+import ./lobby
 import ./state { database, sculptor_role }
+
+// A seat can only be read for the player whose it is.
+claim never uses private_rows.read_as except [access.player_for, access.writer_for]
 
 fn add_routes(edit router: http.Router<Text>) {
   accounts.add_routes(edit router)
   catalog.add_routes(edit router)
+  lobby.add_routes(edit router)
   router.health("/healthz", () => true)
 }
 

@@ -1,21 +1,14 @@
 // These tests run the real server on a simulated network, disk and clock.
 import json
+import tasks
 import server/access_test { Customer }
 import server/request_search
-import server/scenarios { TestClient, anonymous, as_user, day, wait }
-import ./samples { garden, point, scout, wall }
+import server/scenarios { anonymous, day, hour, wait }
+import ./samples { scout }
+import ./scenes { Match, is_refused, log_in, sign_up, start_match, stock_catalog, walled_garden }
 
 fn with_server(scenario: fn()) {
   scenarios.run(main, settings: ["SCULPTOR_NAME=sue", "SCULPTOR_PASSWORD=sue password"], scenario)
-}
-
-fn sign_up(name: Str) -> TestClient {
-  as_user(name).with_login(anonymous().post("/join", "name={name}&password={name}+password", :form))
-}
-
-fn log_in(name: Str) -> TestClient {
-  as_user(name)
-    .with_login(anonymous().post("/login", "name={name}&password={name}+password", :form))
 }
 
 test "only the sculptor enters figures" with scenarios {
@@ -35,11 +28,6 @@ test "a figure's eyes can't be above its head" with scenarios {
     expect sue.post("/figures", figure.replace(`"eye_height":29`, `"eye_height":33`)).status()
       == 400
   })
-}
-
-// A tall wall hides the west half of each side's home from the other's.
-fn walled_garden() -> Text {
-  json.encode(garden([wall(point(0, 200), point(300, 200), 60)]))
 }
 
 test "anyone can look through the catalog, until the sculptor withdraws an entry" with scenarios {
@@ -84,23 +72,100 @@ test "an old session needs the password to delete the account" with scenarios {
   })
 }
 
-// The next two tests find each route by themselves, starting from these requests.
+test "a game starts when the challenge is accepted, and is only for its two players"
+    with scenarios {
+  with_server(() => {
+    (catalog, ann, bo, cy) = (stock_catalog(), sign_up("ann"), sign_up("bo"), sign_up("cy"))
+    path = "/games/{ann.post("/games", catalog.challenge("bo")).text_at("id")}"
+    expect bo.get("/games").text_at("games.0.opponent") == "ann"
+    expect bo.get(path).text_at("status") == "challenged"
+      and bo.get(path).int_at("friends.size") == 0
+    expect cy.get(path).status() == 404 and cy.get("/games").int_at("games.size") == 0
+    expect cy.post("{path}/accept", catalog.acceptance()).status() == 404
+    expect is_refused(ann.post("{path}/accept", catalog.acceptance()), 409, "already_joined")
+
+    accepted = bo.post("{path}/accept", catalog.acceptance())
+    expect accepted.int_at("friends.0.stance.watch") == 180
+      and accepted.is_time_near("deadline", hour)
+    expect ann.get(path).text_at("status") == "playing"
+  })
+}
+
+test "a bad challenge or acceptance says what's wrong" with scenarios {
+  with_server(() => {
+    (catalog, ann, bo) = (stock_catalog(), sign_up("ann"), sign_up("bo"))
+    good = catalog.challenge("bo")
+    for (body, code, field) in [
+      (catalog.challenge("nobody"), "unknown_player", "opponent"),
+      (catalog.challenge("ann"), "own_opponent", "opponent"),
+      (good.replace(catalog.tabletop, "gone"), "unknown_tabletop", "tabletop"),
+      (good.replace(catalog.figure, "gone"), "unknown_figure", "squad[0].figure"),
+      (catalog.challenge("bo", x: 595), "outside_home", "squad[0].at"),
+    ] {
+      reply = ann.post("/games", body)
+      expect is_refused(reply, 400, code) and reply.text_at("field") == field
+    }
+
+    pair =
+      good.replace("}}]", `}},{"figure":"ID","at":{"x":50,"y":50}}]`.replace("ID", catalog.figure))
+    path = "/games/{ann.post("/games", pair).text_at("id")}"
+    expect is_refused(bo.post("{path}/accept", catalog.acceptance()), 400, "uneven_squads")
+  })
+}
+
+test "of two acceptances at once, one counts" with scenarios {
+  with_server(() => {
+    (catalog, ann, bo) = (stock_catalog(), sign_up("ann"), sign_up("bo"))
+    path = "/games/{ann.post("/games", catalog.challenge("bo")).text_at("id")}"
+    statuses = simulate(
+      only: [],
+      () => tasks.map_index(2, i => bo.post("{path}/accept", catalog.acceptance(100 + i)).status()),
+    )
+    expect statuses.sorted() == [200, 409]
+    expect bo.get(path).int_at("friends.0.stance.at.x")
+      == if statuses[0] == 200 { 100 } else { 101 }
+  })
+}
+
+test "a player keeps at most 100 games, however many challenges they're sent" with scenarios {
+  with_server(() => {
+    (catalog, ann, bo) = (stock_catalog(), sign_up("ann"), sign_up("bo"))
+    for _ in 0..100 {
+      expect ann.post("/games", catalog.challenge("bo")).status() == 201
+    }
+
+    expect ann.post("/games", catalog.challenge("bo")).status() == 409
+    path = "/games/{bo.post("/games", catalog.challenge("ann")).text_at("id")}"
+    expect ann.post("{path}/accept", catalog.acceptance()).status() == 409
+  })
+}
+
+// The next two tests find each route by themselves, starting from these requests. A customer is two
+// players who have games with each other.
 fn set_up_customer(name: Str) -> Customer {
-  (sue, player) = (log_in("sue"), sign_up(name))
-  _ = sue.post("/figures", json.encode(scout()))
-  _ = sue.post("/tabletops", walled_garden())
+  (catalog, host, guest, spare) = (stock_catalog(), sign_up(name), sign_up("{name}2"), log_in(name))
+  _ = guest.post("/games", catalog.challenge(name))
+  path = "/games/{host.post("/games", catalog.challenge("{name}2")).text_at("id")}"
+  _ = guest.post("{path}/accept", catalog.acceptance())
   Customer {
-    people: [player],
-    staff: [sue],
+    people: [host, guest],
+    staff: [log_in("sue")],
     staff_only: ["POST DELETE /figures/*", "POST DELETE /tabletops/*"],
+    leavers: [(spare, spare.new_request("POST", "/logout", ""))],
   }
 }
 
 test "each route keeps customers apart" with scenarios {
   set_time_limit(5m)
   access_test.run(with_server, set_up_customer, [
+    // The catalog is for everyone.
     :shared("GET /figures/*"),
     :shared("GET /tabletops/*"),
+    :shared_input("POST /games", "tabletop"),
+    :shared_input("POST /games/*", "figure"),
+
+    // Anyone may challenge anyone.
+    :shared_input("POST /games", "opponent"),
   ])
 }
 

@@ -1,5 +1,5 @@
 // A figure that's in play.
-import ./body { Body }
+import ./body { Bearing, Body }
 import ./orders { Route }
 
 // Each side is named for the edge of the tabletop that it starts at.
@@ -8,6 +8,11 @@ pub type Side = south | north
 pub table Side.opponent(self) -> Side {
   :south => :north
   :north => :south
+}
+
+pub table Side.forward(self) -> Bearing {
+  :south => 0
+  :north => 180
 }
 
 pub data Piece {

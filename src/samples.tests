@@ -36,7 +36,7 @@ pub fn placed(figure: Figure, at: Point, pose: Pose = :standing, watch: Bearing 
 
 // It stands watching the other side's edge.
 pub fn scout_at(side: Side, number: Size, at: Point) -> Piece {
-  Piece { side, number, body: placed(scout(), at, watch: if side is :south { 0 } else { 180 }) }
+  Piece { side, number, body: placed(scout(), at, watch: side.forward()) }
 }
 
 pub fn wall(from: Point, to: Point, height: Height) -> Obstacle {

@@ -1,14 +1,34 @@
 // The stored data, and the rules that every change to it follows.
+import server/private_rows { Private }
 import server/saved_state { Tx }
 import server/store
 import ./figure { Figure }
+import ./game { Game }
+import ./piece { Side }
+import ./squad { Squad }
 import ./tabletop { Tabletop }
 
 pub const sculptor_role = 1
 
+// A player's place in a game, with all that they keep secret there. Someone who has been challenged
+// has a seat, and joins by accepting.
+pub data Seat { side: Side, has_joined: Bool, squad: Squad = Squad {} }
+
+pub data SeatIndexes { joined_by: store.Index<Text> }
+
+pub SeatIndexes is store.Indexes<(Text, Text), Private<Seat>> {
+  fn add_keys(edit self, key: (Text, Text), stored: Private<Seat>) {
+    if stored.read_for_index(@joined_by).has_joined { @joined_by.add(key.0) }
+  }
+}
+
 pub type State {
   pub figures: store.Table<Text, Figure> = store.Table(),
   pub tabletops: store.Table<Text, Tabletop> = store.Table(),
+  pub games: store.Table<Text, Game> = store.Table(),
+
+  // By player and game.
+  pub seats: store.Table<(Text, Text), Private<Seat>, store.InMemory, SeatIndexes> = store.Table(),
 }
 
 pub State is store.Tables
@@ -20,11 +40,27 @@ pub State is saved_state.Stored {
 
   fn rules(before: State, after: State, edit tx: Tx) {
     // A new table won't compile until it's listed here.
-    State { figures, tabletops } = after
+    State { figures, tabletops, games, seats } = after
 
     is_sculptor = tx.role >= sculptor_role
     only_sculptor = figures.all_changes(before.figures, (_, _, _) => is_sculptor)
       and tabletops.all_changes(before.tabletops, (_, _, _) => is_sculptor)
     tx.guard_rule("only the sculptor changes the catalog", only_sculptor)
+
+    // A row's owner decides who can read it.
+    true_owners = seats.all_changes(before.seats, ((player, id), _, seat) => {
+      seat is none
+        or (seat?.owner == player and games.get(id) is some(game) and game.has_player(player))
+    })
+
+    tx.guard_rule("a seat belongs to one of its game's players", true_owners)
+
+    // Challenges that they haven't accepted don't count, so nobody else can use up a player's room.
+    has_room = seats.count_by(it => it.joined_by, tx.user_id) <= 100
+    tx.guard_rule(
+      "a player keeps at most 100 games",
+      has_room,
+      message: "You have 100 games. Delete one first.",
+    )
   }
 }

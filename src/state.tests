@@ -1,5 +1,6 @@
 // These tests break each rule in `State.rules` on purpose. The routes never do, so nothing else
 // would notice if a rule were weakened or removed.
+import ./piece { BySide }
 import ./samples { garden, scout }
 
 // Returns whether the rules let `user_id` make this edit at the time `now`.
@@ -18,4 +19,32 @@ test "a player can't change the catalog" {
     Moment.epoch(),
     state => state.tabletops.put("1", garden([])),
   )
+}
+
+fn seat_of(player: Str) -> Private<Seat> {
+  Private(player, Seat { side: :south, has_joined: true })
+}
+
+// Ann and Bo are in game "g", whose first deadline is a minute after the epoch.
+fn in_play() -> State {
+  var state = State {}
+  var game = Game {
+    players: BySide { south: "ann", north: "bo" },
+    tabletop: garden([]),
+    figures: BySide { south: [scout()], north: [] },
+    turn_seconds: 60,
+    turn_limit: 2,
+  }
+
+  game.start([scout()], Moment.epoch())
+  state.games.put("g", game)
+  state.seats.put(("ann", "g"), seat_of("ann"))
+  state
+}
+
+test "a seat belongs to one of its game's players" {
+  now = Moment.epoch()
+  expect is_allowed(in_play(), "bo", now, state => state.seats.put(("bo", "g"), seat_of("bo")))
+  expect not is_allowed(in_play(), "bo", now, state => state.seats.put(("bo", "g"), seat_of("ann")))
+  expect not is_allowed(in_play(), "cy", now, state => state.seats.put(("cy", "g"), seat_of("cy")))
 }

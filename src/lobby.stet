@@ -1,0 +1,135 @@
+// The routes for starting games and finding them.
+import error
+import json { Json }
+import server/http { Created, Request, Response, SignedIn }
+import server/private_rows { Private }
+import server/verbs { Verbs }
+import ./access
+import ./body { Bearing, Body, Pose, Stance }
+import ./figure { Figure }
+import ./game { Game, TurnLimit, TurnSeconds }
+import ./geometry { Point }
+import ./paging { Wanted }
+import ./piece { BySide, Side }
+import ./refusals { about_field, explain }
+import ./squad { Squad, deploy, max_figures }
+import ./state { database, Seat, State }
+import ./tabletop { Tabletop }
+import ./views { GameView, Summary, game_view }
+
+pub fn add_routes(edit router: http.Router<Text>) {
+  router.read("GET /games", list)
+  router.read("GET /games/:id", show)
+  router.write("POST /games", challenge)
+  router.write("POST /games/:id/accept", accept)
+}
+
+data GamePage is Json { games: List<Summary>, next: Text? }
+
+fn list(caller: SignedIn<Text>, request: Request, wanted: Wanted) -> GamePage {
+  members = database.members()
+  database.read(request, state => {
+    player = access.player_for(caller)
+    page = state.seats.all().under(player.id()).page(wanted.from, wanted.limit, ((_, id), _) => {
+      (game, seat) = access.game_and_seat(state, player, id)
+      views.summary(id, game, seat, members)
+    })
+
+    GamePage { games: page.items, next: page.next }
+  })
+}
+
+fn show(caller: SignedIn<Text>, id: Str) -> GameView {
+  (game, seat) = access.game_and_seat(database.state(), access.player_for(caller), id)
+  game_view(id, game, seat, database.members())
+}
+
+// Without `watch`, a figure faces the other side's edge.
+data Placement { figure: Text, at: Point, pose: Pose = :standing, watch: Bearing? }
+type Placements = List<Placement> where 1 <= it.size <= max_figures
+
+data Challenge is Json {
+  opponent: Text,
+  tabletop: Text,
+  squad: Placements,
+  turn_seconds: TurnSeconds = 24 * 60 * 60,
+  turn_limit: TurnLimit = 12,
+}
+
+fn challenge(caller: SignedIn<Text>, request: Request, new: Challenge) -> Response {
+  database.write(request, caller, (state, tx) => {
+    opponent = tx.members.by_name(new.opponent)
+      else fail about_field("opponent", "isn't a player's name", "unknown_player")
+    if opponent.id == tx.user_id {
+      fail about_field("opponent", "can't be yourself", "own_opponent")
+    }
+
+    tabletop = state.tabletops.get(new.tabletop)
+      else fail about_field("tabletop", "isn't in the catalog", "unknown_tabletop")
+
+    seat = Seat {
+      side: :south,
+      has_joined: true,
+      squad: muster(state, :south, new.squad, tabletop),
+    }
+
+    game = Game {
+      players: BySide { south: tx.user_id, north: opponent.id },
+      tabletop,
+      figures: BySide { south: figures_of(seat.squad), north: [] },
+      turn_seconds: new.turn_seconds,
+      turn_limit: new.turn_limit,
+    }
+
+    id = tx.new_id()
+    state.games.insert(id, game)
+    state.seats.insert((tx.user_id, id), Private(tx.user_id, seat))
+    state.seats.insert((opponent.id, id), Private(opponent.id, Seat {
+      side: :north,
+      has_joined: false,
+    }))
+
+    Created(game_view(id, game, seat, tx.members)).respond()
+  })
+}
+
+data Acceptance is Json { squad: Placements }
+
+fn accept(caller: SignedIn<Text>, request: Request, id: Str, sent: Acceptance) -> Response {
+  database.write(request, caller, (state, tx) => {
+    var (game, seat) = access.game_and_seat(state, access.writer_for(tx), id)
+    if seat.has_joined {
+      fail error.conflict("you're already in this game", code: "already_joined")
+    }
+
+    size = game.figures.south.size
+    if sent.squad.size != size {
+      fail about_field(
+        "squad",
+        "needs as many figures as the challenger's, which has {size}",
+        "uneven_squads",
+      )
+    }
+
+    seat.has_joined = true
+    seat.squad = muster(state, seat.side, sent.squad, game.tabletop)
+    game.start(figures_of(seat.squad), tx.now)
+    state.games.put(id, game)
+    state.seats.put((tx.user_id, id), Private(tx.user_id, seat))
+    http.json_of(200, game_view(id, game, seat, tx.members))
+  })
+}
+
+fn muster(state: State, side: Side, placements: [Placement], tabletop: Tabletop) -> Squad {
+  var bodies = List<Body>()
+  for entry, placement in placements {
+    figure = state.figures.get(placement.figure)
+      else fail about_field("squad[{entry}].figure", "isn't in the catalog", "unknown_figure")
+    watch = placement.watch else side.forward()
+    bodies.push(Body { figure, stance: Stance { at: placement.at, pose: placement.pose, watch } })
+  }
+
+  deploy(side, bodies, tabletop) catch refusal { fail explain(refusal) }
+}
+
+fn figures_of(squad: Squad) -> List<Figure> { squad.pieces.map(piece => piece.body.figure) }

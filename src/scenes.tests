@@ -1,0 +1,59 @@
+// Steps that the scenes in main.tests share.
+import json
+import server/scenarios { Reply, TestClient, anonymous, as_user }
+import ./samples { garden, point, scout, wall }
+
+pub fn sign_up(name: Str) -> TestClient {
+  as_user(name).with_login(anonymous().post("/join", "name={name}&password={name}+password", :form))
+}
+
+pub fn log_in(name: Str) -> TestClient {
+  as_user(name)
+    .with_login(anonymous().post("/login", "name={name}&password={name}+password", :form))
+}
+
+// A tall wall hides the west half of each side's home from the other's.
+pub fn walled_garden() -> Text {
+  json.encode(garden([wall(point(0, 200), point(300, 200), 60)]))
+}
+
+// The ids of a scout and a walled garden.
+pub data Catalog { figure: Text, tabletop: Text }
+
+pub fn stock_catalog() -> Catalog {
+  sue = log_in("sue")
+  Catalog {
+    figure: sue.post("/figures", json.encode(scout())).text_at("id"),
+    tabletop: sue.post("/tabletops", walled_garden()).text_at("id"),
+  }
+}
+
+fn Catalog.squad(self, x: Int, y: Int) -> Text {
+  `"squad":[{"figure":"ID","at":{"x":X,"y":Y}}]`
+    .replace("X", "{x}")
+    .replace("Y", "{y}")
+    .replace("ID", @figure)
+}
+
+// A challenge to two turns of an hour each, with one scout a side.
+pub fn Catalog.challenge(self, opponent: Str, x: Int = 250) -> Text {
+  terms = "\"opponent\":\"{opponent}\",\"tabletop\":\"{@tabletop}\",\"turn_seconds\":3600,\"turn_limit\":2"
+  "\{{terms},{@squad(x, 50)}}"
+}
+
+pub fn Catalog.acceptance(self, x: Int = 250) -> Text { "\{{@squad(x, 350)}}" }
+
+// Ann has the south side and Bo the north.
+pub data Match { ann: TestClient, bo: TestClient, path: Text }
+
+// Neither scout can see the other.
+pub fn start_match() -> Match {
+  (catalog, ann, bo) = (stock_catalog(), sign_up("ann"), sign_up("bo"))
+  path = "/games/{ann.post("/games", catalog.challenge("bo")).text_at("id")}"
+  expect bo.post("{path}/accept", catalog.acceptance()).status() == 200
+  Match { ann, bo, path }
+}
+
+pub fn is_refused(reply: Reply, status: Int, code: Str) -> Bool {
+  reply.status() == status and reply.text_at("error") == code
+}

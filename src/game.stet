@@ -17,6 +17,7 @@ pub data Game {
   turn_seconds: TurnSeconds,
   turn_limit: TurnLimit,
   phase: Phase = :challenged,
+  turns_played: Size = 0,
 }
 
 pub fn Game.has_player(self, id: Str) -> Bool { @players.south == id or @players.north == id }
@@ -25,13 +26,25 @@ pub fn Game.deadline(self) -> Moment? {
   if @phase is :playing(deadline) { deadline } else { none }
 }
 
+// Turns are numbered from 1.
+pub fn Game.open_turn(self) -> Int? {
+  if @phase is :playing(_) { @turns_played + 1 } else { none }
+}
+
+// The deadline holds even if the turn hasn't been played yet, as after a restart.
+pub fn Game.takes_orders(self, turn: Int, now: Moment) -> Bool {
+  @open_turn() == turn and not @is_due(now)
+}
+
+pub fn Game.is_due(self, now: Moment) -> Bool { @deadline() is some(deadline) and now >= deadline }
+
 pub fn Game.start(edit self, take north_figures: List<Figure>, now: Moment) {
   require @phase is :challenged
 
   @figures.north = north_figures
-  @open_turn(now)
+  @set_deadline(now)
 }
 
-fn Game.open_turn(edit self, now: Moment) {
+fn Game.set_deadline(edit self, now: Moment) {
   @phase = :playing(now + Duration.from_seconds(@turn_seconds))
 }

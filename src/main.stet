@@ -13,6 +13,7 @@ import ./access
 import ./accounts
 import ./catalog
 import ./lobby
+import ./play
 import ./state { database, sculptor_role }
 
 // A seat can only be read for the player whose it is.
@@ -22,6 +23,7 @@ fn add_routes(edit router: http.Router<Text>) {
   accounts.add_routes(edit router)
   catalog.add_routes(edit router)
   lobby.add_routes(edit router)
+  play.add_routes(edit router)
   router.health("/healthz", () => true)
 }
 

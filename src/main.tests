@@ -4,6 +4,7 @@ import tasks
 import server/access_test { Customer }
 import server/request_search
 import server/scenarios { anonymous, day, hour, wait }
+import server/two_worlds
 import ./samples { scout }
 import ./scenes { Match, is_refused, log_in, sign_up, start_match, stock_catalog, walled_garden }
 
@@ -140,6 +141,42 @@ test "a player keeps at most 100 games, however many challenges they're sent" wi
   })
 }
 
+test "orders are kept until they're replaced, and bad ones change nothing" with scenarios {
+  with_server(() => {
+    game = start_match()
+    orders = `[{"watch":30},{"move":{"x":300,"y":50}},{"pause":5},{"pose":"crouching"}]`
+    expect game.order(game.ann, 1, `[{"pause":1}]`).status() == 204
+    expect game.order(game.ann, 1, orders).status() == 204
+
+    refused = game.order(game.ann, 1, `[{"pause":1},{"move":{"x":371,"y":50}}]`)
+    expect is_refused(refused, 400, "too_far") and refused.text_at("field") == "pieces[0].orders[1]"
+    expect is_refused(game.order(game.ann, 2, "[]"), 409, "turn_closed")
+    expect game.order(sign_up("cy"), 1, "[]").status() == 404
+    expect game.ann.get(game.path).json_at("orders.0.orders") == orders
+  })
+}
+
+test "orders are refused from the deadline on" with scenarios {
+  with_server(() => {
+    game = start_match()
+    wait(hour - 5s)
+    expect game.order(game.ann, 1, "[]").status() == 204
+    wait(5s)
+    expect is_refused(game.order(game.ann, 1, "[]"), 409, "turn_closed")
+  })
+}
+
+test "nobody else can tell that Ann has given orders" with scenarios {
+  two_worlds.run(with_server, worlds => {
+    game = start_match()
+    _ = worlds.secretly(
+      owner: game.ann,
+      outsiders: [game.bo, anonymous()],
+      () => game.order(game.ann, 1, `[{"move":{"x":200,"y":50}}]`),
+    )
+  })
+}
+
 // The next two tests find each route by themselves, starting from these requests. A customer is two
 // players who have games with each other.
 fn set_up_customer(name: Str) -> Customer {
@@ -147,6 +184,7 @@ fn set_up_customer(name: Str) -> Customer {
   _ = guest.post("/games", catalog.challenge(name))
   path = "/games/{host.post("/games", catalog.challenge("{name}2")).text_at("id")}"
   _ = guest.post("{path}/accept", catalog.acceptance())
+  _ = Match { ann: host, bo: guest, path }.order(host, 1, `[{"move":{"x":330,"y":50}}]`)
   Customer {
     people: [host, guest],
     staff: [log_in("sue")],

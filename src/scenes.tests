@@ -54,6 +54,11 @@ pub fn start_match() -> Match {
   Match { ann, bo, path }
 }
 
+// Gives the player's one figure these orders, which are a JSON list.
+pub fn Match.order(self, player: TestClient, turn: Int, orders: Str) -> Reply {
+  player.put("{@path}/turns/{turn}/orders", `{"pieces":[{"piece":0,"orders":` + orders + "}]}")
+}
+
 pub fn is_refused(reply: Reply, status: Int, code: Str) -> Bool {
   reply.status() == status and reply.text_at("error") == code
 }

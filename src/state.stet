@@ -55,6 +55,14 @@ pub State is saved_state.Stored {
 
     tx.guard_rule("a seat belongs to one of its game's players", true_owners)
 
+    own_seat_in_time = seats.all_changes(before.seats, ((player, id), old_seat, seat) => {
+      old_seat is none
+        or seat is none
+        or (player == tx.user_id and games.get(id)?.is_due(tx.now) == false)
+    })
+
+    tx.guard_rule("a seat is changed by its player, before the deadline", own_seat_in_time)
+
     // Challenges that they haven't accepted don't count, so nobody else can use up a player's room.
     has_room = seats.count_by(it => it.joined_by, tx.user_id) <= 100
     tx.guard_rule(

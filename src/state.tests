@@ -48,3 +48,15 @@ test "a seat belongs to one of its game's players" {
   expect not is_allowed(in_play(), "bo", now, state => state.seats.put(("bo", "g"), seat_of("ann")))
   expect not is_allowed(in_play(), "cy", now, state => state.seats.put(("cy", "g"), seat_of("cy")))
 }
+
+fn disband(edit state: State) {
+  state.seats.put(("ann", "g"), Private("ann", Seat { side: :south, has_joined: false }))
+}
+
+test "a seat is changed by its player, before the deadline" {
+  deadline = Moment.epoch() + 60s
+  expect is_allowed(in_play(), "ann", deadline - 1ms, disband)
+  expect not is_allowed(in_play(), "ann", deadline, disband)
+  expect not is_allowed(in_play(), "bo", deadline - 1ms, disband)
+  expect not is_allowed(in_play(), "", deadline - 1ms, disband)
+}

@@ -6,6 +6,7 @@ import ./body { Stance }
 import ./figure { Figure }
 import ./game { Game }
 import ./piece { BySide, Side }
+import ./squad { PieceOrders }
 import ./state { Seat }
 import ./tabletop { Tabletop }
 
@@ -16,6 +17,8 @@ pub data Summary {
   side: Side,
   opponent: Text?,  // none once they've deleted their account
   status: Status,
+  turns_played: Int,
+  open_turn: Int?,
   deadline: Moment?,
 }
 
@@ -30,6 +33,7 @@ pub data GameView {
   tabletop: Tabletop,
   figures: BySide<List<Figure>>,
   friends: List<PieceView>,
+  orders: List<PieceOrders>,
 }
 
 pub GameView is Json
@@ -43,6 +47,8 @@ pub fn summary(id: Str, game: Game, seat: Seat, members: Members) -> Summary {
       :challenged => :challenged
       :playing(_) => :playing
     },
+    turns_played: game.turns_played,
+    open_turn: game.open_turn(),
     deadline: game.deadline(),
   }
 }
@@ -59,5 +65,6 @@ pub fn game_view(id: Str, game: Game, seat: Seat, members: Members) -> GameView 
       stance: piece.body.stance,
       hits: piece.hits,
     }),
+    orders: seat.squad.orders,
   }
 }

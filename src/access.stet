@@ -4,7 +4,7 @@ import server/http
 import server/private_rows { Reader }
 import server/saved_state { Tx }
 import ./game { Game }
-import ./state { Seat, State }
+import ./state { Replay, Seat, State }
 
 // Who is asking. The field is private, so that handlers can't read a row themselves.
 pub check Player { reader: Reader }
@@ -29,4 +29,9 @@ pub fn game_and_seat(state: State, player: Player, id: Str) -> (Game, Seat) {
   stored = error.found(state.seats.get((player.id(), id)))
   seat = stored.read(player.reader) else panic("a seat is stored under its owner")
   (state.games.get(id) else panic("a seat's game exists"), seat)
+}
+
+pub fn replay(state: State, player: Player, id: Str, turn: Int) -> Replay {
+  stored = error.found(state.replays.get((player.id(), id, turn)))
+  stored.read(player.reader) else panic("a replay is stored under its owner")
 }

@@ -1,12 +1,18 @@
 // The course of a game, from the challenge to the result. Both players may know all of this.
 import ./figure { Figure }
-import ./piece { BySide }
+import ./piece { BySide, Side }
 import ./tabletop { Tabletop }
+import ./turn { Report }
 
 pub type TurnSeconds = Int where 10 <= it <= 30 * 24 * 60 * 60
 pub type TurnLimit = Int where 1 <= it <= 30
 
-pub type Phase = challenged | playing(deadline: Moment)
+pub type Reason = knockout | turn_limit
+
+// A draw has no winner.
+pub data Outcome { winner: Side?, reason: Reason }
+
+pub type Phase = challenged | playing(deadline: Moment) | over(Outcome)
 
 // The challenger takes the south side. A game keeps its own copies of the tabletop and the figures,
 // so the catalog can change under it.
@@ -18,12 +24,17 @@ pub data Game {
   turn_limit: TurnLimit,
   phase: Phase = :challenged,
   turns_played: Size = 0,
+  hits_landed: BySide<Int> = BySide { south: 0, north: 0 },
 }
 
 pub fn Game.has_player(self, id: Str) -> Bool { @players.south == id or @players.north == id }
 
 pub fn Game.deadline(self) -> Moment? {
   if @phase is :playing(deadline) { deadline } else { none }
+}
+
+pub fn Game.outcome(self) -> Outcome? {
+  if @phase is :over(outcome) { outcome } else { none }
 }
 
 // Turns are numbered from 1.
@@ -45,6 +56,28 @@ pub fn Game.start(edit self, take north_figures: List<Figure>, now: Moment) {
   @set_deadline(now)
 }
 
+pub fn Game.finish_turn(edit self, reports: BySide<Report>, now: Moment) {
+  require @is_due(now)
+
+  @turns_played += 1
+  for side in Side.all { @hits_landed.of(side) += reports.of(side).hits_landed }
+
+  (south_left, north_left) = (reports.south.survivors.size, reports.north.survivors.size)
+  if south_left == 0 or north_left == 0 {
+    @phase = :over(Outcome { winner: leader(south_left, north_left), reason: :knockout })
+  } else if @turns_played == @turn_limit {
+    @phase =
+      :over(Outcome { winner: leader(@hits_landed.south, @hits_landed.north), reason: :turn_limit })
+  } else {
+    @set_deadline(now)
+  }
+}
+
+fn leader(south: Int, north: Int) -> Side? {
+  if south > north { :south } else if north > south { :north } else { none }
+}
+
+// It counts from now and not from the last deadline, so that players lose no turns to an outage.
 fn Game.set_deadline(edit self, now: Moment) {
   @phase = :playing(now + Duration.from_seconds(@turn_seconds))
 }

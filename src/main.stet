@@ -9,21 +9,28 @@ import server/http
 import server/members
 import server/private_rows
 import server/saved_state
+import server/saved_state_disk
 import ./access
 import ./accounts
 import ./catalog
 import ./lobby
 import ./play
+import ./referee
 import ./state { database, sculptor_role }
 
-// A seat can only be read for the player whose it is.
-claim never uses private_rows.read_as except [access.player_for, access.writer_for]
+// A seat or a replay can only be read for the player whose it is, or to play a turn.
+claim never uses private_rows.read_as except [
+  access.player_for,
+  access.writer_for,
+  referee.play_turn,
+]
 
 fn add_routes(edit router: http.Router<Text>) {
   accounts.add_routes(edit router)
   catalog.add_routes(edit router)
   lobby.add_routes(edit router)
   play.add_routes(edit router)
+  referee.add_routes(edit router)
   router.health("/healthz", () => true)
 }
 
@@ -39,7 +46,7 @@ fn main() {
 
   // Check the settings first, since opening the data may upgrade it, and that can't be undone.
   http_config.validate(host)
-  with saved_state.Store = database.open() {
+  with saved_state.Store = saved_state_disk.open(database) {
     members.add_admin_from_env("SCULPTOR_NAME", "SCULPTOR_PASSWORD", database, sculptor_role)
     cores.each(config.core_count(port), _ => {
       http.serve(

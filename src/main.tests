@@ -3,7 +3,7 @@ import json
 import tasks
 import server/access_test { Customer }
 import server/request_search
-import server/scenarios { anonymous, day, hour, wait }
+import server/scenarios { anonymous, day, kill, minute, start, wait }
 import server/two_worlds
 import ./samples { scout }
 import ./scenes { Match, is_refused, log_in, sign_up, start_match, stock_catalog, walled_garden }
@@ -87,7 +87,7 @@ test "a game starts when the challenge is accepted, and is only for its two play
 
     accepted = bo.post("{path}/accept", catalog.acceptance())
     expect accepted.int_at("friends.0.stance.watch") == 180
-      and accepted.is_time_near("deadline", hour)
+      and accepted.is_time_near("deadline", minute)
     expect ann.get(path).text_at("status") == "playing"
   })
 }
@@ -159,7 +159,7 @@ test "orders are kept until they're replaced, and bad ones change nothing" with 
 test "orders are refused from the deadline on" with scenarios {
   with_server(() => {
     game = start_match()
-    wait(hour - 5s)
+    wait(minute - 5s)
     expect game.order(game.ann, 1, "[]").status() == 204
     wait(5s)
     expect is_refused(game.order(game.ann, 1, "[]"), 409, "turn_closed")
@@ -167,6 +167,7 @@ test "orders are refused from the deadline on" with scenarios {
 }
 
 test "nobody else can tell that Ann has given orders" with scenarios {
+  set_time_limit(5m)
   two_worlds.run(with_server, worlds => {
     game = start_match()
     _ = worlds.secretly(
@@ -177,6 +178,110 @@ test "nobody else can tell that Ann has given orders" with scenarios {
   })
 }
 
+// Each of these brings a scout out from behind the wall.
+const south_steps_out = `[{"move":{"x":350,"y":50}}]`
+const north_steps_out = `[{"move":{"x":350,"y":350}}]`
+
+test "both sides' throws count, whoever submitted first" with scenarios {
+  is_ann_first = each(true, false)
+  with_server(() => {
+    game = start_match()
+    if is_ann_first {
+      expect game.order(game.ann, 1, south_steps_out).status() == 204
+    }
+
+    expect game.order(game.bo, 1, north_steps_out).status() == 204
+    if not is_ann_first {
+      expect game.order(game.ann, 1, south_steps_out).status() == 204
+    }
+
+    wait(minute - 5s)
+    expect game.replay(game.ann, 1).status() == 404
+    wait(10s)
+    for player in [game.ann, game.bo] {
+      expect player.get(game.path).json_at("outcome") == `{"reason":"knockout"}`
+      expect player.get(game.path).json_at("hits_landed") == `{"south":3,"north":3}`
+      expect player.get(game.path).int_at("enemies.size") == 0
+      expect game.replay(player, 1).int_at("frames.0.enemies.size") == 0
+      expect game.replay(player, 1).int_at("frames.19.enemies.0.stance.at.x") == 350
+    }
+
+    expect game.replay(sign_up("cy"), 1).status() == 404
+    expect is_refused(game.order(game.ann, 2, "[]"), 409, "turn_closed")
+  })
+}
+
+test "a game goes on from where each turn left it, up to its limit" with scenarios {
+  with_server(() => {
+    game = start_match()
+    _ = game.order(game.bo, 1, `[{"watch":0},{"move":{"x":350,"y":350}}]`)
+    _ = game.order(game.ann, 1, `[{"pause":40},{"move":{"x":350,"y":50}}]`)
+    wait(minute + 5s)
+    (ann, bo) = (game.ann.get(game.path), game.bo.get(game.path))
+    expect ann.int_at("open_turn") == 2 and ann.int_at("orders.size") == 0
+    expect ann.int_at("enemies.0.stance.at.x") == 350 and bo.int_at("enemies.size") == 0
+    expect bo.int_at("friends.0.hits") == 1
+
+    _ = game.order(game.bo, 2, `[{"move":{"x":230,"y":350}}]`)
+    _ = game.order(game.ann, 2, `[{"watch":180}]`)
+    wait(minute)
+    expect game.bo.get(game.path).json_at("outcome") == `{"winner":"south","reason":"turn_limit"}`
+    expect game.bo.get(game.path).int_at("friends.0.stance.at.x") == 230
+  })
+}
+
+test "a long outage costs no turns" with scenarios {
+  with_server(() => {
+    game = start_match()
+    kill()
+    wait(day)
+    start([])
+    wait(1s)
+    expect game.ann.get(game.path).int_at("open_turn") == 2
+    expect game.ann.get(game.path).is_time_near("deadline", minute)
+  })
+}
+
+test "whatever fails, a turn is played once, with the orders that were acknowledged"
+    with scenarios {
+  set_time_limit(5m)
+  with_server(() => {
+    // Recovering from a fault takes minutes, and the second deadline has to come after that.
+    game = start_match(turn_seconds: 600)
+    wait(598s)
+    moves = [(game.ann, `[{"move":{"x":200,"y":50}}]`), (game.bo, `[{"move":{"x":200,"y":350}}]`)]
+    replies = simulate(() => {
+      sent = tasks.map(moves, ((player, orders)) => game.order(player, 1, orders))
+      wait(4s)
+      sent
+    })
+
+    wait(30s)
+    for index, (player, _) in moves {
+      view = player.get(game.path)
+      expect view.int_at("turns_played") == 1
+      x = view.int_at("friends.0.stance.at.x")
+      expect game.replay(player, 1).int_at("frames.59.friends.0.stance.at.x") == x
+      if replies[index].end is :status(204) { expect x == 200 }
+      if replies[index].end is :status(409) { expect x == 250 }
+    }
+  })
+}
+
+test "Bo can't tell where Ann went behind the wall" with scenarios {
+  set_time_limit(5m)
+  two_worlds.run(with_server, worlds => {
+    game = start_match()
+    _ = worlds.secretly(
+      owner: game.ann,
+      outsiders: [game.bo, anonymous()],
+      () => game.order(game.ann, 1, `[{"pose":"crouching"},{"move":{"x":200,"y":150}}]`),
+    )
+    wait(minute + 5s)
+    worlds.also_get(["{game.path}/turns/1/replay"])
+  })
+}
+
 // The next two tests find each route by themselves, starting from these requests. A customer is two
 // players who have games with each other.
 fn set_up_customer(name: Str) -> Customer {
@@ -184,7 +289,8 @@ fn set_up_customer(name: Str) -> Customer {
   _ = guest.post("/games", catalog.challenge(name))
   path = "/games/{host.post("/games", catalog.challenge("{name}2")).text_at("id")}"
   _ = guest.post("{path}/accept", catalog.acceptance())
-  _ = Match { ann: host, bo: guest, path }.order(host, 1, `[{"move":{"x":330,"y":50}}]`)
+  wait(minute + 5s)
+  _ = Match { ann: host, bo: guest, path }.order(host, 2, `[{"move":{"x":330,"y":50}}]`)
   Customer {
     people: [host, guest],
     staff: [log_in("sue")],
@@ -208,5 +314,6 @@ test "each route keeps customers apart" with scenarios {
 }
 
 test "no sequence of requests breaks a rule" (seed: request_search.Seed) with scenarios {
+  set_time_limit(5m)
   request_search.run(with_server, seed, set_up_customer)
 }

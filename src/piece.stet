@@ -25,9 +25,7 @@ pub data Piece {
   packing: Size = 0,  // steps until it has another snowball
 }
 
-const hits_to_put_out = 3
-
-pub fn Piece.is_out(self) -> Bool { @hits >= hits_to_put_out }
+pub fn puts_out(hits: Int) -> Bool { hits >= 3 }
 
 // One value for each side.
 pub data BySide<T> { south: T, north: T }

@@ -35,9 +35,9 @@ fn Catalog.squad(self, x: Int, y: Int) -> Text {
     .replace("ID", @figure)
 }
 
-// A challenge to two turns of an hour each, with one scout a side.
-pub fn Catalog.challenge(self, opponent: Str, x: Int = 250) -> Text {
-  terms = "\"opponent\":\"{opponent}\",\"tabletop\":\"{@tabletop}\",\"turn_seconds\":3600,\"turn_limit\":2"
+// A challenge to two turns, with one scout a side.
+pub fn Catalog.challenge(self, opponent: Str, x: Int = 250, turn_seconds: Int = 60) -> Text {
+  terms = "\"opponent\":\"{opponent}\",\"tabletop\":\"{@tabletop}\",\"turn_seconds\":{turn_seconds},\"turn_limit\":2"
   "\{{terms},{@squad(x, 50)}}"
 }
 
@@ -47,9 +47,10 @@ pub fn Catalog.acceptance(self, x: Int = 250) -> Text { "\{{@squad(x, 350)}}" }
 pub data Match { ann: TestClient, bo: TestClient, path: Text }
 
 // Neither scout can see the other.
-pub fn start_match() -> Match {
+pub fn start_match(turn_seconds: Int = 60) -> Match {
   (catalog, ann, bo) = (stock_catalog(), sign_up("ann"), sign_up("bo"))
-  path = "/games/{ann.post("/games", catalog.challenge("bo")).text_at("id")}"
+  challenge = ann.post("/games", catalog.challenge("bo", turn_seconds: turn_seconds))
+  path = "/games/{challenge.text_at("id")}"
   expect bo.post("{path}/accept", catalog.acceptance()).status() == 200
   Match { ann, bo, path }
 }
@@ -57,6 +58,10 @@ pub fn start_match() -> Match {
 // Gives the player's one figure these orders, which are a JSON list.
 pub fn Match.order(self, player: TestClient, turn: Int, orders: Str) -> Reply {
   player.put("{@path}/turns/{turn}/orders", `{"pieces":[{"piece":0,"orders":` + orders + "}]}")
+}
+
+pub fn Match.replay(self, player: TestClient, turn: Int) -> Reply {
+  player.get("{@path}/turns/{turn}/replay")
 }
 
 pub fn is_refused(reply: Reply, status: Int, code: Str) -> Bool {

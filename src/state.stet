@@ -5,6 +5,7 @@ import server/store
 import ./figure { Figure }
 import ./game { Game }
 import ./piece { Side }
+import ./replay { Enemy, Frame }
 import ./squad { Squad }
 import ./tabletop { Tabletop }
 
@@ -12,7 +13,14 @@ pub const sculptor_role = 1
 
 // A player's place in a game, with all that they keep secret there. Someone who has been challenged
 // has a seat, and joins by accepting.
-pub data Seat { side: Side, has_joined: Bool, squad: Squad = Squad {} }
+pub data Seat {
+  side: Side,
+  has_joined: Bool,
+  squad: Squad = Squad {},
+  enemies_in_sight: List<Enemy> = [],
+}
+
+pub data Replay { frames: List<Frame> }
 
 pub data SeatIndexes { joined_by: store.Index<Text> }
 
@@ -22,13 +30,22 @@ pub SeatIndexes is store.Indexes<(Text, Text), Private<Seat>> {
   }
 }
 
+pub data GameIndexes { deadline: store.Due }
+
+pub GameIndexes is store.Indexes<Text, Game> {
+  fn add_keys(edit self, _id: Text, game: Game) { @deadline.add(game.deadline()) }
+}
+
 pub type State {
   pub figures: store.Table<Text, Figure> = store.Table(),
   pub tabletops: store.Table<Text, Tabletop> = store.Table(),
-  pub games: store.Table<Text, Game> = store.Table(),
+  pub games: store.Table<Text, Game, store.InMemory, GameIndexes> = store.Table(),
 
   // By player and game.
   pub seats: store.Table<(Text, Text), Private<Seat>, store.InMemory, SeatIndexes> = store.Table(),
+
+  // By player, game and turn. They're most of the data, and are seldom read.
+  pub replays: store.Table<(Text, Text, Int), Private<Replay>, store.OnDisk> = store.Table(),
 }
 
 pub State is store.Tables
@@ -40,7 +57,7 @@ pub State is saved_state.Stored {
 
   fn rules(before: State, after: State, edit tx: Tx) {
     // A new table won't compile until it's listed here.
-    State { figures, tabletops, games, seats } = after
+    State { figures, tabletops, games, seats, replays } = after
 
     is_sculptor = tx.role >= sculptor_role
     only_sculptor = figures.all_changes(before.figures, (_, _, _) => is_sculptor)
@@ -55,13 +72,39 @@ pub State is saved_state.Stored {
 
     tx.guard_rule("a seat belongs to one of its game's players", true_owners)
 
-    own_seat_in_time = seats.all_changes(before.seats, ((player, id), old_seat, seat) => {
-      old_seat is none
-        or seat is none
-        or (player == tx.user_id and games.get(id)?.is_due(tx.now) == false)
+    seats_in_time = seats.all_changes(before.seats, ((player, id), old_seat, seat) => {
+      if old_seat is none or seat is none { return true }
+
+      old_game = before.games.get(id) else return false
+      if old_game.is_due(tx.now) {
+        games.get(id)?.turns_played == old_game.turns_played + 1
+      } else {
+        player == tx.user_id
+      }
     })
 
-    tx.guard_rule("a seat is changed by its player, before the deadline", own_seat_in_time)
+    tx.guard_rule(
+      "a seat is changed by its player before the deadline, or by the turn",
+      seats_in_time,
+    )
+
+    turns_on_time = games.all_changes(before.games, (_, old_game, game) => match (old_game, game) {
+      (some(earlier), some(later)) => later.turns_played == earlier.turns_played
+        or (later.turns_played == earlier.turns_played + 1 and earlier.is_due(tx.now))
+      else => true
+    })
+
+    kept_turns_on_time = tx.keeps_rule(
+      "turns are played one at a time, and never before their deadline",
+      turns_on_time,
+    )
+    proved require kept_turns_on_time
+
+    replays_stand = replays.all_changes(before.replays, ((player, _, _), old_replay, replay) => {
+      replay is none or (old_replay is none and replay?.owner == player)
+    })
+
+    tx.guard_rule("a replay is written once, for its own player", replays_stand)
 
     // Challenges that they haven't accepted don't count, so nobody else can use up a player's room.
     has_room = seats.count_by(it => it.joined_by, tx.user_id) <= 100

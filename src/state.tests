@@ -53,10 +53,38 @@ fn disband(edit state: State) {
   state.seats.put(("ann", "g"), Private("ann", Seat { side: :south, has_joined: false }))
 }
 
-test "a seat is changed by its player, before the deadline" {
+fn add_turns(edit state: State, turns: Size) {
+  _ = state.games.update("g", game => { game.turns_played += turns })
+}
+
+test "a seat is changed by its player before the deadline, or by the turn" {
   deadline = Moment.epoch() + 60s
   expect is_allowed(in_play(), "ann", deadline - 1ms, disband)
   expect not is_allowed(in_play(), "ann", deadline, disband)
   expect not is_allowed(in_play(), "bo", deadline - 1ms, disband)
   expect not is_allowed(in_play(), "", deadline - 1ms, disband)
+  expect not is_allowed(in_play(), "", deadline, disband)
+  expect is_allowed(in_play(), "", deadline, state => {
+    disband(edit state)
+    add_turns(edit state, 1)
+  })
+}
+
+test "turns are played one at a time, and never before their deadline" {
+  deadline = Moment.epoch() + 60s
+  expect is_allowed(in_play(), "", deadline, state => add_turns(edit state, 1))
+  expect not is_allowed(in_play(), "", deadline, state => add_turns(edit state, 2))
+  expect not is_allowed(in_play(), "", deadline - 1ms, state => add_turns(edit state, 1))
+}
+
+test "a replay is written once, for its own player" {
+  (now, blank) = (Moment.epoch(), Replay { frames: [] })
+  key: (Text, Text, Int) = ("ann", "g", 1)
+  expect is_allowed(in_play(), "", now, state => state.replays.put(key, Private("ann", blank)))
+  expect not is_allowed(in_play(), "", now, state => state.replays.put(key, Private("bo", blank)))
+
+  var played = in_play()
+  frame = Frame { step: 1, friends: [], enemies: [], thrown: [], incoming: [] }
+  played.replays.put(key, Private("ann", Replay { frames: [frame] }))
+  expect not is_allowed(played, "", now, state => state.replays.put(key, Private("ann", blank)))
 }

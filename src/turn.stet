@@ -2,7 +2,7 @@
 // leave the tabletop.
 import ./movement
 import ./orders { steps_per_turn }
-import ./piece { BySide, Piece, Side }
+import ./piece { BySide, Piece, Side, puts_out }
 import ./replay { Frame, frame_for }
 import ./tabletop { Tabletop }
 import ./throwing
@@ -22,7 +22,7 @@ pub fn play(tabletop: Tabletop, take pieces: List<Piece>) -> BySide<Report> {
       reports.of(side).frames.push(frame)
     }
 
-    pieces.retain(piece => not piece.is_out())
+    pieces.retain(piece => not puts_out(piece.hits))
     if Side.all.any(side => pieces.all(piece => piece.side != side)) { break }
   }
 

@@ -4,22 +4,25 @@ import json { Json }
 import server/members { Members }
 import ./body { Stance }
 import ./figure { Figure }
-import ./game { Game }
+import ./game { Game, Outcome }
 import ./piece { BySide, Side }
+import ./replay { Enemy }
 import ./squad { PieceOrders }
 import ./state { Seat }
 import ./tabletop { Tabletop }
 
-pub type Status = challenged | playing
+pub type Status = challenged | playing | over
 
 pub data Summary {
   id: Text,
   side: Side,
-  opponent: Text?,  // none once they've deleted their account
+  opponent: Text?,
   status: Status,
   turns_played: Int,
   open_turn: Int?,
   deadline: Moment?,
+  hits_landed: BySide<Int>,
+  outcome: Outcome?,
 }
 
 pub Summary is Json
@@ -33,23 +36,32 @@ pub data GameView {
   tabletop: Tabletop,
   figures: BySide<List<Figure>>,
   friends: List<PieceView>,
+  enemies: List<Enemy>,  // those in sight when the last turn ended
   orders: List<PieceOrders>,
 }
 
 pub GameView is Json
 
+// Returns none once they've deleted their account.
+pub fn opponent_name(game: Game, seat: Seat, members: Members) -> Text? {
+  members.get(game.players.of(seat.side.opponent()))?.name
+}
+
 pub fn summary(id: Str, game: Game, seat: Seat, members: Members) -> Summary {
   Summary {
     id,
     side: seat.side,
-    opponent: members.get(game.players.of(seat.side.opponent()))?.name,
+    opponent: opponent_name(game, seat, members),
     status: match game.phase {
       :challenged => :challenged
       :playing(_) => :playing
+      :over(_) => :over
     },
     turns_played: game.turns_played,
     open_turn: game.open_turn(),
     deadline: game.deadline(),
+    hits_landed: game.hits_landed,
+    outcome: game.outcome(),
   }
 }
 
@@ -65,6 +77,7 @@ pub fn game_view(id: Str, game: Game, seat: Seat, members: Members) -> GameView 
       stance: piece.body.stance,
       hits: piece.hits,
     }),
+    enemies: seat.enemies_in_sight,
     orders: seat.squad.orders,
   }
 }

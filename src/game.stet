@@ -7,7 +7,7 @@ import ./turn { Report }
 pub type TurnSeconds = Int where 10 <= it <= 30 * 24 * 60 * 60
 pub type TurnLimit = Int where 1 <= it <= 30
 
-pub type Reason = knockout | turn_limit
+pub type Reason = knockout | turn_limit | resignation
 
 // A draw has no winner.
 pub data Outcome { winner: Side?, reason: Reason }
@@ -71,6 +71,12 @@ pub fn Game.finish_turn(edit self, reports: BySide<Report>, now: Moment) {
   } else {
     @set_deadline(now)
   }
+}
+
+pub fn Game.resign(edit self, side: Side) {
+  require @phase is :playing(_)
+
+  @phase = :over(Outcome { winner: side.opponent(), reason: :resignation })
 }
 
 fn leader(south: Int, north: Int) -> Side? {

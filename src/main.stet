@@ -13,6 +13,7 @@ import server/saved_state_disk
 import ./access
 import ./accounts
 import ./catalog
+import ./leaving
 import ./lobby
 import ./play
 import ./referee
@@ -30,6 +31,7 @@ fn add_routes(edit router: http.Router<Text>) {
   catalog.add_routes(edit router)
   lobby.add_routes(edit router)
   play.add_routes(edit router)
+  leaving.add_routes(edit router)
   referee.add_routes(edit router)
   router.health("/healthz", () => true)
 }

@@ -4,6 +4,7 @@ import tasks
 import server/access_test { Customer }
 import server/request_search
 import server/scenarios { anonymous, day, kill, minute, start, wait }
+import server/scenarios_disk { disk_store_rows }
 import server/two_worlds
 import ./samples { scout }
 import ./scenes { Match, is_refused, log_in, sign_up, start_match, stock_catalog, walled_garden }
@@ -282,15 +283,90 @@ test "Bo can't tell where Ann went behind the wall" with scenarios {
   })
 }
 
+test "either player can end a challenge, for both of them" with scenarios {
+  with_server(() => {
+    (catalog, ann, bo) = (stock_catalog(), sign_up("ann"), sign_up("bo"))
+    for player in [ann, bo] {
+      path = "/games/{ann.post("/games", catalog.challenge("bo")).text_at("id")}"
+      expect is_refused(player.post("{path}/resign", ""), 409, "not_playing")
+      expect player.delete(path).status() == 204
+      expect ann.get(path).status() == 404 and bo.get(path).status() == 404
+    }
+  })
+}
+
+test "a player who resigns and deletes the game leaves the other's record alone" with scenarios {
+  with_server(() => {
+    game = start_match()
+    wait(minute + 5s)
+    expect is_refused(game.ann.delete(game.path), 409, "still_playing")
+    expect game.ann.post("{game.path}/resign", "").status() == 204
+    expect game.ann.delete(game.path).status() == 204
+    expect game.replay(game.ann, 1).status() == 404
+
+    wait(2 * minute)
+    expect game.bo.get(game.path).json_at("outcome") == `{"winner":"north","reason":"resignation"}`
+    expect game.replay(game.bo, 1).status() == 200 and game.replay(game.bo, 2).status() == 404
+  })
+}
+
+test "when both resign at once, the first loses" with scenarios {
+  with_server(() => {
+    game = start_match()
+    players = [game.ann, game.bo]
+    statuses = simulate(
+      only: [],
+      () => tasks.map(players, player => player.post("{game.path}/resign", "").status()),
+    )
+    expect statuses.sorted() == [204, 409]
+    expect game.ann.get(game.path).text_at("outcome.winner")
+      == if statuses[0] == 204 { "north" } else { "south" }
+  })
+}
+
+test "deleting an account resigns its games, and nothing is left once both have gone"
+    with scenarios {
+  with_server(() => {
+    game = start_match()
+    _ = game.bo.post("/games", stock_catalog().challenge("ann"))
+    wait(minute + 5s)
+    expect game.ann.delete("/me").status() == 204
+    wait(10s)
+    games = game.bo.get("/games")
+    expect games.int_at("games.size") == 1 and games.text_at("games.0.outcome.winner") == "north"
+    expect not games.contains(`"ann"`) and game.replay(game.bo, 1).status() == 200
+
+    tables = ["games", "seats", "replays"]
+    for name in tables { expect disk_store_rows(name).size == 1 }
+    expect game.bo.delete("/me").status() == 204
+    wait(10s)
+    for name in tables { expect disk_store_rows(name).is_empty() }
+  })
+}
+
+test "a game outlasts the catalog's entries" with scenarios {
+  with_server(() => {
+    (game, sue) = (start_match(), log_in("sue"))
+    for kind in ["figures", "tabletops"] {
+      expect sue.delete("/{kind}/{sue.get("/{kind}").text_at("{kind}.0.id")}").status() == 204
+    }
+
+    expect game.order(game.ann, 1, south_steps_out).status() == 204
+    wait(minute + 5s)
+    expect game.ann.get(game.path).int_at("friends.0.stance.at.x") == 350
+  })
+}
+
 // The next two tests find each route by themselves, starting from these requests. A customer is two
 // players who have games with each other.
 fn set_up_customer(name: Str) -> Customer {
   (catalog, host, guest, spare) = (stock_catalog(), sign_up(name), sign_up("{name}2"), log_in(name))
   _ = guest.post("/games", catalog.challenge(name))
-  path = "/games/{host.post("/games", catalog.challenge("{name}2")).text_at("id")}"
-  _ = guest.post("{path}/accept", catalog.acceptance())
-  wait(minute + 5s)
-  _ = Match { ann: host, bo: guest, path }.order(host, 2, `[{"move":{"x":330,"y":50}}]`)
+  finished = catalog.start(host, guest, "{name}2", turn_seconds: 10)
+  wait(15s)
+  _ = guest.post("{finished.path}/resign", "")
+  in_play = catalog.start(host, guest, "{name}2", turn_seconds: 3_600)
+  _ = in_play.order(host, 1, south_steps_out)
   Customer {
     people: [host, guest],
     staff: [log_in("sue")],

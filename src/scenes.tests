@@ -47,12 +47,21 @@ pub fn Catalog.acceptance(self, x: Int = 250) -> Text { "\{{@squad(x, 350)}}" }
 pub data Match { ann: TestClient, bo: TestClient, path: Text }
 
 // Neither scout can see the other.
-pub fn start_match(turn_seconds: Int = 60) -> Match {
-  (catalog, ann, bo) = (stock_catalog(), sign_up("ann"), sign_up("bo"))
-  challenge = ann.post("/games", catalog.challenge("bo", turn_seconds: turn_seconds))
+pub fn Catalog.start(
+  self,
+  ann: TestClient,
+  bo: TestClient,
+  bo_name: Str,
+  turn_seconds: Int,
+) -> Match {
+  challenge = ann.post("/games", @challenge(bo_name, turn_seconds: turn_seconds))
   path = "/games/{challenge.text_at("id")}"
-  expect bo.post("{path}/accept", catalog.acceptance()).status() == 200
+  expect bo.post("{path}/accept", @acceptance()).status() == 200
   Match { ann, bo, path }
+}
+
+pub fn start_match(turn_seconds: Int = 60) -> Match {
+  stock_catalog().start(sign_up("ann"), sign_up("bo"), "bo", turn_seconds)
 }
 
 // Gives the player's one figure these orders, which are a JSON list.

@@ -50,6 +50,10 @@ pub type State {
 
 pub State is store.Tables
 
+pub fn State.has_seats_at(self, id: Str, game: Game) -> Bool {
+  Side.all.any(side => @seats.has((game.players.of(side), id)))
+}
+
 pub const database = saved_state.Database<State>.new()
 
 pub State is saved_state.Stored {
@@ -105,6 +109,23 @@ pub State is saved_state.Stored {
     })
 
     tx.guard_rule("a replay is written once, for its own player", replays_stand)
+
+    results_stand = games.all_changes(before.games, (id, old_game, game) => match (old_game, game) {
+      (some(earlier), some(later)) => earlier.outcome() is none or later == earlier
+      (some(earlier), none) => not after.has_seats_at(id, earlier)
+      (none, _) => true
+    })
+
+    tx.guard_rule(
+      "a result is final, and a game is kept while anyone has a seat at it",
+      results_stand,
+    )
+
+    stays_seated = seats.all_changes(
+      before.seats,
+      ((_, id), _, seat) => seat is not none or games.get(id)?.deadline() is none,
+    )
+    tx.guard_rule("a game in play keeps both seats", stays_seated)
 
     // Challenges that they haven't accepted don't count, so nobody else can use up a player's room.
     has_room = seats.count_by(it => it.joined_by, tx.user_id) <= 100

@@ -88,3 +88,23 @@ test "a replay is written once, for its own player" {
   played.replays.put(key, Private("ann", Replay { frames: [frame] }))
   expect not is_allowed(played, "", now, state => state.replays.put(key, Private("ann", blank)))
 }
+
+fn resign(edit state: State, side: Side) { _ = state.games.update("g", game => game.resign(side)) }
+
+test "a result is final, and a game is kept while anyone has a seat at it" {
+  var (finished, now) = (in_play(), Moment.epoch())
+  resign(edit finished, :south)
+  expect not is_allowed(finished, "ann", now, state => {
+    _ = state.games.update("g", game => { game.phase = :challenged })
+  })
+
+  expect not is_allowed(finished, "bo", now, state => state.games.remove("g"))
+  expect is_allowed(finished, "ann", now, state => {
+    state.seats.remove(("ann", "g"))
+    state.games.remove("g")
+  })
+}
+
+test "a game in play keeps both seats" {
+  expect not is_allowed(in_play(), "ann", Moment.epoch(), state => state.seats.remove(("ann", "g")))
+}

@@ -1,0 +1,71 @@
+// Resigning, deleting a game, and what becomes of a deleted account's games.
+import error
+import server/http { Request, Response, SignedIn }
+import server/members
+import server/saved_state { Tx }
+import server/verbs { Verbs }
+import ./access
+import ./game { Game }
+import ./piece { Side }
+import ./state { database, State }
+
+pub fn add_routes(edit router: http.Router<Text>) {
+  router.write("POST /games/:id/resign", resign)
+  router.write("DELETE /games/:id", delete)
+  database.background(
+    edit router,
+    operator => members.clean_up_removed(operator, database, leave_one_game),
+  )
+}
+
+fn resign(caller: SignedIn<Text>, request: Request, id: Str) -> Response {
+  database.write(request, caller, (state, tx) => {
+    var (game, seat) = access.game_and_seat(state, access.writer_for(tx), id)
+    if game.phase is not :playing(_) {
+      fail error.conflict("the game isn't in play", code: "not_playing")
+    }
+
+    game.resign(seat.side)
+    state.games.put(id, game)
+    http.empty(204)
+  })
+}
+
+fn delete(caller: SignedIn<Text>, request: Request, id: Str) -> Response {
+  database.write(request, caller, (state, tx) => {
+    (game, _) = access.game_and_seat(state, access.writer_for(tx), id)
+    if game.phase is :playing(_) { fail error.conflict("resign first", code: "still_playing") }
+
+    give_up_seat(edit state, tx.user_id, id, game)
+    http.empty(204)
+  })
+}
+
+// The library calls this as a removed member, until it returns false.
+fn leave_one_game(edit state: State, edit tx: Tx, _member_id: Str) -> Bool {
+  // A new table won't compile until it's listed here.
+  State { figures: _, tabletops: _, games: _, seats: _, replays: _ } = state
+
+  [(_, id)] = state.seats.all().under(tx.user_id).limit(1).keys() else return false
+  var (game, seat) = access.game_and_seat(state, access.writer_for(tx), id)
+  if game.phase is :playing(_) {
+    game.resign(seat.side)
+    state.games.put(id, game)
+  }
+
+  give_up_seat(edit state, tx.user_id, id, game)
+  true
+}
+
+// A challenge ends for both players. A finished game stays until both have deleted it.
+fn give_up_seat(edit state: State, player: Str, id: Str, game: Game) {
+  require game.phase is not :playing(_)
+
+  for turn in 1..=game.turns_played { state.replays.remove((player, id, turn)) }
+  state.seats.remove((player, id))
+  if game.phase is :challenged {
+    for side in Side.all { state.seats.remove((game.players.of(side), id)) }
+  }
+
+  if not state.has_seats_at(id, game) { state.games.remove(id) }
+}

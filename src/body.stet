@@ -1,5 +1,5 @@
 // A figure where it stands on the tabletop, and the space that it fills there.
-import ./figure { Figure, Radius, Shape, max_cylinders, max_height }
+import ./figure { Elevation, Figure, Radius, Shape }
 import ./geometry { Point, Vector, is_within }
 
 pub type Pose = standing | crouching
@@ -9,8 +9,6 @@ pub type Bearing = Int where 0 <= it < 360
 
 pub data Stance { at: Point, pose: Pose, watch: Bearing }
 pub data Body { figure: Figure, stance: Stance }
-
-pub type Elevation = Int where 0 <= it <= max_cylinders * max_height
 
 // A point in the air, `z` millimetres above `at`.
 pub data Spot { at: Point, z: Elevation }

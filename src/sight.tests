@@ -106,3 +106,11 @@ test "sight over a wall agrees with similar triangles" (
   expect sees(viewer, target, [across(200, wall_height)]) == is_visible
   expect (exposure(viewer, target, [across(200, wall_height)]) > 0) == is_visible
 }
+
+test "the tallest figures see each other past a third, across the largest tabletop" {
+  cylinders = List.filled(figure.max_cylinders, Cylinder { radius: 50, height: figure.max_height })
+  giant = Figure { ..scout(), standing: Shape { cylinders, eye_height: 1_800 } }
+  (viewer, target) = (placed(giant, point(50, 50), watch: 45), placed(giant, point(2_950, 2_950)))
+  scene = Scene([across(200, 300)], [viewer, target, placed(giant, point(1_500, 1_550))])
+  expect 0 < scene.exposure(viewer, target) < 100
+}

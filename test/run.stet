@@ -1,20 +1,163 @@
-// A check of the built server, for what a simulation can't show: real sockets, files and time.
+// Plays the largest games that the limits allow through the built server, and kills it between the
+// orders and the deadline.
 import exec
+import json { Json }
 import settings
+import tasks
 import web
+import /src/figure { Cylinder, Figure, Shape, max_cylinders }
+import /src/geometry { Point, max_coordinate }
+import /src/orders { Order, steps_per_turn }
+import /src/replay { Frame }
+import /src/squad { PieceOrders, max_figures }
+import /src/tabletop { Obstacle, Tabletop, max_obstacles }
+
+const games_at_once = 20
+const password = "a long password"
+
+data Login is Json { name: Text, password: Text }
+data Session is Json { token: Text }
+data Saved is Json { id: Text }
+data Placement is Json { figure: Text, at: Point }
+
+data Challenge is Json {
+  opponent: Text,
+  tabletop: Text,
+  squad: List<Placement>,
+  turn_seconds: Int,
+  turn_limit: Int,
+}
+
+data Acceptance is Json { squad: List<Placement> }
+data Orders is Json { pieces: List<PieceOrders> }
+data Progress is Json { status: Text }
+data Replay is Json { frames: List<Frame> }
 
 // Starts the server, and waits until it says that it's ready.
 fn start() -> exec.Child {
   program = settings.program("PROGRAM") else panic("PROGRAM isn't set")
-  options = exec.Start { output: :pipe, error: :inherit, overrides: exec.any_environment() }
+  options = exec.Start {
+    output: :pipe,
+    error: :inherit,
+    overrides: exec.any_environment(),
+    settings: [
+      exec.EnvVar { name: "SCULPTOR_NAME", value: "sue" },
+      exec.EnvVar { name: "SCULPTOR_PASSWORD", value: "a long password" },
+    ],
+  }
+
   :started(server) = exec.start(program, options) else panic("the server didn't start")
   if Exec.stream(server, :output)?.next() is none { panic("the server didn't start") }
   server
 }
 
-fn main() {
+fn client_for(name: Str) -> web.Client {
   url = settings.url("URL") else panic("URL isn't set")
+  var api = web.Client { site: web.site(url) }
+  login = json.encode(Login { name, password })
+  session = if name == "sue" {
+    api.post_json<Session>("/login", login)
+  } else {
+    api.post_json<Session>("/join", login)
+  }
+
+  api.auth = web.bearer_from_secret(copy session.token, url)
+  api
+}
+
+fn largest_figure() -> Figure {
+  shape = Shape {
+    cylinders: List.filled(max_cylinders, Cylinder { radius: 50, height: 300 }),
+    eye_height: 1_800,
+  }
+
+  Figure { name: "Giant", allowance: 600, range: 5_000, standing: shape, crouching: shape }
+}
+
+// Every sight line crosses every obstacle, and none of them hides anything.
+fn largest_tabletop() -> Tabletop {
+  obstacles = List.filled_by(max_obstacles, index => Obstacle {
+    kind: :wall,
+    from: Point { x: 0, y: 1_400 + index },
+    to: Point { x: max_coordinate, y: 1_400 + index },
+    height: 1,
+  })
+
+  Tabletop {
+    name: "Furrows",
+    width: max_coordinate,
+    depth: max_coordinate,
+    home_depth: 200,
+    obstacles,
+  }
+}
+
+fn place(piece: Int, y: Int) -> Point { Point { x: 500 + 400 * piece, y } }
+
+fn squad_at(y: Int, figure: Str) -> List<Placement> {
+  List.filled_by(max_figures, piece => Placement { figure, at: place(piece, y) })
+}
+
+// An order for every step, which together use the whole allowance.
+fn march(player: web.Client, game: Str, from_y: Int, stride: Int) {
+  pieces = List.filled_by(max_figures, piece => PieceOrders {
+    piece,
+    orders: List.filled_by(
+      steps_per_turn,
+      step => Order.move(place(piece, from_y + stride * (step + 1))),
+    ),
+  })
+
+  body = json.encode(Orders { pieces })
+  _ = player.request("/games/{game}/turns/1/orders", web.Request {
+    method: "PUT",
+    body: :json(body),
+  })
+}
+
+fn main() {
   var server = start()
-  _ = web.Client { site: web.site(url) }.request("/healthz", web.Request {})
+  (sue, ann, bo) = (client_for("sue"), client_for("ann"), client_for("bo"))
+  figure = sue.post_json<Saved>("/figures", json.encode(largest_figure())).id
+  tabletop = sue.post_json<Saved>("/tabletops", json.encode(largest_tabletop())).id
+
+  var games = List<Text>()
+  for _ in 0..games_at_once {
+    challenge = Challenge {
+      opponent: "bo",
+      tabletop,
+      squad: squad_at(100, figure),
+      turn_seconds: 10,
+      turn_limit: 1,
+    }
+
+    game = ann.post_json<Saved>("/games", json.encode(challenge)).id
+    _ = bo.post_json<Saved>("/games/{game}/accept", json.encode(Acceptance {
+      squad: squad_at(2_900, figure),
+    }))
+
+    march(ann, game, 100, stride: 10)
+    march(bo, game, 2_900, stride: -10)
+    games.push(game)
+  }
+
+  _ = exec.stop(server, :kill, 0s)
+  server = start()
+  give_up = Clock.monotonic() + 50s
+  for game in games {
+    while ann.get_json<Progress>("/games/{game}").status != "over" {
+      if Clock.monotonic() > give_up { panic("a turn wasn't played") }
+      _ = tasks.sleep(200ms)
+    }
+
+    // Each figure hits its opposite number at steps 8, 31 and 54.
+    frames = bo.get_json<Replay>("/games/{game}/turns/1/replay").frames
+    if frames.size != 54
+        or frames[53].enemies.map(enemy => (enemy.stance.at.y, enemy.hits))
+          != List.filled(max_figures, (640, 3)) {
+      panic("the turn wasn't played as it was ordered")
+    }
+  }
+
   if exec.stop(server, :term, 10s) is not :exited(0) { panic("the server didn't stop cleanly") }
 }

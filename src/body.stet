@@ -42,6 +42,12 @@ pub fn Body.eyes(self) -> Spot { Spot { at: @stance.at, z: @shape().eye_height }
 
 // They're listed from the ground up.
 pub fn Body.solids(self) -> List<Solid> {
+  claim every spot: Spot {
+    if @holds(spot) {
+      any solid in result { solid.holds(spot) }
+    }
+  }
+
   claim every solid in result { solid.center == @stance.at }
   claim every solid in result {
     every spot: Spot {

@@ -77,6 +77,11 @@ spec fn is_fair_sighting(
 }
 
 fn scene_of(pieces: [Piece], obstacles: [Obstacle]) -> Scene {
+  claim result.obstacles == obstacles
+  claim every piece in pieces {
+    every solid in piece.body.solids() { result.solids.has(solid) }
+  }
+
   Scene(obstacles, pieces.map(piece => piece.body))
 }
 

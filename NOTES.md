@@ -19,3 +19,26 @@ SPEC.md is a short brief. These are the choices that its owner is likeliest to w
 4. Throws made at the same instant all count, whoever submitted first.
 5. My opponent never learns my orders, or where my figures are, beyond what their figures saw.
 6. A turn is played once, at its deadline, with the last orders that I was told were saved.
+
+## Other rules
+- A path is measured leg by leg, each rounded up to a millimetre. A figure's place at each step is
+  rounded to whole millimetres, toward the start of the leg, and walls are tested on those places.
+- Figures never touch. One that would touch another waits, and its later orders wait too. Neither has
+  priority, so two that meet head on both stop. What isn't done when the turn ends is dropped.
+- A sight line that grazes an edge is blocked.
+- Sight is tried to 96 spots on each cylinder: 24 around it, at 4 heights from its top down. A sliver
+  that shows between those spots, as through a narrow slit, goes unseen, and draws no throw.
+- A figure throws at a target that it would hit if there is one, then at the nearest, and then at the
+  first in the other squad. It throws even if it can only miss.
+- Aim is lost when no enemy is in sight and in range. Aim and packing carry over to the next turn.
+- A figure that's put out still sees and throws at that step, and then leaves the tabletop. A turn
+  ends at the step when a side has nobody left.
+- A player learns of every snowball thrown at their figures, but not who threw it unless the thrower
+  is in sight. They also learn that a figure was blocked, even by one that it can't see.
+- Both players know the score and which figures are in each squad. The opponent sees the challenger's
+  figures before choosing, but not where they stand.
+- A deadline counts from when the turn before was played, so an outage of the server costs no turns.
+- A challenge never expires, and counts only toward the challenger's 100 games.
+- Catalog entries aren't edited: the sculptor adds a new one and withdraws the old. A game keeps the
+  figures and the tabletop that it was given.
+- Deleting an account resigns its games and ends its challenges. Opponents keep their own replays.

@@ -4,7 +4,6 @@ import tasks
 import server/access_test { Customer }
 import server/request_search
 import server/scenarios { anonymous, day, kill, minute, start, wait }
-import server/scenarios_disk { disk_store_rows }
 import server/two_worlds
 import ./samples { scout }
 import ./scenes { Match, is_refused, log_in, sign_up, start_match, stock_catalog, walled_garden }
@@ -324,8 +323,7 @@ test "when both resign at once, the first loses" with scenarios {
   })
 }
 
-test "deleting an account resigns its games, and nothing is left once both have gone"
-    with scenarios {
+test "deleting an account resigns its games and ends its challenges" with scenarios {
   with_server(() => {
     game = start_match()
     _ = game.bo.post("/games", stock_catalog().challenge("ann"))
@@ -335,12 +333,6 @@ test "deleting an account resigns its games, and nothing is left once both have 
     games = game.bo.get("/games")
     expect games.int_at("games.size") == 1 and games.text_at("games.0.outcome.winner") == "north"
     expect not games.contains(`"ann"`) and game.replay(game.bo, 1).status() == 200
-
-    tables = ["games", "seats", "replays"]
-    for name in tables { expect disk_store_rows(name).size == 1 }
-    expect game.bo.delete("/me").status() == 204
-    wait(10s)
-    for name in tables { expect disk_store_rows(name).is_empty() }
   })
 }
 

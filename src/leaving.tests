@@ -1,0 +1,42 @@
+import server/private_rows { Private }
+import ./piece { BySide }
+import ./samples { garden, scout }
+import ./state { Replay, Seat }
+
+fn after_one_turn() -> State {
+  var state = State {}
+  game = Game {
+    players: BySide { south: "ann", north: "bo" },
+    tabletop: garden([]),
+    figures: BySide { south: [scout()], north: [scout()] },
+    turn_seconds: 60,
+    turn_limit: 2,
+    phase: :playing(Moment.epoch() + 120s),
+    turns_played: 1,
+  }
+
+  state.games.put("g", game)
+  for side in Side.all {
+    player = game.players.of(side)
+    state.seats.put((player, "g"), Private(player, Seat { side, has_joined: true }))
+    state.replays.put((player, "g", 1), Private(player, Replay { frames: [] }))
+  }
+
+  state
+}
+
+fn remove_member(edit state: State, id: Str) {
+  var tx = saved_state.fake_tx(id, Moment.epoch())
+  expect leave_one_game(edit state, edit tx, id)
+  expect not leave_one_game(edit state, edit tx, id)
+}
+
+test "a removed member's rows are deleted, and nothing is left once both have gone" {
+  var state = after_one_turn()
+  remove_member(edit state, "ann")
+  expect state.games.has("g") and state.seats.all().keys() == [("bo", "g")]
+  expect state.replays.all().keys() == [("bo", "g", 1)]
+
+  remove_member(edit state, "bo")
+  expect state.games.size() == 0 and state.seats.size() == 0 and state.replays.size() == 0
+}

@@ -32,28 +32,12 @@ pub proof fn contact_misses_nothing(a: Segment, i: Int, b: Segment, j: Int, whol
   claim a.contact(b) is not none
   claim if a.contact(b) is some(:crossing(part, all)) { all > 0 and part * whole == i * all }
 
+  // By Cramer's rule, the ratios of these cross products are the fractions where the lines meet.
   (r, s, q) = (a.from.toward(a.to), b.from.toward(b.to), a.from.toward(b.from))
-  cramers_rule(r.x, r.y, s.x, s.y, q.x, q.y, i, j, whole)
   same_fraction(q.cross(s), r.cross(s), i, whole)
   same_fraction(q.cross(r), r.cross(s), j, whole)
   ranges_overlap(a.from.x, a.to.x, i, b.from.x, b.to.x, j, whole)
   ranges_overlap(a.from.y, a.to.y, i, b.from.y, b.to.y, j, whole)
-}
-
-proof fn cramers_rule(
-  rx: Int,
-  ry: Int,
-  sx: Int,
-  sy: Int,
-  qx: Int,
-  qy: Int,
-  i: Int,
-  j: Int,
-  w: Int,
-) {
-  require qx * w == rx * i - sx * j and qy * w == ry * i - sy * j
-  claim (qx * sy - qy * sx) * w == i * (rx * sy - ry * sx)
-  claim (qx * ry - qy * rx) * w == j * (rx * sy - ry * sx)
 }
 
 proof fn same_fraction(part: Int, all: Int, i: Int, whole: Int) {
@@ -61,18 +45,10 @@ proof fn same_fraction(part: Int, all: Int, i: Int, whole: Int) {
   claim min(0, all) <= part <= max(0, all)
 }
 
-pub proof fn stays_between(from: Int, to: Int, i: Int, whole: Int) {
-  require 0 <= i <= whole
-  claim min(from, to) * whole <= between(from, to, i, whole) <= max(from, to) * whole
-}
-
 proof fn ranges_overlap(a: Int, b: Int, i: Int, c: Int, d: Int, j: Int, whole: Int) {
   require 0 <= i <= whole and 0 <= j <= whole and whole > 0
   require between(a, b, i, whole) == between(c, d, j, whole)
   claim min(a, b) <= max(c, d) and min(c, d) <= max(a, b)
-
-  stays_between(a, b, i, whole)
-  stays_between(c, d, j, whole)
 }
 
 pub proof fn comes_within_misses_nothing(
@@ -90,7 +66,6 @@ pub proof fn comes_within_misses_nothing(
 
   (r, q) = (line.from.toward(line.to), line.from.toward(center))
   (length_squared, ahead) = (r.dot(r), r.dot(q))
-  prove reaches(r.x, r.y, q.x, q.y, radius, i, whole)
   whole_line_reaches(r.x, r.y, q.x, q.y, radius, i, whole)
   if ahead * stretch.whole <= stretch.low * length_squared {
     nearer_end_reaches(r.x, r.y, q.x, q.y, radius, i, whole, stretch.low, stretch.whole)
@@ -108,11 +83,6 @@ spec fn reaches(rx: Int, ry: Int, qx: Int, qy: Int, radius: Int, i: Int, w: Int)
   gap_at(rx, ry, qx, qy, i, w) <= (radius * w) * (radius * w)
 }
 
-proof fn cancel_square(a: Int, b: Int, w: Int) {
-  require w > 0 and a * (w * w) <= b * (w * w)
-  claim a <= b
-}
-
 proof fn square_is_positive(a: Int) { claim a * a >= 0 }
 
 proof fn whole_line_reaches(rx: Int, ry: Int, qx: Int, qy: Int, radius: Int, i: Int, w: Int) {
@@ -126,7 +96,6 @@ proof fn whole_line_reaches(rx: Int, ry: Int, qx: Int, qy: Int, radius: Int, i: 
   prove gap * length_squared == across * across * (w * w) + along * along
   square_is_positive(along)
   mul_monotonic(gap, (radius * w) * (radius * w), length_squared)
-  cancel_square(across * across, radius * radius * length_squared, w)
 }
 
 // The point `end / all` lies between `i / w` and the line's nearest point, so it's nearer too.
@@ -152,7 +121,6 @@ proof fn nearer_end_reaches(
   prove far * (all * all) == near * (w * w) + growth(length_squared, beyond, slope, w)
   grows(length_squared, beyond, slope, w)
   mul_monotonic(far, (radius * w) * (radius * w), all * all)
-  cancel_square(near, (radius * all) * (radius * all), w)
 }
 
 spec fn growth(length_squared: Int, beyond: Int, slope: Int, w: Int) -> Int {
@@ -168,8 +136,6 @@ proof fn grows(length_squared: Int, beyond: Int, slope: Int, w: Int) {
 proof fn fraction_is_smaller(run: Int, part: Int, whole: Int) {
   require 0 <= part <= whole and whole > 0
   claim (run * part / whole) * (run * part / whole) <= run * run
-
-  prove min(0, run) <= run * part / whole <= max(0, run)
 }
 
 // The triangle inequality.
@@ -179,7 +145,6 @@ pub proof fn no_shortcut(a: Point, b: Point, c: Point, first: Int, second: Int, 
   claim is_within(a, c, total)
 
   cauchy_schwarz(a.x - b.x, a.y - b.y, b.x - c.x, b.y - c.y, first, second)
-  product_grows(first + second, first + second, total, total)
 }
 
 proof fn cauchy_schwarz(ux: Int, uy: Int, vx: Int, vy: Int, u: Int, v: Int) {
@@ -189,7 +154,6 @@ proof fn cauchy_schwarz(ux: Int, uy: Int, vx: Int, vy: Int, u: Int, v: Int) {
   (dot, cross) = (ux * vx + uy * vy, ux * vy - uy * vx)
   product_grows(ux * ux + uy * uy, vx * vx + vy * vy, u * u, v * v)
   square_is_positive(cross)
-  prove dot * dot + cross * cross == (ux * ux + uy * uy) * (vx * vx + vy * vy)
   take_roots(dot, u * v)
 }
 

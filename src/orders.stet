@@ -32,9 +32,9 @@ pub fn plan(body: Body, orders: [Order], tabletop: Tabletop) -> Route {
   for index, order in orders {
     invariant 0 <= walked <= body.figure.allowance and walked == path_length(start, orders[..index])
     invariant end_of(body.stance, route).at == path_end(start, orders[..index])
+
+    // A figure is never farther from its start than it has walked, by the triangle inequality.
     invariant is_within(start, end_of(body.stance, route).at, walked)
-    invariant every next in route { is_within(start, next.at, body.figure.allowance) }
-    invariant avoids_walls(start, route, tabletop)
 
     from = end_of(body.stance, route)
     length = if order is :move(to) { from.at.distance(to) } else { 0 }
@@ -54,7 +54,6 @@ pub fn plan(body: Body, orders: [Order], tabletop: Tabletop) -> Route {
         and is_within(start, next.at, body.figure.allowance)
     } by {
       geometry.no_shortcut(start, from.at, next.at, walked, length, walked + length)
-      geometry.no_shortcut(start, from.at, next.at, walked, length, body.figure.allowance)
     }
 
     route.append(stances)

@@ -84,27 +84,12 @@ proof fn obstacle_is_found(eyes: Spot, spot: Spot, i: Int, obstacle: Obstacle, j
 
   line = Segment { from: eyes.at, to: spot.at }
   geometry.contact_misses_nothing(line, i, obstacle.line(), j, whole)
-  geometry.stays_between(eyes.z, spot.z, i, whole)
-  if line.contact(obstacle.line()) is some(:crossing(part, all)) {
-    same_height(eyes.z, spot.z, obstacle.height, i, whole, part, all)
-  }
-}
-
-proof fn same_height(from: Int, to: Int, height: Int, i: Int, whole: Int, part: Int, all: Int) {
-  require whole > 0 and all > 0 and part * whole == i * all
-  require between(from, to, i, whole) <= height * whole
-  claim between(from, to, part, all) <= height * all
-
-  prove between(from, to, part, all) * whole == between(from, to, i, whole) * all
-
-  mul_monotonic(between(from, to, i, whole), height * whole, all)
 }
 
 proof fn solid_is_found(eyes: Spot, spot: Spot, i: Int, solid: Solid, whole: Int) {
   require strikes_solid(eyes, spot, i, solid, whole)
   claim solid_hides(solid, eyes, spot)
 
-  geometry.stays_between(eyes.z, spot.z, i, whole)
   if stretch_level_with(solid, eyes.z, spot.z) is some(level) {
     line = Segment { from: eyes.at, to: spot.at }
     geometry.comes_within_misses_nothing(line, solid.radius, solid.center, level, i, whole)

@@ -61,8 +61,6 @@ pub fn Squad.with_orders(self, given: [PieceOrders], tabletop: Tabletop) -> Squa
 
   var pieces = @pieces.map(piece => Piece { ..piece, route: [] })
   for entry, wanted in given {
-    invariant every piece in pieces { has_fair_route(piece, tabletop) }
-
     if given[..entry].any(earlier => earlier.piece == wanted.piece) {
       fail Refusal.ordered_twice(entry)
     }

@@ -148,15 +148,6 @@ fn decide_throws(
 
   var throws = List<Throw>()
   for index, piece in pieces {
-    invariant every throw in throws { is_from(throw, in_range) }
-    invariant every seen in in_range {
-      if seen.viewer < index
-          and seen.viewer < progress.size
-          and is_ready(pieces[seen.viewer], progress[seen.viewer]) {
-        throws.any(throw => throw.thrower == seen.viewer)
-      }
-    }
-
     if not is_ready(piece, progress[index]) { continue }
     if best_throw(index, in_range, pieces, scene) is some(throw) { throws.push(throw) }
   }

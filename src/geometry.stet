@@ -19,6 +19,16 @@ pub data Stretch { low: Int, high: Int, whole: Int }
 
 pub const end_to_end = Stretch { low: 0, high: 1, whole: 1 }
 
+// Returns the part of the way from one number to the other that's between `least` and `most`.
+pub fn stretch_between(least: Int, most: Int, from: Int, to: Int) -> Stretch? {
+  if max(from, to) < least or min(from, to) > most { return none }
+  if from == to { return end_to_end }
+
+  (low, high) = if from < to { (least - from, most - from) } else { (from - most, from - least) }
+  whole = (to - from).abs()
+  Stretch { low: max(low, 0), high: min(high, whole), whole }
+}
+
 pub fn Vector.dot(self, other: Vector) -> Int { @x * other.x + @y * other.y }
 
 fn Vector.cross(self, other: Vector) -> Int { @x * other.y - @y * other.x }
@@ -53,8 +63,8 @@ pub fn Segment.point_at(self, part: Int, whole: Int) -> Point {
 }
 
 // Two segments either cross at one point, which is `part / whole` of the way along the first, or
-// overlap on one line.
-pub type Contact = crossing(part: Int, whole: Int) | overlap
+// lie on one line and share a stretch of the first.
+pub type Contact = crossing(part: Int, whole: Int) | overlap(Stretch)
 
 pub fn Segment.contact(self, other: Segment) -> Contact? {
   (run, other_run) = (@from.toward(@to), other.from.toward(other.to))
@@ -65,10 +75,20 @@ pub fn Segment.contact(self, other: Segment) -> Contact? {
   } else if whole < 0 {
     if whole <= part <= 0 and whole <= other_part <= 0 { return :crossing(-part, -whole) }
   } else if part == 0 and other_part == 0 and @shares_bounds(other) {
-    return :overlap
+    return :overlap(try @stretch_beside(other))
   }
 
   none
+}
+
+// The two are on one line, so it's enough to compare a coordinate that changes along it.
+fn Segment.stretch_beside(self, other: Segment) -> Stretch? {
+  Segment { from, to } = other
+  if @from.x != @to.x or from.x != to.x {
+    stretch_between(min(from.x, to.x), max(from.x, to.x), @from.x, @to.x)
+  } else {
+    stretch_between(min(from.y, to.y), max(from.y, to.y), @from.y, @to.y)
+  }
 }
 
 fn Segment.shares_bounds(self, other: Segment) -> Bool {

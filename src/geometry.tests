@@ -13,9 +13,12 @@ test "segments cross, touch, overlap or miss" {
   expect line(0, 5, 8, 5).contact(line(2, 0, 2, 10)) == :crossing(20, 80)
   expect line(0, 5, 8, 5).contact(line(8, 5, 8, 10)) == :crossing(40, 40)
   expect line(0, 5, 8, 5).contact(line(9, 0, 9, 10)) is none
-  expect line(0, 0, 4, 4).contact(line(4, 4, 9, 9)) == :overlap
+  expect line(0, 0, 4, 4).contact(line(4, 4, 9, 9))
+    == :overlap(Stretch { low: 4, high: 4, whole: 4 })
+  expect line(2, 9, 2, 1).contact(line(2, 3, 2, 8))
+    == :overlap(Stretch { low: 1, high: 6, whole: 8 })
   expect line(0, 0, 4, 4).contact(line(5, 5, 9, 9)) is none
-  expect line(3, 3, 3, 3).contact(line(0, 0, 9, 9)) == :overlap
+  expect line(3, 3, 3, 3).contact(line(0, 0, 9, 9)) == :overlap(end_to_end)
 }
 
 test "only the given stretch counts as coming near" {

@@ -27,10 +27,15 @@ pub spec fn in_circle_at(line: Segment, i: Int, whole: Int, center: Point, radiu
   x * x + y * y <= (radius * whole) * (radius * whole)
 }
 
+pub spec fn Stretch.holds(self, i: Int, whole: Int) -> Bool {
+  @low * whole <= i * @whole <= @high * whole
+}
+
 pub proof fn contact_misses_nothing(a: Segment, i: Int, b: Segment, j: Int, whole: Int) {
   require meet_at(a, i, b, j, whole)
   claim a.contact(b) is not none
   claim if a.contact(b) is some(:crossing(part, all)) { all > 0 and part * whole == i * all }
+  claim if a.contact(b) is some(:overlap(shared)) { shared.holds(i, whole) }
 
   // By Cramer's rule, the ratios of these cross products are the fractions where the lines meet.
   (r, s, q) = (a.from.toward(a.to), b.from.toward(b.to), a.from.toward(b.from))
@@ -38,6 +43,21 @@ pub proof fn contact_misses_nothing(a: Segment, i: Int, b: Segment, j: Int, whol
   same_fraction(q.cross(r), r.cross(s), j, whole)
   ranges_overlap(a.from.x, a.to.x, i, b.from.x, b.to.x, j, whole)
   ranges_overlap(a.from.y, a.to.y, i, b.from.y, b.to.y, j, whole)
+  stretch_misses_nothing(min(b.from.x, b.to.x), max(b.from.x, b.to.x), a.from.x, a.to.x, i, whole)
+  stretch_misses_nothing(min(b.from.y, b.to.y), max(b.from.y, b.to.y), a.from.y, a.to.y, i, whole)
+}
+
+pub proof fn stretch_misses_nothing(
+  least: Coordinate,
+  most: Coordinate,
+  from: Coordinate,
+  to: Coordinate,
+  i: Int,
+  whole: Int,
+) {
+  require 0 <= i <= whole and whole > 0
+  require least * whole <= between(from, to, i, whole) <= most * whole
+  claim stretch_between(least, most, from, to) is some(stretch) and stretch.holds(i, whole)
 }
 
 proof fn same_fraction(part: Int, all: Int, i: Int, whole: Int) {
@@ -49,6 +69,7 @@ proof fn ranges_overlap(a: Int, b: Int, i: Int, c: Int, d: Int, j: Int, whole: I
   require 0 <= i <= whole and 0 <= j <= whole and whole > 0
   require between(a, b, i, whole) == between(c, d, j, whole)
   claim min(a, b) <= max(c, d) and min(c, d) <= max(a, b)
+  claim min(c, d) * whole <= between(a, b, i, whole) <= max(c, d) * whole
 }
 
 pub proof fn comes_within_misses_nothing(
@@ -60,7 +81,7 @@ pub proof fn comes_within_misses_nothing(
   whole: Int,
 ) {
   require 0 <= radius <= max_coordinate and whole > 0
-  require stretch.low * whole <= i * stretch.whole <= stretch.high * whole
+  require stretch.holds(i, whole)
   require in_circle_at(line, i, whole, center, radius)
   claim line.comes_within(radius, center, stretch)
 

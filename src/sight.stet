@@ -3,7 +3,7 @@
 part sight_proofs
 
 import ./body { Bearing, Body, Solid, Spot, heading, unit }
-import ./geometry { Point, Segment, Stretch, between, end_to_end, in_circle_at, meet_at }
+import ./geometry { Point, Segment, Stretch, between, in_circle_at, meet_at, stretch_between }
 import ./tabletop { Obstacle }
 
 // Everything on the tabletop at one instant.
@@ -115,29 +115,23 @@ fn is_in_view(from: Point, watch: Bearing, to: Point) -> Bool {
 
 fn obstacle_hides(obstacle: Obstacle, eyes: Spot, spot: Spot) -> Bool {
   match Segment { from: eyes.at, to: spot.at }.contact(obstacle.line()) {
-    some(:crossing(part, whole)) =>
-      eyes.z * whole + (spot.z - eyes.z) * part <= obstacle.height * whole
-    some(:overlap) => min(eyes.z, spot.z) <= obstacle.height
+    some(:crossing(part, whole)) => dips_to(obstacle.height, eyes, spot, part, whole)
+    some(:overlap(shared)) =>
+      dips_to(obstacle.height, eyes, spot, lower_end(shared, eyes, spot), shared.whole)
     none => false
   }
 }
 
-fn solid_hides(solid: Solid, eyes: Spot, spot: Spot) -> Bool {
-  level = stretch_level_with(solid, eyes.z, spot.z) else return false
-  Segment { from: eyes.at, to: spot.at }.comes_within(solid.radius, solid.center, level)
+// Returns whether the sight line is at or below this height, `part / whole` of the way along.
+fn dips_to(height: Int, eyes: Spot, spot: Spot, part: Int, whole: Int) -> Bool {
+  eyes.z * whole + (spot.z - eyes.z) * part <= height * whole
 }
 
-// Returns the part of a line between these two heights that's neither above nor below the solid.
-fn stretch_level_with(solid: Solid, from: Int, to: Int) -> Stretch? {
-  if max(from, to) < solid.bottom or min(from, to) > solid.top { return none }
-  if from == to { return end_to_end }
+fn lower_end(stretch: Stretch, eyes: Spot, spot: Spot) -> Int {
+  if eyes.z <= spot.z { stretch.low } else { stretch.high }
+}
 
-  (low, high) = if from < to {
-    (solid.bottom - from, solid.top - from)
-  } else {
-    (from - solid.top, from - solid.bottom)
-  }
-
-  whole = (to - from).abs()
-  Stretch { low: max(low, 0), high: min(high, whole), whole }
+fn solid_hides(solid: Solid, eyes: Spot, spot: Spot) -> Bool {
+  level = stretch_between(solid.bottom, solid.top, eyes.z, spot.z) else return false
+  Segment { from: eyes.at, to: spot.at }.comes_within(solid.radius, solid.center, level)
 }

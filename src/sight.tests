@@ -67,6 +67,12 @@ test "nothing shows through the joint of two walls" {
   ])
 }
 
+test "a wall that's seen end on only blocks the lines that dip to it" {
+  (viewer, target) = (placed(post(5, 80), point(300, 100)), placed(post(2, 10), point(300, 300)))
+  expect exposure(viewer, target, [wall(point(300, 120), point(300, 140), 20)]) == 100
+  expect exposure(viewer, target, [wall(point(300, 120), point(300, 290), 20)]) == 75
+}
+
 test "a figure sees 60 degrees to either side" {
   for watch in [0, 60, 300] {
     expect sees(placed(scout(), point(300, 100), watch: watch), quarry())

@@ -84,13 +84,24 @@ proof fn obstacle_is_found(eyes: Spot, spot: Spot, i: Int, obstacle: Obstacle, j
 
   line = Segment { from: eyes.at, to: spot.at }
   geometry.contact_misses_nothing(line, i, obstacle.line(), j, whole)
+  if line.contact(obstacle.line()) is some(:overlap(shared)) {
+    end = lower_end(shared, eyes, spot)
+    lower_still(spot.z - eyes.z, obstacle.height - eyes.z, i, whole, end, shared.whole)
+  }
+}
+
+// A line that's under a limit at `i / whole` is under it farther downhill too, at `end / all`.
+proof fn lower_still(rise: Int, limit: Int, i: Int, whole: Int, end: Int, all: Int) {
+  require whole > 0 and all > 0 and rise * i <= limit * whole
+  require if rise >= 0 { end * whole <= i * all } else { end * whole >= i * all }
+  claim rise * end <= limit * all
 }
 
 proof fn solid_is_found(eyes: Spot, spot: Spot, i: Int, solid: Solid, whole: Int) {
   require strikes_solid(eyes, spot, i, solid, whole)
   claim solid_hides(solid, eyes, spot)
 
-  if stretch_level_with(solid, eyes.z, spot.z) is some(level) {
+  if stretch_between(solid.bottom, solid.top, eyes.z, spot.z) is some(level) {
     line = Segment { from: eyes.at, to: spot.at }
     geometry.comes_within_misses_nothing(line, solid.radius, solid.center, level, i, whole)
   }

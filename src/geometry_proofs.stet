@@ -1,5 +1,6 @@
 // What it means for lines to meet, in the terms that other modules' claims use, and proofs that the
-// tests in geometry.stet miss no meeting. A point on a segment is any fraction of the way along it.
+// tests in geometry.stet miss no meeting and make none up. A point on a segment is any fraction of
+// the way along it.
 part of geometry
 
 pub spec fn is_within(a: Point, b: Point, length: Int) -> Bool {
@@ -70,6 +71,99 @@ proof fn ranges_overlap(a: Int, b: Int, i: Int, c: Int, d: Int, j: Int, whole: I
   require between(a, b, i, whole) == between(c, d, j, whole)
   claim min(a, b) <= max(c, d) and min(c, d) <= max(a, b)
   claim min(c, d) * whole <= between(a, b, i, whole) <= max(c, d) * whole
+}
+
+pub proof fn crossing_is_real(a: Segment, b: Segment, part: Int, whole: Int) {
+  require a.contact(b) is some(:crossing(i, all)) and i == part and all == whole
+  claim any j in 0..=whole { meet_at(a, part, b, j, whole) }
+
+  prove meet_at(a, part, b, a.from.toward(b.from).cross(a.from.toward(a.to)).abs(), whole)
+}
+
+pub proof fn overlap_is_real(a: Segment, b: Segment, shared: Stretch, part: Int) {
+  require b.from != b.to and a.contact(b) == :overlap(shared) and shared.low <= part <= shared.high
+  claim any scale in 1..=max_coordinate {
+    any j in 0..=shared.whole * scale { meet_at(a, part * scale, b, j, shared.whole * scale) }
+  }
+
+  whole = shared.whole
+  (r, s, q) = (a.from.toward(a.to), b.from.toward(b.to), a.from.toward(b.from))
+  (x, y) = (r.x * part - q.x * whole, r.y * part - q.y * whole)
+  prove r.cross(s) == 0 and q.cross(s) == 0 and a.stretch_beside(b) == shared
+  prove x * s.y == y * s.x
+  if s.x != 0 {
+    stretch_is_real(min(b.from.x, b.to.x), max(b.from.x, b.to.x), a.from.x, a.to.x, part, whole)
+    along_one_line(x, y, s.x, s.y, whole)
+    prove meet_at(a, part * s.x.abs(), b, x.abs(), whole * s.x.abs())
+  } else {
+    prove r.x == 0
+    stretch_is_real(min(b.from.y, b.to.y), max(b.from.y, b.to.y), a.from.y, a.to.y, part, whole)
+    along_one_line(y, x, s.y, s.x, whole)
+    prove meet_at(a, part * s.y.abs(), b, y.abs(), whole * s.y.abs())
+  }
+}
+
+// If (x, y) is parallel to (sx, sy) and x is a fraction of sx, then y is that fraction of sy.
+proof fn along_one_line(x: Int, y: Int, sx: Int, sy: Int, whole: Int) {
+  require sx != 0 and whole > 0 and x * sy == y * sx
+  require min(0, sx) * whole <= x <= max(0, sx) * whole
+  claim x.abs() <= whole * sx.abs()
+  claim x * sx.abs() == sx * x.abs() and y * sx.abs() == sy * x.abs()
+}
+
+pub proof fn stretch_is_real(
+  least: Coordinate,
+  most: Coordinate,
+  from: Coordinate,
+  to: Coordinate,
+  i: Int,
+  whole: Int,
+) {
+  require whole > 0 and least <= most
+  require stretch_between(least, most, from, to) is some(stretch) and stretch.holds(i, whole)
+  claim 0 <= i <= whole and least * whole <= between(from, to, i, whole) <= most * whole
+}
+
+pub proof fn comes_within_is_real(line: Segment, radius: Int, center: Point, stretch: Stretch) {
+  require 0 <= radius <= max_coordinate and line.comes_within(radius, center, stretch)
+  claim any i: Int, whole: Int {
+    whole > 0 and stretch.holds(i, whole) and in_circle_at(line, i, whole, center, radius)
+  }
+
+  (r, q) = (line.from.toward(line.to), line.from.toward(center))
+  (length_squared, ahead) = (r.dot(r), r.dot(q))
+  if stretch.low * length_squared < ahead * stretch.whole < stretch.high * length_squared {
+    nearest_point_reaches(r.x, r.y, q.x, q.y, radius)
+    prove length_squared > 0 and stretch.holds(ahead, length_squared)
+    reaches_circle(line, ahead, length_squared, center, radius)
+  } else {
+    end = if ahead * stretch.whole <= stretch.low * length_squared {
+      stretch.low
+    } else {
+      stretch.high
+    }
+
+    prove stretch.holds(end, stretch.whole)
+    reaches_circle(line, end, stretch.whole, center, radius)
+  }
+}
+
+proof fn reaches_circle(line: Segment, i: Int, whole: Int, center: Point, radius: Int) {
+  spec (r, q) = (line.from.toward(line.to), line.from.toward(center))
+
+  require reaches(r.x, r.y, q.x, q.y, radius, i, whole)
+
+  claim in_circle_at(line, i, whole, center, radius)
+}
+
+proof fn nearest_point_reaches(rx: Int, ry: Int, qx: Int, qy: Int, radius: Int) {
+  require (rx * qy - ry * qx) * (rx * qy - ry * qx) <= radius * radius * (rx * rx + ry * ry)
+  claim reaches(rx, ry, qx, qy, radius, rx * qx + ry * qy, rx * rx + ry * ry)
+
+  (length_squared, across) = (rx * rx + ry * ry, rx * qy - ry * qx)
+  prove gap_at(rx, ry, qx, qy, rx * qx + ry * qy, length_squared)
+    == across * across * length_squared
+  mul_monotonic(across * across, radius * radius * length_squared, length_squared)
 }
 
 pub proof fn comes_within_misses_nothing(

@@ -75,10 +75,14 @@ fn Scene.shows(
   spot: Spot,
   edit suspect: Blocker?,
 ) -> Bool {
-  claim if result {
-    part.holds(spot) and is_in_view(eyes.at, watch, spot.at) and @is_clear(eyes, spot, part.center)
-  }
+  proved require @could_block(suspect, eyes.at, part.center)
+  claim @could_block(suspect, eyes.at, part.center)
+  claim result
+    == (part.holds(spot)
+      and is_in_view(eyes.at, watch, spot.at)
+      and @is_clear(eyes, spot, part.center))
 
+  proof hiding_is_exact(eyes, spot)
   if not is_in_view(eyes.at, watch, spot.at) { return false }
   if suspect is some(:obstacle(obstacle)) and obstacle_hides(obstacle, eyes, spot) { return false }
   if suspect is some(:solid(solid)) and solid_hides(solid, eyes, spot) { return false }
@@ -88,9 +92,10 @@ fn Scene.shows(
 }
 
 fn Scene.blocker(self, eyes: Spot, spot: Spot, target: Point) -> Blocker? {
-  claim if result is none { @is_clear(eyes, spot, target) }
+  claim (result is none) == @is_clear(eyes, spot, target)
+  claim @could_block(result, eyes.at, target)
 
-  proof hiding_misses_nothing(eyes, spot)
+  proof hiding_is_exact(eyes, spot)
   for obstacle in @obstacles {
     if obstacle_hides(obstacle, eyes, spot) { return :obstacle(obstacle) }
   }

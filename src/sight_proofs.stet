@@ -1,5 +1,5 @@
 // What "visible" means, in terms of every point on the sight line, and proofs that the tests in
-// sight.stet overlook nothing that's in the way.
+// sight.stet overlook nothing that's in the way, and are stopped by nothing that isn't.
 part of sight
 
 pub spec fn Scene.is_visible(self, spot: Spot, viewer: Body, target: Body) -> Bool {
@@ -19,6 +19,15 @@ spec fn Scene.is_clear(self, eyes: Spot, spot: Spot, target: Point) -> Bool {
     and every solid in @solids {
       solid.center == eyes.at or solid.center == target or misses_solid(eyes, spot, solid)
     }
+}
+
+// A blocker that's remembered is in this scene, and is no part of the viewer or the target.
+spec fn Scene.could_block(self, blocker: Blocker?, viewer: Point, target: Point) -> Bool {
+  match blocker {
+    some(:obstacle(obstacle)) => @obstacles.has(obstacle)
+    some(:solid(solid)) => @solids.has(solid) and solid.center != viewer and solid.center != target
+    none => true
+  }
 }
 
 spec fn misses_obstacle(eyes: Spot, spot: Spot, obstacle: Obstacle) -> Bool {
@@ -56,13 +65,25 @@ spec fn strikes_solid(eyes: Spot, spot: Spot, i: Int, solid: Solid, whole: Int) 
     and solid.bottom * whole <= between(eyes.z, spot.z, i, whole) <= solid.top * whole
 }
 
-proof fn hiding_misses_nothing(eyes: Spot, spot: Spot) {
+proof fn hiding_is_exact(eyes: Spot, spot: Spot) {
   claim every obstacle: Obstacle {
-    obstacle_hides(obstacle, eyes, spot) or misses_obstacle(eyes, spot, obstacle)
+    obstacle_hides(obstacle, eyes, spot) != misses_obstacle(eyes, spot, obstacle)
   }
 
   claim every solid: Solid {
-    solid_hides(solid, eyes, spot) or misses_solid(eyes, spot, solid)
+    solid_hides(solid, eyes, spot) != misses_solid(eyes, spot, solid)
+  }
+
+  prove every obstacle: Obstacle {
+    if obstacle_hides(obstacle, eyes, spot) { not misses_obstacle(eyes, spot, obstacle) }
+  } by {
+    obstacle_is_struck(eyes, spot, obstacle)
+  }
+
+  prove every solid: Solid {
+    if solid_hides(solid, eyes, spot) { not misses_solid(eyes, spot, solid) }
+  } by {
+    solid_is_struck(eyes, spot, solid)
   }
 
   prove every obstacle: Obstacle, i: Int, j: Int, whole: Int {
@@ -104,5 +125,55 @@ proof fn solid_is_found(eyes: Spot, spot: Spot, i: Int, solid: Solid, whole: Int
   if stretch_between(solid.bottom, solid.top, eyes.z, spot.z) is some(level) {
     line = Segment { from: eyes.at, to: spot.at }
     geometry.comes_within_misses_nothing(line, solid.radius, solid.center, level, i, whole)
+  }
+}
+
+proof fn obstacle_is_struck(eyes: Spot, spot: Spot, obstacle: Obstacle) {
+  require obstacle_hides(obstacle, eyes, spot)
+  claim not misses_obstacle(eyes, spot, obstacle)
+
+  line = Segment { from: eyes.at, to: spot.at }
+  match line.contact(obstacle.line()) {
+    some(:crossing(part, whole)) => {
+      geometry.crossing_is_real(line, obstacle.line(), part, whole)
+      prove any j in 0..=whole { strikes_obstacle(eyes, spot, part, obstacle, j, whole) }
+    }
+    some(:overlap(shared)) => {
+      end = lower_end(shared, eyes, spot)
+      geometry.overlap_is_real(line, obstacle.line(), shared, end)
+      prove every scale in 1..=geometry.max_coordinate {
+        every j in 0..=shared.whole * scale {
+          if meet_at(line, end * scale, obstacle.line(), j, shared.whole * scale) {
+            strikes_obstacle(eyes, spot, end * scale, obstacle, j, shared.whole * scale)
+          }
+        }
+      } by {
+        mul_monotonic(
+          between(eyes.z, spot.z, end, shared.whole),
+          obstacle.height * shared.whole,
+          scale,
+        )
+      }
+    }
+    none => {}
+  }
+}
+
+proof fn solid_is_struck(eyes: Spot, spot: Spot, solid: Solid) {
+  require solid_hides(solid, eyes, spot)
+  claim not misses_solid(eyes, spot, solid)
+
+  if stretch_between(solid.bottom, solid.top, eyes.z, spot.z) is some(level) {
+    line = Segment { from: eyes.at, to: spot.at }
+    geometry.comes_within_is_real(line, solid.radius, solid.center, level)
+    prove every i: Int, whole: Int {
+      if whole > 0
+          and level.holds(i, whole)
+          and in_circle_at(line, i, whole, solid.center, solid.radius) {
+        strikes_solid(eyes, spot, i, solid, whole)
+      }
+    } by {
+      geometry.stretch_is_real(solid.bottom, solid.top, eyes.z, spot.z, i, whole)
+    }
   }
 }

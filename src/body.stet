@@ -20,16 +20,18 @@ pub data Solid { center: Point, radius: Radius, bottom: Elevation, top: Elevatio
 // The length of a `heading`.
 pub const unit = 10_000
 
-const headings: List<Vector> = List.filled_by(360, degrees => {
+pub type Heading = Vector where -unit <= it.x <= unit and -unit <= it.y <= unit
+
+const headings: List<Heading> = List.filled_by(360, degrees => {
   angle = F64(degrees).to_radians()
-  Vector { x: in_units(angle.sin()), y: in_units(angle.cos()) }
+  Heading(Vector { x: in_units(angle.sin()), y: in_units(angle.cos()) })
 })
 
 fn in_units(fraction: F64) -> Int {
   (fraction * F64(unit)).round().to_int() else panic("it's finite")
 }
 
-pub fn heading(bearing: Bearing) -> Vector { headings[bearing] }
+pub fn heading(bearing: Bearing) -> Heading { headings[bearing] }
 
 fn Body.shape(self) -> read Shape {
   match @stance.pose {
@@ -48,6 +50,7 @@ pub fn Body.solids(self) -> List<Solid> {
     }
   }
 
+  claim result.size > 0
   claim every solid in result { solid.center == @stance.at }
   claim every solid in result {
     every spot: Spot {

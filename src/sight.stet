@@ -2,8 +2,10 @@
 // target, and is blocked by any wall, hedge or third figure that it so much as touches.
 part sight_proofs
 
-import ./body { Bearing, Body, Solid, Spot, heading, unit }
-import ./geometry { Point, Segment, Stretch, between, in_circle_at, meet_at, stretch_between }
+import ./body { Bearing, Body, Heading, Solid, Spot, heading, unit }
+import ./geometry {
+  Point, Segment, Stretch, Vector, between, in_circle_at, meet_at, stretch_between,
+}
 import ./tabletop { Obstacle }
 
 // Everything on the tabletop at one instant.
@@ -16,11 +18,21 @@ pub fn Scene.new(obstacles: [Obstacle], bodies: [Body]) -> Scene {
 // Returns a spot on the target that the viewer can see.
 pub fn Scene.glimpse(self, viewer: Body, target: Body) -> Spot? {
   claim if result is some(spot) { @is_visible(spot, viewer, target) }
+  claim (result is none)
+    == every solid in target.solids() { @hides_all(surface(solid), viewer, target) }
 
   eyes = viewer.eyes()
   var suspect: Blocker? = none
-  for solid in reverse target.solids() {
-    for spot in surface(solid) {
+  solids = target.solids()
+  for index, solid in reverse solids {
+    invariant @could_block(suspect, eyes.at, target.stance.at)
+    invariant every above in solids[index..] { @hides_all(surface(above), viewer, target) }
+
+    spots = surface(solid)
+    for tried, spot in spots {
+      invariant @could_block(suspect, eyes.at, target.stance.at)
+      invariant @hides_all(spots[..tried], viewer, target)
+
       if @shows(eyes, viewer.stance.watch, solid, spot, edit suspect) { return spot }
     }
   }
@@ -28,29 +40,95 @@ pub fn Scene.glimpse(self, viewer: Body, target: Body) -> Spot? {
   none
 }
 
-// Returns how much of the target the viewer can see, in percent. Each cylinder counts by the area
-// of its outline.
+// Returns how much of the target the viewer can see, in percent and rounded up. Each cylinder
+// counts by the area of its outline.
 pub fn Scene.exposure(self, viewer: Body, target: Body) -> Int {
-  eyes = viewer.eyes()
+  spec outline = target.solids().sum(solid => outline_of(solid) * 96)
+  spec visible =
+    target.solids().sum(solid => outline_of(solid) * @count_visible(surface(solid), viewer, target))
+  claim (result - 1) * outline < 100 * visible <= result * outline
+  claim 0 <= result <= 100
+
+  // Rounding never turns full cover into some, or some into full.
+  claim (result == 0)
+    == every solid in target.solids() { @hides_all(surface(solid), viewer, target) }
+
   var suspect: Blocker? = none
   var seen = 0, whole = 0
-  for solid in target.solids() {
+  solids = target.solids()
+  for index, solid in solids {
+    invariant @could_block(suspect, viewer.stance.at, target.stance.at) and 0 <= seen <= whole
+    invariant (seen == 0)
+      == every below in 0..index { @count_visible(surface(solids[below]), viewer, target) == 0 }
+    invariant whole == solids[..index].sum(each => outline_of(each) * 96)
+    invariant seen == solids[..index].sum(
+      each => outline_of(each) * @count_visible(surface(each), viewer, target)
+    )
+
     (spots, area) = (surface(solid), solid.radius * (solid.top - solid.bottom))
-    seen += area * spots.count(spot => @shows(eyes, viewer.stance.watch, solid, spot, edit suspect))
+    shown = @count_shown(spots, solid, viewer, target, edit suspect)
+    prove 0 <= area * shown <= area * 96 and (area * shown == 0) == (shown == 0)
+    seen += area * shown
     whole += area * spots.size
   }
 
+  prove solids[..solids.size] == solids
+  prove ((100 * seen).ceil_div(whole) == 0) == (seen == 0)
   (100 * seen).ceil_div(whole)
+}
+
+fn Scene.count_shown(
+  self,
+  spots: [Spot],
+  part: Solid,
+  viewer: Body,
+  target: Body,
+  edit suspect: Blocker?,
+) -> Int {
+  proved require part.center == target.stance.at
+  proved require every spot in spots { part.holds(spot) and target.holds(spot) }
+  proved require @could_block(suspect, viewer.stance.at, target.stance.at)
+  claim @could_block(suspect, viewer.stance.at, target.stance.at)
+  claim result == @count_visible(spots, viewer, target)
+
+  eyes = viewer.eyes()
+  var shown = 0
+  for tried, spot in spots {
+    invariant @could_block(suspect, eyes.at, part.center)
+    invariant shown == spots[..tried].count(each => @is_visible(each, viewer, target))
+
+    is_shown = @shows(eyes, viewer.stance.watch, part, spot, edit suspect)
+    prove is_shown == @is_visible(spot, viewer, target)
+    if is_shown { shown += 1 }
+  }
+
+  shown
 }
 
 const rings = 4
 const degrees_between_spots = 15
 
+// Some headings are rounded up, which could put a spot outside its cylinder. These aren't.
+type Outward = Heading where it.x * it.x + it.y * it.y <= unit * unit
+
+type Ring = List<Outward> where it.size == 360 / degrees_between_spots
+
+const around: Ring = List.filled_by(
+  360 / degrees_between_spots,
+  index => Outward(heading(index * degrees_between_spots)),
+)
+
 // The spots that sight lines are tried to: rings around the cylinder, from its top down.
 fn surface(solid: Solid) -> List<Spot> {
+  claim result.size == 96
+  claim every spot in result { solid.holds(spot) }
+
   var spots = List<Spot>()
-  for bearing in 0..360 by degrees_between_spots {
-    outward = heading(bearing)
+  for index, outward in around {
+    invariant spots.size == index * rings
+    invariant every spot in spots { solid.holds(spot) }
+
+    proof rim_is_inside(outward, solid.radius)
     at = Point {
       x: solid.center.x + outward.x * solid.radius / unit,
       y: solid.center.y + outward.y * solid.radius / unit,

@@ -120,3 +120,34 @@ test "the tallest figures see each other past a third, across the largest tablet
   scene = Scene([across(200, 300)], [viewer, target, placed(giant, point(1_500, 1_550))])
   expect 0 < scene.exposure(viewer, target) < 100
 }
+
+// The claims take `surface` and `is_in_view` as they are, so the next two test them by
+// trigonometry.
+test "the spots are every 15 degrees around the rim, at each quarter of the height" {
+  for radius in 2..=50 {
+    spots = surface(Solid { center: point(100, 200), radius, bottom: 7, top: 17 })
+    expect spots.size == 96
+    for index, spot in spots {
+      angle = F64(index / 4 * 15).to_radians()
+      expect (F64(spot.at.x - 100) - F64(radius) * angle.sin()).abs() < 1.0
+      expect (F64(spot.at.y - 200) - F64(radius) * angle.cos()).abs() < 1.0
+      expect spot.z == [17, 15, 12, 10][index % 4]
+    }
+  }
+}
+
+test "the field of view is the same for every bearing" {
+  center = point(1_500, 1_500)
+  for degrees in 0..360 {
+    angle = (F64(degrees) + 0.5).to_radians()
+    to = point(
+      (1_500.0 + 1_400.0 * angle.sin()).to_int_clamped(0, 3_000),
+      (1_500.0 + 1_400.0 * angle.cos()).to_int_clamped(0, 3_000),
+    )
+
+    for watch in 0..360 {
+      clockwise = (degrees - watch).floor_mod(360)
+      expect is_in_view(center, watch, to) == (clockwise < 60 or clockwise >= 300)
+    }
+  }
+}

@@ -3,6 +3,7 @@
 part of sight
 
 pub spec fn Scene.is_visible(self, spot: Spot, viewer: Body, target: Body) -> Bool {
+  opaque
   shape = if viewer.stance.pose is :standing {
     viewer.figure.standing
   } else {
@@ -12,6 +13,18 @@ pub spec fn Scene.is_visible(self, spot: Spot, viewer: Body, target: Body) -> Bo
   target.holds(spot)
     and is_in_view(viewer.stance.at, viewer.stance.watch, spot.at)
     and @is_clear(Spot { at: viewer.stance.at, z: shape.eye_height }, spot, target.stance.at)
+}
+
+spec fn Scene.hides_all(self, spots: [Spot], viewer: Body, target: Body) -> Bool {
+  every spot in spots { not @is_visible(spot, viewer, target) }
+}
+
+spec fn Scene.count_visible(self, spots: [Spot], viewer: Body, target: Body) -> Int {
+  opaque
+
+  claim 0 <= result <= spots.size and (result == 0) == @hides_all(spots, viewer, target)
+
+  spots.count(spot => @is_visible(spot, viewer, target))
 }
 
 spec fn Scene.is_clear(self, eyes: Spot, spot: Spot, target: Point) -> Bool {
@@ -177,3 +190,17 @@ proof fn solid_is_struck(eyes: Spot, spot: Spot, solid: Solid) {
     }
   }
 }
+
+// The area of the cylinder's outline, halved.
+spec fn outline_of(solid: Solid) -> Int { solid.radius * (solid.top - solid.bottom) }
+
+proof fn rim_is_inside(outward: Outward, radius: Int) {
+  spec (x, y) = (outward.x * radius / unit, outward.y * radius / unit)
+  claim x * x + y * y <= radius * radius
+
+  rounding_shrinks(outward.x * radius)
+  rounding_shrinks(outward.y * radius)
+  mul_monotonic(outward.x * outward.x + outward.y * outward.y, unit * unit, radius * radius)
+}
+
+proof fn rounding_shrinks(n: Int) { claim (n / unit) * (n / unit) * (unit * unit) <= n * n }

@@ -21,31 +21,9 @@ pub data Exchange { sightings: List<Sighting>, throws: List<Throw> }
 pub fn exchange(edit pieces: List<Piece>, progress: [Progress], obstacles: [Obstacle]) -> Exchange {
   require progress.size == pieces.size
   spec before = (old pieces)
-  claim every seen in result.sightings {
-    is_fair_sighting(seen.viewer, seen.target, seen.spot, before, scene_of(before, obstacles))
-  }
-
-  claim every throw in result.throws {
-    is_fair_sighting(throw.thrower, throw.target, throw.spot, before, scene_of(before, obstacles))
-  }
-
-  claim every throw in result.throws { is_in_range(before[throw.thrower], before[throw.target]) }
-
-  // A figure that's ready throws, whatever hits it at this instant, and every hit counts.
-  claim every seen in result.sightings {
-    if is_in_range(before[seen.viewer], before[seen.target])
-        and is_ready(before[seen.viewer], progress[seen.viewer]) {
-      result.throws.any(throw => throw.thrower == seen.viewer)
-    }
-  }
-
-  claim pieces.size == before.size
-  claim every index in 0..pieces.size {
-    pieces[index].hits
-        == before[index].hits + result.throws.count(throw => throw.is_hit and throw.target == index)
-      and pieces[index].body == before[index].body
-      and pieces[index].route == before[index].route
-  }
+  claim are_fair_sightings(result.sightings, before, scene_of(before, obstacles))
+  claim are_fair_throws(result, before, progress, scene_of(before, obstacles))
+  claim all_land(result.throws, before, pieces)
 
   scene = scene_of(pieces, obstacles)
   sightings = look_around(pieces, scene)
@@ -63,7 +41,91 @@ pub fn exchange(edit pieces: List<Piece>, progress: [Progress], obstacles: [Obst
   Exchange { sightings, throws }
 }
 
-spec fn is_fair_sighting(
+// Each figure sights just those enemies that show to it.
+pub spec fn are_fair_sightings(sightings: [Sighting], pieces: [Piece], scene: Scene) -> Bool {
+  (every seen in sightings {
+    is_fair_sighting(seen.viewer, seen.target, seen.spot, pieces, scene)
+  })
+    and every viewer in 0..pieces.size {
+      every target in 0..pieces.size {
+        is_sighted_if_shown(viewer, target, sightings, pieces, scene)
+      }
+    }
+}
+
+spec fn is_sighted_if_shown(
+  viewer: Int,
+  target: Int,
+  sightings: [Sighting],
+  pieces: [Piece],
+  scene: Scene,
+) -> Bool {
+  require 0 <= viewer < pieces.size and 0 <= target < pieces.size
+
+  pieces[viewer].side == pieces[target].side
+    or scene.glimpse(pieces[viewer].body, pieces[target].body) is none
+    or any seen in sightings { seen.viewer == viewer and seen.target == target }
+}
+
+// A figure throws just if it's ready and has sighted an enemy in range, and then only once. None of
+// that depends on what's thrown at it at this instant.
+pub spec fn are_fair_throws(
+  exchange: Exchange,
+  pieces: [Piece],
+  progress: [Progress],
+  scene: Scene,
+) -> Bool {
+  progress.size == pieces.size
+    and (every throw in exchange.throws { is_from(throw, exchange.sightings) })
+    and (every throw in exchange.throws {
+      is_fair_throw(throw, pieces, scene)
+        and is_ready(pieces[throw.thrower], progress[throw.thrower])
+    })
+    and are_by_different_figures(exchange.throws)
+    and every seen in exchange.sightings {
+      if seen.viewer < pieces.size
+          and seen.target < pieces.size
+          and is_in_range(pieces[seen.viewer], pieces[seen.target])
+          and is_ready(pieces[seen.viewer], progress[seen.viewer]) {
+        exchange.throws.any(throw => throw.thrower == seen.viewer)
+      }
+    }
+}
+
+pub spec fn is_fair_throw(throw: Throw, pieces: [Piece], scene: Scene) -> Bool {
+  is_fair_sighting(throw.thrower, throw.target, throw.spot, pieces, scene)
+    and is_in_range(pieces[throw.thrower], pieces[throw.target])
+    and is_settled_by_cover(throw, pieces, scene)
+}
+
+spec fn is_settled_by_cover(throw: Throw, pieces: [Piece], scene: Scene) -> Bool {
+  thrower = pieces.get(throw.thrower)?.body else return false
+  target = pieces.get(throw.target)?.body else return false
+  if scene.exposure(thrower, target) returns percent {
+    throw.is_hit
+      == (100 * thrower.stance.at.distance(target.stance.at) <= thrower.figure.range * percent)
+  }
+}
+
+spec fn are_by_different_figures(throws: [Throw]) -> Bool {
+  every later in 0..throws.size {
+    every earlier in 0..later { throws[earlier].thrower != throws[later].thrower }
+  }
+}
+
+// Every hit counts, and nobody is moved.
+pub spec fn all_land(throws: [Throw], before: [Piece], after: [Piece]) -> Bool {
+  after.size == before.size and every index in 0..after.size {
+    after[index].hits
+        == before[index].hits + throws.count(throw => throw.is_hit and throw.target == index)
+      and after[index].side == before[index].side
+      and after[index].number == before[index].number
+      and after[index].body == before[index].body
+      and after[index].route == before[index].route
+  }
+}
+
+pub spec fn is_fair_sighting(
   viewer: Int,
   target: Int,
   spot: Spot,
@@ -76,23 +138,45 @@ spec fn is_fair_sighting(
     and scene.is_visible(spot, pieces[viewer].body, pieces[target].body)
 }
 
-fn scene_of(pieces: [Piece], obstacles: [Obstacle]) -> Scene {
+pub fn scene_of(pieces: [Piece], obstacles: [Obstacle]) -> Scene {
   claim result.obstacles == obstacles
   claim every piece in pieces {
     every solid in piece.body.solids() { result.solids.has(solid) }
+  }
+
+  claim every solid in result.solids {
+    any piece in pieces { piece.body.solids().has(solid) }
   }
 
   Scene(obstacles, pieces.map(piece => piece.body))
 }
 
 fn look_around(pieces: [Piece], scene: Scene) -> List<Sighting> {
-  claim every seen in result {
-    is_fair_sighting(seen.viewer, seen.target, seen.spot, pieces, scene)
-  }
+  claim are_fair_sightings(result, pieces, scene)
 
   var sightings = List<Sighting>()
   for viewer, one in pieces {
+    invariant every seen in sightings {
+      is_fair_sighting(seen.viewer, seen.target, seen.spot, pieces, scene)
+    }
+
+    invariant every done in 0..viewer {
+      every target in 0..pieces.size { is_sighted_if_shown(done, target, sightings, pieces, scene) }
+    }
+
     for target, other in pieces {
+      invariant every seen in sightings {
+        is_fair_sighting(seen.viewer, seen.target, seen.spot, pieces, scene)
+      }
+
+      invariant every done in 0..viewer {
+        every each in 0..pieces.size { is_sighted_if_shown(done, each, sightings, pieces, scene) }
+      }
+
+      invariant every done in 0..target {
+        is_sighted_if_shown(viewer, done, sightings, pieces, scene)
+      }
+
       if one.side != other.side and scene.glimpse(one.body, other.body) is some(spot) {
         sightings.push(Sighting { viewer, target, spot })
       }
@@ -107,6 +191,9 @@ fn distance(thrower: Piece, target: Piece) -> Int {
 }
 
 fn is_in_range(thrower: Piece, target: Piece) -> Bool {
+  claim result
+    == is_within(thrower.body.stance.at, target.body.stance.at, thrower.body.figure.range)
+
   distance(thrower, target) <= thrower.body.figure.range
 }
 
@@ -137,7 +224,16 @@ fn decide_throws(
   in_range: [Sighting],
   scene: Scene,
 ) -> List<Throw> {
-  claim every throw in result { is_from(throw, in_range) }
+  proved require progress.size == pieces.size
+  claim every throw in result {
+    is_from(throw, in_range) and is_settled_by_cover(throw, pieces, scene)
+  }
+
+  claim every throw in result {
+    throw.thrower < pieces.size and is_ready(pieces[throw.thrower], progress[throw.thrower])
+  }
+
+  claim are_by_different_figures(result)
   claim every seen in in_range {
     if seen.viewer < pieces.size
         and seen.viewer < progress.size
@@ -148,6 +244,8 @@ fn decide_throws(
 
   var throws = List<Throw>()
   for index, piece in pieces {
+    invariant every throw in throws { throw.thrower < index }
+
     if not is_ready(piece, progress[index]) { continue }
     if best_throw(index, in_range, pieces, scene) is some(throw) { throws.push(throw) }
   }
@@ -163,6 +261,7 @@ spec fn is_from(throw: Throw, sightings: [Sighting]) -> Bool {
 fn best_throw(thrower: Size, in_range: [Sighting], pieces: [Piece], scene: Scene) -> Throw? {
   claim (result is not none) == in_range.any(seen => seen.viewer == thrower)
   claim if result is some(throw) { throw.thrower == thrower and is_from(throw, in_range) }
+  claim if result is some(throw) { is_settled_by_cover(throw, pieces, scene) }
 
   from = pieces[thrower]
   choices = in_range.filter(seen => seen.viewer == thrower).map(seen => Throw {

@@ -77,6 +77,8 @@ pub fn frame_for(
     }
   }
 
+  // In the throwers' order, a snowball's place beside a named one would tell who threw it unseen.
+  frame.incoming.sort_by(snowball => (snowball.by else -1, snowball.target, snowball.is_hit))
   frame
 }
 

@@ -27,6 +27,15 @@ test "a figure that's hit from behind doesn't learn who threw" {
   expect frames[22].enemies.size == 1 and frames[22].incoming[0].by == 0
 }
 
+test "the order of incoming snowballs doesn't tell which figure threw unseen" {
+  (quarry, in_front) = (scout_at(:north, 0, point(300, 300)), scout_at(:south, 1, point(300, 100)))
+  behind = Piece { ..scout_at(:north, 0, point(330, 380)), side: :south }
+  first = play(garden([]), [behind, in_front, quarry]).north.frames
+  last = play(garden([]), [in_front, Piece { ..behind, number: 2 }, quarry]).north.frames
+  expect last[3].incoming.map(snowball => snowball.by) == [none, 1]
+  expect first == last
+}
+
 test "a replay shows an enemy only while it crosses a gap" {
   tabletop =
     garden([wall(point(0, 300), point(290, 300), 60), wall(point(310, 300), point(600, 300), 60)])

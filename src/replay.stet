@@ -1,9 +1,11 @@
 // What one side's figures saw at one instant. A replay is a turn's frames, and is all that a player
 // is told about the other side's moves. A figure is named by its place in its squad.
+part replay_proofs
+
 import ./body { Stance }
 import ./movement { Progress }
 import ./piece { Piece, Side }
-import ./throwing { Exchange }
+import ./throwing { Exchange, Throw }
 
 pub data Friend { piece: Size, stance: Stance, hits: Size, is_blocked: Bool, sees: List<Size> }
 pub data Enemy { piece: Size, stance: Stance, hits: Size }
@@ -26,23 +28,20 @@ pub fn frame_for(
   progress: [Progress],
   exchange: Exchange,
 ) -> Frame {
-  claim every friend in result.friends {
-    any piece in pieces {
-      piece.side == side and piece.number == friend.piece and piece.body.stance == friend.stance
-    }
-  }
-
-  claim every enemy in result.enemies {
-    any index in 0..pieces.size {
-      pieces[index].side != side
-        and (any seen in exchange.sightings { seen.target == index })
-        and pieces[index].number == enemy.piece
-        and pieces[index].body.stance == enemy.stance
-    }
-  }
+  proved require is_between_sides(exchange, pieces) and progress.size == pieces.size
+  claim result.step == step and result.is_true_to(side, pieces, progress, exchange)
 
   var frame = Frame { step, friends: [], enemies: [], thrown: [], incoming: [] }
   for index, piece in pieces {
+    invariant are_described(
+      indexes_of(side, index, pieces),
+      frame.friends,
+      pieces,
+      progress,
+      exchange,
+    )
+    invariant frame.enemies == sighted_by(side, index, pieces, exchange)
+
     (stance, hits) = (piece.body.stance, piece.hits)
     if piece.side == side {
       sees = exchange.sightings
@@ -60,7 +59,10 @@ pub fn frame_for(
     }
   }
 
-  for throw in exchange.throws {
+  for index, throw in exchange.throws {
+    invariant frame.thrown == thrown_by(side, exchange.throws[..index], pieces)
+    invariant frame.incoming == thrown_at(side, exchange.throws[..index], pieces, exchange)
+
     thrower = pieces[throw.thrower]
     snowball = Snowball {
       by: thrower.number,

@@ -54,6 +54,7 @@ pub fn Point.distance(self, other: Point) -> Int {
 pub fn Segment.point_at(self, part: Int, whole: Int) -> Point {
   require 0 <= part <= whole and whole > 0
   claim if part == whole { result == @to }
+  claim @is_rounded(result, part, whole)
   claim is_within(@from, result, @from.distance(@to))
 
   run = @from.toward(@to)

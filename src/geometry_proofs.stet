@@ -28,6 +28,12 @@ pub spec fn in_circle_at(line: Segment, i: Int, whole: Int, center: Point, radiu
   x * x + y * y <= (radius * whole) * (radius * whole)
 }
 
+// Each coordinate is less than a millimetre from that of the point `i / whole` of the way along.
+pub spec fn Segment.is_rounded(self, point: Point, i: Int, whole: Int) -> Bool {
+  (point.x * whole - between(@from.x, @to.x, i, whole)).abs() < whole
+    and (point.y * whole - between(@from.y, @to.y, i, whole)).abs() < whole
+}
+
 pub spec fn Stretch.holds(self, i: Int, whole: Int) -> Bool {
   @low * whole <= i * @whole <= @high * whole
 }
@@ -262,7 +268,7 @@ pub proof fn no_shortcut(a: Point, b: Point, c: Point, first: Int, second: Int, 
   cauchy_schwarz(a.x - b.x, a.y - b.y, b.x - c.x, b.y - c.y, first, second)
 }
 
-proof fn cauchy_schwarz(ux: Int, uy: Int, vx: Int, vy: Int, u: Int, v: Int) {
+pub proof fn cauchy_schwarz(ux: Int, uy: Int, vx: Int, vy: Int, u: Int, v: Int) {
   require u >= 0 and v >= 0 and ux * ux + uy * uy <= u * u and vx * vx + vy * vy <= v * v
   claim ux * vx + uy * vy <= u * v
 

@@ -1,4 +1,6 @@
 // A player's orders for one figure, and the route that they give it for a turn.
+part orders_proofs
+
 import ./body { Bearing, Body, Pose, Stance }
 import ./figure { Allowance }
 import ./geometry { Point, Segment, is_within }
@@ -21,23 +23,28 @@ pub data BadOrder { order: Int, fault: Fault }
 
 pub fn plan(body: Body, orders: [Order], tabletop: Tabletop) -> Route {
   claim if succeeds { path_length(body.stance.at, orders) <= body.figure.allowance }
-  claim if succeeds {
-    every next in result { is_within(body.stance.at, next.at, body.figure.allowance) }
+  claim if succeeds { follows(body.stance.at, orders, result) }
+  claim if succeeds { is_fair_route(result, body, tabletop) }
+  claim if fails BadOrder { fault: :too_far, .. } {
+    path_length(body.stance.at, orders) > body.figure.allowance
   }
-
-  claim if succeeds { avoids_walls(body.stance.at, result, tabletop) }
 
   start = body.stance.at
   var route = List<Stance>(), walked = 0
   for index, order in orders {
     invariant 0 <= walked <= body.figure.allowance and walked == path_length(start, orders[..index])
     invariant end_of(body.stance, route).at == path_end(start, orders[..index])
+    invariant follows(start, orders[..index], route)
+      and steps_add_up_to_at_most(walked, start, route)
+    invariant avoids_walls(start, route, tabletop)
+    invariant every next in route { is_within(start, next.at, body.figure.allowance) }
 
     // A figure is never farther from its start than it has walked, by the triangle inequality.
     invariant is_within(start, end_of(body.stance, route).at, walked)
 
     from = end_of(body.stance, route)
     length = if order is :move(to) { from.at.distance(to) } else { 0 }
+    proof path_only_grows(start, orders, index + 1)
     if walked + length > body.figure.allowance { fail BadOrder { order: index, fault: :too_far } }
 
     stances = stances_for(order, from, body.figure.allowance)
@@ -56,6 +63,8 @@ pub fn plan(body: Body, orders: [Order], tabletop: Tabletop) -> Route {
       geometry.no_shortcut(start, from.at, next.at, walked, length, walked + length)
     }
 
+    proof lengths_add_up(start, route, walked, stances, length)
+    proof follows_one_more(start, orders[..index + 1], route, stances)
     route.append(stances)
     walked += length
   }
@@ -87,37 +96,33 @@ fn stances_for(order: Order, from: Stance, allowance: Allowance) -> List<Stance>
   spec end = if order is :move(to) { to } else { from.at }
   claim result.last()?.at == end
   claim every next in result { is_within(from.at, next.at, from.at.distance(end)) }
+  claim paces_out(Segment { from: from.at, to: end }, result)
+  claim steps_add_up_to_at_most(from.at.distance(end), from.at, result)
 
-  match order {
+  stances: List<Stance> = match order {
     :move(to) => {
-      leg = Segment { from: from.at, to }
       steps = max((from.at.distance(to) * steps_for_allowance(from.pose)).ceil_div(allowance), 1)
-      List.filled_by(steps, index => Stance { ..from, at: leg.point_at(index + 1, steps) })
+      return walk(from, to, steps)
     }
     :pause(steps) => List.filled(steps, from)
     :watch(watch) => [Stance { ..from, watch }]
     :pose(pose) => [Stance { ..from, pose }]
   }
+
+  proof no_travel_in_place(:east_west, from.at, stances)
+  proof no_travel_in_place(:north_south, from.at, stances)
+  stances
 }
 
-spec fn path_end(start: Point, orders: [Order]) -> Point {
-  last = orders.last() else return start
-  if last is :move(to) { to } else { path_end(start, orders[..orders.size - 1]) }
-}
+fn walk(from: Stance, to: Point, steps: Int) -> List<Stance> {
+  require steps > 0
+  claim result.last()?.at == to and paces_out(Segment { from: from.at, to }, result)
+  claim every next in result { is_within(from.at, next.at, from.at.distance(to)) }
+  claim steps_add_up_to_at_most(from.at.distance(to), from.at, result)
 
-// The sum of the path's legs, as a tape measures each.
-spec fn path_length(start: Point, orders: [Order]) -> Int {
-  last = orders.last() else return 0
-  earlier = orders[..orders.size - 1]
-  path_length(start, earlier)
-    + if last is :move(to) { path_end(start, earlier).distance(to) } else { 0 }
-}
-
-pub spec fn avoids_walls(start: Point, route: [Stance], tabletop: Tabletop) -> Bool {
-  every index in 0..route.size {
-    tabletop.misses_walls(Segment {
-      from: if index == 0 { start } else { route[index - 1].at },
-      to: route[index].at,
-    })
-  }
+  leg = Segment { from: from.at, to }
+  run = List.filled_by(steps, index => Stance { ..from, at: leg.point_at(index + 1, steps) })
+  proof no_step_is_wasted(:east_west, from.at, to.x - from.at.x, steps, run)
+  proof no_step_is_wasted(:north_south, from.at, to.y - from.at.y, steps, run)
+  run
 }

@@ -1,8 +1,8 @@
 // One side's figures in a game: where they start, and their orders for the coming turn. All of it
 // is secret from the other side.
 import ./body { Body }
-import ./geometry { Segment, is_within }
-import ./orders { BadOrder, Order, avoids_walls, plan }
+import ./geometry { Segment }
+import ./orders { BadOrder, Order, follows, is_fair_route, plan }
 import ./piece { Piece, Side }
 import ./tabletop { Tabletop }
 
@@ -56,11 +56,21 @@ fn misplacement(side: Side, body: Body, others: [Body], tabletop: Tabletop) -> M
 // its stance.
 pub fn Squad.with_orders(self, given: [PieceOrders], tabletop: Tabletop) -> Squad {
   claim if succeeds {
-    every piece in result.pieces { has_fair_route(piece, tabletop) }
+    every piece in result.pieces { is_fair_route(piece.route, piece.body, tabletop) }
+  }
+
+  claim if succeeds {
+    result.orders == given and are_rerouted(@pieces, given, result.pieces)
+  }
+
+  prove every body: Body { is_fair_route([], body, tabletop) } by {
+    orders.staying_is_fair(body, tabletop)
   }
 
   var pieces = @pieces.map(piece => Piece { ..piece, route: [] })
   for entry, wanted in given {
+    invariant are_rerouted(@pieces, given[..entry], pieces)
+
     if given[..entry].any(earlier => earlier.piece == wanted.piece) {
       fail Refusal.ordered_twice(entry)
     }
@@ -75,8 +85,18 @@ pub fn Squad.with_orders(self, given: [PieceOrders], tabletop: Tabletop) -> Squa
   Squad { pieces, orders: copy given }
 }
 
-spec fn has_fair_route(piece: Piece, tabletop: Tabletop) -> Bool {
-  avoids_walls(piece.body.stance.at, piece.route, tabletop) and every next in piece.route {
-    is_within(piece.body.stance.at, next.at, piece.body.figure.allowance)
-  }
+// Orders change nothing but routes. A figure's follows the orders that name it, or else is empty.
+pub spec fn are_rerouted(before: [Piece], given: [PieceOrders], after: [Piece]) -> Bool {
+  after.size == before.size
+    and (every index in 0..after.size {
+      after[index] == Piece { ..before[index], route: after[index].route }
+    })
+    and (every piece in after {
+      piece.route.is_empty() or given.any(wanted => wanted.piece == piece.number)
+    })
+    and every wanted in given {
+      any piece in after {
+        piece.number == wanted.piece and follows(piece.body.stance.at, wanted.orders, piece.route)
+      }
+    }
 }

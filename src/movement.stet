@@ -1,14 +1,14 @@
 // One time step of movement, for every figure at once. Figures can't pass through one another. One
 // that would touch another waits, and tries the same step again at the next instant.
-import ./geometry { Segment, end_to_end }
+import ./figure { Radius }
+import ./geometry { Coordinate, Point, Segment, end_to_end }
 import ./piece { Piece }
 
 pub type Progress = still | moved | blocked
 
 // Returns how each piece fared.
 pub fn advance(edit pieces: List<Piece>) -> List<Progress> {
-  claim pieces.size == (old pieces).size and result.size == pieces.size
-  claim every index in 0..pieces.size { keeps_to_route((old pieces)[index], pieces[index]) }
+  claim has_advanced(old pieces, result, pieces)
 
   progress = settle_right_of_way(pieces)
   for index in 0..pieces.size {
@@ -18,14 +18,41 @@ pub fn advance(edit pieces: List<Piece>) -> List<Progress> {
   progress
 }
 
-// The piece took the next step of its route or waited, and nothing else about it changed.
-spec fn keeps_to_route(before: Piece, after: Piece) -> Bool {
-  after == before
-    or (before.route.size > 0
-      and after.body.stance == before.route[0]
-      and after.route == before.route[1..]
-      and after.body.figure == before.body.figure
-      and after == Piece { ..before, body: after.body, route: after.route })
+pub spec fn has_advanced(before: [Piece], progress: [Progress], after: [Piece]) -> Bool {
+  after.size == before.size
+    and progress.size == before.size
+    and (every index in 0..before.size {
+      keeps_to_route(before[index], progress[index], after[index])
+    })
+    and if are_apart(before) { are_apart(after) }
+}
+
+// The piece took the next step of its route unless it was blocked, and nothing else about it
+// changed.
+pub spec fn keeps_to_route(before: Piece, progress: Progress, after: Piece) -> Bool {
+  if progress is :blocked or before.route.is_empty() { return after == before }
+
+  after.body.stance == before.route[0]
+    and after.route == before.route[1..]
+    and after.body.figure == before.body.figure
+    and after == Piece { ..before, body: after.body, route: after.route }
+}
+
+// No two figures share a center. Sight relies on that to tell a third figure from the other two.
+pub spec fn are_apart(pieces: [Piece]) -> Bool {
+  every later in 0..pieces.size {
+    every earlier in 0..later {
+      pieces[earlier].body.stance.at != pieces[later].body.stance.at
+    }
+  }
+}
+
+spec fn next_place(piece: Piece, progress: Progress) -> Point {
+  if progress is :blocked or piece.route.is_empty() {
+    piece.body.stance.at
+  } else {
+    piece.route[0].at
+  }
 }
 
 fn take_step(edit piece: Piece) {
@@ -33,7 +60,7 @@ fn take_step(edit piece: Piece) {
 }
 
 // The ground that a figure's footprint would cover during a step.
-data Sweep { path: Segment, radius: Int }
+data Sweep { path: Segment, radius: Radius }
 
 fn sweep_of(piece: Piece) -> Sweep {
   from = piece.body.stance.at
@@ -47,6 +74,24 @@ fn sweep_of(piece: Piece) -> Sweep {
 // figure isn't held back by one that's following it, which has to wait anyway.
 fn settle_right_of_way(pieces: [Piece]) -> List<Progress> {
   claim result.size == pieces.size
+  claim every later in 0..pieces.size {
+    every earlier in 0..later {
+      pieces[earlier].body.stance.at == pieces[later].body.stance.at
+        or next_place(pieces[earlier], result[earlier]) != next_place(pieces[later], result[later])
+    }
+  }
+
+  prove every path: Segment, radius: Coordinate {
+    path.comes_within(radius, path.to, end_to_end)
+  } by {
+    geometry.comes_within_misses_nothing(path, radius, path.to, end_to_end, 1, 1)
+  }
+
+  prove every a: Segment, b: Segment {
+    if a.to == b.to { a.contact(b) is not none }
+  } by {
+    geometry.contact_misses_nothing(a, 1, b, 1, 1)
+  }
 
   sweeps = pieces.map(piece => sweep_of(piece))
   has_room = List.filled_by(sweeps.size, index => {

@@ -1,5 +1,5 @@
 // A figure where it stands on the tabletop, and the space that it fills there.
-import ./figure { Elevation, Figure, Radius, Shape }
+import ./figure { Cylinder, Elevation, Figure, Radius, Shape }
 import ./geometry { Point, Vector, is_within }
 
 pub type Pose = standing | crouching
@@ -50,7 +50,7 @@ pub fn Body.solids(self) -> List<Solid> {
     }
   }
 
-  claim result.size > 0
+  claim @is_made_of(result)
   claim every solid in result { solid.center == @stance.at }
   claim every solid in result {
     every spot: Spot {
@@ -82,14 +82,27 @@ pub spec fn Solid.holds(self, spot: Spot) -> Bool {
 
 // The spot is in one of the cylinders that the sculptor entered for the body's pose.
 pub spec fn Body.holds(self, spot: Spot) -> Bool {
-  stack = if @stance.pose is :standing {
-    @figure.standing.cylinders
-  } else {
-    @figure.crouching.cylinders
-  }
-
+  stack = @stack()
   any index in 0..stack.size {
     0 <= spot.z - stack[..index].sum(cylinder => cylinder.height) <= stack[index].height
       and is_within(@stance.at, spot.at, stack[index].radius)
   }
+}
+
+// These are the cylinders of the body's pose, each resting on the one before.
+pub spec fn Body.is_made_of(self, solids: [Solid]) -> Bool {
+  solids.size == @stack().size
+    and every index in 0..solids.size { @has_solid(index, solids[index]) }
+}
+
+pub spec fn Body.has_solid(self, index: Int, solid: Solid) -> Bool {
+  cylinder = @stack().get(index) else return false
+  solid.center == @stance.at
+    and solid.radius == cylinder.radius
+    and solid.bottom == @stack()[..index].sum(below => below.height)
+    and solid.top == solid.bottom + cylinder.height
+}
+
+pub spec fn Body.stack(self) -> [Cylinder] {
+  if @stance.pose is :standing { @figure.standing.cylinders } else { @figure.crouching.cylinders }
 }

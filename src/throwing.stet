@@ -24,17 +24,27 @@ pub fn exchange(edit pieces: List<Piece>, progress: [Progress], obstacles: [Obst
   claim are_fair_sightings(result.sightings, before, scene_of(before, obstacles))
   claim are_fair_throws(result, before, progress, scene_of(before, obstacles))
   claim all_land(result.throws, before, pieces)
+  claim all_take_aim(result.sightings, before, progress, pieces)
 
   scene = scene_of(pieces, obstacles)
   sightings = look_around(pieces, scene)
   in_range = sightings.filter(seen => is_in_range(pieces[seen.viewer], pieces[seen.target]))
   throws = decide_throws(pieces, progress, in_range, scene)
   for index in 0..pieces.size {
-    work_arm(
-      edit pieces[index],
-      progress[index],
-      has_target: in_range.any(seen => seen.viewer == index),
-    )
+    invariant pieces.size == before.size
+      and every later in index..pieces.size { pieces[later] == before[later] }
+    invariant every done in 0..index {
+      takes_aim(
+        before[done],
+        progress[done],
+        sights_a_target(done, sightings, before),
+        pieces[done],
+      )
+    }
+
+    has_target = in_range.any(seen => seen.viewer == index)
+    prove has_target == sights_a_target(index, sightings, before)
+    work_arm(edit pieces[index], progress[index], has_target)
     pieces[index].hits += throws.count(throw => throw.is_hit and throw.target == index)
   }
 
@@ -125,6 +135,48 @@ pub spec fn all_land(throws: [Throw], before: [Piece], after: [Piece]) -> Bool {
   }
 }
 
+// Aim and packing go by what a figure sights and how it moves, so no hit sets them back.
+pub spec fn all_take_aim(
+  sightings: [Sighting],
+  before: [Piece],
+  progress: [Progress],
+  after: [Piece],
+) -> Bool {
+  after.size == before.size and progress.size == before.size and every index in 0..after.size {
+    takes_aim(
+      before[index],
+      progress[index],
+      sights_a_target(index, sightings, before),
+      after[index],
+    )
+  }
+}
+
+spec fn sights_a_target(index: Int, sightings: [Sighting], pieces: [Piece]) -> Bool {
+  viewer = pieces.get(index) else return false
+  any seen in sightings {
+    seen.viewer == index and seen.target < pieces.size and is_in_range(viewer, pieces[seen.target])
+  }
+}
+
+spec fn takes_aim(before: Piece, progress: Progress, has_target: Bool, after: Piece) -> Bool {
+  if before.packing > 0 {
+    return after.packing == before.packing - 1 and after.aim == before.aim
+  }
+
+  aim = if has_target {
+    before.aim + if progress is :moved { 1 } else { 2 }
+  } else {
+    0
+  }
+
+  if aim >= 8 {
+    after.aim == 0 and after.packing == 15
+  } else {
+    after.aim == aim and after.packing == 0
+  }
+}
+
 pub spec fn is_fair_sighting(
   viewer: Int,
   target: Int,
@@ -138,15 +190,23 @@ pub spec fn is_fair_sighting(
     and scene.is_visible(spot, pieces[viewer].body, pieces[target].body)
 }
 
-pub fn scene_of(pieces: [Piece], obstacles: [Obstacle]) -> Scene {
-  claim result.obstacles == obstacles
-  claim every piece in pieces {
-    every solid in piece.body.solids() { result.solids.has(solid) }
-  }
+// The scene has every obstacle and each figure's every cylinder, and nothing else.
+pub spec fn is_scene_of(scene: Scene, pieces: [Piece], obstacles: [Obstacle]) -> Bool {
+  scene.obstacles == obstacles
+    and (every piece in pieces {
+      every index in 0..piece.body.stack().size {
+        any solid in scene.solids { piece.body.has_solid(index, solid) }
+      }
+    })
+    and every solid in scene.solids {
+      any piece in pieces {
+        any index in 0..piece.body.stack().size { piece.body.has_solid(index, solid) }
+      }
+    }
+}
 
-  claim every solid in result.solids {
-    any piece in pieces { piece.body.solids().has(solid) }
-  }
+pub fn scene_of(pieces: [Piece], obstacles: [Obstacle]) -> Scene {
+  claim is_scene_of(result, pieces, obstacles)
 
   Scene(obstacles, pieces.map(piece => piece.body))
 }

@@ -1,35 +1,70 @@
 // A whole turn. At each step everyone moves, then looks and throws, and then those who are out
 // leave the tabletop.
-import ./movement
+part turn_proofs
+
+import ./movement { Progress }
 import ./orders { steps_per_turn }
 import ./piece { BySide, Piece, Side, puts_out }
 import ./replay { Frame, frame_for }
+import ./sight { Scene }
 import ./tabletop { Tabletop }
-import ./throwing
+import ./throwing { Exchange }
 
 // How a turn went for one side.
 pub data Report { survivors: List<Piece> = [], frames: List<Frame> = [], hits_landed: Int = 0 }
 
 // It ends early if a side has nobody left.
 pub fn play(tabletop: Tabletop, take pieces: List<Piece>) -> BySide<Report> {
-  var reports = BySide { south: Report {}, north: Report {} }
-  for step in 1..=steps_per_turn {
+  spec start = (old pieces)
+  claim is_fair_turn(tabletop, start, result)
+
+  spec var instants = List<Instant>()
+  var south = Report {}, north = Report {}
+  for done in 0..steps_per_turn {
+    invariant instants.size == done and (done == 0 or has_both_sides(pieces))
+    invariant unfolds(tabletop, start, instants) and pieces == left_after(start, instants)
+    invariant are_true_to(south.frames, :south, instants)
+      and are_true_to(north.frames, :north, instants)
+    invariant south.hits_landed == hits_by(:south, instants)
+      and north.hits_landed == hits_by(:north, instants)
+
     progress = movement.advance(edit pieces)
+    spec moved = pieces
     exchange = throwing.exchange(edit pieces, progress, tabletop.obstacles)
-    for side in Side.all {
-      frame = frame_for(side, step, pieces, progress, exchange)
-      reports.of(side).hits_landed += frame.thrown.count(snowball => snowball.is_hit)
-      reports.of(side).frames.push(frame)
+    spec now = Instant {
+      progress,
+      moved,
+      scene: throwing.scene_of(moved, tabletop.obstacles),
+      exchange,
+      struck: pieces,
     }
+
+    prove now.is_fair(tabletop, left_after(start, instants))
+    spec instants = instants + [now]
+
+    south.record(frame_for(:south, done + 1, pieces, progress, exchange))
+    north.record(frame_for(:north, done + 1, pieces, progress, exchange))
+    proof frame_shows_every_hit(now, south.frames[done], :south)
+    proof frame_shows_every_hit(now, north.frames[done], :north)
 
     pieces.retain(piece => not puts_out(piece.hits))
     if Side.all.any(side => pieces.all(piece => piece.side != side)) { break }
   }
 
-  // What a figure had no time for isn't carried into the next turn.
-  for piece in take pieces {
-    reports.of(piece.side).survivors.push(Piece { ..piece, route: [] })
-  }
+  south.survivors = survivors(:south, pieces)
+  north.survivors = survivors(:north, pieces)
+  proof history_is_fair(tabletop, start, BySide { south, north }, History { instants })
+  BySide { south, north }
+}
 
-  reports
+fn Report.record(edit self, take frame: Frame) {
+  @hits_landed += frame.thrown.count(snowball => snowball.is_hit)
+  @frames.push(frame)
+}
+
+// What a figure had no time for isn't carried into the next turn.
+fn survivors(side: Side, pieces: [Piece]) -> List<Piece> {
+  claim result == at_rest(side, pieces)
+
+  pieces.filter(piece => piece.side == side).map(piece => Piece { ..piece, route: [] })
 }

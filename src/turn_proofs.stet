@@ -1,0 +1,104 @@
+// What it means for a turn to be played by the rules, and what follows from that.
+part of turn
+
+// What happened at one step. `moved` is the pieces before the snowballs land, and `struck` after.
+pub spec data Instant {
+  progress: List<Progress>,
+  moved: List<Piece>,
+  scene: Scene,
+  exchange: Exchange,
+  struck: List<Piece>,
+}
+
+pub spec data History { instants: List<Instant> }
+
+// The reports tell the truth about a run of steps, each of which kept the rules.
+pub spec fn is_fair_turn(tabletop: Tabletop, start: [Piece], reports: BySide<Report>) -> Bool {
+  any history: History {
+    unfolds(tabletop, start, history.instants)
+      and is_whole(start, history.instants)
+      and reports.south.tells(:south, start, history.instants)
+      and reports.north.tells(:north, start, history.instants)
+  }
+}
+
+// Each step starts from where the one before left off.
+spec fn unfolds(tabletop: Tabletop, start: [Piece], instants: [Instant]) -> Bool {
+  last = instants.last() else return true
+  earlier = instants[..instants.size - 1]
+  unfolds(tabletop, start, earlier)
+    and (earlier.size == 0 or has_both_sides(left_after(start, earlier)))
+    and last.is_fair(tabletop, left_after(start, earlier))
+}
+
+spec fn Instant.is_fair(self, tabletop: Tabletop, before: [Piece]) -> Bool {
+  opaque
+
+  movement.has_advanced(before, @progress, @moved)
+    and throwing.is_scene_of(@scene, @moved, tabletop.obstacles)
+    and throwing.are_fair_sightings(@exchange.sightings, @moved, @scene)
+    and throwing.are_fair_throws(@exchange, @moved, @progress, @scene)
+    and throwing.all_land(@exchange.throws, @moved, @struck)
+    and throwing.all_take_aim(@exchange.sightings, @moved, @progress, @struck)
+}
+
+spec fn left_after(start: [Piece], instants: [Instant]) -> [Piece] {
+  last = instants.last() else return start
+  last.struck.filter(piece => piece.hits < 3)
+}
+
+spec fn has_both_sides(pieces: [Piece]) -> Bool {
+  pieces.any(piece => piece.side is :south) and pieces.any(piece => piece.side is :north)
+}
+
+spec fn is_whole(start: [Piece], instants: [Instant]) -> Bool {
+  instants.size == 60
+    or (0 < instants.size < 60 and not has_both_sides(left_after(start, instants)))
+}
+
+spec fn Report.tells(self, side: Side, start: [Piece], instants: [Instant]) -> Bool {
+  are_true_to(@frames, side, instants)
+    and @hits_landed == hits_by(side, instants)
+    and @survivors == at_rest(side, left_after(start, instants))
+}
+
+spec fn are_true_to(frames: [Frame], side: Side, instants: [Instant]) -> Bool {
+  frames.size == instants.size and every index in 0..frames.size {
+    frames[index].step == index + 1 and instants[index].is_shown_by(frames[index], side)
+  }
+}
+
+spec fn Instant.is_shown_by(self, frame: Frame, side: Side) -> Bool {
+  opaque
+
+  frame.is_true_to(side, @struck, @progress, @exchange)
+}
+
+spec fn hits_by(side: Side, instants: [Instant]) -> Int {
+  instants.sum(instant => instant.hits_by(side))
+}
+
+spec fn Instant.hits_by(self, side: Side) -> Int {
+  @exchange.throws.count(throw => throw.is_hit and @struck.get(throw.thrower)?.side == side)
+}
+
+spec fn at_rest(side: Side, pieces: [Piece]) -> [Piece] {
+  pieces.filter(piece => piece.side == side).map(piece => Piece { ..piece, route: [] })
+}
+
+proof fn frame_shows_every_hit(instant: Instant, frame: Frame, side: Side) {
+  require instant.is_shown_by(frame, side)
+  claim frame.thrown.count(snowball => snowball.is_hit) == instant.hits_by(side)
+}
+
+proof fn history_is_fair(
+  tabletop: Tabletop,
+  start: [Piece],
+  reports: BySide<Report>,
+  history: History,
+) {
+  require unfolds(tabletop, start, history.instants) and is_whole(start, history.instants)
+  require reports.south.tells(:south, start, history.instants)
+  require reports.north.tells(:north, start, history.instants)
+  claim is_fair_turn(tabletop, start, reports)
+}

@@ -81,13 +81,23 @@ pub spec fn steps_add_up_to_at_most(length: Int, start: Point, route: [Stance]) 
   x * x + y * y <= length * length
 }
 
-pub proof fn travel_adds_up(axis: Axis, start: Point, first: [Stance], second: [Stance]) {
+proof fn travel_adds_up(axis: Axis, start: Point, first: [Stance], second: [Stance]) {
   claim travel(axis, start, first + second)
     == travel(axis, start, first) + travel(axis, last_place(start, first), second)
 
   if second.size > 0 {
     travel_adds_up(axis, start, first, second[..second.size - 1])
   }
+}
+
+pub proof fn part_is_no_longer(length: Int, start: Point, route: [Stance], count: Int) {
+  require 0 <= count <= route.size and steps_add_up_to_at_most(length, start, route)
+  claim steps_add_up_to_at_most(length, start, route[..count])
+
+  prove route[..count] + route[count..] == route
+
+  travel_adds_up(:east_west, start, route[..count], route[count..])
+  travel_adds_up(:north_south, start, route[..count], route[count..])
 }
 
 proof fn lengths_add_up(start: Point, route: [Stance], walked: Int, run: [Stance], length: Int) {

@@ -1,9 +1,11 @@
 // A whole turn. At each step everyone moves, then looks and throws, and then those who are out
 // leave the tabletop.
-part turn_proofs
+part turn_proofs, trail_proofs
 
+import ./body { Stance }
+import ./geometry { Point, Segment }
 import ./movement { Progress }
-import ./orders { steps_per_turn }
+import ./orders { is_fair_route, steps_per_turn }
 import ./piece { BySide, Piece, Side, puts_out }
 import ./replay { Frame, frame_for }
 import ./sight { Scene }
@@ -17,6 +19,15 @@ pub data Report { survivors: List<Piece> = [], frames: List<Frame> = [], hits_la
 pub fn play(tabletop: Tabletop, take pieces: List<Piece>) -> BySide<Report> {
   spec start = (old pieces)
   claim is_fair_turn(tabletop, start, result)
+  claim if are_distinct(start) {
+    are_distinct(result.south.survivors + result.north.survivors)
+  }
+
+  claim every piece in start {
+    if are_distinct(start) and is_fair_route(piece.route, piece.body, tabletop) {
+      result.of(piece.side).shows_fair_trail(piece, tabletop)
+    }
+  }
 
   spec var instants = List<Instant>()
   var south = Report {}, north = Report {}
@@ -53,8 +64,9 @@ pub fn play(tabletop: Tabletop, take pieces: List<Piece>) -> BySide<Report> {
 
   south.survivors = survivors(:south, pieces)
   north.survivors = survivors(:north, pieces)
-  proof history_is_fair(tabletop, start, BySide { south, north }, History { instants })
-  BySide { south, north }
+  reports = BySide { south, north }
+  proof history_is_fair(tabletop, start, reports, History { instants })
+  reports
 }
 
 fn Report.record(edit self, take frame: Frame) {

@@ -101,4 +101,20 @@ proof fn history_is_fair(
   require reports.south.tells(:south, start, history.instants)
   require reports.north.tells(:north, start, history.instants)
   claim is_fair_turn(tabletop, start, reports)
+  claim if are_distinct(start) {
+    are_distinct(reports.south.survivors + reports.north.survivors)
+  }
+
+  claim every piece in start {
+    if are_distinct(start) and is_fair_route(piece.route, piece.body, tabletop) {
+      reports.of(piece.side).shows_fair_trail(piece, tabletop)
+    }
+  } by {
+    trail_is_fair(piece, tabletop, start, history.instants, reports.of(piece.side))
+  }
+
+  if are_distinct(start) {
+    stay_distinct(tabletop, start, history.instants)
+    survivors_are_distinct(left_after(start, history.instants))
+  }
 }

@@ -58,6 +58,10 @@ pub fn Game.start(edit self, take north_figures: List<Figure>, now: Moment) {
 
 pub fn Game.finish_turn(edit self, reports: BySide<Report>, now: Moment) {
   require @is_due(now)
+  claim @players == old @players and @tabletop == old @tabletop
+  claim @turns_played == old @turns_played + 1 and @phase is not :challenged
+  claim @hits_landed.south == old @hits_landed.south + reports.south.hits_landed
+  claim @hits_landed.north == old @hits_landed.north + reports.north.hits_landed
 
   @turns_played += 1
   for side in Side.all { @hits_landed.of(side) += reports.of(side).hits_landed }

@@ -121,6 +121,11 @@ fn accept(caller: SignedIn<Text>, request: Request, id: Str, sent: Acceptance) -
 }
 
 fn muster(state: State, side: Side, placements: [Placement], tabletop: Tabletop) -> Squad {
+  claim if succeeds { squad.is_fit(result.pieces, side, tabletop) }
+  claim if succeeds {
+    squad.are_in_half(squad.places(result.pieces), side, tabletop)
+  }
+
   var bodies = List<Body>()
   for entry, placement in placements {
     figure = state.figures.get(placement.figure)

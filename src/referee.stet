@@ -3,10 +3,13 @@ import server/http
 import server/jobs
 import server/private_rows { Private }
 import server/saved_state { Tx }
-import ./piece { Side, puts_out }
-import ./squad { Squad }
-import ./state { database, Replay, Seat, State }
-import ./turn
+import ./game { Game }
+import ./orders
+import ./piece { BySide, Piece, Side, puts_out }
+import ./squad { Squad, is_fit, places, share_none }
+import ./state { database, Replay, Seat, State, is_in_order }
+import ./tabletop { Tabletop }
+import ./turn { Report }
 
 pub fn add_routes(edit router: http.Router<Text>) {
   router.background(
@@ -16,31 +19,144 @@ pub fn add_routes(edit router: http.Router<Text>) {
 
 // The whole turn is one change, so a crash can't leave it half played, or play it twice.
 pub fn play_turn(edit state: State, edit tx: Tx, id: Str) {
+  spec before = (old state)
+  claim before.games.row(id) is some(due) and any reports: BySide<Report> {
+    is_fair_meeting(
+      due.tabletop,
+      before.pieces_of(due.players.south, id),
+      before.pieces_of(due.players.north, id),
+      reports,
+    )
+      and if due.players.south != due.players.north {
+        has_saved(state, id, due, :south, reports.south)
+          and has_saved(state, id, due, :north, reports.north)
+      }
+  }
+
+  claim if before.is_valid() and before.games.row(id) is some(due) {
+    can_meet(
+      due.tabletop,
+      before.pieces_of(due.players.south, id),
+      before.pieces_of(due.players.north, id),
+    )
+  }
+
+  claim if before.is_valid() { state.is_valid() }
+
   var game = state.games.get(id) else panic("a game that's due exists")
-  pieces = Side.all.flat_map(side => {
-    player = game.players.of(side)
-    stored = state.seats.get((player, id)) else panic("a game in play has both seats")
-    stored.read(private_rows.read_as(player))?.squad.pieces
-      else panic("a seat is stored under its owner")
-  })
-
-  reports = turn.play(game.tabletop, pieces)
+  spec due = game
+  south = saved_pieces(state, game.players.south, id)
+  north = saved_pieces(state, game.players.north, id)
+  reports = meet(game.tabletop, south, north)
   game.finish_turn(reports, tx.now)
-  for side in Side.all {
-    (player, report) = (game.players.of(side), reports.of(side))
-    in_sight = report.frames.last()?.enemies else panic("a turn has a step")
-    seat = Seat {
-      side,
-      has_joined: true,
-      squad: Squad { pieces: report.survivors },
-      enemies_in_sight: in_sight.filter(enemy => not puts_out(enemy.hits)),
-    }
-
-    state.seats.put((player, id), Private(player, seat))
-    state.replays.insert((player, id, game.turns_played), Private(player, Replay {
-      frames: report.frames,
-    }))
+  save_report(edit state, id, game, :south, reports.south)
+  save_report(edit state, id, game, :north, reports.north)
+  prove if before.is_valid() { can_meet(due.tabletop, south, north) }
+  prove if before.is_valid() {
+    is_in_order(game, state.seat_of(game.players.south, id), state.seat_of(game.players.north, id))
   }
 
   state.games.put(id, game)
+  prove if due.players.south != due.players.north {
+    has_saved(state, id, due, :south, reports.south)
+  }
+
+  prove if due.players.south != due.players.north {
+    has_saved(state, id, due, :north, reports.north)
+  }
+}
+
+fn saved_pieces(state: State, player: Str, id: Str) -> List<Piece> {
+  claim state.seat_of(player, id) is not none and result == state.pieces_of(player, id)
+
+  stored = state.seats.get((player, id)) else panic("a game in play has both seats")
+  stored.read(private_rows.read_as(player))?.squad.pieces
+    else panic("a seat is stored under its owner")
+}
+
+fn meet(tabletop: Tabletop, south: [Piece], north: [Piece]) -> BySide<Report> {
+  claim is_fair_meeting(tabletop, south, north, result)
+  claim if can_meet(tabletop, south, north) {
+    can_meet(tabletop, result.south.survivors, result.north.survivors)
+  }
+
+  reports = turn.play(tabletop, south + north)
+  prove if can_meet(tabletop, south, north) { turn.are_distinct(south + north) } by {
+    squad.distinct_if_apart(south, north)
+  }
+
+  proof squad.distinct_if_apart(reports.south.survivors, reports.north.survivors)
+  prove every piece: Piece { orders.is_fair_route([], piece.body, tabletop) } by {
+    orders.staying_is_fair(piece.body, tabletop)
+  }
+
+  reports
+}
+
+fn save_report(edit state: State, id: Str, game: Game, side: Side, report: Report) {
+  spec before = (old state)
+  spec owner = game.players.of(side)
+  claim state.seat_of(owner, id) is some(seat) and is_left_by(report, side, seat)
+  claim state.replay_of(owner, id, game.turns_played)?.frames == report.frames
+  claim identical(state.games, before.games)
+    and state.seats.differs_only_at(before.seats, (owner, id))
+  claim state.replays.differs_only_at(before.replays, (owner, id, game.turns_played))
+
+  player = game.players.of(side)
+  state.seats.put((player, id), Private(player, seat_after(report, side)))
+  state.replays.insert((player, id, game.turns_played), Private(player, Replay {
+    frames: report.frames,
+  }))
+}
+
+fn seat_after(report: Report, side: Side) -> Seat {
+  claim is_left_by(report, side, result)
+
+  in_sight = report.frames.last()?.enemies else panic("a turn has a step")
+  Seat {
+    side,
+    has_joined: true,
+    squad: Squad { pieces: report.survivors },
+    enemies_in_sight: in_sight.filter(enemy => not puts_out(enemy.hits)),
+  }
+}
+
+spec fn can_meet(tabletop: Tabletop, south: [Piece], north: [Piece]) -> Bool {
+  is_fit(south, :south, tabletop)
+    and is_fit(north, :north, tabletop)
+    and share_none(places(south), places(north))
+}
+
+spec fn is_fair_meeting(
+  tabletop: Tabletop,
+  south: [Piece],
+  north: [Piece],
+  reports: BySide<Report>,
+) -> Bool {
+  opaque
+
+  turn.is_fair_turn(tabletop, south + north, reports)
+    and if can_meet(tabletop, south, north) {
+      every piece in south + north { reports.of(piece.side).shows_fair_trail(piece, tabletop) }
+    }
+}
+
+// The player's seat, replay and score are those of their own side's report. `game` is as it was.
+spec fn has_saved(state: State, id: Str, game: Game, side: Side, report: Report) -> Bool {
+  player = game.players.of(side)
+  later = state.games.row(id) else return false
+  seat = state.seat_of(player, id) else return false
+  later.turns_played == game.turns_played + 1
+    and later.hits_landed.of(side) == game.hits_landed.of(side) + report.hits_landed
+    and state.replay_of(player, id, later.turns_played)?.frames == report.frames
+    and is_left_by(report, side, seat)
+}
+
+spec fn is_left_by(report: Report, side: Side, seat: Seat) -> Bool {
+  last = report.frames.last() else return false
+  seat.side == side
+    and seat.has_joined
+    and seat.squad.pieces == report.survivors
+    and seat.squad.orders.is_empty()
+    and seat.enemies_in_sight == last.enemies.filter(enemy => enemy.hits < 3)
 }

@@ -1,10 +1,13 @@
 // One side's figures in a game: where they start, and their orders for the coming turn. All of it
 // is secret from the other side.
+part squad_proofs
+
 import ./body { Body }
-import ./geometry { Segment }
+import ./geometry { Point, Segment }
 import ./orders { BadOrder, Order, follows, is_fair_route, plan }
 import ./piece { Piece, Side }
 import ./tabletop { Tabletop }
+import ./turn
 
 pub const max_figures = 6
 
@@ -23,8 +26,20 @@ pub type Refusal =
   | bad_order(entry: Int, why: BadOrder)
 
 pub fn deploy(side: Side, bodies: [Body], tabletop: Tabletop) -> Squad {
+  claim if succeeds { is_fit(result.pieces, side, tabletop) }
+  claim if succeeds { are_in_half(places(result.pieces), side, tabletop) }
+
   var squad = Squad {}
   for number, body in bodies {
+    invariant squad.pieces.size == number and turn.are_distinct(squad.pieces)
+    invariant every done in 0..number {
+      squad.pieces[done] == Piece { side, number: done, body: bodies[done] }
+    }
+
+    invariant every piece in squad.pieces { is_fair_route(piece.route, piece.body, tabletop) }
+    invariant are_in_half(places(squad.pieces), side, tabletop)
+
+    proof orders.staying_is_fair(body, tabletop)
     if misplacement(side, body, bodies[..number], tabletop) is some(why) {
       fail Refusal.misplaced(number, why)
     }
@@ -36,6 +51,11 @@ pub fn deploy(side: Side, bodies: [Body], tabletop: Tabletop) -> Squad {
 }
 
 fn misplacement(side: Side, body: Body, others: [Body], tabletop: Tabletop) -> Misplacement? {
+  claim if result is none {
+    are_in_half([body.stance.at], side, tabletop)
+      and every other in others { other.stance.at != body.stance.at }
+  }
+
   (at, radius) = (body.stance.at, body.figure.footprint())
   from_own_edge = if side is :south { at.y } else { tabletop.depth - at.y }
   if not tabletop.has_room_at(at, radius) or from_own_edge + radius > tabletop.home_depth {
@@ -63,6 +83,11 @@ pub fn Squad.with_orders(self, given: [PieceOrders], tabletop: Tabletop) -> Squa
     result.orders == given and are_rerouted(@pieces, given, result.pieces)
   }
 
+  claim if succeeds { places(result.pieces) == places(@pieces) }
+  claim every side: Side {
+    if succeeds and is_fit(@pieces, side, tabletop) { is_fit(result.pieces, side, tabletop) }
+  }
+
   prove every body: Body { is_fair_route([], body, tabletop) } by {
     orders.staying_is_fair(body, tabletop)
   }
@@ -83,20 +108,4 @@ pub fn Squad.with_orders(self, given: [PieceOrders], tabletop: Tabletop) -> Squa
   }
 
   Squad { pieces, orders: copy given }
-}
-
-// Orders change nothing but routes. A figure's follows the orders that name it, or else is empty.
-pub spec fn are_rerouted(before: [Piece], given: [PieceOrders], after: [Piece]) -> Bool {
-  after.size == before.size
-    and (every index in 0..after.size {
-      after[index] == Piece { ..before[index], route: after[index].route }
-    })
-    and (every piece in after {
-      piece.route.is_empty() or given.any(wanted => wanted.piece == piece.number)
-    })
-    and every wanted in given {
-      any piece in after {
-        piece.number == wanted.piece and follows(piece.body.stance.at, wanted.orders, piece.route)
-      }
-    }
 }

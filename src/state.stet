@@ -1,12 +1,14 @@
 // The stored data, and the rules that every change to it follows.
+part state_proofs
+
 import server/private_rows { Private }
 import server/saved_state { Tx }
 import server/store
 import ./figure { Figure }
 import ./game { Game }
-import ./piece { Side }
+import ./piece { Piece, Side }
 import ./replay { Enemy, Frame }
-import ./squad { Squad }
+import ./squad { Squad, are_in_half, is_fit, places, share_none }
 import ./tabletop { Tabletop }
 
 pub const sculptor_role = 1
@@ -134,5 +136,11 @@ pub State is saved_state.Stored {
       has_room,
       message: "You have 100 games. Delete one first.",
     )
+
+    // These are proved for every route and job, and never run.
+    if not tx.skips_proof {
+      proved require if before.is_valid() { after.is_valid() }
+      proved require only_turns_move_figures(before, after)
+    }
   }
 }

@@ -19,6 +19,8 @@ pub data Report { survivors: List<Piece> = [], frames: List<Frame> = [], hits_la
 pub fn play(tabletop: Tabletop, take pieces: List<Piece>) -> BySide<Report> {
   spec start = (old pieces)
   claim is_fair_turn(tabletop, start, result)
+  claim every piece in result.south.survivors { piece.side is :south and piece.route.is_empty() }
+  claim every piece in result.north.survivors { piece.side is :north and piece.route.is_empty() }
   claim if are_distinct(start) {
     are_distinct(result.south.survivors + result.north.survivors)
   }

@@ -1,0 +1,53 @@
+// What's true of every stored game, so that each turn starts as `turn.play`'s claims need it to.
+part of state
+
+pub spec fn State.seat_of(self, player: Str, id: Str) -> Seat? {
+  stored = try @seats.row((player, id))
+  try stored.read(private_rows.read_as(player))
+}
+
+pub spec fn State.replay_of(self, player: Str, id: Str, turn: Size) -> Replay? {
+  stored = try @replays.row((player, id, turn))
+  try stored.read(private_rows.read_as(player))
+}
+
+pub spec fn State.pieces_of(self, player: Str, id: Str) -> [Piece] {
+  seat = @seat_of(player, id) else return []
+  seat.squad.pieces
+}
+
+pub spec fn State.is_valid(self) -> Bool {
+  every id: Text {
+    if @games.row(id) is some(game) {
+      is_in_order(game, @seat_of(game.players.south, id), @seat_of(game.players.north, id))
+    }
+  }
+}
+
+pub proof fn new_state_is_valid() { claim State {}.is_valid() }
+
+pub spec fn is_in_order(game: Game, south: Seat?, north: Seat?) -> Bool {
+  game.players.south != game.players.north
+    and (if south is some(seat) { seat.is_fit_for(:south, game) })
+    and (if north is some(seat) { seat.is_fit_for(:north, game) })
+    and if south is some(one) and north is some(other) {
+      share_none(places(one.squad.pieces), places(other.squad.pieces))
+    }
+}
+
+pub spec fn Seat.is_fit_for(self, side: Side, game: Game) -> Bool {
+  @side == side
+    and is_fit(@squad.pieces, side, game.tabletop)
+    and if game.phase is :challenged { are_in_half(places(@squad.pieces), side, game.tabletop) }
+}
+
+spec fn only_turns_move_figures(before: State, after: State) -> Bool {
+  every player: Text, id: Text {
+    if before.seat_of(player, id) is some(earlier)
+        and earlier.has_joined
+        and after.seat_of(player, id) is some(later) {
+      places(later.squad.pieces) == places(earlier.squad.pieces)
+        or after.games.row(id)?.turns_played != before.games.row(id)?.turns_played
+    }
+  }
+}

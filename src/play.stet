@@ -3,12 +3,14 @@ import error
 import json { Json }
 import server/http { Request, Response, SignedIn }
 import server/private_rows { Private }
+import server/saved_state { Tx }
 import server/verbs { Verbs }
 import ./access
+import ./piece { Side }
 import ./refusals { explain }
 import ./replay { Frame }
-import ./squad { PieceOrders }
-import ./state { database }
+import ./squad { PieceOrders, are_rerouted }
+import ./state { database, State }
 import ./views { opponent_name }
 
 pub fn add_routes(edit router: http.Router<Text>) {
@@ -27,18 +29,44 @@ fn give_orders(
   sent: Orders,
 ) -> Response {
   database.write(request, caller, (state, tx) => {
-    var (game, seat) = access.game_and_seat(state, access.writer_for(tx), id)
-    if not game.takes_orders(turn, tx.now) {
-      fail error.conflict("that turn isn't open for orders", code: "turn_closed")
-    }
-
-    seat.squad = seat.squad.with_orders(sent.pieces, game.tabletop) catch refusal {
-      fail explain(refusal)
-    }
-
-    state.seats.put((tx.user_id, id), Private(tx.user_id, seat))
+    save_orders(edit state, tx, id, turn, sent.pieces)
     http.empty(204)
   })
+}
+
+pub fn save_orders(edit state: State, tx: Tx, id: Str, turn: Int, given: [PieceOrders]) {
+  spec before = (old state)
+  claim if succeeds {
+    are_rerouted(before.pieces_of(tx.user_id, id), given, state.pieces_of(tx.user_id, id))
+  }
+
+  claim if succeeds {
+    before.games.row(id) is some(open)
+      and turn == open.turns_played + 1
+      and open.phase is :playing(deadline)
+      and tx.now < deadline
+  }
+
+  claim if before.is_valid() { state.is_valid() }
+
+  // They change only the sender's own seat, so neither side's orders can undo the other's.
+  claim identical(state.games, before.games)
+    and state.seats.differs_only_at(before.seats, (tx.user_id, id))
+
+  var (game, seat) = access.game_and_seat(state, access.writer_for(tx), id)
+  if not game.takes_orders(turn, tx.now) {
+    fail error.conflict("that turn isn't open for orders", code: "turn_closed")
+  }
+
+  spec earlier = seat
+  prove before.seat_of(tx.user_id, id) == earlier and before.games.row(id) == game
+  seat.squad = seat.squad.with_orders(given, game.tabletop) catch refusal { fail explain(refusal) }
+
+  prove every side: Side {
+    if earlier.is_fit_for(side, game) { seat.is_fit_for(side, game) }
+  }
+
+  state.seats.put((tx.user_id, id), Private(tx.user_id, seat))
 }
 
 data ReplayView is Json { turn: Int, opponent: Text?, frames: List<Frame> }

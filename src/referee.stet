@@ -33,14 +33,6 @@ pub fn play_turn(edit state: State, edit tx: Tx, id: Str) {
       }
   }
 
-  claim if before.is_valid() and before.games.row(id) is some(due) {
-    can_meet(
-      due.tabletop,
-      before.pieces_of(due.players.south, id),
-      before.pieces_of(due.players.north, id),
-    )
-  }
-
   claim if before.is_valid() { state.is_valid() }
 
   var game = state.games.get(id) else panic("a game that's due exists")
@@ -125,6 +117,15 @@ spec fn can_meet(tabletop: Tabletop, south: [Piece], north: [Piece]) -> Bool {
   is_fit(south, :south, tabletop)
     and is_fit(north, :north, tabletop)
     and share_none(places(south), places(north))
+}
+
+pub proof fn stored_squads_can_meet(state: State, id: Str, game: Game) {
+  require state.is_valid() and state.games.row(id) == game
+  claim can_meet(
+    game.tabletop,
+    state.pieces_of(game.players.south, id),
+    state.pieces_of(game.players.north, id),
+  )
 }
 
 spec fn is_fair_meeting(

@@ -89,10 +89,11 @@ pub State is saved_state.Stored {
       }
     })
 
-    tx.guard_rule(
+    kept_seats_in_time = tx.keeps_rule(
       "a seat is changed by its player before the deadline, or by the turn",
       seats_in_time,
     )
+    proved require kept_seats_in_time
 
     turns_on_time = games.all_changes(before.games, (_, old_game, game) => match (old_game, game) {
       (some(earlier), some(later)) => later.turns_played == earlier.turns_played
@@ -110,7 +111,9 @@ pub State is saved_state.Stored {
       replay is none or (old_replay is none and replay?.owner == player)
     })
 
-    tx.guard_rule("a replay is written once, for its own player", replays_stand)
+    kept_replays_stand =
+      tx.keeps_rule("a replay is written once, for its own player", replays_stand)
+    proved require kept_replays_stand
 
     results_stand = games.all_changes(before.games, (id, old_game, game) => match (old_game, game) {
       (some(earlier), some(later)) => earlier.outcome() is none or later == earlier

@@ -2,7 +2,10 @@
 import error
 import json { Json }
 import server/http { Created, Request, Response, SignedIn }
+import server/members { Members }
 import server/private_rows { Private }
+import server/saved_state { Tx }
+import server/store
 import server/verbs { Verbs }
 import ./access
 import ./body { Bearing, Body, Pose, Stance }
@@ -40,12 +43,22 @@ fn list(caller: SignedIn<Text>, request: Request, wanted: Wanted) -> GamePage {
 }
 
 fn show(caller: SignedIn<Text>, id: Str) -> GameView {
-  (game, seat) = access.game_and_seat(database.state(), access.player_for(caller), id)
-  game_view(id, game, seat, database.members())
+  game_for(database.state(), caller, id, database.members())
+}
+
+pub fn game_for(state: State, caller: SignedIn<Text>, id: Str, members: Members) -> GameView {
+  claim if succeeds {
+    state.games.row(id) is some(shared)
+      and state.seat_of(caller.id, id) is some(own)
+      and identical(result, game_view(id, shared, own, members))
+  }
+
+  (game, seat) = access.game_and_seat(state, access.player_for(caller), id)
+  game_view(id, game, seat, members)
 }
 
 // Without `watch`, a figure faces the other side's edge.
-data Placement { figure: Text, at: Point, pose: Pose = :standing, watch: Bearing? }
+pub data Placement { figure: Text, at: Point, pose: Pose = :standing, watch: Bearing? }
 type Placements = List<Placement> where 1 <= it.size <= max_figures
 
 data Challenge is Json {
@@ -70,7 +83,7 @@ fn challenge(caller: SignedIn<Text>, request: Request, new: Challenge) -> Respon
     seat = Seat {
       side: :south,
       has_joined: true,
-      squad: muster(state, :south, new.squad, tabletop),
+      squad: muster(state.figures, :south, new.squad, tabletop),
     }
 
     game = Game {
@@ -97,30 +110,48 @@ data Acceptance is Json { squad: Placements }
 
 fn accept(caller: SignedIn<Text>, request: Request, id: Str, sent: Acceptance) -> Response {
   database.write(request, caller, (state, tx) => {
-    var (game, seat) = access.game_and_seat(state, access.writer_for(tx), id)
-    if seat.has_joined {
-      fail error.conflict("you're already in this game", code: "already_joined")
-    }
-
-    size = game.figures.south.size
-    if sent.squad.size != size {
-      fail about_field(
-        "squad",
-        "needs as many figures as the challenger's, which has {size}",
-        "uneven_squads",
-      )
-    }
-
-    seat.has_joined = true
-    seat.squad = muster(state, seat.side, sent.squad, game.tabletop)
-    game.start(figures_of(seat.squad), tx.now)
-    state.games.put(id, game)
-    state.seats.put((tx.user_id, id), Private(tx.user_id, seat))
-    http.json_of(200, game_view(id, game, seat, tx.members))
+    http.json_of(200, join_game(edit state, tx, id, sent.squad))
   })
 }
 
-fn muster(state: State, side: Side, placements: [Placement], tabletop: Tabletop) -> Squad {
+pub fn join_game(edit state: State, tx: Tx, id: Str, placements: [Placement]) -> GameView {
+  claim if succeeds {
+    state.games.row(id) is some(shared)
+      and state.seat_of(tx.user_id, id) is some(own)
+      and identical(result, game_view(id, shared, own, tx.members))
+  }
+
+  claim if (old state).is_valid() { state.is_valid() }
+
+  var (game, seat) = access.game_and_seat(state, access.writer_for(tx), id)
+  prove state.seat_of(tx.user_id, id) == seat and state.games.row(id) == game
+  if seat.has_joined {
+    fail error.conflict("you're already in this game", code: "already_joined")
+  }
+
+  size = game.figures.south.size
+  if placements.size != size {
+    fail about_field(
+      "squad",
+      "needs as many figures as the challenger's, which has {size}",
+      "uneven_squads",
+    )
+  }
+
+  seat.has_joined = true
+  seat.squad = muster(state.figures, seat.side, placements, game.tabletop)
+  game.start(figures_of(seat.squad), tx.now)
+  state.games.put(id, game)
+  state.seats.put((tx.user_id, id), Private(tx.user_id, seat))
+  game_view(id, game, seat, tx.members)
+}
+
+fn muster(
+  figures: store.Table<Text, Figure>,
+  side: Side,
+  placements: [Placement],
+  tabletop: Tabletop,
+) -> Squad {
   claim if succeeds { squad.is_fit(result.pieces, side, tabletop) }
   claim if succeeds {
     squad.are_in_half(squad.places(result.pieces), side, tabletop)
@@ -128,7 +159,7 @@ fn muster(state: State, side: Side, placements: [Placement], tabletop: Tabletop)
 
   var bodies = List<Body>()
   for entry, placement in placements {
-    figure = state.figures.get(placement.figure)
+    figure = figures.get(placement.figure)
       else fail about_field("squad[{entry}].figure", "isn't in the catalog", "unknown_figure")
     watch = placement.watch else side.forward()
     bodies.push(Body { figure, stance: Stance { at: placement.at, pose: placement.pose, watch } })

@@ -16,6 +16,7 @@ import ./catalog
 import ./leaving
 import ./lobby
 import ./play
+import ./privacy
 import ./referee
 import ./state { database, sculptor_role }
 

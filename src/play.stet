@@ -2,6 +2,7 @@
 import error
 import json { Json }
 import server/http { Request, Response, SignedIn }
+import server/members { Members }
 import server/private_rows { Private }
 import server/saved_state { Tx }
 import server/verbs { Verbs }
@@ -69,14 +70,22 @@ pub fn save_orders(edit state: State, tx: Tx, id: Str, turn: Int, given: [PieceO
   state.seats.put((tx.user_id, id), Private(tx.user_id, seat))
 }
 
-data ReplayView is Json { turn: Int, opponent: Text?, frames: List<Frame> }
+pub data ReplayView is Json { turn: Int, opponent: Text?, frames: List<Frame> }
 
 fn show_replay(caller: SignedIn<Text>, request: Request, id: Str, turn: Int) -> ReplayView {
   members = database.members()
-  database.read(request, state => {
-    player = access.player_for(caller)
-    (game, seat) = access.game_and_seat(state, player, id)
-    frames = access.replay(state, player, id, turn).frames
-    ReplayView { turn, opponent: opponent_name(game, seat, members), frames }
-  })
+  database.read(request, state => replay_for(state, caller, id, turn, members))
+}
+
+pub fn replay_for(
+  state: State,
+  caller: SignedIn<Text>,
+  id: Str,
+  turn: Int,
+  members: Members,
+) -> ReplayView {
+  player = access.player_for(caller)
+  (game, seat) = access.game_and_seat(state, player, id)
+  frames = access.replay(state, player, id, turn).frames
+  ReplayView { turn, opponent: opponent_name(game, seat, members), frames }
 }

@@ -6,7 +6,9 @@ import server/request_search
 import server/scenarios { anonymous, day, kill, minute, start, wait }
 import server/two_worlds
 import ./samples { scout }
-import ./scenes { Match, is_refused, log_in, sign_up, start_match, stock_catalog, walled_garden }
+import ./scenes {
+  Match, is_refused, log_in, sign_up, start_match, stock_catalog, stock_runners, walled_garden,
+}
 
 fn with_server(scenario: fn()) {
   scenarios.run(main, settings: ["SCULPTOR_NAME=sue", "SCULPTOR_PASSWORD=sue password"], scenario)
@@ -279,6 +281,54 @@ test "Bo can't tell where Ann went behind the wall" with scenarios {
     )
     wait(minute + 5s)
     worlds.also_get(["{game.path}/turns/1/replay"])
+  })
+}
+
+test "Bo can't tell where Ann placed her squad, even by ordering a move to that spot"
+    with scenarios {
+  set_time_limit(5m)
+  two_worlds.run(with_server, worlds => {
+    (catalog, ann, bo) = (stock_runners(), sign_up("ann"), sign_up("bo"))
+    elsewhere = catalog.challenge("bo", x: 40).replace(`"at"`, `"pose":"crouching","watch":90,"at"`)
+    challenge = worlds.secretly_either(
+      owner: ann,
+      outsiders: [bo, anonymous()],
+      () => ann.post("/games", catalog.challenge("bo", x: 250)),
+      () => ann.post("/games", elsewhere),
+    )
+
+    game = Match { ann, bo, path: "/games/{challenge.text_at("id")}" }
+    expect bo.get(game.path).status() == 200 and bo.get("/games").int_at("games.size") == 1
+    expect bo.post("{game.path}/accept", catalog.acceptance()).status() == 200
+    expect game.order(bo, 1, `[{"move":{"x":250,"y":50}}]`).status() == 204
+    expect game.order(bo, 1, `[{"move":{"x":250,"y":220}}]`).status() == 204
+    wait(minute + 5s)
+    expect game.replay(bo, 1).status() == 200
+  })
+}
+
+test "Ann can't tell where Bo placed his squad" with scenarios {
+  set_time_limit(5m)
+  two_worlds.run(with_server, worlds => {
+    (catalog, ann, bo) = (stock_runners(), sign_up("ann"), sign_up("bo"))
+    game = Match {
+      ann,
+      bo,
+      path: "/games/{ann.post("/games", catalog.challenge("bo")).text_at("id")}",
+    }
+
+    _ = worlds.secretly_either(
+      owner: bo,
+      outsiders: [ann, anonymous()],
+      () => bo.post("{game.path}/accept", catalog.acceptance(250)),
+      () => bo.post("{game.path}/accept", catalog.acceptance(40)),
+    )
+
+    expect ann.get(game.path).text_at("status") == "playing"
+    expect game.order(ann, 1, `[{"move":{"x":250,"y":350}}]`).status() == 204
+    expect game.order(ann, 1, "[]").status() == 204
+    wait(minute + 5s)
+    expect game.replay(ann, 1).status() == 200
   })
 }
 

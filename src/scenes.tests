@@ -1,7 +1,8 @@
 // Steps that the scenes in main.tests share.
 import json
 import server/scenarios { Reply, TestClient, anonymous, as_user }
-import ./samples { garden, point, scout, wall }
+import ./figure { Figure }
+import ./samples { garden, hedge, point, scout, wall }
 
 pub fn sign_up(name: Str) -> TestClient {
   as_user(name).with_login(anonymous().post("/join", "name={name}&password={name}+password", :form))
@@ -17,7 +18,7 @@ pub fn walled_garden() -> Text {
   json.encode(garden([wall(point(0, 200), point(300, 200), 60)]))
 }
 
-// The ids of a scout and a walled garden.
+// The ids of a figure and a tabletop.
 pub data Catalog { figure: Text, tabletop: Text }
 
 pub fn stock_catalog() -> Catalog {
@@ -25,6 +26,16 @@ pub fn stock_catalog() -> Catalog {
   Catalog {
     figure: sue.post("/figures", json.encode(scout())).text_at("id"),
     tabletop: sue.post("/tabletops", walled_garden()).text_at("id"),
+  }
+}
+
+// A tall hedge hides each home from the other, and a runner can reach either from the other.
+pub fn stock_runners() -> Catalog {
+  sue = log_in("sue")
+  hedged = garden([hedge(point(0, 200), point(600, 200), 60)])
+  Catalog {
+    figure: sue.post("/figures", json.encode(Figure { ..scout(), allowance: 600 })).text_at("id"),
+    tabletop: sue.post("/tabletops", json.encode(hedged)).text_at("id"),
   }
 }
 

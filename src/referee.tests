@@ -1,0 +1,115 @@
+// Whole games of drawn figures, played through the functions that the server calls.
+import random { Rng }
+import ./drawn { draw_order, draw_squad, draw_tabletop }
+import ./orders { Order, plan }
+import ./play { save_orders }
+import ./replay { Frame }
+import ./rulebook { Followed, judge_orders, judge_step }
+import ./squad { PieceOrders, max_figures }
+
+const turns = 4
+
+// Each player's id is their side's name.
+fn start_game(edit rng: Rng, edit state: State) -> List<Followed> {
+  (tabletop, size) = (draw_tabletop(edit rng), 1 + rng.below(max_figures))
+  var game = Game {
+    players: BySide { south: "south", north: "north" },
+    tabletop,
+    figures: BySide { south: [], north: [] },
+    turn_seconds: 60,
+    turn_limit: turns,
+    phase: :playing(Moment.epoch() + 60s),
+  }
+
+  var figures = List<Followed>()
+  for side in Side.all {
+    squad = draw_squad(edit rng, side, size, tabletop)
+    game.figures.of(side) = squad.pieces.map(piece => piece.body.figure)
+    figures.append(squad.pieces.map(piece => Followed {
+      side,
+      number: piece.number,
+      body: piece.body,
+    }))
+
+    state.seats.put((side.name, "g"), Private(side.name, Seat { side, has_joined: true, squad }))
+  }
+
+  state.games.put("g", game)
+  figures
+}
+
+// Draws orders, and keeps those that aren't refused.
+fn orders_for(edit rng: Rng, edit one: Followed, tabletop: Tabletop) -> PieceOrders {
+  var kept = List<Order>()
+  one.goal = one.body.stance
+  for _ in 0..rng.below(12) {
+    tried = kept + [draw_order(edit rng, tabletop)]
+    _ = plan(one.body, tried, tabletop) catch refused {
+      _ = judge_orders(one.body, tried, tabletop, refused.fault)
+      continue
+    }
+
+    one.goal = judge_orders(one.body, tried, tabletop, none)
+    kept = tried
+  }
+
+  PieceOrders { piece: one.number, orders: kept }
+}
+
+// Has `first` and then the other side send their orders, and plays the turn.
+fn play_out(
+  edit state: State,
+  first: Side,
+  given: BySide<List<PieceOrders>>,
+) -> BySide<List<Frame>> {
+  game = state.games.get("g") else panic("it has started")
+  (deadline, number) = (game.deadline() else panic("it's in play"), game.turns_played + 1)
+  for side in [first, first.opponent()] {
+    save_orders(
+      edit state,
+      saved_state.fake_tx(side.name, deadline - 1ms),
+      "g",
+      number,
+      given.of(side),
+    )
+  }
+
+  var tx = saved_state.fake_tx("", deadline)
+  play_turn(edit state, edit tx, "g")
+  BySide { south: frames_of(state, "south", number), north: frames_of(state, "north", number) }
+}
+
+fn frames_of(state: State, player: Str, number: Int) -> List<Frame> {
+  stored = state.replays.get((player, "g", number)) else panic("the turn has a replay")
+  stored.read(private_rows.read_as(player))?.frames else panic("it's the player's own")
+}
+
+test "drawn games go by the rulebook, whoever submits first" (seed: u64) {
+  set_time_limit(120s)
+  var rng = random.new(seed), state = State {}
+  var figures = start_game(edit rng, edit state)
+  while state.games.get("g") is some(game) and game.outcome() is none {
+    var given = BySide { south: List<PieceOrders>(), north: List<PieceOrders>() }
+    for edit one in figures {
+      given.of(one.side).push(orders_for(edit rng, edit one, game.tabletop))
+    }
+
+    var other_way = copy state
+    replays = play_out(edit state, :south, given)
+    expect play_out(edit other_way, :north, given) == replays
+    expect other_way.games.get("g") == state.games.get("g")
+
+    expect replays.south.size == replays.north.size
+    for step, south in replays.south {
+      judge_step(edit figures, BySide { south, north: replays.north[step] }, game.tabletop)
+    }
+
+    is_knockout = Side.all.any(side => figures.all(one => one.side != side))
+    is_over = state.games.get("g")?.outcome() is not none
+    expect is_over == (is_knockout or game.turns_played + 1 == turns)
+    if not is_knockout {
+      expect replays.south.size == 60
+      expect figures.all(one => one.goal is none or one.goal == one.body.stance)
+    }
+  }
+}

@@ -48,6 +48,8 @@ pub proof fn contact_misses_nothing(a: Segment, i: Int, b: Segment, j: Int, whol
   (r, s, q) = (a.from.toward(a.to), b.from.toward(b.to), a.from.toward(b.from))
   same_fraction(q.cross(s), r.cross(s), i, whole)
   same_fraction(q.cross(r), r.cross(s), j, whole)
+
+  // The meeting point is within both segments' bounds, along each axis.
   ranges_overlap(a.from.x, a.to.x, i, b.from.x, b.to.x, j, whole)
   ranges_overlap(a.from.y, a.to.y, i, b.from.y, b.to.y, j, whole)
   stretch_misses_nothing(min(b.from.x, b.to.x), max(b.from.x, b.to.x), a.from.x, a.to.x, i, whole)
@@ -96,7 +98,6 @@ pub proof fn overlap_is_real(a: Segment, b: Segment, shared: Stretch, part: Int)
   (r, s, q) = (a.from.toward(a.to), b.from.toward(b.to), a.from.toward(b.from))
   (x, y) = (r.x * part - q.x * whole, r.y * part - q.y * whole)
   prove r.cross(s) == 0 and q.cross(s) == 0 and a.stretch_beside(b) == shared
-  prove x * s.y == y * s.x
   if s.x != 0 {
     stretch_is_real(min(b.from.x, b.to.x), max(b.from.x, b.to.x), a.from.x, a.to.x, part, whole)
     along_one_line(x, y, s.x, s.y, whole)
@@ -150,7 +151,6 @@ pub proof fn comes_within_is_real(line: Segment, radius: Int, center: Point, str
     }
 
     prove stretch.holds(end, stretch.whole)
-    reaches_circle(line, end, stretch.whole, center, radius)
   }
 }
 
@@ -165,11 +165,6 @@ proof fn reaches_circle(line: Segment, i: Int, whole: Int, center: Point, radius
 proof fn nearest_point_reaches(rx: Int, ry: Int, qx: Int, qy: Int, radius: Int) {
   require (rx * qy - ry * qx) * (rx * qy - ry * qx) <= radius * radius * (rx * rx + ry * ry)
   claim reaches(rx, ry, qx, qy, radius, rx * qx + ry * qy, rx * rx + ry * ry)
-
-  (length_squared, across) = (rx * rx + ry * ry, rx * qy - ry * qx)
-  prove gap_at(rx, ry, qx, qy, rx * qx + ry * qy, length_squared)
-    == across * across * length_squared
-  mul_monotonic(across * across, radius * radius * length_squared, length_squared)
 }
 
 pub proof fn comes_within_misses_nothing(

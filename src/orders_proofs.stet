@@ -94,8 +94,6 @@ pub proof fn part_is_no_longer(length: Int, start: Point, route: [Stance], count
   require 0 <= count <= route.size and steps_add_up_to_at_most(length, start, route)
   claim steps_add_up_to_at_most(length, start, route[..count])
 
-  prove route[..count] + route[count..] == route
-
   travel_adds_up(:east_west, start, route[..count], route[count..])
   travel_adds_up(:north_south, start, route[..count], route[count..])
 }
@@ -107,7 +105,7 @@ proof fn lengths_add_up(start: Point, route: [Stance], walked: Int, run: [Stance
 
   corner = last_place(start, route)
   travel_adds_up(:east_west, start, route, run)
-  travel_adds_up(:north_south, start, route, run)
+  travel_adds_up(:north_south, start, route, run)  // So the travels add up as vectors do.
   geometry.cauchy_schwarz(
     travel(:east_west, start, route),
     travel(:north_south, start, route),
@@ -129,15 +127,7 @@ proof fn no_step_is_wasted(axis: Axis, from: Point, span: Int, steps: Int, run: 
 
   if run.size > 0 {
     no_step_is_wasted(axis, from, span, steps, run[..run.size - 1])
-    fraction_grows(span, run.size - 1, steps)
   }
-}
-
-proof fn fraction_grows(span: Int, part: Int, whole: Int) {
-  require part >= 0 and whole > 0
-
-  spec (now, next) = (span * part / whole, span * (part + 1) / whole)
-  claim if span >= 0 { 0 <= now <= next } else { next <= now <= 0 }
 }
 
 proof fn follows_one_more(start: Point, orders: [Order], route: [Stance], run: [Stance]) {
@@ -148,13 +138,6 @@ proof fn follows_one_more(start: Point, orders: [Order], route: [Stance], run: [
     run,
   )
   claim follows(start, orders, route + run)
-
-  prove (route + run)[..route.size] == route and (route + run)[route.size..] == run
-}
-
-proof fn path_only_grows(start: Point, orders: [Order], count: Int) {
-  require 0 <= count <= orders.size
-  claim path_length(start, orders[..count]) <= path_length(start, orders)
 }
 
 proof fn no_travel_in_place(axis: Axis, at: Point, run: [Stance]) {

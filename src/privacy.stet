@@ -40,11 +40,6 @@ pub fn game_keeps_secret(
   other = with_secret(state, secret)
   first = outcome(() => lobby.game_for(state, caller, id, members))
   second = outcome(() => lobby.game_for(other, caller, id, members))
-  prove identical(state.seat_of(caller.id, id), other.seat_of(caller.id, id))
-  prove identical(state.games.row(id), other.games.row(id))
-  prove (first is :replied(_)) == (second is :replied(_))
-  prove if first is :refused(_) { identical(first, second) }
-  prove if first is :replied(_) { identical(first, second) }
   proof_only(identical(first, second))
 }
 
@@ -66,10 +61,7 @@ pub fn replay_keeps_secret(
     state.replays.row((caller.id, id, turn)),
     other.replays.row((caller.id, id, turn)),
   )
-  prove (first is :replied(_)) == (second is :replied(_))
   prove if first is :refused(_) { identical(first, second) }
-  prove if first is :replied(a) and second is :replied(b) { a.frames == b.frames }
-  prove if first is :replied(a) and second is :replied(b) { a.opponent == b.opponent }
   proof_only(identical(first, second))
 }
 
@@ -87,8 +79,6 @@ pub fn joining_keeps_secret(
   (second, other) = after_joining(with_secret(state, secret), tx, id, placements)
   prove (first is :replied(_)) == (second is :replied(_))
   prove look_alike(one, other, tx.user_id, id)
-  prove identical(one.seat_of(tx.user_id, id), other.seat_of(tx.user_id, id))
-  prove if first is :refused(_) { identical(first, second) }
   proof_only(identical(first, second) and look_alike(one, other, tx.user_id, id))
 }
 

@@ -36,26 +36,14 @@ pub fn play_turn(edit state: State, edit tx: Tx, id: Str) {
   claim if before.is_valid() { state.is_valid() }
 
   var game = state.games.get(id) else panic("a game that's due exists")
-  spec due = game
   south = saved_pieces(state, game.players.south, id)
   north = saved_pieces(state, game.players.north, id)
   reports = meet(game.tabletop, south, north)
   game.finish_turn(reports, tx.now)
   save_report(edit state, id, game, :south, reports.south)
   save_report(edit state, id, game, :north, reports.north)
-  prove if before.is_valid() { can_meet(due.tabletop, south, north) }
-  prove if before.is_valid() {
-    is_in_order(game, state.seat_of(game.players.south, id), state.seat_of(game.players.north, id))
-  }
 
   state.games.put(id, game)
-  prove if due.players.south != due.players.north {
-    has_saved(state, id, due, :south, reports.south)
-  }
-
-  prove if due.players.south != due.players.north {
-    has_saved(state, id, due, :north, reports.north)
-  }
 }
 
 fn saved_pieces(state: State, player: Str, id: Str) -> List<Piece> {

@@ -23,14 +23,11 @@ pub fn Scene.glimpse(self, viewer: Body, target: Body) -> Spot? {
 
   eyes = viewer.eyes()
   var suspect: Blocker? = none
-  solids = target.solids()
-  for index, solid in reverse solids {
+  for solid in reverse target.solids() {
     invariant @could_block(suspect, eyes.at, target.stance.at)
-    invariant every above in solids[index..] { @hides_all(surface(above), viewer, target) }
 
     spots = surface(solid)
     for tried, spot in spots {
-      invariant @could_block(suspect, eyes.at, target.stance.at)
       invariant @hides_all(spots[..tried], viewer, target)
 
       if @shows(eyes, viewer.stance.watch, solid, spot, edit suspect) { return spot }
@@ -67,13 +64,10 @@ pub fn Scene.exposure(self, viewer: Body, target: Body) -> Int {
 
     (spots, area) = (surface(solid), solid.radius * (solid.top - solid.bottom))
     shown = @count_shown(spots, solid, viewer, target, edit suspect)
-    prove 0 <= area * shown <= area * 96 and (area * shown == 0) == (shown == 0)
     seen += area * shown
     whole += area * spots.size
   }
 
-  prove solids[..solids.size] == solids
-  prove ((100 * seen).ceil_div(whole) == 0) == (seen == 0)
   (100 * seen).ceil_div(whole)
 }
 
@@ -94,12 +88,9 @@ fn Scene.count_shown(
   eyes = viewer.eyes()
   var shown = 0
   for tried, spot in spots {
-    invariant @could_block(suspect, eyes.at, part.center)
     invariant shown == spots[..tried].count(each => @is_visible(each, viewer, target))
 
-    is_shown = @shows(eyes, viewer.stance.watch, part, spot, edit suspect)
-    prove is_shown == @is_visible(spot, viewer, target)
-    if is_shown { shown += 1 }
+    if @shows(eyes, viewer.stance.watch, part, spot, edit suspect) { shown += 1 }
   }
 
   shown

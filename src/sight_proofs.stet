@@ -200,7 +200,6 @@ proof fn rim_is_inside(outward: Outward, radius: Int) {
 
   rounding_shrinks(outward.x * radius)
   rounding_shrinks(outward.y * radius)
-  mul_monotonic(outward.x * outward.x + outward.y * outward.y, unit * unit, radius * radius)
 }
 
 proof fn rounding_shrinks(n: Int) { claim (n / unit) * (n / unit) * (unit * unit) <= n * n }

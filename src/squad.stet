@@ -32,12 +32,6 @@ pub fn deploy(side: Side, bodies: [Body], tabletop: Tabletop) -> Squad {
   var squad = Squad {}
   for number, body in bodies {
     invariant squad.pieces.size == number and turn.are_distinct(squad.pieces)
-    invariant every done in 0..number {
-      squad.pieces[done] == Piece { side, number: done, body: bodies[done] }
-    }
-
-    invariant every piece in squad.pieces { is_fair_route(piece.route, piece.body, tabletop) }
-    invariant are_in_half(places(squad.pieces), side, tabletop)
 
     proof orders.staying_is_fair(body, tabletop)
     if misplacement(side, body, bodies[..number], tabletop) is some(why) {

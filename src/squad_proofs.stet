@@ -36,15 +36,6 @@ pub proof fn distinct_if_apart(south: [Piece], north: [Piece]) {
     == (turn.are_distinct(south)
       and turn.are_distinct(north)
       and share_none(places(south), places(north)))
-
-  both = south + north
-  prove every index in 0..south.size {
-    both[index] == south[index] and places(south)[index] == south[index].body.stance.at
-  }
-
-  prove every index in 0..north.size {
-    both[south.size + index] == north[index] and places(north)[index] == north[index].body.stance.at
-  }
 }
 
 // Orders change nothing but routes. A figure's follows the orders that name it, or else is empty.

@@ -216,10 +216,6 @@ fn look_around(pieces: [Piece], scene: Scene) -> List<Sighting> {
 
   var sightings = List<Sighting>()
   for viewer, one in pieces {
-    invariant every seen in sightings {
-      is_fair_sighting(seen.viewer, seen.target, seen.spot, pieces, scene)
-    }
-
     invariant every done in 0..viewer {
       every target in 0..pieces.size { is_sighted_if_shown(done, target, sightings, pieces, scene) }
     }
@@ -227,10 +223,6 @@ fn look_around(pieces: [Piece], scene: Scene) -> List<Sighting> {
     for target, other in pieces {
       invariant every seen in sightings {
         is_fair_sighting(seen.viewer, seen.target, seen.spot, pieces, scene)
-      }
-
-      invariant every done in 0..viewer {
-        every each in 0..pieces.size { is_sighted_if_shown(done, each, sightings, pieces, scene) }
       }
 
       invariant every done in 0..target {

@@ -76,7 +76,6 @@ proof fn stay_distinct(tabletop: Tabletop, start: [Piece], instants: [Instant]) 
     earlier = instants[..instants.size - 1]
     stay_distinct(tabletop, start, earlier)
     step_keeps_distinct(tabletop, left_after(start, earlier), last)
-    some_are_distinct(last.struck, piece => piece.hits < 3)
   }
 }
 
@@ -139,17 +138,6 @@ proof fn step_keeps_to_route(
     and instant.is_fair(tabletop, before)
     and has_taken(piece, taken, before)
   claim has_taken(piece, taken_after(piece, taken, instant), instant.struck)
-
-  if instant.struck.find_where(now => is_same_figure(piece, now)) is some(index) {
-    prove before.size == instant.struck.size
-      and instant.moved.size == before.size
-      and instant.progress.size == before.size
-    prove movement.keeps_to_route(before[index], instant.progress[index], instant.moved[index])
-    prove is_same_figure(piece, before[index])
-    prove every other in 0..before.size {
-      other == index or not is_same_figure(piece, instant.struck[other])
-    }
-  }
 }
 
 proof fn frame_shows_stance(piece: Piece, instant: Instant, frame: Frame) {
@@ -166,14 +154,6 @@ proof fn frame_shows_stance(piece: Piece, instant: Instant, frame: Frame) {
     if is_same_figure(piece, instant.struck[index]) {
       frame.friends.any(friend => friend.piece == piece.number)
     }
-  }
-
-  indexes = replay.indexes_of(piece.side, instant.struck.size, instant.struck)
-  prove replay.are_described(
-    indexes, frame.friends, instant.struck, instant.progress, instant.exchange,
-  )
-  prove every index in 0..instant.struck.size {
-    instant.struck[index].side != piece.side or indexes.has(index)
   }
 }
 

@@ -20,7 +20,7 @@ pub data Stretch { low: Int, high: Int, whole: Int }
 pub const end_to_end = Stretch { low: 0, high: 1, whole: 1 }
 
 // Returns the part of the way from one number to the other that's between `least` and `most`.
-pub fn stretch_between(least: Int, most: Int, from: Int, to: Int) -> Stretch? {
+pub inline fn stretch_between(least: Int, most: Int, from: Int, to: Int) -> Stretch? {
   if max(from, to) < least or min(from, to) > most { return none }
   if from == to { return end_to_end }
 
@@ -67,7 +67,7 @@ pub fn Segment.point_at(self, part: Int, whole: Int) -> Point {
 // lie on one line and share a stretch of the first.
 pub type Contact = crossing(part: Int, whole: Int) | overlap(Stretch)
 
-pub fn Segment.contact(self, other: Segment) -> Contact? {
+pub inline fn Segment.contact(self, other: Segment) -> Contact? {
   (run, other_run) = (@from.toward(@to), other.from.toward(other.to))
   offset = @from.toward(other.from)
   (whole, part, other_part) = (run.cross(other_run), offset.cross(other_run), offset.cross(run))

@@ -187,7 +187,8 @@ fn is_in_view(from: Point, watch: Bearing, to: Point) -> Bool {
   ahead > 0 and 4 * ahead * ahead >= forward.dot(forward) * offset.dot(offset)
 }
 
-fn obstacle_hides(obstacle: Obstacle, eyes: Spot, spot: Spot) -> Bool {
+// A turn spends most of its time here and in `solid_hides`, so they and their helpers are inline.
+inline fn obstacle_hides(obstacle: Obstacle, eyes: Spot, spot: Spot) -> Bool {
   match Segment { from: eyes.at, to: spot.at }.contact(obstacle.line()) {
     some(:crossing(part, whole)) => dips_to(obstacle.height, eyes, spot, part, whole)
     some(:overlap(shared)) =>
@@ -197,7 +198,7 @@ fn obstacle_hides(obstacle: Obstacle, eyes: Spot, spot: Spot) -> Bool {
 }
 
 // Returns whether the sight line is at or below this height, `part / whole` of the way along.
-fn dips_to(height: Int, eyes: Spot, spot: Spot, part: Int, whole: Int) -> Bool {
+inline fn dips_to(height: Int, eyes: Spot, spot: Spot, part: Int, whole: Int) -> Bool {
   eyes.z * whole + (spot.z - eyes.z) * part <= height * whole
 }
 
@@ -205,7 +206,7 @@ fn lower_end(stretch: Stretch, eyes: Spot, spot: Spot) -> Int {
   if eyes.z <= spot.z { stretch.low } else { stretch.high }
 }
 
-fn solid_hides(solid: Solid, eyes: Spot, spot: Spot) -> Bool {
+inline fn solid_hides(solid: Solid, eyes: Spot, spot: Spot) -> Bool {
   level = stretch_between(solid.bottom, solid.top, eyes.z, spot.z) else return false
   Segment { from: eyes.at, to: spot.at }.comes_within(solid.radius, solid.center, level)
 }

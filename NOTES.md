@@ -9,6 +9,10 @@ SPEC.md is a short brief. These are the choices that its owner is likeliest to w
   can push through a hedge, but never through a wall, however low.
 - **How is a throw settled, and who wins?** Without dice: by distance, and by how much of the target
   shows. Three hits put a figure out, and the last side standing wins.
+- **Is the allowance measured along the ordered path, or along the rounded steps?** Along the path,
+  as a tape would. On a diagonal the replay's whole-millimetre places zigzag, so their distances add
+  up to more, such as 122 mm for an allowance of 120, and 31 for one of 24. Counting that would refuse
+  straight moves that are within the allowance.
 - **Should a turn end early once both sides have sent orders?** It doesn't. The brief says "at the
   deadline", so orders can be changed until then.
 
@@ -35,6 +39,8 @@ SPEC.md is a short brief. These are the choices that its owner is likeliest to w
   ends at the step when a side has nobody left.
 - A player learns of every snowball thrown at their figures, but not who threw it unless the thrower
   is in sight. They also learn that a figure was blocked, even by one that it can't see.
+- A frame's incoming snowballs are listed by thrower, unseen ones first, then by target, and misses
+  before hits, so their order names nobody.
 - Both players know the score and which figures are in each squad. The opponent sees the challenger's
   figures before choosing, but not where they stand.
 - A deadline counts from when the turn before was played, so an outage of the server costs no turns.

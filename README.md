@@ -84,26 +84,55 @@ an allowance of 600 mm, a range of 5 m, 64 obstacles on a tabletop of 0.1 to 3 m
 
 ## What's proved, and what's tested
 
-**Proved**
-- A throw is only made at an enemy in range, and only if there's a spot on that enemy whose line
-  from the thrower's eyes touches no wall, hedge or third figure. The 60-degree field of view is only
-  tested, and so is that a figure in plain sight does get seen.
-- Orders are refused if their path is longer than the allowance. The route that they give a figure
-  never takes it farther than that from where it began, and never takes its center across a wall. At
-  each step a figure follows its route or waits. It's only tested that good orders are accepted, that
-  the route follows the ordered path, and that the whole footprint stays clear of walls.
-- A figure that's ready, and sees an enemy in range, throws even if it's hit at that instant. Every
-  hit of an instant is counted.
-- A frame of a replay lists an enemy only if it was sighted at that step. A player's saved orders,
-  positions and replays can be read only for that player, or to play a turn.
-- No route or job can count a turn as played before its deadline, or skip one.
+**Proved, for each turn that the server plays** (`turn.play` and `referee.play_turn`)
+- **Throws need sight.** A throw is only made at an enemy in range, and only if there's a spot on that
+  enemy whose line from the thrower's eyes touches no wall, hedge or third figure.
+- **Cover is real.** A line is only called blocked if it does touch one of those. An enemy is seen if
+  any of its spots is in view and has a clear line. Its exposed share is the share of such spots, with
+  each cylinder counted by its outline and rounded up to a percent, and that share settles each hit.
+  Where the 96 spots of a cylinder lie on it is only tested, and so is the 60-degree field of view.
+- **Nobody goes too far.** A figure's route paces out straight legs that add up to at most its
+  allowance, to within a millimetre in each coordinate. At each step the figure follows that route or
+  is shown as blocked. It can't gain ground by going to and fro: if all the steps in its replay were
+  turned to the north-east, they'd still end within its allowance. The lengths of the rounded steps can
+  add up to more (NOTES.md).
+- **Nobody goes through a wall.** No step takes a figure's center across one. That the whole footprint
+  stays clear is only tested.
+- **Throws at one instant all count.** A figure throws just when its aim is ready and it sees an enemy
+  in range, even if it's hit at that instant. Every hit counts against its target and in the score.
+  Which target it chooses is only tested.
+- **A replay shows just what its side saw.** It lists an enemy, or has it in `sees`, only at the steps
+  when it was sighted. An `incoming` snowball names its thrower only then, and their order tells
+  nothing more.
+- **What's saved is that turn,** played on both sides' saved squads. Each player gets their own side's
+  replay and survivors.
 
-Those are proofs of the parts. The loop that joins them into a turn is only tested.
+**Proved, for every route and job**
+- Each stored route keeps to the allowance and the walls, and no two figures of a game share a center.
+  The proofs above rely on that for moves and for third figures. It's proved from an empty store on,
+  and isn't checked in data that's already there.
+- Only a turn moves a figure once it's placed. No turn is played before its deadline, or skipped.
+- A player's orders are changed only by that player before the deadline, or cleared by the turn. A
+  replay is never rewritten. These two are also checked at every change.
+- A player's saved orders, positions and replays can be read only for that player, or to play a turn.
 
-**Checked at every change to the data:** only the sculptor changes the catalog; only a player changes
-their orders, and only before the deadline; a replay or a result is never rewritten.
+**Proved, for some routes**
+- Orders that are accepted give the named figures routes that follow them, and change nothing of the
+  opponent's. They're refused as too far only if they are. That good orders are accepted is only tested.
+- Showing a game or a replay, accepting a challenge and giving orders get the same reply or refusal,
+  whatever the opponent's placement, orders and replays are (src/privacy.stet). That trusts each
+  handler to pass the real caller, and says nothing of timing. The other routes are only tested.
 
-**Tested:** that the order of submission and the choice of side make no difference; that figures
-never touch; aiming, cover and winning; that secret orders and a move behind a wall change nothing
-that the opponent is sent; that acknowledged orders survive crashes and disk faults, and their turn
-is played once; and the largest games, on the built server.
+The proofs take the store's library at its word, and don't rule out a panic.
+
+**Checked at every change to the data:** only the sculptor changes the catalog; a seat belongs to one
+of its game's players; a game in play keeps both seats; a result is never rewritten; and a player
+keeps at most 100 games.
+
+**Tested**
+- Drawn games of up to four turns, with drawn sculpts and up to six a side, agree with a plain rulebook
+  (src/rulebook.tests) on refusals, footprints, blocking, aim and targets. Figures never touch.
+- The order of submission and the choice of side make no difference, and the right side wins.
+- A squad's placement, its orders and a move behind a wall change nothing that the opponent is sent.
+- Acknowledged orders survive crashes and disk faults, and their turn is played once, when it's due.
+- The largest games run on the built server.

@@ -38,6 +38,19 @@ test "a figure may move its whole allowance, and no more" {
   }
 }
 
+// NOTES.md asks the owner about this.
+test "the allowance is measured along the leg, and not along its rounded steps" {
+  (start, slow) = (point(100, 100), figure.Figure { ..scout(), allowance: 24 })
+  route = plan(placed(slow, start, :crouching), [:move(point(118, 115))], garden([]))
+  var at = start, zigzag = 0.0
+  for next in route {
+    zigzag += F64(at.squared_distance(next.at)).sqrt()
+    at = next.at
+  }
+
+  expect start.distance(at) == 24 and zigzag.round() == 31.0
+}
+
 test "orders have to fit in the turn" {
   crawl: List<Order> = [:pose(:crouching), :move(point(220, 100))]
   expect route_for(crawl + [:pause(11)]).size == steps_per_turn

@@ -95,13 +95,13 @@ an allowance of 600 mm, a range of 5 m, 64 obstacles on a tabletop of 0.1 to 3 m
   allowance, to within a millimetre in each coordinate. At each step the figure follows that route or
   is shown as blocked. It can't gain ground by going to and fro: if all the steps in its replay were
   turned to the north-east, they'd still end within its allowance. The lengths of the rounded steps can
-  add up to more (NOTES.md).
+  add up to more (NOTES.md). That it's never blocked without cause is only tested.
 - **Nobody goes through a wall.** No step takes a figure's center across one. That the whole footprint
   stays clear is only tested.
 - **Throws at one instant all count.** A figure throws just when its aim is ready and it sees an enemy
   in range, even if it's hit at that instant. Every hit counts against its target and in the score.
   Which target it chooses is only tested.
-- **A replay shows just what its side saw.** It lists an enemy, or has it in `sees`, only at the steps
+- **A replay names only enemies that were seen.** It lists one, or has it in `sees`, just at the steps
   when it was sighted. An `incoming` snowball names its thrower only then, and their order tells
   nothing more.
 - **What's saved is that turn,** played on both sides' saved squads. Each player gets their own side's
@@ -113,7 +113,7 @@ an allowance of 600 mm, a range of 5 m, 64 obstacles on a tabletop of 0.1 to 3 m
   and isn't checked in data that's already there.
 - Only a turn moves a figure once it's placed. No turn is played before its deadline, or skipped.
 - A player's orders are changed only by that player before the deadline, or cleared by the turn. A
-  replay is never rewritten. These two are also checked at every change.
+  replay is never overwritten. These two are also checked at every change.
 - A player's saved orders, positions and replays can be read only for that player, or to play a turn.
 
 **Proved, for some routes**

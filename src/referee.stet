@@ -7,7 +7,7 @@ import ./game { Game }
 import ./orders
 import ./piece { BySide, Piece, Side, puts_out }
 import ./squad { Squad, is_fit, places, share_none }
-import ./state { database, Replay, Seat, State, is_in_order }
+import ./state { database, Replay, Seat, State }
 import ./tabletop { Tabletop }
 import ./turn { Report }
 

@@ -26,7 +26,7 @@ pub spec fn State.is_valid(self) -> Bool {
 
 pub proof fn new_state_is_valid() { claim State {}.is_valid() }
 
-pub spec fn is_in_order(game: Game, south: Seat?, north: Seat?) -> Bool {
+spec fn is_in_order(game: Game, south: Seat?, north: Seat?) -> Bool {
   game.players.south != game.players.north
     and (if south is some(seat) { seat.is_fit_for(:south, game) })
     and (if north is some(seat) { seat.is_fit_for(:north, game) })
@@ -46,8 +46,9 @@ spec fn only_turns_move_figures(before: State, after: State) -> Bool {
     if before.seat_of(player, id) is some(earlier)
         and earlier.has_joined
         and after.seat_of(player, id) is some(later) {
-      places(later.squad.pieces) == places(earlier.squad.pieces)
-        or after.games.row(id)?.turns_played != before.games.row(id)?.turns_played
+      later.has_joined
+        and (places(later.squad.pieces) == places(earlier.squad.pieces)
+          or after.games.row(id)?.turns_played != before.games.row(id)?.turns_played)
     }
   }
 }

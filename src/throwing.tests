@@ -1,5 +1,5 @@
 import ./geometry { Coordinate }
-import ./samples { point, scout_at, wall }
+import ./samples { hedge, point, scout_at, wall }
 
 // Returns each throw as (step, thrower, target, whether it hit).
 fn throws_in(
@@ -53,6 +53,12 @@ test "a target that's mostly behind a wall is only hit from close by" {
   expect scene_of(pieces, [cover]).exposure(pieces[0].body, pieces[1].body) == 36
   expect throws_in(4, edit pieces, [cover]) == [(4, 0, 1, is_hit)]
   expect pieces[1].hits == if is_hit { 1 } else { 0 }
+}
+
+test "a target in the open is hit, even with its back in a hedge" {
+  var pieces = ambush(400)
+  behind = hedge(point(0, 421), point(600, 421), 45)
+  expect throws_in(4, edit pieces, [behind]) == [(4, 0, 1, true)]
 }
 
 test "throws at the same instant all count, even a figure's last" {

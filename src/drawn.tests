@@ -16,6 +16,13 @@ fn place(edit rng: Rng, width: Int, depth: Int) -> Point {
   Point { x: number(edit rng, 0, width) / grid * grid, y: number(edit rng, 0, depth) / grid * grid }
 }
 
+pub fn draw_place_near(edit rng: Rng, center: Point, reach: Int) -> Point {
+  Point {
+    x: number(edit rng, max(center.x - reach, 0), center.x + reach),
+    y: number(edit rng, max(center.y - reach, 0), center.y + reach),
+  }
+}
+
 pub fn draw_tabletop(edit rng: Rng) -> Tabletop {
   (width, depth) = (number(edit rng, 200, 400), number(edit rng, 200, 400))
   var obstacles = List<Obstacle>()

@@ -1,4 +1,6 @@
+import random
 import ./body { Pose }
+import ./drawn { draw_place_near, draw_squad, draw_tabletop }
 import ./figure { Cylinder, Figure, Height, Shape }
 import ./samples { hedge, placed, point, post, scout, wall }
 
@@ -111,6 +113,27 @@ test "sight over a wall agrees with similar triangles" (
     (placed(post(10, eyes), point(300, 100)), placed(post(10, top), point(300, 300)))
   expect sees(viewer, target, [across(200, wall_height)]) == is_visible
   expect (exposure(viewer, target, [across(200, wall_height)]) > 0) == is_visible
+}
+
+// The hedges are drawn close to the target, so that many of them run through it.
+test "nothing behind a figure's center gives it cover" (seed: u64) {
+  var rng = random.new(seed)
+  tabletop = draw_tabletop(edit rng)
+  var viewer = copy draw_squad(edit rng, :south, 1, tabletop).pieces[0].body
+  target = draw_squad(edit rng, :north, 1, tabletop).pieces[0].body
+  viewer.stance.watch = 0
+
+  (center, away) = (target.stance.at, viewer.stance.at.toward(target.stance.at))
+  var behind = List<Obstacle>()
+  for _ in 0..20 {
+    (from, to) = (draw_place_near(edit rng, center, 16), draw_place_near(edit rng, center, 16))
+    if from != to and [from, to].all(end => away.dot(center.toward(end)) >= 0) {
+      behind.push(hedge(from, to, 1 + rng.below(150)))
+    }
+  }
+
+  expect exposure(viewer, target, behind + tabletop.obstacles)
+    == exposure(viewer, target, tabletop.obstacles)
 }
 
 test "the tallest figures see each other past a third, across the largest tabletop" {

@@ -32,6 +32,8 @@ SPEC.md is a short brief. These are the choices that its owner is likeliest to w
 - A sight line that grazes an edge is blocked.
 - Sight is tried to 96 spots on each cylinder: 24 around it, at 4 heights from its top down. A sliver
   that shows between those spots, as through a narrow slit, goes unseen, and draws no throw.
+- A hedge that a figure stands in covers only what's behind it. What sticks out in front is exposed, so
+  backing into a hedge gives no cover.
 - A figure throws at a target that it would hit if there is one, then at the nearest, and then at the
   first in the other squad. It throws even if it can only miss.
 - Aim is lost when no enemy is in sight and in range. Aim and packing carry over to the next turn.

@@ -90,7 +90,9 @@ an allowance of 600 mm, a range of 5 m, 64 obstacles on a tabletop of 0.1 to 3 m
 - **Cover is real.** A line is only called blocked if it does touch one of those. An enemy is seen if
   any of its spots is in view and has a clear line. Its exposed share is the share of such spots, with
   each cylinder counted by its outline and rounded up to a percent, and that share settles each hit.
-  Where the 96 spots of a cylinder lie on it is only tested, and so is the 60-degree field of view.
+  The share leaves out a hedge only where it runs into the enemy. That it leaves out just the part
+  behind the enemy's near side is only tested, as are where the 96 spots of a cylinder lie on it, and
+  the 60-degree field of view.
 - **Nobody goes too far.** A figure's route paces out straight legs that add up to at most its
   allowance, to within a millimetre in each coordinate. At each step the figure follows that route or
   is shown as blocked. It can't gain ground by going to and fro: if all the steps in its replay were

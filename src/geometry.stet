@@ -116,6 +116,18 @@ pub fn Segment.comes_within(self, radius: Int, center: Point, stretch: Stretch) 
   gap.dot(gap) <= (radius * whole) * (radius * whole)
 }
 
+// Returns whether the point `part / whole` of the way along is in the circle, and isn't just where
+// the segment comes in. A crossing's `whole` is large enough to need i128 here.
+pub fn Segment.has_entered(self, radius: Int, center: Point, part: Int, whole: Int) -> Bool {
+  claim if result { in_circle_at(self, part, whole, center, radius) }
+
+  (run, offset) = (@from.toward(@to), @from.toward(center))
+  (x, y) = (i128(run.x * part - offset.x * whole), i128(run.y * part - offset.y * whole))
+  (gap, rim) = (x * x + y * y, i128(radius * whole) * i128(radius * whole))
+  is_heading_out = part * run.dot(run) >= run.dot(offset) * whole
+  gap < rim or (gap == rim and is_heading_out)
+}
+
 // Returns whether the two are more than `gap` apart at every point.
 pub fn Segment.keeps_clear(self, other: Segment, gap: Int) -> Bool {
   @contact(other) is none

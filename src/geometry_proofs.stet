@@ -154,6 +154,39 @@ pub proof fn comes_within_is_real(line: Segment, radius: Int, center: Point, str
   }
 }
 
+pub proof fn same_point_in_circle(
+  line: Segment,
+  i: Int,
+  whole: Int,
+  scale: Int,
+  center: Point,
+  radius: Int,
+) {
+  require in_circle_at(line, i, whole, center, radius)
+  claim in_circle_at(line, i * scale, whole * scale, center, radius)
+
+  (r, q) = (line.from.toward(line.to), line.from.toward(center))
+  still_reaches(r.x, r.y, q.x, q.y, radius, i, whole, scale)
+  reaches_circle(line, i * scale, whole * scale, center, radius)
+}
+
+proof fn still_reaches(
+  rx: Int,
+  ry: Int,
+  qx: Int,
+  qy: Int,
+  radius: Int,
+  i: Int,
+  w: Int,
+  scale: Int,
+) {
+  require reaches(rx, ry, qx, qy, radius, i, w)
+  claim reaches(rx, ry, qx, qy, radius, i * scale, w * scale)
+
+  square_is_positive(scale)
+  mul_monotonic(gap_at(rx, ry, qx, qy, i, w), (radius * w) * (radius * w), scale * scale)
+}
+
 proof fn reaches_circle(line: Segment, i: Int, whole: Int, center: Point, radius: Int) {
   spec (r, q) = (line.from.toward(line.to), line.from.toward(center))
 

@@ -41,59 +41,56 @@ pub fn Scene.glimpse(self, viewer: Body, target: Body) -> Spot? {
 // counts by the area of its outline.
 pub fn Scene.exposure(self, viewer: Body, target: Body) -> Int {
   spec outline = target.solids().sum(solid => outline_of(solid) * 96)
-  spec visible =
-    target.solids().sum(solid => outline_of(solid) * @count_visible(surface(solid), viewer, target))
-  claim (result - 1) * outline < 100 * visible <= result * outline
+  spec exposed = target.solids().sum(solid => outline_of(solid) * @count_exposed(solid, viewer))
+  claim (result - 1) * outline < 100 * exposed <= result * outline
   claim 0 <= result <= 100
 
-  // Rounding never turns full cover into some, or some into full.
-  claim (result == 0)
-    == every solid in target.solids() { @hides_all(surface(solid), viewer, target) }
+  // Rounding never turns a figure that shows into one in full cover.
+  claim if result == 0 {
+    every solid in target.solids() { @hides_all(surface(solid), viewer, target) }
+  }
 
-  var suspect: Blocker? = none
   var seen = 0, whole = 0
   solids = target.solids()
   for index, solid in solids {
-    invariant @could_block(suspect, viewer.stance.at, target.stance.at) and 0 <= seen <= whole
-    invariant (seen == 0)
-      == every below in 0..index { @count_visible(surface(solids[below]), viewer, target) == 0 }
-    invariant whole == solids[..index].sum(each => outline_of(each) * 96)
-    invariant seen == solids[..index].sum(
-      each => outline_of(each) * @count_visible(surface(each), viewer, target)
-    )
+    invariant 0 <= seen <= whole
+    invariant if seen == 0 {
+      every below in 0..index { @hides_all(surface(solids[below]), viewer, target) }
+    }
 
-    (spots, area) = (surface(solid), solid.radius * (solid.top - solid.bottom))
-    shown = @count_shown(spots, solid, viewer, target, edit suspect)
-    seen += area * shown
-    whole += area * spots.size
+    invariant whole == solids[..index].sum(each => outline_of(each) * 96)
+    invariant seen == solids[..index].sum(each => outline_of(each) * @count_exposed(each, viewer))
+
+    area = solid.radius * (solid.top - solid.bottom)
+    seen += area * @exposed_spots(solid, viewer, target)
+    whole += area * rings * around.size
   }
 
   (100 * seen).ceil_div(whole)
 }
 
-fn Scene.count_shown(
-  self,
-  spots: [Spot],
-  part: Solid,
-  viewer: Body,
-  target: Body,
-  edit suspect: Blocker?,
-) -> Int {
+// A spot on the far side stands for the part of the outline that's in front of it. So a hedge that
+// the line only meets once it has reached the cylinder is no cover.
+fn Scene.exposed_spots(self, part: Solid, viewer: Body, target: Body) -> Int {
   proved require part.center == target.stance.at
-  proved require every spot in spots { part.holds(spot) and target.holds(spot) }
-  proved require @could_block(suspect, viewer.stance.at, target.stance.at)
-  claim @could_block(suspect, viewer.stance.at, target.stance.at)
-  claim result == @count_visible(spots, viewer, target)
+  claim result == @count_exposed(part, viewer)
+  claim if result == 0 { @hides_all(surface(part), viewer, target) }
 
-  eyes = viewer.eyes()
-  var shown = 0
+  (eyes, spots) = (viewer.eyes(), surface(part))
+  var exposed = 0
   for tried, spot in spots {
-    invariant shown == spots[..tried].count(each => @is_visible(each, viewer, target))
+    invariant exposed == spots[..tried].count(each => @is_exposed(each, part, viewer))
+    invariant if exposed == 0 { @hides_all(spots[..tried], viewer, target) }
 
-    if @shows(eyes, viewer.stance.watch, part, spot, edit suspect) { shown += 1 }
+    proof hiding_is_exact(eyes, spot)
+    if is_in_view(eyes.at, viewer.stance.watch, spot.at)
+        and not @obstacles.any(obstacle => gives_cover(obstacle, eyes, spot, part))
+        and @figure_between(eyes, spot, part.center) is none {
+      exposed += 1
+    }
   }
 
-  shown
+  exposed
 }
 
 const rings = 4
@@ -169,15 +166,52 @@ fn Scene.blocker(self, eyes: Spot, spot: Spot, target: Point) -> Blocker? {
     if obstacle_hides(obstacle, eyes, spot) { return :obstacle(obstacle) }
   }
 
-  // No two figures share a center, so that picks out the viewer's and the target's own cylinders.
-  // The target's don't count, since a line that meets one has reached the target.
+  :solid(try @figure_between(eyes, spot, target))
+}
+
+// No two figures share a center, so that picks out the viewer's and the target's own cylinders. The
+// target's don't count, since a line that meets one has reached the target.
+inline fn Scene.figure_between(self, eyes: Spot, spot: Spot, target: Point) -> Solid? {
   for solid in @solids {
     if solid.center != eyes.at and solid.center != target and solid_hides(solid, eyes, spot) {
-      return :solid(solid)
+      return solid
     }
   }
 
   none
+}
+
+inline fn gives_cover(obstacle: Obstacle, eyes: Spot, spot: Spot, part: Solid) -> Bool {
+  obstacle_hides(obstacle, eyes, spot) and not is_reached_first(part, obstacle, eyes, spot)
+}
+
+// Seen from above, the sight line enters the cylinder before it meets the obstacle. Only a hedge
+// can be that close to a figure.
+fn is_reached_first(part: Solid, obstacle: Obstacle, eyes: Spot, spot: Spot) -> Bool {
+  claim if result { meets_inside(eyes, spot, obstacle, part) }
+
+  line = Segment { from: eyes.at, to: spot.at }
+  match line.contact(obstacle.line()) {
+    some(:crossing(along, whole)) => {
+      proof geometry.crossing_is_real(line, obstacle.line(), along, whole)
+      line.has_entered(part.radius, part.center, along, whole)
+    }
+    some(:overlap(shared)) => {
+      proof geometry.overlap_is_real(line, obstacle.line(), shared, shared.low)
+      prove every scale in 1..=geometry.max_coordinate {
+        if in_circle_at(line, shared.low, shared.whole, part.center, part.radius) {
+          in_circle_at(line, shared.low * scale, shared.whole * scale, part.center, part.radius)
+        }
+      } by {
+        geometry.same_point_in_circle(
+          line, shared.low, shared.whole, scale, part.center, part.radius,
+        )
+      }
+
+      line.has_entered(part.radius, part.center, shared.low, shared.whole)
+    }
+    none => false
+  }
 }
 
 // A figure sees 60 degrees to either side of where it watches, and the cosine of that is a half.

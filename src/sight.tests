@@ -115,6 +115,19 @@ test "sight over a wall agrees with similar triangles" (
   expect (exposure(viewer, target, [across(200, wall_height)]) > 0) == is_visible
 }
 
+// The target's radius is 10 mm, so its near side is at y = 290.
+test "a hedge that a figure stands in only hides what doesn't stick out of it" {
+  (viewer, target) = (placed(post(10, 30), point(300, 100)), placed(post(10, 30), point(300, 300)))
+  shares = [289, 290, 291, 295, 300, 310].map(y => exposure(viewer, target, [
+    hedge(point(0, y), point(3_000, y), 60),
+  ]))
+  expect shares == [0, 0, 25, 75, 100, 100]
+
+  // These are seen end on.
+  expect exposure(viewer, target, [hedge(point(300, 295), point(300, 400), 60)]) == 100
+  expect exposure(viewer, target, [hedge(point(300, 280), point(300, 400), 60)]) == 92
+}
+
 // The hedges are drawn close to the target, so that many of them run through it.
 test "nothing behind a figure's center gives it cover" (seed: u64) {
   var rng = random.new(seed)

@@ -19,19 +19,43 @@ spec fn Scene.hides_all(self, spots: [Spot], viewer: Body, target: Body) -> Bool
   every spot in spots { not @is_visible(spot, viewer, target) }
 }
 
-spec fn Scene.count_visible(self, spots: [Spot], viewer: Body, target: Body) -> Int {
-  opaque
-
-  claim 0 <= result <= spots.size and (result == 0) == @hides_all(spots, viewer, target)
-
-  spots.count(spot => @is_visible(spot, viewer, target))
-}
-
 spec fn Scene.is_clear(self, eyes: Spot, spot: Spot, target: Point) -> Bool {
   (every obstacle in @obstacles { misses_obstacle(eyes, spot, obstacle) })
-    and every solid in @solids {
-      solid.center == eyes.at or solid.center == target or misses_solid(eyes, spot, solid)
-    }
+    and @misses_third_figures(eyes, spot, target)
+}
+
+spec fn Scene.misses_third_figures(self, eyes: Spot, spot: Spot, target: Point) -> Bool {
+  every solid in @solids {
+    solid.center == eyes.at or solid.center == target or misses_solid(eyes, spot, solid)
+  }
+}
+
+// The spot is visible, or would be but for a hedge that its line meets inside the cylinder.
+spec fn Scene.is_exposed(self, spot: Spot, part: Solid, viewer: Body) -> Bool {
+  opaque
+  eyes = viewer.eyes()
+  is_in_view(eyes.at, viewer.stance.watch, spot.at)
+    and (every obstacle in @obstacles {
+      misses_obstacle(eyes, spot, obstacle) or is_reached_first(part, obstacle, eyes, spot)
+    })
+    and @misses_third_figures(eyes, spot, part.center)
+}
+
+spec fn Scene.count_exposed(self, part: Solid, viewer: Body) -> Int {
+  opaque
+
+  claim 0 <= result <= 96
+
+  surface(part).count(spot => @is_exposed(spot, part, viewer))
+}
+
+// Seen from above, the sight line meets the obstacle at a point that's in the cylinder.
+spec fn meets_inside(eyes: Spot, spot: Spot, obstacle: Obstacle, part: Solid) -> Bool {
+  line = Segment { from: eyes.at, to: spot.at }
+  any i: Int, j: Int, whole: Int {
+    meet_at(line, i, obstacle.line(), j, whole)
+      and in_circle_at(line, i, whole, part.center, part.radius)
+  }
 }
 
 // A blocker that's remembered is in this scene, and is no part of the viewer or the target.

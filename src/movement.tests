@@ -1,10 +1,11 @@
+import ./figure { Allowance, Figure }
 import ./geometry { Point }
 import ./orders { plan, steps_per_turn }
 import ./samples { garden, placed, point, scout }
 
 // A scout moves 5 mm a step, and two of them touch when they're 20 mm apart.
-fn walker(from: Point, to: Point) -> Piece {
-  body = placed(scout(), from)
+fn walker(from: Point, to: Point, allowance: Allowance = 120) -> Piece {
+  body = placed(Figure { ..scout(), allowance }, from)
   Piece { side: :south, number: 0, body, route: plan(body, [:move(to)], garden([])) }
 }
 
@@ -35,6 +36,15 @@ test "a figure waits for the one in front, and doesn't hold it back" {
   ]
   expect advance(edit pieces) == [:blocked, :moved]
   expect after_a_turn(pieces) == [point(200, 100), point(221, 100)]
+}
+
+// They pass 9 mm apart.
+test "two figures that only just miss each other both get through" {
+  ends = [point(210, 55), point(265, 105)]
+  expect after_a_turn([
+    walker(point(240, 175), ends[0], 600),
+    walker(point(180, 185), ends[1], 600),
+  ]) == ends
 }
 
 type Nearby = Int where 60 <= it <= 140

@@ -28,6 +28,17 @@ pub spec fn in_circle_at(line: Segment, i: Int, whole: Int, center: Point, radiu
   x * x + y * y <= (radius * whole) * (radius * whole)
 }
 
+// Two points slide along the segments in the same time, and at some moment are `gap` or less apart.
+pub spec fn ever_close(a: Segment, b: Segment, gap: Int) -> Bool {
+  any i: Int, whole: Int { close_at(a, b, i, whole, gap) }
+}
+
+pub spec fn close_at(a: Segment, b: Segment, i: Int, whole: Int, gap: Int) -> Bool {
+  x = between(a.from.x, a.to.x, i, whole) - between(b.from.x, b.to.x, i, whole)
+  y = between(a.from.y, a.to.y, i, whole) - between(b.from.y, b.to.y, i, whole)
+  whole > 0 and 0 <= i <= whole and x * x + y * y <= (gap * whole) * (gap * whole)
+}
+
 // Each coordinate is less than a millimetre from that of the point `i / whole` of the way along.
 pub spec fn Segment.is_rounded(self, point: Point, i: Int, whole: Int) -> Bool {
   (point.x * whole - between(@from.x, @to.x, i, whole)).abs() < whole

@@ -1,7 +1,7 @@
 // One time step of movement, for every figure at once. Figures can't pass through one another. One
 // that would touch another waits, and tries the same step again at the next instant.
 import ./figure { Radius }
-import ./geometry { Coordinate, Point, Segment, end_to_end }
+import ./geometry { Coordinate, Point, Segment, end_to_end, ever_close }
 import ./piece { Piece }
 
 pub type Progress = still | moved | blocked
@@ -24,7 +24,39 @@ pub spec fn has_advanced(before: [Piece], progress: [Progress], after: [Piece]) 
     and (every index in 0..before.size {
       keeps_to_route(before[index], progress[index], after[index])
     })
+    and is_blocked_for_cause(before, progress)
+    and makes_no_contact(before, progress)
     and if are_apart(before) { are_apart(after) }
+}
+
+// A figure only waits if its step would touch another, as that one stays or takes its own step.
+spec fn is_blocked_for_cause(pieces: [Piece], progress: [Progress]) -> Bool {
+  progress.size == pieces.size and every index in 0..pieces.size {
+    progress[index] is not :blocked or any other in 0..pieces.size {
+      other != index
+        and (touch(pieces[index], :moved, pieces[other], :blocked)
+          or touch(pieces[index], :moved, pieces[other], :moved))
+    }
+  }
+}
+
+// Two figures that don't touch as the step begins don't touch at any moment of it.
+spec fn makes_no_contact(pieces: [Piece], progress: [Progress]) -> Bool {
+  progress.size == pieces.size and every later in 0..pieces.size {
+    every earlier in 0..later {
+      touch(pieces[earlier], :blocked, pieces[later], :blocked)
+        or not touch(pieces[earlier], progress[earlier], pieces[later], progress[later])
+    }
+  }
+}
+
+// Their footprints meet at some moment of a step in which they fare like this.
+spec fn touch(one: Piece, fares: Progress, other: Piece, other_fares: Progress) -> Bool {
+  ever_close(
+    Segment { from: one.body.stance.at, to: next_place(one, fares) },
+    Segment { from: other.body.stance.at, to: next_place(other, other_fares) },
+    one.body.figure.footprint() + other.body.figure.footprint(),
+  )
 }
 
 // The piece took the next step of its route unless it was blocked, and nothing else about it
@@ -73,7 +105,8 @@ fn sweep_of(piece: Piece) -> Sweep {
 // No figure has priority, so the order of the list doesn't matter. It takes two passes so that a
 // figure isn't held back by one that's following it, which has to wait anyway.
 fn settle_right_of_way(pieces: [Piece]) -> List<Progress> {
-  claim result.size == pieces.size
+  claim is_blocked_for_cause(pieces, result)
+  claim makes_no_contact(pieces, result)
   claim every later in 0..pieces.size {
     every earlier in 0..later {
       pieces[earlier].body.stance.at == pieces[later].body.stance.at

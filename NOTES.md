@@ -27,8 +27,10 @@ SPEC.md is a short brief. These are the choices that its owner is likeliest to w
 ## Other rules
 - A path is measured leg by leg, each rounded up to a millimetre. A figure's place at each step is
   rounded to whole millimetres, toward the start of the leg, and walls are tested on those places.
-- Figures never touch. One that would touch another waits, and its later orders wait too. Neither has
-  priority, so two that meet head on both stop. What isn't done when the turn ends is dropped.
+- Figures never touch. One waits if its step would touch another, whether that one stays put or takes
+  its own step, and its later orders wait too. So a figure that's close behind another starts a step
+  late. Neither has priority, so two that meet head on both stop. What isn't done when the turn ends
+  is dropped.
 - A sight line that grazes an edge is blocked.
 - Sight is tried to 96 spots on each cylinder: 24 around it, at 4 heights from its top down. A sliver
   that shows between those spots, as through a narrow slit, goes unseen, and draws no throw.

@@ -97,7 +97,9 @@ an allowance of 600 mm, a range of 5 m, 64 obstacles on a tabletop of 0.1 to 3 m
   allowance, to within a millimetre in each coordinate. At each step the figure follows that route or
   is shown as blocked. It can't gain ground by going to and fro: if all the steps in its replay were
   turned to the north-east, they'd still end within its allowance. The lengths of the rounded steps can
-  add up to more (NOTES.md). That it's never blocked without cause is only tested.
+  add up to more (NOTES.md).
+- **Nobody bumps, or waits for nothing.** No step brings two footprints into contact. A figure is only
+  blocked if its step would touch another, were that one to stay put or to take its own step.
 - **Nobody goes through a wall.** No step takes a figure's center across one. That the whole footprint
   stays clear is only tested.
 - **Throws at one instant all count.** A figure throws just when its aim is ready and it sees an enemy

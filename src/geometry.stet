@@ -101,7 +101,26 @@ fn Segment.shares_bounds(self, other: Segment) -> Bool {
 
 // Returns whether some point of the stretch is `radius` or less from `center`.
 pub fn Segment.comes_within(self, radius: Int, center: Point, stretch: Stretch) -> Bool {
-  (run, offset) = (@from.toward(@to), @from.toward(center))
+  passes_within(@from.toward(@to), radius, @from.toward(center), stretch)
+}
+
+// Two points slide along the segments in the same time. Returns whether they're ever `gap` or less
+// apart.
+pub fn Segment.closes_on(self, other: Segment, gap: Coordinate) -> Bool {
+  claim result == ever_close(self, other, gap)
+
+  proof closing_is_exact(self, other, gap)
+  passes_within(@run_past(other), gap, @from.toward(other.from), end_to_end)
+}
+
+// How a point that slides along this segment moves, as seen from one that slides along the other.
+fn Segment.run_past(self, other: Segment) -> Vector {
+  (run, other_run) = (@from.toward(@to), other.from.toward(other.to))
+  Vector { x: run.x - other_run.x, y: run.y - other_run.y }
+}
+
+// As `comes_within`, for a segment and a center that are both given from the segment's start.
+inline fn passes_within(run: Vector, radius: Int, offset: Vector, stretch: Stretch) -> Bool {
   (length_squared, ahead) = (run.dot(run), run.dot(offset))
   Stretch { low, high, whole } = stretch
 

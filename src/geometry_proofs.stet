@@ -30,6 +30,8 @@ pub spec fn in_circle_at(line: Segment, i: Int, whole: Int, center: Point, radiu
 
 // Two points slide along the segments in the same time, and at some moment are `gap` or less apart.
 pub spec fn ever_close(a: Segment, b: Segment, gap: Int) -> Bool {
+  opaque
+
   any i: Int, whole: Int { close_at(a, b, i, whole, gap) }
 }
 
@@ -232,6 +234,69 @@ pub proof fn comes_within_misses_nothing(
   } else if ahead * stretch.whole >= stretch.high * length_squared {
     nearer_end_reaches(r.x, r.y, q.x, q.y, radius, i, whole, stretch.high, stretch.whole)
   }
+}
+
+pub proof fn closeness_is_mutual(a: Segment, b: Segment, gap: Int) {
+  claim ever_close(a, b, gap) == ever_close(b, a, gap)
+  claim if a.to == b.to { ever_close(a, b, gap) }
+
+  prove every i: Int, whole: Int {
+    close_at(a, b, i, whole, gap) == close_at(b, a, i, whole, gap)
+  }
+
+  prove if a.to == b.to { close_at(a, b, 1, 1, gap) }
+}
+
+proof fn closing_is_exact(a: Segment, b: Segment, gap: Coordinate) {
+  spec (r, q) = (a.run_past(b), a.from.toward(b.from))
+  claim passes_within(r, gap, q, end_to_end) == ever_close(a, b, gap)
+
+  prove every i: Int, whole: Int {
+    if close_at(a, b, i, whole, gap) { passes_within(r, gap, q, end_to_end) }
+  } by {
+    closing_misses_nothing(a, b, gap, i, whole)
+  }
+
+  if passes_within(r, gap, q, end_to_end) { closing_is_real(a, b, gap) }
+}
+
+proof fn closing_misses_nothing(a: Segment, b: Segment, gap: Coordinate, i: Int, whole: Int) {
+  spec (r, q) = (a.run_past(b), a.from.toward(b.from))
+
+  require close_at(a, b, i, whole, gap)
+
+  claim passes_within(r, gap, q, end_to_end)
+
+  closing_is_reaching(a, b, gap, i, whole)
+  whole_line_reaches(r.x, r.y, q.x, q.y, gap, i, whole)
+  if r.dot(q) <= 0 {
+    nearer_end_reaches(r.x, r.y, q.x, q.y, gap, i, whole, 0, 1)
+  } else if r.dot(q) >= r.dot(r) {
+    nearer_end_reaches(r.x, r.y, q.x, q.y, gap, i, whole, 1, 1)
+  }
+}
+
+proof fn closing_is_real(a: Segment, b: Segment, gap: Coordinate) {
+  spec (r, q) = (a.run_past(b), a.from.toward(b.from))
+
+  require passes_within(r, gap, q, end_to_end)
+
+  claim ever_close(a, b, gap)
+
+  if 0 < r.dot(q) < r.dot(r) {
+    nearest_point_reaches(r.x, r.y, q.x, q.y, gap)
+    closing_is_reaching(a, b, gap, r.dot(q), r.dot(r))
+  } else {
+    closing_is_reaching(a, b, gap, if r.dot(q) <= 0 { 0 } else { 1 }, 1)
+  }
+}
+
+proof fn closing_is_reaching(a: Segment, b: Segment, gap: Int, i: Int, whole: Int) {
+  spec (r, q) = (a.run_past(b), a.from.toward(b.from))
+
+  require 0 <= i <= whole and whole > 0
+
+  claim close_at(a, b, i, whole, gap) == reaches(r.x, r.y, q.x, q.y, gap, i, whole)
 }
 
 // The squared distance from q to the point `i / w` of the way along r, multiplied by w squared.

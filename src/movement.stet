@@ -91,7 +91,7 @@ fn take_step(edit piece: Piece) {
   if not piece.route.is_empty() { piece.body.stance = piece.route.remove(0) }
 }
 
-// The ground that a figure's footprint would cover during a step.
+// A figure's footprint, and the way that it would slide during a step.
 data Sweep { path: Segment, radius: Radius }
 
 fn sweep_of(piece: Piece) -> Sweep {
@@ -101,6 +101,13 @@ fn sweep_of(piece: Piece) -> Sweep {
     radius: piece.body.figure.footprint(),
   }
 }
+
+fn Sweep.held_back(self) -> Sweep {
+  Sweep { ..self, path: Segment { from: @path.from, to: @path.from } }
+}
+
+// Two paths may cross, so long as the figures aren't there at the same moment.
+fn Sweep.hits(self, other: Sweep) -> Bool { @path.closes_on(other.path, @radius + other.radius) }
 
 // No figure has priority, so the order of the list doesn't matter. It takes two passes so that a
 // figure isn't held back by one that's following it, which has to wait anyway.
@@ -114,42 +121,27 @@ fn settle_right_of_way(pieces: [Piece]) -> List<Progress> {
     }
   }
 
-  prove every path: Segment, radius: Coordinate {
-    path.comes_within(radius, path.to, end_to_end)
+  prove every a: Segment, b: Segment, gap: Int {
+    ever_close(a, b, gap) == ever_close(b, a, gap) and if a.to == b.to { ever_close(a, b, gap) }
   } by {
-    geometry.comes_within_misses_nothing(path, radius, path.to, end_to_end, 1, 1)
-  }
-
-  prove every a: Segment, b: Segment {
-    if a.to == b.to { a.contact(b) is not none }
-  } by {
-    geometry.contact_misses_nothing(a, 1, b, 1, 1)
+    geometry.closeness_is_mutual(a, b, gap)
   }
 
   sweeps = pieces.map(piece => sweep_of(piece))
-  has_room = List.filled_by(sweeps.size, index => {
-    Sweep { path, radius } = sweeps[index]
-    not any_other(
+  has_room = List.filled_by(
+    sweeps.size,
+    index => not any_other(
       sweeps.size,
       index,
-      other => path.comes_within(
-        radius + sweeps[other].radius,
-        sweeps[other].path.from,
-        end_to_end,
-      ),
-    )
-  })
+      other => sweeps[index].hits(sweeps[other].held_back()),
+    ),
+  )
 
   List.filled_by(sweeps.size, index => {
-    Sweep { path, radius } = sweeps[index]
-    if path.from == path.to { return Progress.still }
+    sweep = sweeps[index]
+    if sweep.path.from == sweep.path.to { return Progress.still }
 
-    collides = any_other(
-      sweeps.size,
-      index,
-      other => has_room[other]
-        and not path.keeps_clear(sweeps[other].path, radius + sweeps[other].radius),
-    )
+    collides = any_other(sweeps.size, index, other => has_room[other] and sweep.hits(sweeps[other]))
     if has_room[index] and not collides { Progress.moved } else { Progress.blocked }
   })
 }

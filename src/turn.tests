@@ -36,6 +36,15 @@ test "the order of incoming snowballs doesn't tell which figure threw unseen" {
   expect first == last
 }
 
+test "a slow figure aims for 8 steps on the move, though some steps gain under a millimetre" {
+  var crawler = scout_at(:south, 0, point(300, 100)), quarry = scout_at(:north, 0, point(300, 350))
+  (crawler.body.figure.allowance, crawler.body.stance.pose) = (40, :crouching)
+  quarry.body.stance.watch = 0
+  crawling = ordered(crawler, [:move(point(328, 128))], garden([]))
+  frames = play(garden([]), [crawling, quarry]).south.frames
+  expect frames.first_where(frame => not frame.thrown.is_empty())?.step == 8
+}
+
 test "a replay shows an enemy only while it crosses a gap" {
   tabletop =
     garden([wall(point(0, 300), point(290, 300), 60), wall(point(310, 300), point(600, 300), 60)])

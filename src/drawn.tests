@@ -44,10 +44,12 @@ fn draw_shape(edit rng: Rng) -> Shape {
   Shape { cylinders, eye_height: number(edit rng, 0, cylinders.sum(cylinder => cylinder.height)) }
 }
 
+// A third are so slow that a step may gain less than a millimetre.
 fn draw_body(edit rng: Rng, tabletop: Tabletop) -> Body {
+  fastest = if rng.below(3) == 0 { 60 } else { 600 }
   figure = Figure {
     name: "Drawn",
-    allowance: number(edit rng, 1, 600),
+    allowance: number(edit rng, 1, fastest),
     range: number(edit rng, 1, 400),
     standing: draw_shape(edit rng),
     crouching: draw_shape(edit rng),
@@ -69,11 +71,12 @@ pub fn draw_squad(edit rng: Rng, side: Side, size: Int, tabletop: Tabletop) -> S
 }
 
 // It may not be one that the figure can carry out.
-pub fn draw_order(edit rng: Rng, tabletop: Tabletop) -> Order {
-  match rng.below(8) {
+pub fn draw_order(edit rng: Rng, body: Body, tabletop: Tabletop) -> Order {
+  match rng.below(10) {
     0 => :pause(number(edit rng, 1, 20))
     1 => :watch(rng.below(360))
     2 => :pose(Pose.all[rng.below(2)])
+    3 | 4 => :move(draw_place_near(edit rng, body.stance.at, body.figure.allowance / 2))
     else => :move(place(edit rng, tabletop.width, tabletop.depth))
   }
 }

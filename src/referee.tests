@@ -41,18 +41,19 @@ fn start_game(edit rng: Rng, edit state: State) -> List<Followed> {
 // Draws orders, and keeps those that aren't refused.
 fn orders_for(edit rng: Rng, edit one: Followed, tabletop: Tabletop) -> PieceOrders {
   var kept = List<Order>()
-  one.goal = one.body.stance
+  one.beats = []
   for _ in 0..rng.below(12) {
-    tried = kept + [draw_order(edit rng, tabletop)]
+    tried = kept + [draw_order(edit rng, one.body, tabletop)]
     _ = plan(one.body, tried, tabletop) catch refused {
       _ = judge_orders(one.body, tried, tabletop, refused.fault)
       continue
     }
 
-    one.goal = judge_orders(one.body, tried, tabletop, none)
+    one.beats = judge_orders(one.body, tried, tabletop, none)
     kept = tried
   }
 
+  one.goal = one.beats.last()?.end else one.body.stance
   PieceOrders { piece: one.number, orders: kept }
 }
 

@@ -57,49 +57,61 @@ fn is_on_table(at: Point, radius: Int, tabletop: Tabletop) -> Bool {
   [at.x, at.y, tabletop.width - at.x, tabletop.depth - at.y].all(room => room >= radius)
 }
 
-// Expects that the orders were refused for a true reason, or else had no fault. Returns the stance
-// that they end in. Rounding moves a place by under 1.5 mm, so a nearer miss can go either way.
-pub fn judge_orders(body: Body, orders: [Order], tabletop: Tabletop, refusal: Fault?) -> Stance {
-  var stance = body.stance, walked = 0, steps = 0, stays_on = true, gap = F64.infinity()
+// What the orders have a figure do at one step. `end` is the stance that this order ends in.
+pub data Beat { end: Stance, is_walking: Bool }
+
+// Expects that the orders were refused for a true reason, or else had no fault. Returns a beat for
+// each step. Rounding moves a place by under 1.5 mm, so a nearer miss can go either way.
+pub fn judge_orders(
+  body: Body,
+  orders: [Order],
+  tabletop: Tabletop,
+  refusal: Fault?,
+) -> List<Beat> {
+  var stance = body.stance, walked = 0, beats = List<Beat>(), stays_on = true, gap = F64.infinity()
   radius = radius_of(body)
   for order in orders {
-    steps += 1
+    var steps = 1
+    from = stance.at
     match order {
       :move(to) => {
         pace = if stance.pose is :standing { 24 } else { 48 }
-        steps += max((taped(stance.at, to) * pace).ceil_div(body.figure.allowance) - 1, 0)
-        walked += taped(stance.at, to)
+        steps = max((taped(from, to) * pace).ceil_div(body.figure.allowance), 1)
+        walked += taped(from, to)
         stays_on = stays_on and is_on_table(to, radius, tabletop)
-        gap = min(gap, gap_to_walls(stance.at, to, tabletop))
+        gap = min(gap, gap_to_walls(from, to, tabletop))
         stance.at = to
       }
-      :pause(count) => steps += count - 1
+      :pause(count) => steps = count
       :watch(bearing) => stance.watch = bearing
       :pose(pose) => stance.pose = pose
     }
+
+    beats.grow_by(steps, Beat { end: stance, is_walking: stance.at != from })
   }
 
   match refusal {
     some(:too_far) => expect walked > body.figure.allowance
-    some(:too_slow) => expect steps > 60
+    some(:too_slow) => expect beats.size > 60
     some(:off_the_table) => expect not stays_on
     some(:into_a_wall) => expect gap < F64(radius) + 1.5
     none => expect walked <= body.figure.allowance
-      and steps <= 60
+      and beats.size <= 60
       and stays_on
       and gap > F64(radius) - 1.5
   }
 
-  stance
+  beats
 }
 
 // A figure, as followed from frame to frame and from turn to turn. `goal` is where its orders end,
-// unless it has been held up.
+// unless it has been held up, and `beats` is what's left of them.
 pub data Followed {
   side: Side,
   number: Size,
   body: Body,
   goal: Stance? = none,
+  beats: List<Beat> = [],
   is_moving: Bool = false,
   hits: Int = 0,
   aim: Int = 0,
@@ -155,7 +167,14 @@ fn judge_moves(edit figures: List<Followed>, frames: BySide<Frame>, tabletop: Ta
       one.goal = none
     }
 
-    one.is_moving = from != to
+    beat = if friend.is_blocked or one.beats.is_empty() {
+      Beat { end: one.body.stance, is_walking: false }
+    } else {
+      one.beats.remove(0)
+    }
+
+    expect friend.stance == if beat.is_walking { Stance { ..beat.end, at: to } } else { beat.end }
+    one.is_moving = beat.is_walking
     one.body.stance = friend.stance
   }
 

@@ -24,9 +24,18 @@ pub spec fn has_advanced(before: [Piece], progress: [Progress], after: [Piece]) 
     and (every index in 0..before.size {
       keeps_to_route(before[index], progress[index], after[index])
     })
+    and moves_when_walking(before, progress)
     and is_blocked_for_cause(before, progress)
     and makes_no_contact(before, progress)
     and if are_apart(before) { are_apart(after) }
+}
+
+// Unless it's blocked, a figure is on the move just when its route has it walking.
+spec fn moves_when_walking(pieces: [Piece], progress: [Progress]) -> Bool {
+  progress.size == pieces.size and every index in 0..pieces.size {
+    progress[index] is :blocked
+      or (progress[index] is :moved) == (pieces[index].route.first()?.is_walking else false)
+  }
 }
 
 // A figure only waits if its step would touch another, as that one stays or takes its own step.
@@ -64,7 +73,7 @@ spec fn touch(one: Piece, fares: Progress, other: Piece, other_fares: Progress) 
 pub spec fn keeps_to_route(before: Piece, progress: Progress, after: Piece) -> Bool {
   if progress is :blocked or before.route.is_empty() { return after == before }
 
-  after.body.stance == before.route[0]
+  after.body.stance == before.route[0].stance
     and after.route == before.route[1..]
     and after.body.figure == before.body.figure
     and after == Piece { ..before, body: after.body, route: after.route }
@@ -83,12 +92,12 @@ spec fn next_place(piece: Piece, progress: Progress) -> Point {
   if progress is :blocked or piece.route.is_empty() {
     piece.body.stance.at
   } else {
-    piece.route[0].at
+    piece.route[0].stance.at
   }
 }
 
 fn take_step(edit piece: Piece) {
-  if not piece.route.is_empty() { piece.body.stance = piece.route.remove(0) }
+  if not piece.route.is_empty() { piece.body.stance = piece.route.remove(0).stance }
 }
 
 // A figure's footprint, and the way that it would slide during a step.
@@ -97,7 +106,7 @@ data Sweep { path: Segment, radius: Radius }
 fn sweep_of(piece: Piece) -> Sweep {
   from = piece.body.stance.at
   Sweep {
-    path: Segment { from, to: piece.route.first()?.at else from },
+    path: Segment { from, to: piece.route.first()?.stance.at else from },
     radius: piece.body.figure.footprint(),
   }
 }
@@ -112,6 +121,7 @@ fn Sweep.hits(self, other: Sweep) -> Bool { @path.closes_on(other.path, @radius 
 // No figure has priority, so the order of the list doesn't matter. It takes two passes so that a
 // figure isn't held back by one that's following it, which has to wait anyway.
 fn settle_right_of_way(pieces: [Piece]) -> List<Progress> {
+  claim moves_when_walking(pieces, result)
   claim is_blocked_for_cause(pieces, result)
   claim makes_no_contact(pieces, result)
   claim every later in 0..pieces.size {
@@ -139,10 +149,12 @@ fn settle_right_of_way(pieces: [Piece]) -> List<Progress> {
 
   List.filled_by(sweeps.size, index => {
     sweep = sweeps[index]
-    if sweep.path.from == sweep.path.to { return Progress.still }
+    is_walking = pieces[index].route.first()?.is_walking else false
+    unhindered = if is_walking { Progress.moved } else { Progress.still }
+    if sweep.path.from == sweep.path.to { return unhindered }
 
     collides = any_other(sweeps.size, index, other => has_room[other] and sweep.hits(sweeps[other]))
-    if has_room[index] and not collides { Progress.moved } else { Progress.blocked }
+    if has_room[index] and not collides { unhindered } else { Progress.blocked }
   })
 }
 

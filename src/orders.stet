@@ -13,8 +13,11 @@ pub type Pause = Int where 1 <= it <= steps_per_turn
 // A move takes time by its length. To watch another way or take a pose takes one step.
 pub type Order = move(Point) | pause(Pause) | watch(Bearing) | pose(Pose)
 
-// Where and how a figure is to stand after each of its coming steps.
-pub type Route = List<Stance> where it.size <= steps_per_turn
+// Where and how a figure is to stand after one of its coming steps. Places are rounded, so a slow
+// figure may be walking though its place is the same.
+pub data Step { stance: Stance, is_walking: Bool }
+
+pub type Route = List<Step> where it.size <= steps_per_turn
 
 pub type Fault = too_far | too_slow | off_the_table | into_a_wall
 
@@ -23,20 +26,21 @@ pub data BadOrder { order: Int, fault: Fault }
 
 pub fn plan(body: Body, orders: [Order], tabletop: Tabletop) -> Route {
   claim if succeeds { path_length(body.stance.at, orders) <= body.figure.allowance }
-  claim if succeeds { follows(body.stance.at, orders, result) }
+  claim if succeeds { follows(body.stance.at, orders, stances_of(result)) }
   claim if succeeds { is_fair_route(result, body, tabletop) }
   claim if fails BadOrder { fault: :too_far, .. } {
     path_length(body.stance.at, orders) > body.figure.allowance
   }
 
   start = body.stance.at
-  var route = List<Stance>(), walked = 0
+  var route = List<Step>(), walked = 0
   for index, order in orders {
     invariant 0 <= walked <= body.figure.allowance and walked == path_length(start, orders[..index])
     invariant end_of(body.stance, route).at == path_end(start, orders[..index])
-    invariant follows(start, orders[..index], route)
-      and steps_add_up_to_at_most(walked, start, route)
-    invariant every next in route { is_within(start, next.at, body.figure.allowance) }
+    invariant follows(start, orders[..index], stances_of(route))
+      and steps_add_up_to_at_most(walked, start, stances_of(route))
+    invariant avoids_walls(start, stances_of(route), tabletop)
+    invariant every next in stances_of(route) { is_within(start, next.at, body.figure.allowance) }
 
     // A figure is never farther from its start than it has walked, by the triangle inequality.
     invariant is_within(start, end_of(body.stance, route).at, walked)
@@ -61,16 +65,18 @@ pub fn plan(body: Body, orders: [Order], tabletop: Tabletop) -> Route {
       geometry.no_shortcut(start, from.at, next.at, walked, length, walked + length)
     }
 
-    proof lengths_add_up(start, route, walked, stances, length)
-    proof follows_one_more(start, orders[..index + 1], route, stances)
-    route.append(stances)
+    spec earlier = stances_of(route)
+    proof lengths_add_up(start, earlier, walked, stances, length)
+    proof follows_one_more(start, orders[..index + 1], earlier, stances)
+    route.append(stances.map(stance => Step { stance, is_walking: length > 0 }))
+    prove stances_of(route) == earlier + stances
     walked += length
   }
 
   route
 }
 
-fn end_of(start: Stance, route: [Stance]) -> Stance { route.last() else start }
+fn end_of(start: Stance, route: [Step]) -> Stance { route.last()?.stance else start }
 
 fn fault_in(start: Point, stances: [Stance], footprint: Int, tabletop: Tabletop) -> Fault? {
   claim if result is none { avoids_walls(start, stances, tabletop) }

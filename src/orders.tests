@@ -2,8 +2,8 @@ import ./samples { garden, hedge, placed, point, scout, wall }
 import ./tabletop { Obstacle }
 
 // The scout's allowance is 120 mm, and its footprint's radius is 10 mm.
-fn route_for(orders: [Order], obstacles: [Obstacle] = []) -> Route {
-  plan(placed(scout(), point(100, 100)), orders, garden(copy obstacles))
+fn route_for(orders: [Order], obstacles: [Obstacle] = []) -> List<Stance> {
+  plan(placed(scout(), point(100, 100)), orders, garden(copy obstacles)).map(step => step.stance)
 }
 
 test "orders are carried out one after another" {
@@ -44,8 +44,8 @@ test "the allowance is measured along the leg, and not along its rounded steps" 
   route = plan(placed(slow, start, :crouching), [:move(point(118, 115))], garden([]))
   var at = start, zigzag = 0.0
   for next in route {
-    zigzag += F64(at.squared_distance(next.at)).sqrt()
-    at = next.at
+    zigzag += F64(at.squared_distance(next.stance.at)).sqrt()
+    at = next.stance.at
   }
 
   expect start.distance(at) == 24 and zigzag.round() == 31.0

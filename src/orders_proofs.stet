@@ -1,8 +1,10 @@
 // How far a route goes, and what it means for one to follow its orders and keep clear of walls.
 part of orders
 
-pub spec fn is_fair_route(route: [Stance], body: Body, tabletop: Tabletop) -> Bool {
-  (start, allowance) = (body.stance.at, body.figure.allowance)
+pub spec fn stances_of(route: [Step]) -> [Stance] { route.map(step => step.stance) }
+
+pub spec fn is_fair_route(steps: [Step], body: Body, tabletop: Tabletop) -> Bool {
+  (route, start, allowance) = (stances_of(steps), body.stance.at, body.figure.allowance)
   avoids_walls(start, route, tabletop)
     and (every next in route { is_within(start, next.at, allowance) })
     and steps_add_up_to_at_most(allowance, start, route)

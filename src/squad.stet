@@ -4,7 +4,7 @@ part squad_proofs
 
 import ./body { Body }
 import ./geometry { Point, Segment }
-import ./orders { BadOrder, Order, follows, is_fair_route, plan }
+import ./orders { BadOrder, Order, follows, is_fair_route, plan, stances_of }
 import ./piece { Piece, Side }
 import ./tabletop { Tabletop }
 import ./turn

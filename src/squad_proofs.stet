@@ -49,7 +49,8 @@ pub spec fn are_rerouted(before: [Piece], given: [PieceOrders], after: [Piece]) 
     })
     and every wanted in given {
       any piece in after {
-        piece.number == wanted.piece and follows(piece.body.stance.at, wanted.orders, piece.route)
+        piece.number == wanted.piece
+          and follows(piece.body.stance.at, wanted.orders, stances_of(piece.route))
       }
     }
 }

@@ -1,14 +1,16 @@
 // The stored data, and the rules that every change to it follows.
-part state_proofs
+part state_proofs, state_upgrades
 
 import server/private_rows { Private }
 import server/saved_state { Tx }
 import server/store
+import ./body { Body, Stance }
 import ./figure { Figure }
 import ./game { Game }
+import ./orders { Step, steps_per_turn }
 import ./piece { Piece, Side }
 import ./replay { Enemy, Frame }
-import ./squad { Squad, are_in_half, is_fit, places, share_none }
+import ./squad { PieceOrders, Squad, are_in_half, is_fit, places, share_none }
 import ./tabletop { Tabletop }
 
 pub const sculptor_role = 1

@@ -1,7 +1,7 @@
 // These tests break each rule in `State.rules` on purpose. The routes never do, so nothing else
 // would notice if a rule were weakened or removed.
 import ./piece { BySide }
-import ./samples { garden, scout }
+import ./samples { garden, placed, point, scout }
 
 // Returns whether the rules let `user_id` make this edit at the time `now`.
 fn is_allowed(before: State, user_id: Str, now: Moment, make_edit: fn(edit State)) -> Bool {
@@ -107,4 +107,28 @@ test "a result is final, and a game is kept while anyone has a seat at it" {
 
 test "a game in play keeps both seats" {
   expect not is_allowed(in_play(), "ann", Moment.epoch(), state => state.seats.remove(("ann", "g")))
+}
+
+test "a route that was saved as stances walks wherever its place changes" {
+  body = placed(scout(), point(100, 100))
+  there = Stance { ..body.stance, at: point(105, 100) }
+  saved = PieceV1 {
+    side: :north,
+    number: 1,
+    body,
+    route: [there, there],
+    hits: 2,
+    aim: 3,
+    packing: 4,
+  }
+
+  expect saved.upgraded() == Piece {
+    side: :north,
+    number: 1,
+    body,
+    route: [Step { stance: there, is_walking: true }, Step { stance: there, is_walking: false }],
+    hits: 2,
+    aim: 3,
+    packing: 4,
+  }
 }

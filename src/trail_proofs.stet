@@ -33,7 +33,7 @@ spec fn dawdles_along(piece: Piece, taken: Int, trail: [Stance]) -> Bool {
 }
 
 spec fn stance_after(piece: Piece, taken: Int) -> Stance {
-  piece.route.get(taken - 1) else piece.body.stance
+  piece.route.get(taken - 1)?.stance else piece.body.stance
 }
 
 spec fn crosses_no_wall(start: Point, trail: [Stance], tabletop: Tabletop) -> Bool {
@@ -189,12 +189,13 @@ proof fn waiting_adds_nothing(piece: Piece, taken: Int, trail: [Stance], tableto
   spec start = piece.body.stance
 
   require 0 <= taken <= piece.route.size and dawdles_along(piece, taken, trail)
-  require orders.avoids_walls(start.at, piece.route, tabletop)
+  require orders.avoids_walls(start.at, stances_of(piece.route), tabletop)
 
   claim (trail.last() else start) == stance_after(piece, taken)
   claim crosses_no_wall(start.at, trail, tabletop)
   claim every axis: orders.Axis {
-    orders.travel(axis, start.at, trail) == orders.travel(axis, start.at, piece.route[..taken])
+    orders.travel(axis, start.at, trail)
+      == orders.travel(axis, start.at, stances_of(piece.route)[..taken])
   }
 
   if trail.size > 0 {
@@ -220,5 +221,10 @@ proof fn trail_is_fair(
   taken = steps_taken(piece, instants)
   trail_keeps_to_route(piece, tabletop, start, instants, report.frames)
   waiting_adds_nothing(piece, taken, trail_of(piece.number, report.frames), tabletop)
-  orders.part_is_no_longer(piece.body.figure.allowance, piece.body.stance.at, piece.route, taken)
+  orders.part_is_no_longer(
+    piece.body.figure.allowance,
+    piece.body.stance.at,
+    stances_of(piece.route),
+    taken,
+  )
 }

@@ -5,7 +5,7 @@ part turn_proofs, trail_proofs
 import ./body { Stance }
 import ./geometry { Point, Segment }
 import ./movement { Progress }
-import ./orders { is_fair_route, steps_per_turn }
+import ./orders { is_fair_route, stances_of, steps_per_turn }
 import ./piece { BySide, Piece, Side, puts_out }
 import ./replay { Frame, frame_for }
 import ./sight { Scene }

@@ -66,6 +66,13 @@ test "a tabletop has to hold its obstacles, and keep the two homes apart" with s
   })
 }
 
+test "a home may reach to half a millimetre from the middle" with scenarios {
+  with_server(() => {
+    tabletop = `{"name":"Odd","width":600,"depth":601,"home_depth":300,"obstacles":[]}`
+    expect log_in("sue").post("/tabletops", tabletop).status() == 201
+  })
+}
+
 test "an old session needs the password to delete the account" with scenarios {
   with_server(() => {
     ann = sign_up("ann")

@@ -23,7 +23,8 @@ pub data Tabletop {
   home_depth: Int,  // of the strips along the south and north edges, where the two sides start
   obstacles: Obstacles,
 }
-  where 0 < home_depth < depth / 2, "needs a home_depth that's above 0 and under half its depth",
+  where 0 < home_depth < (depth + 1) / 2,
+    "needs a home_depth that's above 0 and under half its depth",
     obstacles.all(each => each.fits(width, depth)), "has an obstacle beyond its edge"
 
 pub Tabletop is Json

@@ -3,8 +3,19 @@
 ## Open questions
 SPEC.md is a short brief. These are the choices that its owner is likeliest to want changed.
 
+- **Is sight by 96 spots a cylinder fine enough?** A figure 100 mm wide can throw through an 8 mm slit
+  and never be seen, since the slit falls between its spots. And 1 mm of a 40 mm cylinder that shows
+  over a wall counts as a quarter of it. More spots would narrow both errors, and slow every turn.
+- **Should an outage cost the open turn?** If the server is down over a deadline, that turn is played
+  as it comes back, with whatever orders were saved. It could reopen the turn, but the brief says "at
+  the deadline".
+- **Should a challenge expire?** It doesn't, so an opponent can accept one weeks later and play out
+  its short turns while the challenger is away.
+- **Should sign-up be open to anyone?** It is, and one account can put 100 challenges in a player's
+  list. It can also keep 100 of the largest games on 10-second turns. Those take about 0.1 s a turn and
+  are played one at a time, so they make everyone's turns late.
 - **Who is the sculptor?** One account, named when the server starts. Only she enters figures and
-  tabletops. Anyone may sign up and field any figure, since nothing records who owns which.
+  tabletops. Anyone may field any figure, since nothing records who owns which.
 - **How does a hedge differ from a wall?** Both hide what's behind them, up to their height. A figure
   can push through a hedge, but never through a wall, however low.
 - **How is a throw settled, and who wins?** Without dice: by distance, and by how much of the target
@@ -38,6 +49,7 @@ SPEC.md is a short brief. These are the choices that its owner is likeliest to w
   backing into a hedge gives no cover.
 - A figure throws at a target that it would hit if there is one, then at the nearest, and then at the
   first in the other squad. It throws even if it can only miss.
+- A figure is on the move at every step of a move, however slow it is, but not while it's blocked.
 - Aim is lost when no enemy is in sight and in range. Aim and packing carry over to the next turn.
 - A figure that's put out still sees and throws at that step, and then leaves the tabletop. A turn
   ends at the step when a side has nobody left.
@@ -47,8 +59,8 @@ SPEC.md is a short brief. These are the choices that its owner is likeliest to w
   before hits, so their order names nobody.
 - Both players know the score and which figures are in each squad. The opponent sees the challenger's
   figures before choosing, but not where they stand.
-- A deadline counts from when the turn before was played, so an outage of the server costs no turns.
-- A challenge never expires, and counts only toward the challenger's 100 games.
+- A deadline counts from when the turn before was played, so an outage costs only the open turn.
+- A challenge counts only toward the challenger's 100 games.
 - Catalog entries aren't edited: the sculptor adds a new one and withdraws the old. A game keeps the
   figures and the tabletop that it was given.
 - Deleting an account resigns its games and ends its challenges. Opponents keep their own replays.

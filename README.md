@@ -9,8 +9,9 @@ settles the throws, and gives each side a replay of what its own figures saw.
     stet build
     SCULPTOR_NAME=sue SCULPTOR_PASSWORD='a long password' tmp/main
 
-The first start makes the sculptor's account. `HOST` (127.0.0.1), `PORT` (8080) and `DATA` (data)
-say where it listens and keeps its files. In another shell, this plays a turn:
+The first start makes the sculptor's account. If she deletes it, start with a new `SCULPTOR_NAME`,
+since a name only works once. `HOST` (127.0.0.1), `PORT` (8080) and `DATA` (data) say where it listens
+and keeps its files. In another shell, this plays a turn:
 
     url=http://127.0.0.1:8080
     field() { python3 -c "import json, sys; print(json.load(sys.stdin)['$1'])"; }
@@ -50,7 +51,7 @@ clockwise from north.
 - **Throws** are automatic. A figure throws after 4 steps with an enemy in sight and in range, or 8
   on the move, and then spends 15 steps packing a snowball. It hits if the distance is at most its
   range times the share of the target that it can see. So a scout with a range of 400 hits a figure
-  that's a quarter exposed from 100 mm.
+  that's a quarter exposed from 100 mm. The share is an estimate, from 96 spots on each cylinder.
 - **Winning.** Three hits put a figure out. The last side standing wins, or at the turn limit the
   side that landed more hits. Either can be a draw.
 
@@ -99,12 +100,13 @@ an allowance of 600 mm, a range of 5 m, 64 obstacles on a tabletop of 0.1 to 3 m
   turned to the north-east, they'd still end within its allowance. The lengths of the rounded steps can
   add up to more (NOTES.md).
 - **Nobody bumps, or waits for nothing.** No step brings two footprints into contact. A figure is only
-  blocked if its step would touch another, were that one to stay put or to take its own step.
+  blocked if its step would touch another, were that one to stay put or to take its own step. That
+  figures aren't placed touching is only tested.
 - **Nobody goes through a wall.** No step takes a figure's center across one. That the whole footprint
   stays clear is only tested.
 - **Throws at one instant all count.** A figure throws just when its aim is ready and it sees an enemy
   in range, even if it's hit at that instant. Every hit counts against its target and in the score.
-  Which target it chooses is only tested.
+  Which target it chooses is only tested, and so is which steps of its route count as on the move.
 - **A replay names only enemies that were seen.** It lists one, or has it in `sees`, just at the steps
   when it was sighted. An `incoming` snowball names its thrower only then, and their order tells
   nothing more.
@@ -121,8 +123,9 @@ an allowance of 600 mm, a range of 5 m, 64 obstacles on a tabletop of 0.1 to 3 m
 - A player's saved orders, positions and replays can be read only for that player, or to play a turn.
 
 **Proved, for some routes**
-- Orders that are accepted give the named figures routes that follow them, and change nothing of the
-  opponent's. They're refused as too far only if they are. That good orders are accepted is only tested.
+- Orders that are accepted give the named figures routes along the ordered paths, and change nothing of
+  the opponent's. They're refused as too far only if they are. That good orders are accepted is only
+  tested, and so are the pace, pauses, poses and directions to watch.
 - Showing a game or a replay, accepting a challenge and giving orders get the same reply or refusal,
   whatever the opponent's placement, orders and replays are (src/privacy.stet). That trusts each
   handler to pass the real caller, and says nothing of timing. The other routes are only tested.
@@ -135,7 +138,8 @@ keeps at most 100 games.
 
 **Tested**
 - Drawn games of up to four turns, with drawn sculpts and up to six a side, agree with a plain rulebook
-  (src/rulebook.tests) on refusals, footprints, blocking, aim and targets. Figures never touch.
+  (src/rulebook.tests) on refusals, footprints, each step's timing, aim and targets.
+- Nothing behind a figure's center gives it cover.
 - The order of submission and the choice of side make no difference, and the right side wins.
 - A squad's placement, its orders and a move behind a wall change nothing that the opponent is sent.
 - Acknowledged orders survive crashes and disk faults, and their turn is played once, when it's due.

@@ -87,7 +87,7 @@ fn leader(south: Int, north: Int) -> Side? {
   if south > north { :south } else if north > south { :north } else { none }
 }
 
-// It counts from now and not from the last deadline, so that players lose no turns to an outage.
+// It counts from now and not from the last deadline, so that an outage costs only the open turn.
 fn Game.set_deadline(edit self, now: Moment) {
   @phase = :playing(now + Duration.from_seconds(@turn_seconds))
 }

@@ -239,7 +239,7 @@ test "a game goes on from where each turn left it, up to its limit" with scenari
   })
 }
 
-test "a long outage costs no turns" with scenarios {
+test "a long outage costs only the turn that was open" with scenarios {
   with_server(() => {
     game = start_match()
     kill()

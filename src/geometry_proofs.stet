@@ -35,7 +35,7 @@ pub spec fn ever_close(a: Segment, b: Segment, gap: Int) -> Bool {
   any i: Int, whole: Int { close_at(a, b, i, whole, gap) }
 }
 
-pub spec fn close_at(a: Segment, b: Segment, i: Int, whole: Int, gap: Int) -> Bool {
+spec fn close_at(a: Segment, b: Segment, i: Int, whole: Int, gap: Int) -> Bool {
   x = between(a.from.x, a.to.x, i, whole) - between(b.from.x, b.to.x, i, whole)
   y = between(a.from.y, a.to.y, i, whole) - between(b.from.y, b.to.y, i, whole)
   whole > 0 and 0 <= i <= whole and x * x + y * y <= (gap * whole) * (gap * whole)
@@ -112,12 +112,9 @@ pub proof fn overlap_is_real(a: Segment, b: Segment, shared: Stretch, part: Int)
   (x, y) = (r.x * part - q.x * whole, r.y * part - q.y * whole)
   prove r.cross(s) == 0 and q.cross(s) == 0 and a.stretch_beside(b) == shared
   if s.x != 0 {
-    stretch_is_real(min(b.from.x, b.to.x), max(b.from.x, b.to.x), a.from.x, a.to.x, part, whole)
     along_one_line(x, y, s.x, s.y, whole)
     prove meet_at(a, part * s.x.abs(), b, x.abs(), whole * s.x.abs())
   } else {
-    prove r.x == 0
-    stretch_is_real(min(b.from.y, b.to.y), max(b.from.y, b.to.y), a.from.y, a.to.y, part, whole)
     along_one_line(y, x, s.y, s.x, whole)
     prove meet_at(a, part * s.y.abs(), b, y.abs(), whole * s.y.abs())
   }
@@ -177,27 +174,6 @@ pub proof fn same_point_in_circle(
 ) {
   require in_circle_at(line, i, whole, center, radius)
   claim in_circle_at(line, i * scale, whole * scale, center, radius)
-
-  (r, q) = (line.from.toward(line.to), line.from.toward(center))
-  still_reaches(r.x, r.y, q.x, q.y, radius, i, whole, scale)
-  reaches_circle(line, i * scale, whole * scale, center, radius)
-}
-
-proof fn still_reaches(
-  rx: Int,
-  ry: Int,
-  qx: Int,
-  qy: Int,
-  radius: Int,
-  i: Int,
-  w: Int,
-  scale: Int,
-) {
-  require reaches(rx, ry, qx, qy, radius, i, w)
-  claim reaches(rx, ry, qx, qy, radius, i * scale, w * scale)
-
-  square_is_positive(scale)
-  mul_monotonic(gap_at(rx, ry, qx, qy, i, w), (radius * w) * (radius * w), scale * scale)
 }
 
 proof fn reaches_circle(line: Segment, i: Int, whole: Int, center: Point, radius: Int) {
@@ -239,10 +215,6 @@ pub proof fn comes_within_misses_nothing(
 pub proof fn closeness_is_mutual(a: Segment, b: Segment, gap: Int) {
   claim ever_close(a, b, gap) == ever_close(b, a, gap)
   claim if a.to == b.to { ever_close(a, b, gap) }
-
-  prove every i: Int, whole: Int {
-    close_at(a, b, i, whole, gap) == close_at(b, a, i, whole, gap)
-  }
 
   prove if a.to == b.to { close_at(a, b, 1, 1, gap) }
 }

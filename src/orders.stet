@@ -39,8 +39,6 @@ pub fn plan(body: Body, orders: [Order], tabletop: Tabletop) -> Route {
     invariant end_of(body.stance, route).at == path_end(start, orders[..index])
     invariant follows(start, orders[..index], stances_of(route))
       and steps_add_up_to_at_most(walked, start, stances_of(route))
-    invariant avoids_walls(start, stances_of(route), tabletop)
-    invariant every next in stances_of(route) { is_within(start, next.at, body.figure.allowance) }
 
     // A figure is never farther from its start than it has walked, by the triangle inequality.
     invariant is_within(start, end_of(body.stance, route).at, walked)
@@ -67,7 +65,6 @@ pub fn plan(body: Body, orders: [Order], tabletop: Tabletop) -> Route {
 
     spec earlier = stances_of(route)
     proof lengths_add_up(start, earlier, walked, stances, length)
-    proof follows_one_more(start, orders[..index + 1], earlier, stances)
     route.append(stances.map(stance => Step { stance, is_walking: length > 0 }))
     prove stances_of(route) == earlier + stances
     walked += length

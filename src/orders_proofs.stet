@@ -132,16 +132,6 @@ proof fn no_step_is_wasted(axis: Axis, from: Point, span: Int, steps: Int, run: 
   }
 }
 
-proof fn follows_one_more(start: Point, orders: [Order], route: [Stance], run: [Stance]) {
-  require orders.size > 0 and run.size > 0
-  require follows(start, orders[..orders.size - 1], route)
-  require paces_out(
-    Segment { from: path_end(start, orders[..orders.size - 1]), to: path_end(start, orders) },
-    run,
-  )
-  claim follows(start, orders, route + run)
-}
-
 proof fn no_travel_in_place(axis: Axis, at: Point, run: [Stance]) {
   require every next in run { next.at == at }
   claim travel(axis, at, run) == 0

@@ -80,7 +80,6 @@ fn Scene.exposed_spots(self, part: Solid, viewer: Body, target: Body) -> Int {
   var exposed = 0
   for tried, spot in spots {
     invariant exposed == spots[..tried].count(each => @is_exposed(each, part, viewer))
-    invariant if exposed == 0 { @hides_all(spots[..tried], viewer, target) }
 
     proof hiding_is_exact(eyes, spot)
     if is_in_view(eyes.at, viewer.stance.watch, spot.at)

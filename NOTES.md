@@ -6,26 +6,6 @@ SPEC.md is a short brief. These are the choices that its owner is likeliest to w
 - **Is sight by 96 spots a cylinder fine enough?** A figure 100 mm wide can throw through an 8 mm slit
   and never be seen, since the slit falls between its spots. And 1 mm of a 40 mm cylinder that shows
   over a wall counts as a quarter of it. More spots would narrow both errors, and slow every turn.
-- **Should an outage cost the open turn?** If the server is down over a deadline, that turn is played
-  as it comes back, with whatever orders were saved. It could reopen the turn, but the brief says "at
-  the deadline".
-- **Should a challenge expire?** It doesn't, so an opponent can accept one weeks later and play out
-  its short turns while the challenger is away.
-- **Should sign-up be open to anyone?** It is, and one account can put 100 challenges in a player's
-  list. It can also keep 100 of the largest games on 10-second turns. Those take about 0.1 s a turn and
-  are played one at a time, so they make everyone's turns late.
-- **Who is the sculptor?** One account, named when the server starts. Only she enters figures and
-  tabletops. Anyone may field any figure, since nothing records who owns which.
-- **How does a hedge differ from a wall?** Both hide what's behind them, up to their height. A figure
-  can push through a hedge, but never through a wall, however low.
-- **How is a throw settled, and who wins?** Without dice: by distance, and by how much of the target
-  shows. Three hits put a figure out, and the last side standing wins.
-- **Is the allowance measured along the ordered path, or along the rounded steps?** Along the path,
-  as a tape would. On a diagonal the replay's whole-millimetre places zigzag, so their distances add
-  up to more, such as 122 mm for an allowance of 120, and 31 for one of 24. Counting that would refuse
-  straight moves that are within the allowance.
-- **Should a turn end early once both sides have sent orders?** It doesn't. The brief says "at the
-  deadline", so orders can be changed until then.
 
 ## Rules that must always hold
 1. Nobody throws at a figure unless some part of it is visible from the thrower's eyes.
@@ -34,10 +14,14 @@ SPEC.md is a short brief. These are the choices that its owner is likeliest to w
 4. Throws made at the same instant all count, whoever submitted first.
 5. My opponent never learns my orders, or where my figures are, beyond what their figures saw.
 6. A turn is played once, at its deadline, with the last orders that I was told were saved.
+7. No game starts at or after its challenge's `accept_by`.
 
 ## Other rules
-- A path is measured leg by leg, each rounded up to a millimetre. A figure's place at each step is
-  rounded to whole millimetres, toward the start of the leg, and walls are tested on those places.
+- The allowance is measured along the ordered path, leg by leg, each rounded up to a millimetre. A
+  figure's place at each step is rounded to whole millimetres, toward the start of the leg, and walls
+  are tested on those places. On a diagonal they zigzag, so their distances can add up to more than
+  the allowance, such as 122 mm for 120, and 31 for 24.
+- A figure can push through a hedge, but never through a wall, however low.
 - Figures never touch. One waits if its step would touch another, whether that one stays put or takes
   its own step, and its later orders wait too. So a figure that's close behind another starts a step
   late. Neither has priority, so two that meet head on both stop. What isn't done when the turn ends
@@ -47,6 +31,7 @@ SPEC.md is a short brief. These are the choices that its owner is likeliest to w
   that shows between those spots, as through a narrow slit, goes unseen, and draws no throw.
 - A hedge that a figure stands in covers only what's behind it. What sticks out in front is exposed, so
   backing into a hedge gives no cover.
+- There are no dice, and three hits put a figure out.
 - A figure throws at a target that it would hit if there is one, then at the nearest, and then at the
   first in the other squad. It throws even if it can only miss.
 - A figure is on the move at every step of a move, however slow it is, but not while it's blocked.
@@ -59,8 +44,16 @@ SPEC.md is a short brief. These are the choices that its owner is likeliest to w
   before hits, so their order names nobody.
 - Both players know the score and which figures are in each squad. The opponent sees the challenger's
   figures before choosing, but not where they stand.
-- A deadline counts from when the turn before was played, so an outage costs only the open turn.
+- A turn ends at its deadline, even if both sides have sent orders, so they can be changed until then.
+- An outage over a deadline costs the open turn, which is played as the server comes back, with
+  whatever orders were saved. It costs no more, since a deadline counts from when the turn before was
+  played.
+- A challenge lapses at its `accept_by`: three turns' length after it's made, or five minutes if that's
+  longer. A restart doesn't extend it. Within a minute it's gone for both players, as if withdrawn.
+- A challenge that was stored without an `accept_by` stays open.
 - A challenge counts only toward the challenger's 100 games.
+- Sign-up is open to anyone.
+- There's one sculptor, named when the server starts, and anyone may field any figure.
 - Catalog entries aren't edited: the sculptor adds a new one and withdraws the old. A game keeps the
   figures and the tabletop that it was given.
 - Deleting an account resigns its games and ends its challenges. Opponents keep their own replays.

@@ -66,8 +66,8 @@ NOTES.md has the finer points.
 | `GET /figures`, `/tabletops`, and each with `/:id` | anyone | The catalog |
 | `POST /figures`, `/tabletops`, and `DELETE` with `/:id` | sculptor | Adds or withdraws an entry, as in examples/ |
 | `POST /games` | player | A challenge: `opponent`, `tabletop` and `squad`, and optionally `turn_seconds` (a day) and `turn_limit` (12) |
-| `POST /games/:id/accept` | opponent | Takes a `squad`, and starts the first turn |
-| `GET /games`, `/games/:id` | player | Your games, and one as you know it, with its `open_turn` and `deadline` |
+| `POST /games/:id/accept` | opponent | Takes a `squad`, and starts the first turn. From the challenge's `accept_by` on, it's refused as `lapsed` |
+| `GET /games`, `/games/:id` | player | Your games, and one as you know it, with its `accept_by`, or its `open_turn` and `deadline` |
 | `PUT /games/:id/turns/:turn/orders` | player | Replaces all of your orders for the open turn |
 | `GET /games/:id/turns/:turn/replay` | player | Your replay of a turn that has been played |
 | `POST /games/:id/resign` | player | Gives the other side the win |

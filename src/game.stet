@@ -23,11 +23,25 @@ pub data Game {
   turn_seconds: TurnSeconds,
   turn_limit: TurnLimit,
   phase: Phase = :challenged,
+  lapses_at: Moment? = none,  // unless it's accepted first. Earlier releases saved no such time.
   turns_played: Size = 0,
   hits_landed: BySide<Int> = BySide { south: 0, north: 0 },
 }
 
 pub fn Game.has_player(self, id: Str) -> Bool { @players.south == id or @players.north == id }
+
+pub fn lapse_time(made: Moment, turn_seconds: TurnSeconds) -> Moment {
+  made + max(3 * Duration.from_seconds(turn_seconds), 5m)
+}
+
+pub fn Game.accept_by(self) -> Moment? {
+  if @phase is :challenged { @lapses_at } else { none }
+}
+
+// That holds even if the challenge hasn't been removed yet, as after a restart.
+pub fn Game.has_lapsed(self, now: Moment) -> Bool {
+  @accept_by() is some(accept_by) and now >= accept_by
+}
 
 pub fn Game.deadline(self) -> Moment? {
   if @phase is :playing(deadline) { deadline } else { none }

@@ -10,7 +10,7 @@ import server/verbs { Verbs }
 import ./access
 import ./body { Bearing, Body, Pose, Stance }
 import ./figure { Figure }
-import ./game { Game, TurnLimit, TurnSeconds }
+import ./game { Game, TurnLimit, TurnSeconds, lapse_time }
 import ./geometry { Point }
 import ./paging { Wanted }
 import ./piece { BySide, Side }
@@ -92,6 +92,7 @@ fn challenge(caller: SignedIn<Text>, request: Request, new: Challenge) -> Respon
       figures: BySide { south: figures_of(seat.squad), north: [] },
       turn_seconds: new.turn_seconds,
       turn_limit: new.turn_limit,
+      lapses_at: lapse_time(tx.now, new.turn_seconds),
     }
 
     id = tx.new_id()
@@ -125,6 +126,10 @@ pub fn join_game(edit state: State, tx: Tx, id: Str, placements: [Placement]) ->
 
   var (game, seat) = access.game_and_seat(state, access.writer_for(tx), id)
   prove state.seat_of(tx.user_id, id) == seat and state.games.row(id) == game
+  if game.has_lapsed(tx.now) {
+    fail error.conflict("the challenge has lapsed", code: "lapsed")
+  }
+
   if seat.has_joined {
     fail error.conflict("you're already in this game", code: "already_joined")
   }

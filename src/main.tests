@@ -1,9 +1,10 @@
 // These tests run the real server on a simulated network, disk and clock.
 import json
 import tasks
+import time
 import server/access_test { Customer }
 import server/request_search
-import server/scenarios { anonymous, day, kill, minute, start, wait }
+import server/scenarios { anonymous, checkpoint, day, kill, minute, start, wait }
 import server/two_worlds
 import ./samples { scout }
 import ./scenes {
@@ -134,6 +135,49 @@ test "of two acceptances at once, one counts" with scenarios {
     expect statuses.sorted() == [200, 409]
     expect bo.get(path).int_at("friends.0.stance.at.x")
       == if statuses[0] == 200 { 100 } else { 101 }
+  })
+}
+
+test "both players see that a challenge lapses after three turns, or at least five minutes"
+    with scenarios {
+  with_server(() => {
+    (catalog, ann, bo) = (stock_catalog(), sign_up("ann"), sign_up("bo"))
+    for (body, allowed) in [
+      (catalog.challenge("bo", turn_seconds: 10), 5m),
+      (catalog.challenge("bo", turn_seconds: 101), 303s),
+      (catalog.challenge("bo").replace(`"turn_seconds":60,`, ""), 3 * day),
+      (catalog.challenge("bo", turn_seconds: 30 * 24 * 60 * 60), 90 * day),
+    ] {
+      sent = Moment.from_ms(checkpoint().at)
+      challenge = ann.post("/games", body)
+      (path, accept_by) = ("/games/{challenge.text_at("id")}", challenge.text_at("accept_by"))
+      expect time.parse(accept_by) is some(moment)
+        and sent <= moment - allowed <= Moment.from_ms(checkpoint().at)
+      for player in [ann, bo] {
+        expect player.get(path).text_at("accept_by") == accept_by
+        expect player.get("/games").text_at("games.0.accept_by") == accept_by
+      }
+
+      expect ann.delete(path).status() == 204
+    }
+  })
+}
+
+test "a game that's accepted in time shows no accept_by, and plays on past it" with scenarios {
+  with_server(() => {
+    (catalog, ann, bo) = (stock_catalog(), sign_up("ann"), sign_up("bo"))
+    path = "/games/{ann.post("/games", catalog.challenge("bo")).text_at("id")}"
+    wait(5 * minute - 1s)
+    accepted = bo.post("{path}/accept", catalog.acceptance())
+    expect accepted.status() == 200 and not accepted.contains("accept_by")
+
+    wait(minute + 5s)
+    expect is_refused(bo.post("{path}/accept", catalog.acceptance()), 409, "already_joined")
+    for player in [ann, bo] {
+      expect player.get(path).int_at("open_turn") == 2
+      expect not player.get(path).contains("accept_by")
+      expect not player.get("/games").contains("accept_by")
+    }
   })
 }
 

@@ -97,6 +97,18 @@ pub State is saved_state.Stored {
     )
     proved require kept_seats_in_time
 
+    starts_in_time = games.all_changes(before.games, (_, old_game, game) => match (old_game, game) {
+      (some(earlier), some(later)) => later.lapses_at == earlier.lapses_at
+        and (later.phase is :challenged or not earlier.has_lapsed(tx.now))
+      else => true
+    })
+
+    kept_starts_in_time = tx.keeps_rule(
+      "a challenge's accept_by never moves, and no game starts from then on",
+      starts_in_time,
+    )
+    proved require kept_starts_in_time
+
     turns_on_time = games.all_changes(before.games, (_, old_game, game) => match (old_game, game) {
       (some(earlier), some(later)) => later.turns_played == earlier.turns_played
         or (later.turns_played == earlier.turns_played + 1 and earlier.is_due(tx.now))

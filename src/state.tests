@@ -25,20 +25,30 @@ fn seat_of(player: Str) -> Private<Seat> {
   Private(player, Seat { side: :south, has_joined: true })
 }
 
-// Ann and Bo are in game "g", whose first deadline is a minute after the epoch.
-fn in_play() -> State {
+// Ann has challenged Bo to game "g", which lapses five minutes after the epoch.
+fn challenged() -> State {
   var state = State {}
-  var game = Game {
+  state.games.put("g", Game {
     players: BySide { south: "ann", north: "bo" },
     tabletop: garden([]),
     figures: BySide { south: [scout()], north: [] },
     turn_seconds: 60,
     turn_limit: 2,
-  }
+    lapses_at: Moment.epoch() + 5m,
+  })
 
-  game.start([scout()], Moment.epoch())
-  state.games.put("g", game)
   state.seats.put(("ann", "g"), seat_of("ann"))
+  state
+}
+
+fn start(edit state: State) {
+  _ = state.games.update("g", game => game.start([scout()], Moment.epoch()))
+}
+
+// The game's first deadline is a minute after the epoch.
+fn in_play() -> State {
+  var state = challenged()
+  start(edit state)
   state
 }
 
@@ -68,6 +78,17 @@ test "a seat is changed by its player before the deadline, or by the turn" {
     disband(edit state)
     add_turns(edit state, 1)
   })
+}
+
+test "a challenge's accept_by never moves, and no game starts from then on" {
+  accept_by = Moment.epoch() + 5m
+  expect is_allowed(challenged(), "bo", accept_by - 1ms, start)
+  expect not is_allowed(challenged(), "bo", accept_by, start)
+  for moved in [some(accept_by + 1ms), none] {
+    expect not is_allowed(challenged(), "bo", Moment.epoch(), state => {
+      _ = state.games.update("g", game => { game.lapses_at = moved })
+    })
+  }
 }
 
 test "turns are played one at a time, and never before their deadline" {

@@ -18,6 +18,7 @@ pub data Summary {
   side: Side,
   opponent: Text?,
   status: Status,
+  accept_by: Moment?,
   turns_played: Int,
   open_turn: Int?,
   deadline: Moment?,
@@ -57,6 +58,7 @@ pub fn summary(id: Str, game: Game, seat: Seat, members: Members) -> Summary {
       :playing(_) => :playing
       :over(_) => :over
     },
+    accept_by: game.accept_by(),
     turns_played: game.turns_played,
     open_turn: game.open_turn(),
     deadline: game.deadline(),

@@ -1,6 +1,7 @@
-// Resigning, deleting a game, and what becomes of a deleted account's games.
+// Resigning, deleting a game, and what becomes of lapsed challenges and a deleted account's games.
 import error
 import server/http { Request, Response, SignedIn }
+import server/jobs
 import server/members
 import server/saved_state { Tx }
 import server/verbs { Verbs }
@@ -12,6 +13,9 @@ import ./state { database, State }
 pub fn add_routes(edit router: http.Router<Text>) {
   router.write("POST /games/:id/resign", resign)
   router.write("DELETE /games/:id", delete)
+  router.background(
+    () => jobs.when_due(database, state => state.games.times(it => it.accept_by), remove_lapsed)
+  )
   database.background(
     edit router,
     operator => members.clean_up_removed(operator, database, leave_one_game),
@@ -39,6 +43,14 @@ fn delete(caller: SignedIn<Text>, request: Request, id: Str) -> Response {
     give_up_seat(edit state, tx.user_id, id, game)
     http.empty(204)
   })
+}
+
+// It goes as it would if the challenger withdrew it.
+fn remove_lapsed(edit state: State, edit tx: Tx, id: Str) {
+  require state.games.get(id) is some(due) and due.has_lapsed(tx.now)
+
+  game = state.games.get(id) else panic("a challenge that's due exists")
+  give_up_seat(edit state, game.players.south, id, game)
 }
 
 // The library calls this as a removed member, until it returns false.

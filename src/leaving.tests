@@ -3,26 +3,33 @@ import ./piece { BySide }
 import ./samples { garden, scout }
 import ./state { Replay, Seat }
 
-fn after_one_turn() -> State {
-  var state = State {}
-  game = Game {
+fn challenge() -> Game {
+  Game {
     players: BySide { south: "ann", north: "bo" },
     tabletop: garden([]),
     figures: BySide { south: [scout()], north: [scout()] },
     turn_seconds: 60,
     turn_limit: 2,
-    phase: :playing(Moment.epoch() + 120s),
-    turns_played: 1,
   }
+}
 
+// Both players have a seat at game "g", and a replay of each turn that it has had.
+fn seated(game: Game) -> State {
+  var state = State {}
   state.games.put("g", game)
   for side in Side.all {
     player = game.players.of(side)
     state.seats.put((player, "g"), Private(player, Seat { side, has_joined: true }))
-    state.replays.put((player, "g", 1), Private(player, Replay { frames: [] }))
+    for turn in 1..=game.turns_played {
+      state.replays.put((player, "g", turn), Private(player, Replay { frames: [] }))
+    }
   }
 
   state
+}
+
+fn after_one_turn() -> State {
+  seated(Game { ..challenge(), phase: :playing(Moment.epoch() + 120s), turns_played: 1 })
 }
 
 fn remove_member(edit state: State, id: Str) {
@@ -39,4 +46,11 @@ test "a removed member's rows are deleted, and nothing is left once both have go
 
   remove_member(edit state, "bo")
   expect state.games.size() == 0 and state.seats.size() == 0 and state.replays.size() == 0
+}
+
+test "nothing is left of a lapsed challenge" {
+  var state = seated(Game { ..challenge(), lapses_at: Moment.epoch() + 5m })
+  var tx = saved_state.fake_tx("", Moment.epoch() + 5m)
+  remove_lapsed(edit state, edit tx, "g")
+  expect state.games.size() == 0 and state.seats.size() == 0
 }

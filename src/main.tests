@@ -181,6 +181,75 @@ test "a game that's accepted in time shows no accept_by, and plays on past it" w
   })
 }
 
+test "a lapsed challenge is gone for both players within a minute, and leaves room for another"
+    with scenarios {
+  with_server(() => {
+    (catalog, ann, bo) = (stock_catalog(), sign_up("ann"), sign_up("bo"))
+    paths =
+      List.filled_by(100, _ => "/games/{ann.post("/games", catalog.challenge("bo")).text_at("id")}")
+    expect ann.post("/games", catalog.challenge("bo")).status() == 409
+
+    wait(6 * minute)
+    for player in [ann, bo] {
+      expect player.get("/games").int_at("games.size") == 0
+      expect player.get(paths[0]).status() == 404 and player.get(paths[99]).status() == 404
+    }
+
+    expect ann.post("/games", catalog.challenge("bo")).status() == 201
+  })
+}
+
+test "a restart doesn't extend a challenge" with scenarios {
+  is_back_in_time = each(true, false)
+  with_server(() => {
+    (catalog, ann, bo) = (stock_catalog(), sign_up("ann"), sign_up("bo"))
+    challenge = ann.post("/games", catalog.challenge("bo"))
+    path = "/games/{challenge.text_at("id")}"
+    kill()
+    wait(if is_back_in_time { 4 * minute } else { 5 * minute })
+    start([])
+    if is_back_in_time {
+      expect bo.get(path).text_at("accept_by") == challenge.text_at("accept_by")
+      wait(minute)
+    }
+
+    late = bo.post("{path}/accept", catalog.acceptance())
+    expect late.status() == 404 or is_refused(late, 409, "lapsed")
+    wait(minute)
+    expect ann.get(path).status() == 404 and bo.get(path).status() == 404
+  })
+}
+
+test "an acceptance that races the lapse either starts a game that stays, or leaves nothing"
+    with scenarios {
+  set_time_limit(120s)
+  with_server(() => {
+    (catalog, ann, bo) = (stock_catalog(), sign_up("ann"), sign_up("bo"))
+    challenges =
+      List.filled_by(4, _ => ann.post("/games", catalog.challenge("bo", turn_seconds: 100)))
+    wait(5 * minute - 1s)
+    replies = simulate(only: [], () => tasks.map_index(4, index => {
+      accept_by = time.parse(challenges[index].text_at("accept_by")) else panic("it's a time")
+      wait(accept_by - Moment.from_ms(checkpoint().at) - [500ms, 2ms, 1ms, 0ms][index])
+      bo.post("/games/{challenges[index].text_at("id")}/accept", catalog.acceptance())
+    }))
+
+    expect replies[0].status() == 200 and replies[3].status() != 200
+    wait(minute)
+    for index, reply in replies {
+      game = ann.get("/games/{challenges[index].text_at("id")}")
+      if reply.status() == 200 {
+        deadline = time.parse(game.text_at("deadline")) else panic("it's a time")
+        expect time.parse(challenges[index].text_at("accept_by")) is some(accept_by)
+          and deadline - 100s < accept_by
+      } else {
+        expect reply.status() == 404 or is_refused(reply, 409, "lapsed")
+        expect game.status() == 404
+      }
+    }
+  })
+}
+
 test "a player keeps at most 100 games, however many challenges they're sent" with scenarios {
   with_server(() => {
     (catalog, ann, bo) = (stock_catalog(), sign_up("ann"), sign_up("bo"))

@@ -34,10 +34,14 @@ pub SeatIndexes is store.Indexes<(Text, Text), Private<Seat>> {
   }
 }
 
-pub data GameIndexes { deadline: store.Due }
+pub data Lapse {}
+pub data GameIndexes { deadline: store.Due, accept_by: store.Due<Lapse> }
 
 pub GameIndexes is store.Indexes<Text, Game> {
-  fn add_keys(edit self, _id: Text, game: Game) { @deadline.add(game.deadline()) }
+  fn add_keys(edit self, _id: Text, game: Game) {
+    @deadline.add(game.deadline())
+    @accept_by.add(game.accept_by())
+  }
 }
 
 pub type State {

@@ -1,8 +1,9 @@
-import ./body { Bearing, Pose }
+import ./body { Bearing, Body, Pose }
+import ./figure { Cylinder, Figure, Height, Radius, Shape }
 import ./geometry { Point, Segment }
 import ./orders { Order, plan }
-import ./samples { garden, hedge, point, scout_at, wall }
-import ./tabletop { Obstacle }
+import ./samples { garden, hedge, placed, point, scout, scout_at, wall }
+import ./tabletop { Obstacle, Obstacles }
 
 fn ordered(take piece: Piece, orders: [Order], tabletop: Tabletop) -> Piece {
   piece.route = plan(piece.body, orders, tabletop)
@@ -61,6 +62,45 @@ test "a figure that's out no longer blocks the way, and a route isn't carried ov
   bystander = ordered(scout_at(:north, 1, point(20, 20)), [], tabletop)
   survivors = play(tabletop, [walker, victim, bystander]).south.survivors
   expect survivors[0].body.stance.at == point(300, 190) and survivors[0].route == []
+}
+
+// A turn with no orders, in which each side's one figure faces the other's edge.
+fn duel(obstacles: Obstacles, south: Body, north: Body) -> BySide<Report> {
+  var pieces: List<Piece> = [
+    Piece { side: :south, number: 0, body: south },
+    Piece { side: :north, number: 0, body: north },
+  ]
+
+  for edit piece in pieces { piece.body.stance.watch = piece.side.forward() }
+  play(Tabletop { name: "Square", width: 600, depth: 600, home_depth: 299, obstacles }, pieces)
+}
+
+// One cylinder in either pose, with a range of 1000.
+fn drum(radius: Radius, height: Height, eye_height: Height) -> Figure {
+  shape = Shape { cylinders: [Cylinder { radius, height }], eye_height }
+  Figure { ..scout(), range: 1_000, standing: shape, crouching: shape }
+}
+
+// Returns the step of each of the side's throws, and whether it hit.
+fn Report.throws(self) -> List<(Int, Bool)> {
+  @frames.flat_map(frame => frame.thrown.map(snowball => (frame.step, snowball.is_hit)))
+}
+
+fn Report.steps_in_sight(self) -> Int { @frames.count(frame => not frame.enemies.is_empty()) }
+
+const three_hits: List<(Int, Bool)> = [(4, true), (23, true), (42, true)]
+const three_misses: List<(Int, Bool)> = [(4, false), (23, false), (42, false)]
+
+test "a wide figure that throws through a slit is seen through it" {
+  BySide { south, north } = duel(
+    [wall(point(0, 152), point(303, 152), 60), wall(point(311, 152), point(600, 152), 60)],
+    placed(drum(radius: 50, height: 40, eye_height: 35), point(300, 100)),
+    placed(scout(), point(340, 400)),
+  )
+
+  expect north.steps_in_sight() == 42 and north.frames.size == 42
+  expect north.throws() == three_misses and south.throws() == three_hits
+  expect north.frames.flat_map(frame => frame.incoming.map(snowball => snowball.by)) == [0, 0, 0]
 }
 
 type Near = Int where 100 <= it <= 300

@@ -15,6 +15,7 @@ SPEC.md is a short brief. These are the choices that its owner is likeliest to w
 5. My opponent never learns my orders, or where my figures are, beyond what their figures saw.
 6. A turn is played once, at its deadline, with the last orders that I was told were saved.
 7. No game starts at or after its challenge's `accept_by`.
+8. A figure never looks an enemy in the eyes, within its field of view, without seeing it.
 
 ## Other rules
 - The allowance is measured along the ordered path, leg by leg, each rounded up to a millimetre. A

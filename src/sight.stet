@@ -18,6 +18,7 @@ pub fn Scene.new(obstacles: [Obstacle], bodies: [Body]) -> Scene {
 // Returns a spot on the target that the viewer can see.
 pub fn Scene.glimpse(self, viewer: Body, target: Body) -> Spot? {
   claim if result is some(spot) { @is_visible(spot, viewer, target) }
+  claim if @has_eye_contact(viewer, target) { result is not none }
   claim (result is none)
     == every solid in target.solids() { @hides_all(surface(solid), viewer, target) }
 

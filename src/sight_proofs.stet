@@ -4,15 +4,21 @@ part of sight
 
 pub spec fn Scene.is_visible(self, spot: Spot, viewer: Body, target: Body) -> Bool {
   opaque
-  shape = if viewer.stance.pose is :standing {
-    viewer.figure.standing
-  } else {
-    viewer.figure.crouching
-  }
 
   target.holds(spot)
     and is_in_view(viewer.stance.at, viewer.stance.watch, spot.at)
-    and @is_clear(Spot { at: viewer.stance.at, z: shape.eye_height }, spot, target.stance.at)
+    and @is_clear(eyes_of(viewer), spot, target.stance.at)
+}
+
+// The line between their eyes is in the viewer's field of view, and touches nothing.
+spec fn Scene.has_eye_contact(self, viewer: Body, target: Body) -> Bool {
+  is_in_view(viewer.stance.at, viewer.stance.watch, target.stance.at)
+    and @is_clear(eyes_of(viewer), eyes_of(target), target.stance.at)
+}
+
+spec fn eyes_of(body: Body) -> Spot {
+  shape = if body.stance.pose is :standing { body.figure.standing } else { body.figure.crouching }
+  Spot { at: body.stance.at, z: shape.eye_height }
 }
 
 spec fn Scene.hides_all(self, spots: [Spot], viewer: Body, target: Body) -> Bool {

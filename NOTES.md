@@ -3,9 +3,7 @@
 ## Open questions
 SPEC.md is a short brief. These are the choices that its owner is likeliest to want changed.
 
-- **Is sight by 96 spots a cylinder fine enough?** A figure 100 mm wide can throw through an 8 mm slit
-  and never be seen, since the slit falls between its spots. And 1 mm of a 40 mm cylinder that shows
-  over a wall counts as a quarter of it. More spots would narrow both errors, and slow every turn.
+- **Is sight by 96 spots a cylinder fine enough?** 1 mm of a 40 mm cylinder that shows over a wall counts as a quarter of it. More spots would narrow the error, and slow every turn.
 
 ## Rules that must always hold
 1. Nobody throws at a figure unless some part of it is visible from the thrower's eyes.
@@ -28,8 +26,8 @@ SPEC.md is a short brief. These are the choices that its owner is likeliest to w
   late. Neither has priority, so two that meet head on both stop. What isn't done when the turn ends
   is dropped.
 - A sight line that grazes an edge is blocked.
-- Sight is tried to 96 spots on each cylinder: 24 around it, at 4 heights from its top down. A sliver
-  that shows between those spots, as through a narrow slit, goes unseen, and draws no throw.
+- Sight is tried to a figure's eyes, which are above its center at its pose's eye height, and to 96
+  spots on each cylinder: 24 around it, at 4 heights from its top down.
 - A hedge that a figure stands in covers only what's behind it. What sticks out in front is exposed, so
   backing into a hedge gives no cover.
 - There are no dice, and three hits put a figure out.

@@ -47,7 +47,9 @@ clockwise from north.
   `{"watch":bearing}` and `{"pose":"standing"}` or `"crouching"` take one. Orders that go too far,
   take too long, leave the table or touch a wall are refused. A figure with no orders stays as it is.
 - **Sight.** A figure sees 60 degrees to either side of where it watches, at any distance. Moving
-  doesn't turn it. Other figures block its view, as walls and hedges do.
+  doesn't turn it. Other figures block its view, as walls and hedges do. It sees an enemy if it
+  has a clear line to that enemy's eyes, or to one of 96 spots on each of its cylinders. So a sliver
+  that shows between those, as through a narrow slit, can go unseen, and then draws no throw.
 - **Throws** are automatic. A figure throws after 4 steps with an enemy in sight and in range, or 8
   on the move, and then spends 15 steps packing a snowball. It hits if the distance is at most its
   range times the share of the target that it can see. So a scout with a range of 400 hits a figure
@@ -89,7 +91,7 @@ an allowance of 600 mm, a range of 5 m, 64 obstacles on a tabletop of 0.1 to 3 m
 - **Throws need sight.** A throw is only made at an enemy in range, and only if there's a spot on that
   enemy whose line from the thrower's eyes touches no wall, hedge or third figure.
 - **Cover is real.** A line is only called blocked if it does touch one of those. An enemy is seen if
-  any of its spots is in view and has a clear line. Its exposed share is the share of such spots, with
+  its eyes, or any of its spots, are in view and have a clear line. Its exposed share is the share of such spots, with
   each cylinder counted by its outline and rounded up to a percent, and that share settles each hit.
   The share leaves out a hedge only where it runs into the enemy. That it leaves out just the part
   behind the enemy's near side is only tested, as are where the 96 spots of a cylinder lie on it, and

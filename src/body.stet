@@ -40,7 +40,12 @@ fn Body.shape(self) -> read Shape {
   }
 }
 
-pub fn Body.eyes(self) -> Spot { Spot { at: @stance.at, z: @shape().eye_height } }
+pub fn Body.eyes(self) -> Spot {
+  claim @holds(result)
+
+  proof stack_has_no_gap(@stack(), @shape().eye_height)
+  Spot { at: @stance.at, z: @shape().eye_height }
+}
 
 // They're listed from the ground up.
 pub fn Body.solids(self) -> List<Solid> {
@@ -105,4 +110,14 @@ pub spec fn Body.has_solid(self, index: Int, solid: Solid) -> Bool {
 
 pub spec fn Body.stack(self) -> [Cylinder] {
   if @stance.pose is :standing { @figure.standing.cylinders } else { @figure.crouching.cylinders }
+}
+
+proof fn stack_has_no_gap(stack: [Cylinder], z: Int) {
+  require stack.size > 0 and 0 <= z <= stack.sum(cylinder => cylinder.height)
+  claim any index in 0..stack.size {
+    0 <= z - stack[..index].sum(cylinder => cylinder.height) <= stack[index].height
+  }
+
+  below = stack[..stack.size - 1]
+  if z < below.sum(cylinder => cylinder.height) { stack_has_no_gap(below, z) }
 }

@@ -15,14 +15,18 @@ pub fn Scene.new(obstacles: [Obstacle], bodies: [Body]) -> Scene {
   Scene { obstacles: copy obstacles, solids: bodies.flat_map(body => body.solids()) }
 }
 
-// Returns a spot on the target that the viewer can see.
+// Returns a spot of the target that the viewer can see: its eyes, or else one on its surface.
 pub fn Scene.glimpse(self, viewer: Body, target: Body) -> Spot? {
   claim if result is some(spot) { @is_visible(spot, viewer, target) }
   claim if @has_eye_contact(viewer, target) { result is not none }
-  claim (result is none)
-    == every solid in target.solids() { @hides_all(surface(solid), viewer, target) }
+  claim (result is none) == @hides(target, viewer)
 
-  eyes = viewer.eyes()
+  (eyes, their_eyes) = (viewer.eyes(), target.eyes())
+  if is_in_view(eyes.at, viewer.stance.watch, their_eyes.at)
+      and @blocker(eyes, their_eyes, target.stance.at) is none {
+    return their_eyes
+  }
+
   var suspect: Blocker? = none
   for solid in reverse target.solids() {
     invariant @could_block(suspect, eyes.at, target.stance.at)

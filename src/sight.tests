@@ -61,6 +61,20 @@ test "a shoulder shows past the end of a wall" {
   expect not sees(lookout(), quarry(), [wall(point(0, 285), point(308, 285), 60)])
 }
 
+test "eyes meet through a slit, unless the viewer looks away or something is in the line" {
+  slit: List<Obstacle> = [
+    wall(point(0, 250), point(305, 250), 60),
+    wall(point(306, 250), point(600, 250), 60),
+  ]
+
+  target = placed(post(50, 29), point(312, 420))
+  expect sees(lookout(), target, slit)
+  expect not sees(placed(scout(), point(300, 100), watch: 63), target, slit)
+  expect sees(lookout(), target, slit + [across(200, 28)])
+  expect not sees(lookout(), target, slit + [hedge(point(0, 200), point(600, 200), 29)])
+  expect not sees(lookout(), target, slit, others: [placed(post(4, 29), point(304, 200))])
+}
+
 test "nothing shows through the joint of two walls" {
   joint = point(300, 200)
   expect not sees(lookout(), quarry(), [

@@ -21,6 +21,12 @@ spec fn eyes_of(body: Body) -> Spot {
   Spot { at: body.stance.at, z: shape.eye_height }
 }
 
+// None of the spots that are tried is visible.
+spec fn Scene.hides(self, target: Body, viewer: Body) -> Bool {
+  not @has_eye_contact(viewer, target)
+    and every solid in target.solids() { @hides_all(surface(solid), viewer, target) }
+}
+
 spec fn Scene.hides_all(self, spots: [Spot], viewer: Body, target: Body) -> Bool {
   every spot in spots { not @is_visible(spot, viewer, target) }
 }
@@ -39,7 +45,7 @@ spec fn Scene.misses_third_figures(self, eyes: Spot, spot: Spot, target: Point) 
 // The spot is visible, or would be but for a hedge that its line meets inside the cylinder.
 spec fn Scene.is_exposed(self, spot: Spot, part: Solid, viewer: Body) -> Bool {
   opaque
-  eyes = viewer.eyes()
+  eyes = eyes_of(viewer)
   is_in_view(eyes.at, viewer.stance.watch, spot.at)
     and (every obstacle in @obstacles {
       misses_obstacle(eyes, spot, obstacle) or is_reached_first(part, obstacle, eyes, spot)

@@ -91,6 +91,38 @@ fn Report.steps_in_sight(self) -> Int { @frames.count(frame => not frame.enemies
 const three_hits: List<(Int, Bool)> = [(4, true), (23, true), (42, true)]
 const three_misses: List<(Int, Bool)> = [(4, false), (23, false), (42, false)]
 
+test "a scout with a quarter of its outline over a wall is missed from 126 mm" {
+  (cover, attacker) = (wall(point(0, 200), point(600, 200), 22), placed(scout(), point(300, 311)))
+  standing = duel([cover], placed(scout(), point(300, 185)), attacker)
+  expect standing.north.throws() == three_misses and standing.south.throws() == three_hits
+  expect standing.south.survivors.size == 1 and standing.north.survivors == []
+
+  crouching = duel([cover], placed(scout(), point(300, 185), :crouching), attacker)
+  expect crouching.south.steps_in_sight() == 0 and crouching.north.steps_in_sight() == 0
+}
+
+test "a kerb saves a scout from the longest throws" {
+  (kerb, quarry) = (wall(point(0, 111), point(600, 111), 5), placed(scout(), point(300, 100)))
+  expect duel([kerb], quarry, placed(scout(), point(300, 480))).north.throws() == three_misses
+
+  nearer = duel([kerb], quarry, placed(scout(), point(300, 400)))
+  expect nearer.north.throws() == three_hits
+  expect nearer.south.survivors == [] and nearer.north.survivors == []
+}
+
+test "figures that show 1 mm of 40 see each other, and miss" {
+  figure = drum(radius: 8, height: 40, eye_height: 39)
+  BySide { south, north } = duel(
+    [wall(point(0, 300), point(600, 300), 39)],
+    placed(figure, point(300, 250)),
+    placed(figure, point(300, 350)),
+  )
+
+  for report in [south, north] {
+    expect report.steps_in_sight() == 60 and report.throws() == three_misses
+  }
+}
+
 test "a wide figure that throws through a slit is seen through it" {
   BySide { south, north } = duel(
     [wall(point(0, 152), point(303, 152), 60), wall(point(311, 152), point(600, 152), 60)],

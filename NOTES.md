@@ -1,9 +1,10 @@
 # Notes
 
 ## Open questions
-SPEC.md is a short brief. These are the choices that its owner is likeliest to want changed.
-
-- **Is sight by 96 spots a cylinder fine enough?** 1 mm of a 40 mm cylinder that shows over a wall counts as a quarter of it. More spots would narrow the error, and slow every turn.
+- **Should the tops of a figure's cylinders count toward its outline?** They don't. The outline is the
+  figure as seen from the side, which gives the owner's "just under a quarter" and "about 85%" (24.8%
+  and 84.7%, where a picture from the thrower's eyes has 23.8% and 83.3%). But the two part by more than
+  3 points even on a gentle slope if the figure is low and wide, as by 6 for a crouching scout at 300 mm.
 
 ## Rules that must always hold
 1. Nobody throws at a figure unless some part of it is visible from the thrower's eyes.
@@ -30,6 +31,8 @@ SPEC.md is a short brief. These are the choices that its owner is likeliest to w
   spots on each cylinder: 24 around it, at 4 heights from its top down.
 - A hedge that a figure stands in covers only what's behind it. What sticks out in front is exposed, so
   backing into a hedge gives no cover.
+- A wall or hedge that's seen end on covers none of a figure's outline, since it has no thickness.
+- The part of a figure that's outside the field of view doesn't count as exposed.
 - There are no dice, and three hits put a figure out.
 - A figure throws at a target that it would hit if there is one, then at the nearest, and then at the
   first in the other squad. It throws even if it can only miss.

@@ -53,7 +53,19 @@ clockwise from north.
 - **Throws** are automatic. A figure throws after 4 steps with an enemy in sight and in range, or 8
   on the move, and then spends 15 steps packing a snowball. It hits if the distance is at most its
   range times the share of the target that it can see. So a scout with a range of 400 hits a figure
-  that's a quarter exposed from 100 mm. The share is an estimate, from 96 spots on each cylinder.
+  that's a quarter exposed from 100 mm.
+- **Cover.** The share is of the figure's outline: its cylinders as seen from the side, standing at its
+  center. Where a wall or hedge cuts across the whole figure, it's within 3 points of the part that
+  shows. A figure in the open counts as 100%, and one that's seen as at least 1%. It's rougher in
+  two cases:
+  - A line that slopes also shows tops and undersides, which the outline leaves out. That matters more
+    the steeper the line, and the lower and wider the figure. A scout's share can be 7 points above
+    what another scout's eyes take in from 100 mm, and 3 from 300 mm, or twice that if it crouches. A
+    flat disc can be tens of points out.
+  - Other figures, and the edge of the field of view, are judged by 64 spots on each cylinder, at 8
+    heights and in whole millimetres. That can be about 15 points out on a scout, and far more on a
+    figure that's only a few millimetres wide or tall. The end of a wall or hedge is judged to a 64th of
+    a cylinder's width.
 - **Winning.** Three hits put a figure out. The last side standing wins, or at the turn limit the
   side that landed more hits. Either can be a draw.
 
@@ -90,12 +102,15 @@ an allowance of 600 mm, a range of 5 m, 64 obstacles on a tabletop of 0.1 to 3 m
 **Proved, for each turn that the server plays** (`turn.play` and `referee.play_turn`)
 - **Throws need sight.** A throw is only made at an enemy in range, and only if there's a spot on that
   enemy whose line from the thrower's eyes touches no wall, hedge or third figure.
-- **Cover is real.** A line is only called blocked if it does touch one of those. An enemy is seen if
-  its eyes, or any of its spots, are in view and have a clear line. Its exposed share is the share of such spots, with
-  each cylinder counted by its outline and rounded up to a percent, and that share settles each hit.
-  The share leaves out a hedge only where it runs into the enemy. That it leaves out just the part
-  behind the enemy's near side is only tested, as are where the 96 spots of a cylinder lie on it, and
-  the 60-degree field of view.
+- **Eyes that meet are seen.** An enemy is seen if its eyes, or any of its spots, are in view and have
+  a clear line. A line is only called blocked if it does touch a wall, hedge or third figure. Where
+  the 96 spots of a cylinder lie on it is only tested, and so is the 60-degree field of view.
+- **Cover is real.** Each cylinder's outline is measured in 64 upright strips. A point of a strip is
+  covered, to the micron, just if its line touches a wall or hedge that isn't seen end on, at a place
+  outside that cylinder. What's left of the strip counts unless its spot is out of view or behind a
+  third figure. The share is the part that counts, rounded up to a percent, and is at least 1% for an
+  enemy that's seen. That share settles each hit. Where the strips and their spots lie is only tested,
+  and so is the bound of 3 points.
 - **Nobody goes too far.** A figure's route paces out straight legs that add up to at most its
   allowance, to within a millimetre in each coordinate. At each step the figure follows that route or
   is shown as blocked. It can't gain ground by going to and fro: if all the steps in its replay were
@@ -141,7 +156,8 @@ keeps at most 100 games.
 **Tested**
 - Drawn games of up to four turns, with drawn sculpts and up to six a side, agree with a plain rulebook
   (src/rulebook.tests) on refusals, footprints, each step's timing, aim and targets.
-- Nothing behind a figure's center gives it cover.
+- For drawn sculpts, behind cover of any height and at any angle, the share is within 3 points of the
+  outline that shows, and is 100% in the open. Nothing behind a figure's center gives it cover.
 - The order of submission and the choice of side make no difference, and the right side wins.
 - A squad's placement, its orders and a move behind a wall change nothing that the opponent is sent.
 - Acknowledged orders survive crashes and disk faults, and their turn is played once, when it's due.

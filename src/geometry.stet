@@ -31,7 +31,7 @@ pub inline fn stretch_between(least: Int, most: Int, from: Int, to: Int) -> Stre
 
 pub fn Vector.dot(self, other: Vector) -> Int { @x * other.x + @y * other.y }
 
-fn Vector.cross(self, other: Vector) -> Int { @x * other.y - @y * other.x }
+pub fn Vector.cross(self, other: Vector) -> Int { @x * other.y - @y * other.x }
 
 pub fn Point.toward(self, other: Point) -> Vector { Vector { x: other.x - @x, y: other.y - @y } }
 
@@ -135,16 +135,20 @@ inline fn passes_within(run: Vector, radius: Int, offset: Vector, stretch: Stret
   gap.dot(gap) <= (radius * whole) * (radius * whole)
 }
 
-// Returns whether the point `part / whole` of the way along is in the circle, and isn't just where
-// the segment comes in. A crossing's `whole` is large enough to need i128 here.
-pub fn Segment.has_entered(self, radius: Int, center: Point, part: Int, whole: Int) -> Bool {
-  claim if result { in_circle_at(self, part, whole, center, radius) }
+// Returns whether the point `part / whole` of the way along is inside the circle, and not just on
+// its rim. A crossing's `whole` is large enough to need i128 here.
+pub inline fn Segment.is_inside_at(
+  self,
+  part: Int,
+  whole: Int,
+  center: Point,
+  radius: Int,
+) -> Bool {
+  claim result == inside_circle_at(self, part, whole, center, radius)
 
   (run, offset) = (@from.toward(@to), @from.toward(center))
   (x, y) = (i128(run.x * part - offset.x * whole), i128(run.y * part - offset.y * whole))
-  (gap, rim) = (x * x + y * y, i128(radius * whole) * i128(radius * whole))
-  is_heading_out = part * run.dot(run) >= run.dot(offset) * whole
-  gap < rim or (gap == rim and is_heading_out)
+  x * x + y * y < i128(radius * whole) * i128(radius * whole)
 }
 
 // Returns whether the two are more than `gap` apart at every point.

@@ -28,6 +28,19 @@ pub spec fn in_circle_at(line: Segment, i: Int, whole: Int, center: Point, radiu
   x * x + y * y <= (radius * whole) * (radius * whole)
 }
 
+// As `in_circle_at`, but the rim doesn't count.
+pub spec fn inside_circle_at(
+  line: Segment,
+  i: Int,
+  whole: Int,
+  center: Point,
+  radius: Int,
+) -> Bool {
+  x = between(line.from.x, line.to.x, i, whole) - center.x * whole
+  y = between(line.from.y, line.to.y, i, whole) - center.y * whole
+  x * x + y * y < (radius * whole) * (radius * whole)
+}
+
 // Two points slide along the segments in the same time, and at some moment are `gap` or less apart.
 pub spec fn ever_close(a: Segment, b: Segment, gap: Int) -> Bool {
   opaque
@@ -82,7 +95,7 @@ pub proof fn stretch_misses_nothing(
   claim stretch_between(least, most, from, to) is some(stretch) and stretch.holds(i, whole)
 }
 
-proof fn same_fraction(part: Int, all: Int, i: Int, whole: Int) {
+pub proof fn same_fraction(part: Int, all: Int, i: Int, whole: Int) {
   require part * whole == i * all and 0 <= i <= whole and whole > 0
   claim min(0, all) <= part <= max(0, all)
 }
@@ -164,16 +177,45 @@ pub proof fn comes_within_is_real(line: Segment, radius: Int, center: Point, str
   }
 }
 
-pub proof fn same_point_in_circle(
+// It makes no difference how the fraction is written.
+pub proof fn same_point_inside(
   line: Segment,
   i: Int,
   whole: Int,
-  scale: Int,
+  k: Int,
+  all: Int,
   center: Point,
   radius: Int,
 ) {
-  require in_circle_at(line, i, whole, center, radius)
-  claim in_circle_at(line, i * scale, whole * scale, center, radius)
+  require whole > 0 and all > 0 and k * whole == i * all
+  claim inside_circle_at(line, i, whole, center, radius)
+    == inside_circle_at(line, k, all, center, radius)
+
+  (r, q) = (line.from.toward(line.to), line.from.toward(center))
+  same_gap(
+    r.x * i - q.x * whole,
+    r.y * i - q.y * whole,
+    whole,
+    r.x * k - q.x * all,
+    r.y * k - q.y * all,
+    all,
+    radius,
+  )
+}
+
+proof fn same_gap(x: Int, y: Int, whole: Int, u: Int, v: Int, all: Int, radius: Int) {
+  require whole > 0 and all > 0 and x * all == u * whole and y * all == v * whole
+  claim (x * x + y * y < (radius * whole) * (radius * whole))
+    == (u * u + v * v < (radius * all) * (radius * all))
+
+  prove (x * x + y * y) * (all * all) == (u * u + v * v) * (whole * whole)
+
+  same_side(x * x + y * y, whole * whole, u * u + v * v, all * all, radius * radius)
+}
+
+proof fn same_side(a: Int, whole: Int, b: Int, all: Int, limit: Int) {
+  require whole > 0 and all > 0 and a * all == b * whole
+  claim (a < limit * whole) == (b < limit * all)
 }
 
 proof fn reaches_circle(line: Segment, i: Int, whole: Int, center: Point, radius: Int) {

@@ -6,6 +6,7 @@ import ./body { Bearing, Body, Heading, Solid, Spot, heading, unit }
 import ./geometry {
   Point, Segment, Stretch, Vector, between, in_circle_at, meet_at, stretch_between,
 }
+import ./outline { Strip, microns, strip_count, strip_of }
 import ./tabletop { Obstacle }
 
 // Everything on the tabletop at one instant.
@@ -42,59 +43,80 @@ pub fn Scene.glimpse(self, viewer: Body, target: Body) -> Spot? {
   none
 }
 
-// Returns how much of the target the viewer can see, in percent and rounded up. Each cylinder
-// counts by the area of its outline.
+// Returns how much of the target the viewer can see, in percent. That's the share of its outline,
+// but a figure can also be seen by a sliver, or by its top or its underside.
 pub fn Scene.exposure(self, viewer: Body, target: Body) -> Int {
-  spec outline = target.solids().sum(solid => outline_of(solid) * 96)
-  spec exposed = target.solids().sum(solid => outline_of(solid) * @count_exposed(solid, viewer))
+  claim 0 <= result <= 100
+  claim if result == 0 { @hides(target, viewer) }
+  claim if @outline_share(viewer, target) returns share {
+    result == if @hides(target, viewer) { share } else { max(share, 1) }
+  }
+
+  share = @outline_share(viewer, target)
+  if share == 0 and @glimpse(viewer, target) is not none { 1 } else { share }
+}
+
+// Returns the percent of the target's outline that's exposed, rounded up.
+fn Scene.outline_share(self, viewer: Body, target: Body) -> Int {
+  spec outline = target.solids().sum(solid => solid.radius * strips_height(solid))
+  spec exposed = target.solids().sum(solid => solid.radius * @exposed_strips(solid, viewer))
   claim (result - 1) * outline < 100 * exposed <= result * outline
   claim 0 <= result <= 100
-
-  // Rounding never turns a figure that shows into one in full cover.
-  claim if result == 0 {
-    every solid in target.solids() { @hides_all(surface(solid), viewer, target) }
-  }
 
   var seen = 0, whole = 0
   solids = target.solids()
   for index, solid in solids {
     invariant 0 <= seen <= whole
-    invariant if seen == 0 {
-      every below in 0..index { @hides_all(surface(solids[below]), viewer, target) }
-    }
+    invariant whole == solids[..index].sum(each => each.radius * strips_height(each))
+    invariant seen == solids[..index].sum(each => each.radius * @exposed_strips(each, viewer))
 
-    invariant whole == solids[..index].sum(each => outline_of(each) * 96)
-    invariant seen == solids[..index].sum(each => outline_of(each) * @count_exposed(each, viewer))
-
-    area = solid.radius * (solid.top - solid.bottom)
-    seen += area * @exposed_spots(solid, viewer, target)
-    whole += area * rings * around.size
+    seen += solid.radius * @exposed_strips(solid, viewer)
+    whole += solid.radius * strips_height(solid)
   }
 
   (100 * seen).ceil_div(whole)
 }
 
-// A spot on the far side stands for the part of the outline that's in front of it. So a hedge that
-// the line only meets once it has reached the cylinder is no cover.
-fn Scene.exposed_spots(self, part: Solid, viewer: Body, target: Body) -> Int {
-  proved require part.center == target.stance.at
-  claim result == @count_exposed(part, viewer)
-  claim if result == 0 { @hides_all(surface(part), viewer, target) }
+// The heights of all the cylinder's strips, added up.
+fn strips_height(part: Solid) -> Int { strip_count * (part.top - part.bottom) * microns }
 
-  (eyes, spots) = (viewer.eyes(), surface(part))
-  var exposed = 0
-  for tried, spot in spots {
-    invariant exposed == spots[..tried].count(each => @is_exposed(each, part, viewer))
+fn Scene.exposed_strips(self, part: Solid, viewer: Body) -> Int {
+  claim result == range_list(0, strip_count).sum(index => @exposed_height(part, index, viewer))
+  claim 0 <= result <= strips_height(part)
 
-    proof hiding_is_exact(eyes, spot)
-    if is_in_view(eyes.at, viewer.stance.watch, spot.at)
-        and not @obstacles.any(obstacle => gives_cover(obstacle, eyes, spot, part))
-        and @figure_between(eyes, spot, part.center) is none {
-      exposed += 1
-    }
+  var total = 0
+  for index in 0..strip_count {
+    invariant total == range_list(0, index).sum(each => @exposed_height(part, each, viewer))
+    invariant 0 <= total <= index * (part.top - part.bottom) * microns
+
+    total += @exposed_height(part, index, viewer)
   }
 
-  exposed
+  total
+}
+
+// Walls and hedges cut a strip at their exact height. What's left of it is out of view, or behind
+// another figure, if one spot on it is.
+fn Scene.exposed_height(self, part: Solid, index: Int, viewer: Body) -> Int {
+  claim 0 <= result <= (part.top - part.bottom) * microns
+  claim @is_exposed_height(result, part, index, viewer)
+
+  eyes = viewer.eyes()
+  prove eyes == eyes_of(viewer)
+  strip = strip_of(part, eyes.at, index)
+  shown = strip.height_shown(part, eyes, @obstacles)
+  spot = spot_on(strip, index, part, shown)
+  proof hiding_is_exact(eyes, spot)
+  if shown == 0 or not is_in_view(eyes.at, viewer.stance.watch, spot.at) { return 0 }
+  if @figure_between(eyes, spot, part.center) is none { shown } else { 0 }
+}
+
+const levels = 8
+
+// From strip to strip, the spots step down through the height that's shown.
+fn spot_on(strip: Strip, index: Int, part: Solid, shown: Int) -> Spot {
+  depth = shown * (2 * (index % levels) + 1) / (2 * levels)
+  Spot { at: strip.rounded_toward(part.center), z: part.top - depth / microns }
 }
 
 const rings = 4
@@ -183,39 +205,6 @@ inline fn Scene.figure_between(self, eyes: Spot, spot: Spot, target: Point) -> S
   }
 
   none
-}
-
-inline fn gives_cover(obstacle: Obstacle, eyes: Spot, spot: Spot, part: Solid) -> Bool {
-  obstacle_hides(obstacle, eyes, spot) and not is_reached_first(part, obstacle, eyes, spot)
-}
-
-// Seen from above, the sight line enters the cylinder before it meets the obstacle. Only a hedge
-// can be that close to a figure.
-fn is_reached_first(part: Solid, obstacle: Obstacle, eyes: Spot, spot: Spot) -> Bool {
-  claim if result { meets_inside(eyes, spot, obstacle, part) }
-
-  line = Segment { from: eyes.at, to: spot.at }
-  match line.contact(obstacle.line()) {
-    some(:crossing(along, whole)) => {
-      proof geometry.crossing_is_real(line, obstacle.line(), along, whole)
-      line.has_entered(part.radius, part.center, along, whole)
-    }
-    some(:overlap(shared)) => {
-      proof geometry.overlap_is_real(line, obstacle.line(), shared, shared.low)
-      prove every scale in 1..=geometry.max_coordinate {
-        if in_circle_at(line, shared.low, shared.whole, part.center, part.radius) {
-          in_circle_at(line, shared.low * scale, shared.whole * scale, part.center, part.radius)
-        }
-      } by {
-        geometry.same_point_in_circle(
-          line, shared.low, shared.whole, scale, part.center, part.radius,
-        )
-      }
-
-      line.has_entered(part.radius, part.center, shared.low, shared.whole)
-    }
-    none => false
-  }
 }
 
 // A figure sees 60 degrees to either side of where it watches, and the cosine of that is a half.

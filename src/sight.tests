@@ -23,7 +23,7 @@ fn quarry(pose: Pose = :standing) -> Body { placed(scout(), point(300, 300), pos
 test "a low wall hides a figure that crouches, and only part of one that stands" {
   low_wall = across(285, 22)
   expect exposure(lookout(), quarry(), []) == 100
-  expect exposure(lookout(), quarry(), [low_wall]) == 36
+  expect exposure(lookout(), quarry(), [low_wall]) == 24
   expect not sees(lookout(), quarry(:crouching), [low_wall])
   expect not sees(quarry(:crouching), lookout(), [low_wall])
   expect exposure(quarry(), lookout(), [low_wall]) == 100
@@ -85,8 +85,13 @@ test "nothing shows through the joint of two walls" {
 
 test "a wall that's seen end on only blocks the lines that dip to it" {
   (viewer, target) = (placed(post(5, 80), point(300, 100)), placed(post(2, 10), point(300, 300)))
-  expect exposure(viewer, target, [wall(point(300, 120), point(300, 140), 20)]) == 100
-  expect exposure(viewer, target, [wall(point(300, 120), point(300, 290), 20)]) == 75
+  (short, long) =
+    (wall(point(300, 120), point(300, 140), 20), wall(point(300, 120), point(300, 290), 20))
+  expect not obstacle_hides(short, viewer.eyes(), target.eyes())
+  expect obstacle_hides(long, viewer.eyes(), target.eyes())
+
+  // It has no thickness, so it covers none of the outline.
+  expect exposure(viewer, target, [short]) == 100 and exposure(viewer, target, [long]) == 100
 }
 
 test "a figure sees 60 degrees to either side" {
@@ -114,6 +119,30 @@ test "a figure hides behind a larger one, unless that's too low or has a thin ne
   expect sees(lookout(), quarry(), others: [placed(toadstool, middle)])
 }
 
+fn exposure_past(other: Body, obstacles: [Obstacle] = []) -> Int {
+  (viewer, target) = (placed(post(5, 40), point(300, 100)), placed(post(20, 80), point(300, 300)))
+  Scene(obstacles, [viewer, target, other]).exposure(viewer, target)
+}
+
+test "another figure covers what's behind it, and adds nothing to a wall that's as high" {
+  (squat, tall) = (placed(post(50, 40), point(300, 200)), placed(post(20, 200), point(320, 200)))
+  expect exposure_past(squat) == 50
+  expect exposure_past(squat, [across(120, 40)]) == 50
+
+  // This one covers the east half. Spots are in whole millimetres, so two more strips graze it.
+  expect exposure_past(tall) == 47
+  expect exposure_past(tall, [across(120, 40)]) == 24
+}
+
+test "what's out of the field of view isn't exposed" {
+  expect exposure(placed(scout(), point(300, 100), watch: 60), quarry(), []) == 58
+}
+
+test "a figure that's only seen by its far rim counts as 1%" {
+  giant = placed(post(5, 200), point(300, 100))
+  expect exposure(giant, placed(post(50, 10), point(300, 300)), [across(200, 110)]) == 1
+}
+
 // By similar triangles, the far rim of the target's top is the last of it to sink behind the wall
 // if the viewer is the taller, and otherwise the near rim is.
 test "sight over a wall agrees with similar triangles" (
@@ -129,17 +158,18 @@ test "sight over a wall agrees with similar triangles" (
   expect (exposure(viewer, target, [across(200, wall_height)]) > 0) == is_visible
 }
 
-// The target's radius is 10 mm, so its near side is at y = 290.
+// The target's radius is 10 mm, so its near side is at y = 290. Of its width, 46% sticks out of a
+// hedge at 291, and 89% of one at 295.
 test "a hedge that a figure stands in only hides what doesn't stick out of it" {
   (viewer, target) = (placed(post(10, 30), point(300, 100)), placed(post(10, 30), point(300, 300)))
   shares = [289, 290, 291, 295, 300, 310].map(y => exposure(viewer, target, [
     hedge(point(0, y), point(3_000, y), 60),
   ]))
-  expect shares == [0, 0, 25, 75, 100, 100]
+  expect shares == [0, 0, 47, 88, 100, 100]
 
   // These are seen end on.
   expect exposure(viewer, target, [hedge(point(300, 295), point(300, 400), 60)]) == 100
-  expect exposure(viewer, target, [hedge(point(300, 280), point(300, 400), 60)]) == 92
+  expect exposure(viewer, target, [hedge(point(300, 280), point(300, 400), 60)]) == 100
 }
 
 // The hedges are drawn close to the target, so that many of them run through it.
@@ -159,8 +189,14 @@ test "nothing behind a figure's center gives it cover" (seed: u64) {
     }
   }
 
-  expect exposure(viewer, target, behind + tabletop.obstacles)
-    == exposure(viewer, target, tabletop.obstacles)
+  hedged = Scene(behind + tabletop.obstacles, [viewer, target])
+  bare = Scene(tabletop.obstacles, [viewer, target])
+  expect hedged.outline_share(viewer, target) == bare.outline_share(viewer, target)
+
+  // A hedge may hide the far rim, and so all that showed. Then there's no throw to settle.
+  if hedged.glimpse(viewer, target) is not none {
+    expect hedged.exposure(viewer, target) == bare.exposure(viewer, target)
+  }
 }
 
 test "the tallest figures see each other past a third, across the largest tabletop" {

@@ -42,32 +42,16 @@ spec fn Scene.misses_third_figures(self, eyes: Spot, spot: Spot, target: Point) 
   }
 }
 
-// The spot is visible, or would be but for a hedge that its line meets inside the cylinder.
-spec fn Scene.is_exposed(self, spot: Spot, part: Solid, viewer: Body) -> Bool {
-  opaque
+// It's all of the strip that shows over the obstacles, unless the line to its spot is out of view
+// or touches a third figure.
+spec fn Scene.is_exposed_height(self, height: Int, part: Solid, index: Int, viewer: Body) -> Bool {
   eyes = eyes_of(viewer)
-  is_in_view(eyes.at, viewer.stance.watch, spot.at)
-    and (every obstacle in @obstacles {
-      misses_obstacle(eyes, spot, obstacle) or is_reached_first(part, obstacle, eyes, spot)
-    })
+  strip = strip_of(part, eyes.at, index)
+  shown = strip.height_shown(part, eyes, @obstacles)
+  spot = spot_on(strip, index, part, shown)
+  is_open = is_in_view(eyes.at, viewer.stance.watch, spot.at)
     and @misses_third_figures(eyes, spot, part.center)
-}
-
-spec fn Scene.count_exposed(self, part: Solid, viewer: Body) -> Int {
-  opaque
-
-  claim 0 <= result <= 96
-
-  surface(part).count(spot => @is_exposed(spot, part, viewer))
-}
-
-// Seen from above, the sight line meets the obstacle at a point that's in the cylinder.
-spec fn meets_inside(eyes: Spot, spot: Spot, obstacle: Obstacle, part: Solid) -> Bool {
-  line = Segment { from: eyes.at, to: spot.at }
-  any i: Int, j: Int, whole: Int {
-    meet_at(line, i, obstacle.line(), j, whole)
-      and in_circle_at(line, i, whole, part.center, part.radius)
-  }
+  height == if is_open { shown } else { 0 }
 }
 
 // A blocker that's remembered is in this scene, and is no part of the viewer or the target.
@@ -226,9 +210,6 @@ proof fn solid_is_struck(eyes: Spot, spot: Spot, solid: Solid) {
     }
   }
 }
-
-// The area of the cylinder's outline, halved.
-spec fn outline_of(solid: Solid) -> Int { solid.radius * (solid.top - solid.bottom) }
 
 proof fn rim_is_inside(outward: Outward, radius: Int) {
   spec (x, y) = (outward.x * radius / unit, outward.y * radius / unit)

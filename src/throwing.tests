@@ -47,10 +47,10 @@ test "a target that ducks out of sight spoils the aim" {
 }
 
 test "a target that's mostly behind a wall is only hit from close by" {
-  (distance, is_hit) = each((144, true), (145, false))
+  (distance, is_hit) = each((100, true), (101, false))
   var pieces = ambush(distance)
-  cover = wall(point(0, distance + 9), point(600, distance + 9), 21)
-  expect scene_of(pieces, [cover]).exposure(pieces[0].body, pieces[1].body) == 36
+  cover = wall(point(0, distance + 9), point(600, distance + 9), 22)
+  expect scene_of(pieces, [cover]).exposure(pieces[0].body, pieces[1].body) == 25
   expect throws_in(4, edit pieces, [cover]) == [(4, 0, 1, is_hit)]
   expect pieces[1].hits == if is_hit { 1 } else { 0 }
 }

@@ -50,8 +50,8 @@
 - An outage over a deadline costs the open turn, which is played as the server comes back, with
   whatever orders were saved. It costs no more, since a deadline counts from when the turn before was
   played.
-- A challenge lapses at its `accept_by`: three turns' length after it's made, or five minutes if that's
-  longer. A restart doesn't extend it. Within a minute it's gone for both players, as if withdrawn.
+- A restart doesn't extend a challenge's `accept_by`. Once it lapses it goes as a withdrawn one does,
+  and no longer counts toward the 100 games.
 - A challenge that was stored without an `accept_by` stays open.
 - A challenge counts only toward the challenger's 100 games.
 - Sign-up is open to anyone.

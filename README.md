@@ -41,7 +41,8 @@ clockwise from north.
 - **Tabletops.** Walls and hedges are straight and thin, and hide what's behind them up to their
   height. A footprint may never touch a wall, but can push through a hedge.
 - **Starting.** The challenger is south and the opponent north. Each secretly places the same number
-  of figures within `home_depth` of their own edge.
+  of figures within `home_depth` of their own edge. A challenge lapses after three turns' length, or
+  five minutes if that's longer, and within a minute it's gone.
 - **Orders.** A turn has 60 steps. `{"move":{"x":…,"y":…}}` goes in a straight line, at a pace that
   covers the whole allowance in 24 steps, or 48 when crouching. `{"pause":n}` takes n steps, and
   `{"watch":bearing}` and `{"pose":"standing"}` or `"crouching"` take one. Orders that go too far,
@@ -137,6 +138,8 @@ an allowance of 600 mm, a range of 5 m, 64 obstacles on a tabletop of 0.1 to 3 m
 - Only a turn moves a figure once it's placed. No turn is played before its deadline, or skipped.
 - A player's orders are changed only by that player before the deadline, or cleared by the turn. A
   replay is never overwritten. These two are also checked at every change.
+- A challenge's `accept_by` never moves, and no game starts at or after it. That's checked at every
+  change too. How long a challenge is given, and that it can be accepted until then, are only tested.
 - A player's saved orders, positions and replays can be read only for that player, or to play a turn.
 
 **Proved, for some routes**
@@ -161,4 +164,6 @@ keeps at most 100 games.
 - The order of submission and the choice of side make no difference, and the right side wins.
 - A squad's placement, its orders and a move behind a wall change nothing that the opponent is sent.
 - Acknowledged orders survive crashes and disk faults, and their turn is played once, when it's due.
+- A lapsed challenge is gone for both players within a minute, even after a restart, and a game that
+  was accepted in time plays on.
 - The largest games run on the built server.

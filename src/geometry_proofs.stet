@@ -208,6 +208,7 @@ proof fn same_gap(x: Int, y: Int, whole: Int, u: Int, v: Int, all: Int, radius: 
   claim (x * x + y * y < (radius * whole) * (radius * whole))
     == (u * u + v * v < (radius * all) * (radius * all))
 
+  // The two squared gaps differ by the square of the scale, and so do the two limits.
   prove (x * x + y * y) * (all * all) == (u * u + v * v) * (whole * whole)
 
   same_side(x * x + y * y, whole * whole, u * u + v * v, all * all, radius * radius)

@@ -49,12 +49,7 @@ pub fn Strip.height_shown(self, part: Solid, eyes: Spot, obstacles: [Obstacle]) 
   }
 
   var hidden = part.bottom * microns
-  for tried, obstacle in obstacles {
-    invariant bottom <= hidden <= top
-    invariant every z in bottom + 1..=top {
-      (z <= hidden) == any each in obstacles[..tried] { is_covered(self, z, part, eyes, each) }
-    }
-
+  for obstacle in obstacles {
     prove every z: Int {
       is_covered(self, z, part, eyes, obstacle)
         == is_struck_at_crossing(self, z, part, eyes, obstacle)

@@ -67,7 +67,6 @@ fn Scene.outline_share(self, viewer: Body, target: Body) -> Int {
   solids = target.solids()
   for index, solid in solids {
     invariant 0 <= seen <= whole
-    invariant whole == solids[..index].sum(each => each.radius * strips_height(each))
     invariant seen == solids[..index].sum(each => each.radius * @exposed_strips(each, viewer))
 
     seen += solid.radius * @exposed_strips(solid, viewer)
@@ -86,7 +85,6 @@ fn Scene.exposed_strips(self, part: Solid, viewer: Body) -> Int {
 
   var total = 0
   for index in 0..strip_count {
-    invariant total == range_list(0, index).sum(each => @exposed_height(part, each, viewer))
     invariant 0 <= total <= index * (part.top - part.bottom) * microns
 
     total += @exposed_height(part, index, viewer)

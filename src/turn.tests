@@ -144,7 +144,14 @@ data DrawnTurn { obstacles: [DrawnObstacle; 3], orders: [[Drawn; 4]; 4] }
 fn DrawnTurn.tabletop(self) -> Tabletop {
   garden(@obstacles.map(drawn => {
     (from, to) = (point(drawn.ends[0], drawn.ends[1]), point(drawn.ends[2] + 1, drawn.ends[3]))
-    end = if from == to { point(to.x, to.y + 50) } else { to }
+
+    // It's lengthened toward the middle, since a figure can't be placed touching a wall.
+    end = if from == to {
+      point(to.x, if to.y < 200 { to.y + 50 } else { to.y - 50 })
+    } else {
+      to
+    }
+
     if drawn.is_wall { wall(from, end, drawn.height) } else { hedge(from, end, drawn.height) }
   }))
 }

@@ -47,9 +47,9 @@ fn delete(caller: SignedIn<Text>, request: Request, id: Str) -> Response {
 
 // It goes as it would if the challenger withdrew it.
 fn remove_lapsed(edit state: State, edit tx: Tx, id: Str) {
-  require state.games.get(id) is some(due) and due.has_lapsed(tx.now)
-
   game = state.games.get(id) else panic("a challenge that's due exists")
+  if not game.has_lapsed(tx.now) { panic("only a challenge that has lapsed is due") }
+
   give_up_seat(edit state, game.players.south, id, game)
 }
 

@@ -58,7 +58,8 @@ pub fn Scene.exposure(self, viewer: Body, target: Body) -> Int {
 
 // Returns the percent of the target's outline that's exposed, rounded up.
 fn Scene.outline_share(self, viewer: Body, target: Body) -> Int {
-  spec outline = target.solids().sum(solid => solid.radius * strips_height(solid))
+  // Each cylinder counts by its width, and by the microns in its 64 strips.
+  spec outline = target.solids().sum(solid => solid.radius * (solid.top - solid.bottom) * 64_000)
   spec exposed = target.solids().sum(solid => solid.radius * @exposed_strips(solid, viewer))
   claim (result - 1) * outline < 100 * exposed <= result * outline
   claim 0 <= result <= 100

@@ -1,10 +1,7 @@
 # Notes
 
 ## Open questions
-- **Should the tops of a figure's cylinders count toward its outline?** They don't. The outline is the
-  figure as seen from the side, which gives the owner's "just under a quarter" and "about 85%" (24.8%
-  and 84.7%, where a picture from the thrower's eyes has 23.8% and 83.3%). But the two part by more than
-  3 points even on a gentle slope if the figure is low and wide, as by 6 for a crouching scout at 300 mm.
+None.
 
 ## Rules that must always hold
 1. Nobody throws at a figure unless some part of it is visible from the thrower's eyes.
@@ -15,6 +12,11 @@
 6. A turn is played once, at its deadline, with the last orders that I was told were saved.
 7. No game starts at or after its challenge's `accept_by`.
 8. A figure never looks an enemy in the eyes, within its field of view, without seeing it.
+9. A rehearsal saves nothing, and my opponent can't tell that I made one.
+10. A rehearsal's reply or refusal never depends on where the enemy really is, or on their orders,
+    beyond what I've already been shown.
+11. If I guess every enemy's stance and orders rightly, and none is aiming or packing, my replay of
+    those orders has just the rehearsal's frames.
 
 ## Other rules
 - The allowance is measured along the ordered path, leg by leg, each rounded up to a millimetre. A
@@ -29,6 +31,7 @@
 - A sight line that grazes an edge is blocked.
 - Sight is tried to a figure's eyes, which are above its center at its pose's eye height, and to 96
   spots on each cylinder: 24 around it, at 4 heights from its top down.
+- An outline is the figure as seen from the side, without tops or undersides.
 - A hedge that a figure stands in covers only what's behind it. What sticks out in front is exposed, so
   backing into a hedge gives no cover.
 - A wall or hedge that's seen end on covers none of a figure's outline, since it has no thickness.
@@ -47,6 +50,13 @@
 - Both players know the score and which figures are in each squad. The opponent sees the challenger's
   figures before choosing, but not where they stand.
 - A turn ends at its deadline, even if both sides have sent orders, so they can be changed until then.
+- A turn can be rehearsed just while it takes orders, so not from its deadline on.
+- A rehearsal checks my orders first, and then each guess in the order given: its piece, its place
+  (the edge, walls, other figures) and its orders. Otherwise the order of the guesses changes nothing.
+- In a rehearsal an empty list isn't a missing one. `"pieces":[]` gives no orders, whatever is saved,
+  and `"enemies":[]` leaves every enemy off the tabletop.
+- A rehearsal ends early only when a side has nobody left. An enemy that's left off the tabletop still
+  counts, unless it was already out.
 - An outage over a deadline costs the open turn, which is played as the server comes back, with
   whatever orders were saved. It costs no more, since a deadline counts from when the turn before was
   played.

@@ -124,7 +124,7 @@ spec fn is_fair_meeting(
 ) -> Bool {
   opaque
 
-  turn.is_fair_turn(tabletop, south + north, reports)
+  turn.is_fair_turn(tabletop, south + north, none, reports)
     and if can_meet(tabletop, south, north) {
       every piece in south + north { reports.of(piece.side).shows_fair_trail(piece, tabletop) }
     }

@@ -15,10 +15,11 @@ import ./throwing { Exchange }
 // How a turn went for one side.
 pub data Report { survivors: List<Piece> = [], frames: List<Frame> = [], hits_landed: Int = 0 }
 
-// It ends early if a side has nobody left.
-pub fn play(tabletop: Tabletop, take pieces: List<Piece>) -> BySide<Report> {
+// It ends early if a side has nobody left. `absent` is a side that has more figures in play than
+// these, as when a rehearsal leaves some off the tabletop.
+pub fn play(tabletop: Tabletop, take pieces: List<Piece>, absent: Side? = none) -> BySide<Report> {
   spec start = (old pieces)
-  claim is_fair_turn(tabletop, start, result)
+  claim is_fair_turn(tabletop, start, absent, result)
   claim every piece in result.south.survivors { piece.side is :south and piece.route.is_empty() }
   claim every piece in result.north.survivors { piece.side is :north and piece.route.is_empty() }
   claim if are_distinct(start) {
@@ -34,7 +35,7 @@ pub fn play(tabletop: Tabletop, take pieces: List<Piece>) -> BySide<Report> {
   spec var instants = List<Instant>()
   var south = Report {}, north = Report {}
   for done in 0..steps_per_turn {
-    invariant instants.size == done and (done == 0 or has_both_sides(pieces))
+    invariant instants.size == done and both_sides_last(instants, absent)
     invariant unfolds(tabletop, start, instants) and pieces == left_after(start, instants)
     invariant are_true_to(south.frames, :south, instants)
       and are_true_to(north.frames, :north, instants)
@@ -61,13 +62,13 @@ pub fn play(tabletop: Tabletop, take pieces: List<Piece>) -> BySide<Report> {
     proof frame_shows_every_hit(now, north.frames[done], :north)
 
     pieces.retain(piece => not puts_out(piece.hits))
-    if Side.all.any(side => pieces.all(piece => piece.side != side)) { break }
+    if Side.all.any(side => side != absent and pieces.all(piece => piece.side != side)) { break }
   }
 
   south.survivors = survivors(:south, pieces)
   north.survivors = survivors(:north, pieces)
   reports = BySide { south, north }
-  proof history_is_fair(tabletop, start, reports, History { instants })
+  proof history_is_fair(tabletop, start, absent, reports, History { instants })
   reports
 }
 

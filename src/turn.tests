@@ -18,6 +18,17 @@ test "an even duel puts both figures out at the same instant" {
   }
 }
 
+test "a side with figures off the tabletop plays on when those on it are out" {
+  side = each(Side.all)
+  var pieces = [scout_at(:south, 0, point(300, 50)), scout_at(:north, 0, point(300, 350))]
+  for edit piece in pieces {
+    if piece.side == side { piece.hits = 2 }
+  }
+
+  expect play(garden([]), copy pieces, absent: side).south.frames.size == 60
+  expect play(garden([]), copy pieces, absent: side.opponent()).south.frames.size == 4
+}
+
 test "a figure that's hit from behind doesn't learn who threw" {
   tabletop = garden([])
   quarry =

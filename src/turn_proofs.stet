@@ -13,10 +13,15 @@ pub spec data Instant {
 pub spec data History { instants: List<Instant> }
 
 // The reports tell the truth about a run of steps, each of which kept the rules.
-pub spec fn is_fair_turn(tabletop: Tabletop, start: [Piece], reports: BySide<Report>) -> Bool {
+pub spec fn is_fair_turn(
+  tabletop: Tabletop,
+  start: [Piece],
+  absent: Side?,
+  reports: BySide<Report>,
+) -> Bool {
   any history: History {
     unfolds(tabletop, start, history.instants)
-      and is_whole(start, history.instants)
+      and is_whole(history.instants, absent)
       and reports.south.tells(:south, start, history.instants)
       and reports.north.tells(:north, start, history.instants)
   }
@@ -26,9 +31,7 @@ pub spec fn is_fair_turn(tabletop: Tabletop, start: [Piece], reports: BySide<Rep
 spec fn unfolds(tabletop: Tabletop, start: [Piece], instants: [Instant]) -> Bool {
   last = instants.last() else return true
   earlier = instants[..instants.size - 1]
-  unfolds(tabletop, start, earlier)
-    and (earlier.size == 0 or has_both_sides(left_after(start, earlier)))
-    and last.is_fair(tabletop, left_after(start, earlier))
+  unfolds(tabletop, start, earlier) and last.is_fair(tabletop, left_after(start, earlier))
 }
 
 spec fn Instant.is_fair(self, tabletop: Tabletop, before: [Piece]) -> Bool {
@@ -47,13 +50,21 @@ spec fn left_after(start: [Piece], instants: [Instant]) -> [Piece] {
   last.struck.filter(piece => piece.hits < 3)
 }
 
-spec fn has_both_sides(pieces: [Piece]) -> Bool {
-  pieces.any(piece => piece.side is :south) and pieces.any(piece => piece.side is :north)
+spec fn Instant.leaves_anyone(self, side: Side, absent: Side?) -> Bool {
+  side == absent or @struck.any(piece => piece.side == side and piece.hits < 3)
 }
 
-spec fn is_whole(start: [Piece], instants: [Instant]) -> Bool {
-  instants.size == 60
-    or (0 < instants.size < 60 and not has_both_sides(left_after(start, instants)))
+spec fn both_sides_last(instants: [Instant], absent: Side?) -> Bool {
+  every instant in instants {
+    instant.leaves_anyone(:south, absent) and instant.leaves_anyone(:north, absent)
+  }
+}
+
+// It ends at the first step that leaves a side with nobody, or else at the 60th.
+spec fn is_whole(instants: [Instant], absent: Side?) -> Bool {
+  0 < instants.size <= 60
+    and both_sides_last(instants[..instants.size - 1], absent)
+    and (instants.size == 60 or not both_sides_last(instants, absent))
 }
 
 spec fn Report.tells(self, side: Side, start: [Piece], instants: [Instant]) -> Bool {
@@ -94,13 +105,14 @@ proof fn frame_shows_every_hit(instant: Instant, frame: Frame, side: Side) {
 proof fn history_is_fair(
   tabletop: Tabletop,
   start: [Piece],
+  absent: Side?,
   reports: BySide<Report>,
   history: History,
 ) {
-  require unfolds(tabletop, start, history.instants) and is_whole(start, history.instants)
+  require unfolds(tabletop, start, history.instants) and is_whole(history.instants, absent)
   require reports.south.tells(:south, start, history.instants)
   require reports.north.tells(:north, start, history.instants)
-  claim is_fair_turn(tabletop, start, reports)
+  claim is_fair_turn(tabletop, start, absent, reports)
   claim if are_distinct(start) {
     are_distinct(reports.south.survivors + reports.north.survivors)
   }

@@ -11,6 +11,7 @@ pub fn explain(refusal: Refusal) -> Error {
     :misplaced(entry, why) => {
       reason: error.Sentence = match why {
         :outside_home => "isn't wholly inside your home strip"
+        :off_the_table => "isn't wholly on the tabletop"
         :on_a_wall => "touches a wall"
         :on_another_figure => "touches another figure"
       }

@@ -16,7 +16,7 @@ pub data PieceOrders { piece: Size, orders: List<Order> }
 // `pieces` has those that are still in play.
 pub data Squad { pieces: List<Piece> = [], orders: List<PieceOrders> = [] }
 
-pub type Misplacement = outside_home | on_a_wall | on_another_figure
+pub type Misplacement = outside_home | off_the_table | on_a_wall | on_another_figure
 
 // `entry` is a position in the list that was given.
 pub type Refusal =
@@ -56,6 +56,13 @@ fn misplacement(side: Side, body: Body, others: [Body], tabletop: Tabletop) -> M
     return :outside_home
   }
 
+  obstruction(body, others, tabletop)
+}
+
+// Returns why there's no room for the body's footprint, wherever on the tabletop it is.
+pub fn obstruction(body: Body, others: [Body], tabletop: Tabletop) -> Misplacement? {
+  (at, radius) = (body.stance.at, body.figure.footprint())
+  if not tabletop.has_room_at(at, radius) { return :off_the_table }
   if not tabletop.lets_pass(Segment { from: at, to: at }, radius) { return :on_a_wall }
   if others.any(
     other => at.squared_distance(other.stance.at) <= (radius + other.figure.footprint()).pow(2)

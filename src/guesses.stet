@@ -52,9 +52,8 @@ pub fn Roster.place(self, guesses: [Guess], friends: [Piece], tabletop: Tabletop
 
     stance = Stance { at: guess.at, pose: guess.pose, watch: guess.watch else @side.forward() }
     body = Body { figure: @figures[guess.piece], stance }
-    if obstruction(body, (friends + pieces).map(piece => piece.body), tabletop) is some(why) {
-      fail Refusal.misplaced(entry, why)
-    }
+    others = friends.map(piece => piece.body) + pieces.map(piece => piece.body)
+    if obstruction(body, others, tabletop) is some(why) { fail Refusal.misplaced(entry, why) }
 
     route = plan(body, guess.orders, tabletop) catch why { fail Refusal.bad_order(entry, why) }
     pieces.push(Piece {

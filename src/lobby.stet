@@ -170,7 +170,7 @@ fn muster(
     bodies.push(Body { figure, stance: Stance { at: placement.at, pose: placement.pose, watch } })
   }
 
-  deploy(side, bodies, tabletop) catch refusal { fail explain(refusal) }
+  deploy(side, bodies, tabletop) catch refusal { fail explain(refusal, "squad") }
 }
 
 fn figures_of(squad: Squad) -> List<Figure> { squad.pieces.map(piece => piece.body.figure) }

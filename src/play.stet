@@ -1,15 +1,20 @@
 // The routes for playing a game that has started.
 import error
+import format { Flat }
 import json { Json }
 import server/http { Request, Response, SignedIn }
 import server/members { Members }
 import server/private_rows { Private }
 import server/saved_state { Tx }
+import server/store
 import server/verbs { Verbs }
 import ./access
+import ./game { Game }
+import ./guesses { Roster }
 import ./piece { Side }
 import ./refusals { explain }
-import ./replay { Frame }
+import ./rehearsal { Knowledge, Plans, Rehearsal }
+import ./replay { Frame, Snowball }
 import ./squad { PieceOrders, are_rerouted }
 import ./state { database, State }
 import ./views { opponent_name }
@@ -17,6 +22,9 @@ import ./views { opponent_name }
 pub fn add_routes(edit router: http.Router<Text>) {
   router.write("PUT /games/:id/turns/:turn/orders", give_orders)
   router.read("GET /games/:id/turns/:turn/replay", show_replay)
+
+  // It saves nothing. But two_worlds sends a `read` so many requests that their frames overflow it.
+  router.write("POST /games/:id/turns/:turn/rehearsal", rehearse)
 }
 
 data Orders is Json { pieces: List<PieceOrders> }
@@ -55,19 +63,25 @@ pub fn save_orders(edit state: State, tx: Tx, id: Str, turn: Int, given: [PieceO
     and state.seats.differs_only_at(before.seats, (tx.user_id, id))
 
   var (game, seat) = access.game_and_seat(state, access.writer_for(tx), id)
-  if not game.takes_orders(turn, tx.now) {
-    fail error.conflict("that turn isn't open for orders", code: "turn_closed")
-  }
+  check_open(game, turn, tx.now)
 
   spec earlier = seat
   prove before.seat_of(tx.user_id, id) == earlier and before.games.row(id) == game
-  seat.squad = seat.squad.with_orders(given, game.tabletop) catch refusal { fail explain(refusal) }
+  seat.squad = seat.squad.with_orders(given, game.tabletop) catch refusal {
+    fail explain(refusal, "pieces")
+  }
 
   prove every side: Side {
     if earlier.is_fit_for(side, game) { seat.is_fit_for(side, game) }
   }
 
   state.seats.put((tx.user_id, id), Private(tx.user_id, seat))
+}
+
+fn check_open(game: Game, turn: Int, now: Moment) {
+  if not game.takes_orders(turn, now) {
+    fail error.conflict("that turn isn't open for orders", code: "turn_closed")
+  }
 }
 
 pub data ReplayView is Json { turn: Int, opponent: Text?, frames: List<Frame> }
@@ -88,4 +102,59 @@ pub fn replay_for(
   (game, seat) = access.game_and_seat(state, player, id)
   frames = access.replay(state, player, id, turn).frames
   ReplayView { turn, opponent: opponent_name(game, seat, members), frames }
+}
+
+pub data RehearsalView is Json { turn: Int, rehearsal: Flat<Rehearsal> }
+
+// The turn is played apart from the read, so that it runs on a helper thread and holds nobody up.
+// Its ports let it read the store, but not change it.
+fn rehearse(
+  caller: SignedIn<Text>,
+  request: Request,
+  id: Str,
+  turn: Int,
+  plans: Plans,
+) -> RehearsalView uses tasks, Clock, saved_state.Store.state, store.DiskReads {
+  now = Clock.now()
+  known = database.read(request, state => knowledge_for(state, caller, id, turn, now))
+  request.compute(() => rehearsal_for(known, turn, plans))
+}
+
+pub fn knowledge_for(
+  state: State,
+  caller: SignedIn<Text>,
+  id: Str,
+  turn: Int,
+  now: Moment,
+) -> Knowledge {
+  player = access.player_for(caller)
+  (game, seat) = access.game_and_seat(state, player, id)
+  check_open(game, turn, now)
+
+  // An enemy's hits are in its own secret seat, but the player's replays show every one of them.
+  var snowballs = List<Snowball>()
+  for played in 1..=game.turns_played {
+    snowballs.append(
+      access.replay(state, player, id, played).frames.flat_map(frame => frame.thrown)
+    )
+  }
+
+  side = seat.side.opponent()
+  Knowledge {
+    tabletop: game.tabletop,
+    squad: seat.squad,
+    roster: Roster { side, figures: game.figures.of(side), snowballs },
+    in_sight: seat.enemies_in_sight,
+  }
+}
+
+pub fn rehearsal_for(known: Knowledge, turn: Int, plans: Plans) -> RehearsalView {
+  rehearsal = known.rehearse(plans) catch bad {
+    fail match bad {
+      :pieces(refusal) => explain(refusal, "pieces")
+      :enemies(refusal) => explain(refusal, "enemies")
+    }
+  }
+
+  RehearsalView { turn, rehearsal: Flat(rehearsal) }
 }

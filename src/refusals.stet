@@ -6,7 +6,8 @@ pub fn about_field(field: Str, reason: error.Sentence, code: error.Sentence) -> 
   error.with_field(error.bad_request(reason, code), field)
 }
 
-pub fn explain(refusal: Refusal) -> Error {
+// `list` is the field of the request that has the refused entry.
+pub fn explain(refusal: Refusal, list: Str) -> Error {
   match refusal {
     :misplaced(entry, why) => {
       reason: error.Sentence = match why {
@@ -16,11 +17,11 @@ pub fn explain(refusal: Refusal) -> Error {
         :on_another_figure => "touches another figure"
       }
 
-      about_field("squad[{entry}].at", reason, "{why}")
+      about_field("{list}[{entry}].at", reason, "{why}")
     }
-    :not_in_play(entry) => about_field("pieces[{entry}].piece", "isn't in play", "not_in_play")
+    :not_in_play(entry) => about_field("{list}[{entry}].piece", "isn't in play", "not_in_play")
     :ordered_twice(entry) =>
-      about_field("pieces[{entry}].piece", "is listed twice", "ordered_twice")
+      about_field("{list}[{entry}].piece", "is listed twice", "ordered_twice")
     :bad_order(entry, why) => {
       reason: error.Sentence = match why.fault {
         :too_far => "goes beyond the figure's allowance"
@@ -29,7 +30,7 @@ pub fn explain(refusal: Refusal) -> Error {
         :into_a_wall => "runs into a wall"
       }
 
-      about_field("pieces[{entry}].orders[{why.order}]", reason, "{why.fault}")
+      about_field("{list}[{entry}].orders[{why.order}]", reason, "{why.fault}")
     }
   }
 }

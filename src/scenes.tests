@@ -1,7 +1,9 @@
 // Steps that the scenes in main.tests share.
-import json
+import json { Json }
 import server/scenarios { Reply, TestClient, anonymous, as_user }
 import ./figure { Figure }
+import ./geometry { Point }
+import ./replay { Frame }
 import ./samples { garden, hedge, point, scout, wall }
 
 pub fn sign_up(name: Str) -> TestClient {
@@ -75,6 +77,35 @@ pub fn start_match(turn_seconds: Int = 60) -> Match {
   stock_catalog().start(sign_up("ann"), sign_up("bo"), "bo", turn_seconds)
 }
 
+const example_scout: [u8] = embed "../examples/scout.json"
+const example_garden: [u8] = embed "../examples/garden.json"
+
+data Placement is Json { figure: Text, at: Point }
+
+// A game of the scouts in examples/, in its garden, with a minute for each turn.
+pub fn start_example(ann: TestClient, bo: TestClient, south: [Point], north: [Point]) -> Match {
+  sue = log_in("sue")
+  figure = sue.post("/figures", example_scout.utf8_lossy()).text_at("id")
+  challenge = json.object()
+    .put("opponent", "bo")
+    .put("tabletop", sue.post("/tabletops", example_garden.utf8_lossy()).text_at("id"))
+    .put("turn_seconds", 60)
+    .put("squad", south.map(at => Placement { figure, at }))
+  path = "/games/{ann.post("/games", challenge.finish()).text_at("id")}"
+  acceptance = json.object().put("squad", north.map(at => Placement { figure, at }))
+  expect bo.post("{path}/accept", acceptance.finish()).status() == 200
+  Match { ann, bo, path }
+}
+
+pub fn start_pairs() -> Match {
+  (south, north) = ([point(100, 20), point(200, 20)], [point(100, 580), point(200, 580)])
+  start_example(sign_up("ann"), sign_up("bo"), south, north)
+}
+
+pub fn start_duel() -> Match {
+  start_example(sign_up("ann"), sign_up("bo"), [point(180, 80)], [point(180, 520)])
+}
+
 // Gives the player's one figure these orders, which are a JSON list.
 pub fn Match.order(self, player: TestClient, turn: Int, orders: Str) -> Reply {
   player.put("{@path}/turns/{turn}/orders", `{"pieces":[{"piece":0,"orders":` + orders + "}]}")
@@ -82,6 +113,28 @@ pub fn Match.order(self, player: TestClient, turn: Int, orders: Str) -> Reply {
 
 pub fn Match.replay(self, player: TestClient, turn: Int) -> Reply {
   player.get("{@path}/turns/{turn}/replay")
+}
+
+pub fn Match.rehearse(self, player: TestClient, turn: Int, plans: Str) -> Reply {
+  player.post("{@path}/turns/{turn}/rehearsal", plans)
+}
+
+// Plans for a duel, in which the enemy is guessed at (x, y). The orders are JSON lists.
+pub fn duel_plans(orders: Str, x: Int, y: Int, their_orders: Str = "[]") -> Text {
+  `{"pieces":[{"piece":0,"orders":OURS}],"enemies":[{"piece":0,"at":AT,"orders":THEIRS}]}`
+    .replace("AT", "\{\"x\":{x},\"y\":{y}}")
+    .replace("OURS", orders)
+    .replace("THEIRS", their_orders)
+}
+
+data Frames is Json { frames: List<Frame> }
+
+// Returns the step of each snowball that's `thrown` or `incoming`, and whether it hit.
+pub fn throws_in(reply: Reply, list: Str) -> List<(Int, Bool)> {
+  json.decode<Frames>(reply.body).frames.flat_map(frame => {
+    snowballs = if list == "thrown" { frame.thrown } else { frame.incoming }
+    snowballs.map(snowball => (frame.step, snowball.is_hit))
+  })
 }
 
 pub fn is_refused(reply: Reply, status: Int, code: Str) -> Bool {

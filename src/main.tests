@@ -8,7 +8,7 @@ import server/scenarios { anonymous, checkpoint, day, kill, minute, start, wait 
 import server/two_worlds
 import ./samples { point, scout }
 import ./scenes {
-  Match, duel_plans, is_refused, log_in, sign_up, start_duel, start_example, start_match,
+  Match, duel_plans, fates_in, is_refused, log_in, sign_up, start_duel, start_example, start_match,
   start_pairs, stock_catalog, stock_runners, throws_in, walled_garden,
 }
 
@@ -456,6 +456,22 @@ test "Ann can't tell where Bo placed his squad" with scenarios {
 const take_cover = `[{"move":{"x":180,"y":185}},{"pose":"crouching"}]`
 const linger = `[{"pause":40},{"move":{"x":180,"y":185}}]`
 
+test "a rehearsal warns of friends whose paths cross" with scenarios {
+  with_server(() => {
+    game = start_pairs()
+    plans = `{"enemies":[],"pieces":[{"piece":0,"orders":[{"move":{"x":200,"y":120}}]},`
+      + `{"piece":1,"orders":[{"move":{"x":100,"y":120}}]}]}`
+    crossed = game.rehearse(game.ann, 1, plans)
+    expect crossed.int_at("frames.size") == 60
+    expect fates_in(crossed) == [[139, 59, 0, 51, 14], [161, 59, 0, 51, 14]]
+    expect [0, 1].all(index => crossed.json_at("report.{index}.seen_by") == "[]")
+
+    staggered = plans.replace(`1,"orders":[`, `1,"orders":[{"pause":10},`)
+    expect fates_in(game.rehearse(game.ann, 1, staggered))
+      == [[200, 120, 0, 0, 0], [100, 120, 0, 0, 0]]
+  })
+}
+
 test "a rehearsal plays my orders against a guess" with scenarios {
   with_server(() => {
     game = start_duel()
@@ -463,6 +479,10 @@ test "a rehearsal plays my orders against a guess" with scenarios {
     expect reply.status() == 200 and reply.int_at("turn") == 1 and reply.int_at("frames.size") == 60
     expect throws_in(reply, "incoming") == [(4, false)]
       and throws_in(reply, "thrown") == [(8, true)]
+    expect reply.json_at("report")
+      == `[{"piece":0,"end":{"at":{"x":180,"y":185},"pose":"crouching","watch":0},"hits":0,`
+        + `"steps_blocked":0,"steps_undone":0,`
+        + `"seen_by":[{"piece":0,"first_step":1,"steps":17,"most_exposed":48}]}]`
   })
 }
 
@@ -474,7 +494,9 @@ test "a rehearsal that puts me out leaves the game and my saved orders as they w
     views = [game.ann, game.bo].map(player => player.get(game.path).body)
     reply = game.rehearse(game.ann, 1, duel_plans(linger, 180, 150))
     expect throws_in(reply, "incoming") == [(4, true), (23, true), (42, true)]
-    expect reply.int_at("frames.size") == 42
+    expect reply.int_at("frames.size") == 42 and fates_in(reply) == [[180, 92, 3, 0, 15]]
+    expect reply.json_at("report.0.seen_by")
+      == `[{"piece":0,"first_step":1,"steps":42,"most_exposed":100}]`
     expect [game.ann, game.bo].map(player => player.get(game.path).body) == views
   })
 }
@@ -505,6 +527,8 @@ test "a right guess shows the replay to come, and the next turn is rehearsed fro
     first = game.rehearse(game.ann, 1, guess)
     expect throws_in(first, "thrown") == [(31, true), (50, true)]
     expect throws_in(first, "incoming") == [(31, false), (50, false)]
+    expect first.json_at("report.0.seen_by")
+      == `[{"piece":0,"first_step":1,"steps":60,"most_exposed":31}]`
 
     wait(minute + 5s)
     expect first.int_at("frames.size") == 60
@@ -516,6 +540,8 @@ test "a right guess shows the replay to come, and the next turn is rehearsed fro
     expect throws_in(second, "incoming") == [(4, false)]
       and throws_in(second, "thrown") == [(9, true)]
     expect second.int_at("turn") == 2 and second.int_at("frames.size") == 9
+    expect second.json_at("report.0.seen_by")
+      == `[{"piece":0,"first_step":1,"steps":9,"most_exposed":24}]`
 
     for turn in [1, 3] {
       expect is_refused(game.rehearse(game.ann, turn, "\{}"), 409, "turn_closed")

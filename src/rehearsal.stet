@@ -1,8 +1,9 @@
 // A turn that one player tries out against guessed enemies. It's played by the code that plays a
 // real one, and from nothing but what that player knows.
 import json { Json }
+import ./debrief { Entry, report_on }
 import ./guesses { Guess, Roster, as_seen }
-import ./piece { Piece }
+import ./piece { BySide, Piece }
 import ./replay { Enemy, Frame }
 import ./squad { PieceOrders, Refusal, Squad }
 import ./tabletop { Tabletop }
@@ -15,7 +16,7 @@ pub data Plans is Json { pieces: List<PieceOrders>?, enemies: List<Guess>? }
 
 pub type BadPlans = pieces(Refusal) | enemies(Refusal)
 
-pub data Rehearsal { frames: List<Frame> }
+pub data Rehearsal { frames: List<Frame>, report: List<Entry> }
 
 pub fn Knowledge.rehearse(self, plans: Plans) -> Rehearsal {
   friends = @friends(plans) catch refusal { fail BadPlans.pieces(refusal) }
@@ -27,8 +28,12 @@ pub fn Knowledge.rehearse(self, plans: Plans) -> Rehearsal {
   side = @roster.side.opponent()
   pieces = if side is :south { friends + enemies } else { enemies + friends }
   absent = if @roster.has_more_than(enemies) { some(@roster.side) } else { none }
-  reports = turn.play(@tabletop, pieces, absent)
-  Rehearsal { frames: reports.of(side).frames }
+  BySide { south, north } = turn.play(@tabletop, pieces, absent)
+  frames = BySide { south: south.frames, north: north.frames }
+  Rehearsal {
+    frames: frames.of(side),
+    report: report_on(side, pieces, frames, @tabletop.obstacles),
+  }
 }
 
 fn Knowledge.friends(self, plans: Plans) -> List<Piece> {

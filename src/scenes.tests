@@ -127,6 +127,16 @@ pub fn duel_plans(orders: Str, x: Int, y: Int, their_orders: Str = "[]") -> Text
     .replace("THEIRS", their_orders)
 }
 
+// Returns each figure's x and y at the end of a rehearsal, its hits, and its steps blocked and
+// undone.
+pub fn fates_in(reply: Reply) -> List<List<Int>> {
+  fields = ["end.at.x", "end.at.y", "hits", "steps_blocked", "steps_undone"]
+  List.filled_by(
+    reply.int_at("report.size"),
+    index => fields.map(field => reply.int_at("report.{index}.{field}")),
+  )
+}
+
 data Frames is Json { frames: List<Frame> }
 
 // Returns the step of each snowball that's `thrown` or `incoming`, and whether it hit.

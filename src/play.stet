@@ -23,8 +23,11 @@ pub fn add_routes(edit router: http.Router<Text>) {
   router.write("PUT /games/:id/turns/:turn/orders", give_orders)
   router.read("GET /games/:id/turns/:turn/replay", show_replay)
 
-  // It saves nothing. But two_worlds sends a `read` so many requests that their frames overflow it.
-  router.write("POST /games/:id/turns/:turn/rehearsal", rehearse)
+  // A flood of rehearsals mustn't take the slots that orders need.
+  router.with(http.Options { priority: :low, cancel_on_disconnect: true }, group => {
+    // It saves nothing, but two_worlds tries a `read` so often that the frames overflow it.
+    group.write("POST /games/:id/turns/:turn/rehearsal", rehearse)
+  })
 }
 
 data Orders is Json { pieces: List<PieceOrders> }

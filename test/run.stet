@@ -1,13 +1,16 @@
 // Plays the largest games that the limits allow through the built server, and kills it between the
-// orders and the deadline.
+// orders and the deadline. Then it gives orders while the largest rehearsal runs.
 import exec
 import json { Json }
 import settings
 import tasks
 import web
+import /src/debrief { Entry }
 import /src/figure { Cylinder, Figure, Shape, max_cylinders }
 import /src/geometry { Point, max_coordinate }
+import /src/guesses { Guess }
 import /src/orders { Order, steps_per_turn }
+import /src/rehearsal { Plans }
 import /src/replay { Frame }
 import /src/squad { PieceOrders, max_figures }
 import /src/tabletop { Obstacle, Tabletop, max_obstacles }
@@ -32,6 +35,7 @@ data Acceptance is Json { squad: List<Placement> }
 data Orders is Json { pieces: List<PieceOrders> }
 data Progress is Json { status: Text }
 data Replay is Json { frames: List<Frame> }
+data Rehearsed is Json { report: List<Entry> }
 
 // Starts the server, and waits until it says that it's ready.
 fn start() -> exec.Child {
@@ -99,20 +103,74 @@ fn squad_at(y: Int, figure: Str) -> List<Placement> {
 }
 
 // An order for every step, which together use the whole allowance.
-fn march(player: web.Client, game: Str, from_y: Int, stride: Int) {
-  pieces = List.filled_by(max_figures, piece => PieceOrders {
+fn marching_orders(from_y: Int, stride: Int) -> List<PieceOrders> {
+  List.filled_by(max_figures, piece => PieceOrders {
     piece,
     orders: List.filled_by(
       steps_per_turn,
       step => Order.move(place(piece, from_y + stride * (step + 1))),
     ),
   })
+}
 
-  body = json.encode(Orders { pieces })
+fn march(player: web.Client, game: Str, from_y: Int, stride: Int) {
+  body = json.encode(Orders { pieces: marching_orders(from_y, stride) })
   _ = player.request("/games/{game}/turns/1/orders", web.Request {
     method: "PUT",
     body: :json(body),
   })
+}
+
+fn start_game(
+  ann: web.Client,
+  bo: web.Client,
+  figure: Str,
+  tabletop: Str,
+  turn_seconds: Int,
+) -> Text {
+  challenge = Challenge {
+    opponent: "bo",
+    tabletop,
+    squad: squad_at(100, figure),
+    turn_seconds,
+    turn_limit: 1,
+  }
+
+  game = ann.post_json<Saved>("/games", json.encode(challenge)).id
+  _ = bo.post_json<Saved>("/games/{game}/accept", json.encode(Acceptance {
+    squad: squad_at(2_900, figure),
+  }))
+
+  game
+}
+
+// Nobody is in range, so every guess sees every figure at all 60 steps. Returns when it was
+// answered.
+fn rehearse(ann: web.Client, game: Str) -> MonotonicTime {
+  enemies = marching_orders(2_900, stride: -10)
+    .map(each => Guess { piece: each.piece, at: place(each.piece, 2_900), orders: each.orders })
+  body = json.encode(Plans { pieces: marching_orders(100, stride: 10), enemies })
+  report = ann.post_json<Rehearsed>("/games/{game}/turns/1/rehearsal", body).report
+  if report.flat_map(entry => entry.seen_by.map(enemy => (enemy.steps, enemy.most_exposed)))
+      != List.filled(max_figures * max_figures, (60, 100)) {
+    panic("the rehearsal wasn't played as it was ordered")
+  }
+
+  Clock.monotonic()
+}
+
+// Scripts run on a build that isn't optimized, so the two-second limit can't be judged here.
+fn order_during_rehearsal(ann: web.Client, bo: web.Client, game: Str) {
+  (rehearsed, ordered) = tasks.all(
+    () => rehearse(ann, game),
+    () => {
+      _ = tasks.sleep(50ms)
+      march(bo, game, 2_900, stride: -10)
+      Clock.monotonic()
+    },
+  )
+
+  if ordered > rehearsed { panic("a rehearsal held up the opponent's orders") }
 }
 
 fn main() {
@@ -123,19 +181,7 @@ fn main() {
 
   var games = List<Text>()
   for _ in 0..games_at_once {
-    challenge = Challenge {
-      opponent: "bo",
-      tabletop,
-      squad: squad_at(100, figure),
-      turn_seconds: 10,
-      turn_limit: 1,
-    }
-
-    game = ann.post_json<Saved>("/games", json.encode(challenge)).id
-    _ = bo.post_json<Saved>("/games/{game}/accept", json.encode(Acceptance {
-      squad: squad_at(2_900, figure),
-    }))
-
+    game = start_game(ann, bo, figure, tabletop, turn_seconds: 10)
     march(ann, game, 100, stride: 10)
     march(bo, game, 2_900, stride: -10)
     games.push(game)
@@ -158,6 +204,9 @@ fn main() {
       panic("the turn wasn't played as it was ordered")
     }
   }
+
+  feeble = sue.post_json<Saved>("/figures", json.encode(Figure { ..largest_figure(), range: 1 })).id
+  order_during_rehearsal(ann, bo, start_game(ann, bo, feeble, tabletop, turn_seconds: 3_600))
 
   if exec.stop(server, :term, 10s) is not :exited(0) { panic("the server didn't stop cleanly") }
 }

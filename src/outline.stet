@@ -57,29 +57,40 @@ pub fn Strip.height_shown(self, part: Solid, eyes: Spot, obstacles: [Obstacle]) 
       crossing_decides(self, z, part, eyes, obstacle)
     }
 
-    hidden = max(hidden, @height_hidden(part, eyes, obstacle))
+    hidden = @height_hidden(hidden, part, eyes, obstacle)
+    if hidden == part.top * microns { break }
   }
 
   part.top * microns - hidden
 }
 
-// Returns the height up to which the obstacle hides the strip, or 0 if it's no cover. A hedge is
-// none where it's inside the cylinder, since the sight line has reached the figure by then.
-inline fn Strip.height_hidden(self, part: Solid, eyes: Spot, obstacle: Obstacle) -> Int {
-  claim result <= part.top * microns
-  claim every z in 1..=part.top * microns {
+// Returns the height up to which the obstacle hides the strip, or `hidden` if that's more. A hedge
+// is no cover where it's inside the cylinder, since the sight line has reached the figure by then.
+inline fn Strip.height_hidden(
+  self,
+  hidden: Int,
+  part: Solid,
+  eyes: Spot,
+  obstacle: Obstacle,
+) -> Int {
+  proved require 0 <= hidden <= part.top * microns
+  claim hidden <= result <= part.top * microns
+  claim every z in hidden + 1..=part.top * microns {
     (z <= result) == is_struck_at_crossing(self, z, part, eyes, obstacle)
   }
 
-  Crossing { along_line, along_obstacle, whole } = @crossing(eyes.at, obstacle) else return 0
-  if obstacle.line().is_inside_at(along_obstacle, whole, part.center, part.radius) { return 0 }
+  Crossing { along_line, along_obstacle, whole } = @crossing(eyes.at, obstacle) else return hidden
 
   // By similar triangles, the line that grazes the obstacle rises `rise / along_line` on its way
-  // to the strip. If the eyes are right over the obstacle, it hides everything or nothing.
+  // to the strip. Most obstacles hide nothing new, so that's tested first, without dividing.
   rise = (obstacle.height - eyes.z) * microns * whole
-  if along_line == 0 {
-    return if rise >= 0 { part.top * microns } else { 0 }
+  if rise < (hidden + 1 - eyes.z * microns) * along_line
+      or obstacle.line().is_inside_at(along_obstacle, whole, part.center, part.radius) {
+    return hidden
   }
+
+  // The eyes are right over the obstacle, and no higher.
+  if along_line == 0 { return part.top * microns }
 
   proof floor_is_greatest(rise, along_line)
   min(eyes.z * microns + rise.floor_div(along_line), part.top * microns)

@@ -53,6 +53,7 @@ pub fn play(tabletop: Tabletop, take pieces: List<Piece>, absent: Side? = none) 
       struck: pieces,
     }
 
+    prove throwing.is_scene_of(now.scene, moved, tabletop.obstacles)
     prove now.is_fair(tabletop, left_after(start, instants))
     spec instants = instants + [now]
 

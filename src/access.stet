@@ -35,3 +35,14 @@ pub fn replay(state: State, player: Player, id: Str, turn: Int) -> Replay {
   stored = error.found(state.replays.get((player.id(), id, turn)))
   stored.read(player.reader) else panic("a replay is stored under its owner")
 }
+
+// Returns the player's replay of each turn that their game has had.
+pub fn replays(state: State, player: Player, id: Str, turns: Size) -> List<Replay> {
+  claim result.size == turns
+  claim every index in 0..turns { state.replay_of(player.id(), id, index + 1) == result[index] }
+
+  List.filled_by(turns, index => {
+    stored = state.replays.get((player.id(), id, index + 1)) else panic("a turn has its replays")
+    stored.read(player.reader) else panic("a replay is stored under its owner")
+  })
+}

@@ -636,6 +636,28 @@ test "a rehearsal is the same wherever the enemy really is, and whatever its ord
   })
 }
 
+test "rehearsals and orders that are sent at once leave each other alone" with scenarios {
+  with_server(() => {
+    (game, theirs) = (start_duel(), `[{"move":{"x":180,"y":380}}]`)
+    plans = [(game.ann, duel_plans(linger, 180, 150)), (game.bo, duel_plans("[]", 180, 400))]
+    alone = plans.map(((player, body)) => game.rehearse(player, 1, body).body)
+    (together, statuses) = simulate(
+      only: [],
+      () => tasks.all(
+        () => tasks.map(plans, ((player, body)) => game.rehearse(player, 1, body).body),
+        () => tasks.map(
+          [(game.ann, take_cover), (game.bo, theirs)],
+          ((player, orders)) => game.order(player, 1, orders).status(),
+        ),
+      ),
+    )
+
+    expect together == alone and statuses == [204, 204]
+    expect game.ann.get(game.path).json_at("orders.0.orders") == take_cover
+    expect game.bo.get(game.path).json_at("orders.0.orders") == theirs
+  })
+}
+
 test "either player can end a challenge, for both of them" with scenarios {
   with_server(() => {
     (catalog, ann, bo) = (stock_catalog(), sign_up("ann"), sign_up("bo"))

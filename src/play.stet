@@ -14,7 +14,7 @@ import ./guesses { Roster }
 import ./piece { Side }
 import ./refusals { explain }
 import ./rehearsal { Knowledge, Plans, Rehearsal }
-import ./replay { Frame, Snowball }
+import ./replay { Frame }
 import ./squad { PieceOrders, are_rerouted }
 import ./state { database, State }
 import ./views { opponent_name }
@@ -135,13 +135,8 @@ pub fn knowledge_for(
   check_open(game, turn, now)
 
   // An enemy's hits are in its own secret seat, but the player's replays show every one of them.
-  var snowballs = List<Snowball>()
-  for played in 1..=game.turns_played {
-    snowballs.append(
-      access.replay(state, player, id, played).frames.flat_map(frame => frame.thrown)
-    )
-  }
-
+  replays = access.replays(state, player, id, game.turns_played)
+  snowballs = replays.flat_map(replay => replay.frames.flat_map(frame => frame.thrown))
   side = seat.side.opponent()
   Knowledge {
     tabletop: game.tabletop,

@@ -65,6 +65,33 @@ pub fn replay_keeps_secret(
   proof_only(identical(first, second))
 }
 
+// A rehearsal's reply is made from this knowledge and the request alone.
+pub fn rehearsal_keeps_secret(
+  state: State,
+  secret: Secret,
+  caller: SignedIn<Text>,
+  id: Str,
+  turn: Int,
+  now: Moment,
+) -> ProofOnly<Bool> fails nothing {
+  claim result
+
+  if secret.owner == caller.id { return proof_only(true) }
+  other = with_secret(state, secret)
+  first = outcome(() => play.knowledge_for(state, caller, id, turn, now))
+  second = outcome(() => play.knowledge_for(other, caller, id, turn, now))
+  prove every played: Int {
+    identical(
+      state.replays.row((caller.id, id, played)),
+      other.replays.row((caller.id, id, played)),
+    )
+  }
+
+  prove if first is :refused(_) { identical(first, second) }
+  prove (first is :replied(_)) == (second is :replied(_))
+  proof_only(identical(first, second))
+}
+
 pub fn joining_keeps_secret(
   state: State,
   secret: Secret,

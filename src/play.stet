@@ -8,7 +8,7 @@ import server/private_rows { Private }
 import server/saved_state { Tx }
 import server/store
 import server/verbs { Verbs }
-import ./access
+import ./access { Player }
 import ./game { Game }
 import ./guesses { Roster }
 import ./piece { Side }
@@ -118,19 +118,12 @@ fn rehearse(
   turn: Int,
   plans: Plans,
 ) -> RehearsalView uses tasks, Clock, saved_state.Store.state, store.DiskReads {
-  now = Clock.now()
-  known = database.read(request, state => knowledge_for(state, caller, id, turn, now))
+  (player, now) = (access.player_for(caller), Clock.now())
+  known = database.read(request, state => knowledge_for(state, player, id, turn, now))
   request.compute(() => rehearsal_for(known, turn, plans))
 }
 
-pub fn knowledge_for(
-  state: State,
-  caller: SignedIn<Text>,
-  id: Str,
-  turn: Int,
-  now: Moment,
-) -> Knowledge {
-  player = access.player_for(caller)
+pub fn knowledge_for(state: State, player: Player, id: Str, turn: Int, now: Moment) -> Knowledge {
   (game, seat) = access.game_and_seat(state, player, id)
   check_open(game, turn, now)
 

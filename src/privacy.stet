@@ -5,6 +5,7 @@ import server/http { SignedIn }
 import server/members { Members }
 import server/private_rows { Private }
 import server/saved_state { Tx }
+import ./access
 import ./lobby { Placement }
 import ./play
 import ./squad { PieceOrders }
@@ -78,8 +79,8 @@ pub fn rehearsal_keeps_secret(
 
   if secret.owner == caller.id { return proof_only(true) }
   other = with_secret(state, secret)
-  first = outcome(() => play.knowledge_for(state, caller, id, turn, now))
-  second = outcome(() => play.knowledge_for(other, caller, id, turn, now))
+  first = outcome(() => play.knowledge_for(state, access.player_for(caller), id, turn, now))
+  second = outcome(() => play.knowledge_for(other, access.player_for(caller), id, turn, now))
   prove every played: Int {
     identical(
       state.replays.row((caller.id, id, played)),

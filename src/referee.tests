@@ -1,11 +1,15 @@
 // Whole games of drawn figures, played through the functions that the server calls.
 import random { Rng }
 import ./drawn { draw_order, draw_squad, draw_tabletop }
+import ./guesses { Guess }
 import ./orders { Order, plan }
-import ./play { save_orders }
+import ./play { knowledge_for, save_orders }
+import ./rehearsal { Plans }
 import ./replay { Frame }
 import ./rulebook { Followed, judge_orders, judge_step }
 import ./squad { PieceOrders, max_figures }
+import ./access
+import ./body { Stance }
 
 const turns = 4
 
@@ -102,7 +106,7 @@ test "drawn games go by the rulebook, whoever submits first" (seed: u64) {
 
     expect replays.south.size == replays.north.size
     for step, south in replays.south {
-      judge_step(edit figures, BySide { south, north: replays.north[step] }, game.tabletop)
+      _ = judge_step(edit figures, BySide { south, north: replays.north[step] }, game.tabletop)
     }
 
     is_knockout = Side.all.any(side => figures.all(one => one.side != side))
@@ -112,5 +116,56 @@ test "drawn games go by the rulebook, whoever submits first" (seed: u64) {
       expect replays.south.size == 60
       expect figures.all(one => one.goal is none or one.goal == one.body.stance)
     }
+  }
+}
+
+// A guess has no aim and a snowball in hand, so this gives the side's real figures the same.
+fn rest_arms(edit state: State, edit figures: List<Followed>, side: Side) {
+  pieces = saved_pieces(state, side.name, "g").map(piece => Piece { ..piece, aim: 0, packing: 0 })
+  seat = state.seats.get((side.name, "g"))?.read(private_rows.read_as(side.name))
+    else panic("it's the player's own")
+  state.seats.put((side.name, "g"), Private(side.name, Seat { ..seat, squad: Squad { pieces } }))
+  for edit one in figures {
+    if one.side == side { (one.aim, one.packing) = (0, 0) }
+  }
+}
+
+test "in drawn games, right guesses give the replay's frames and the rulebook's report" (
+  seed: u64,
+) {
+  set_time_limit(120s)
+  var rng = random.new(seed), state = State {}
+  var figures = start_game(edit rng, edit state)
+  while state.games.get("g") is some(game) and game.open_turn() is some(number) {
+    side = Side.all[rng.below(2)]
+    rest_arms(edit state, edit figures, side.opponent())
+    var given = BySide { south: List<PieceOrders>(), north: List<PieceOrders>() }
+    var guesses = List<Guess>()
+    for edit one in figures {
+      (one.steps_blocked, one.seen_by) = (0, [])
+      wanted = orders_for(edit rng, edit one, game.tabletop)
+      given.of(one.side).push(wanted)
+      Stance { at, pose, watch } = one.body.stance
+      if one.side != side {
+        guesses.push(Guess { piece: one.number, at, pose, watch, orders: wanted.orders })
+      }
+    }
+
+    rng.shuffle(edit guesses)
+    player = access.writer_for(saved_state.fake_tx(side.name, Moment.epoch()))
+    known = knowledge_for(state, player, "g", number, Moment.epoch())
+    rehearsed = known.rehearse(Plans { pieces: given.of(side), enemies: guesses })
+    replays = play_out(edit state, side, given)
+    expect rehearsed.frames == replays.of(side)
+
+    var out = List<Followed>()
+    for step, south in replays.south {
+      out.append(
+        judge_step(edit figures, BySide { south, north: replays.north[step] }, game.tabletop)
+      )
+    }
+
+    ours = (out + figures).filter(one => one.side == side).sorted_by(one => one.number)
+    expect rehearsed.report == ours.map(one => one.entry())
   }
 }

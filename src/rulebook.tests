@@ -1,6 +1,7 @@
 // README.md's rules, written plainly, to judge orders and replays by. It measures with floats, and
 // takes only sight from the real code.
 import ./body { Body, Stance }
+import ./debrief { Entry, Watcher }
 import ./geometry { Point }
 import ./orders { Fault, Order }
 import ./piece { BySide, Side }
@@ -116,6 +117,29 @@ pub data Followed {
   hits: Int = 0,
   aim: Int = 0,
   packing: Int = 0,
+  steps_blocked: Size = 0,
+  seen_by: List<Watcher> = [],
+}
+
+// What a rehearsal should report of the figure, if it has been followed since that began.
+pub fn Followed.entry(self) -> Entry {
+  Entry {
+    piece: @number,
+    end: @body.stance,
+    hits: @hits,
+    steps_blocked: @steps_blocked,
+    steps_undone: @beats.size,
+    seen_by: @seen_by.sorted_by(watcher => watcher.piece),
+  }
+}
+
+fn Followed.note_watcher(edit self, piece: Size, step: Int, exposed: Int) {
+  if edit @seen_by.first_where(watcher => watcher.piece == piece) is some(watcher) {
+    watcher.steps += 1
+    if exposed > watcher.most_exposed { watcher.most_exposed = exposed }
+  } else {
+    @seen_by.push(Watcher { piece, first_step: step, steps: 1, most_exposed: exposed })
+  }
 }
 
 fn Followed.shown_in(self, frames: BySide<Frame>) -> Friend {
@@ -124,7 +148,12 @@ fn Followed.shown_in(self, frames: BySide<Frame>) -> Friend {
 }
 
 // Follows the figures through one step, and expects both sides' frames to agree with the rules.
-pub fn judge_step(edit figures: List<Followed>, frames: BySide<Frame>, tabletop: Tabletop) {
+// Returns those that it puts out.
+pub fn judge_step(
+  edit figures: List<Followed>,
+  frames: BySide<Frame>,
+  tabletop: Tabletop,
+) -> List<Followed> {
   expect frames.south.friends.size + frames.north.friends.size == figures.size
   judge_moves(edit figures, frames, tabletop)
 
@@ -135,6 +164,12 @@ pub fn judge_step(edit figures: List<Followed>, frames: BySide<Frame>, tabletop:
       other => other.side != one.side and scene.glimpse(one.body, other.body) is not none
     )
     expect one.shown_in(frames).sees == seen.map(other => other.number)
+    for edit other in figures {
+      if other.side != one.side and seen.any(each => each.number == other.number) {
+        other.note_watcher(one.number, frames.south.step, scene.exposure(one.body, other.body))
+      }
+    }
+
     if take_aim(edit figures[index], seen, scene) is some(snowball) {
       thrown.of(one.side).push(snowball)
     }
@@ -147,7 +182,9 @@ pub fn judge_step(edit figures: List<Followed>, frames: BySide<Frame>, tabletop:
     expect one.shown_in(frames).hits == one.hits
   }
 
+  out = figures.filter(one => one.hits >= 3)
   figures.retain(one => one.hits < 3)
+  out
 }
 
 fn judge_moves(edit figures: List<Followed>, frames: BySide<Frame>, tabletop: Tabletop) {
@@ -165,6 +202,7 @@ fn judge_moves(edit figures: List<Followed>, frames: BySide<Frame>, tabletop: Ta
           and gap_between(one.body, other) < stride(one.body) + stride(other)
       )
       one.goal = none
+      one.steps_blocked += 1
     }
 
     beat = if friend.is_blocked or one.beats.is_empty() {

@@ -61,6 +61,10 @@ fn misplacement(side: Side, body: Body, others: [Body], tabletop: Tabletop) -> M
 
 // Returns why there's no room for the body's footprint, wherever on the tabletop it is.
 pub fn obstruction(body: Body, others: [Body], tabletop: Tabletop) -> Misplacement? {
+  claim if result is none {
+    every other in others { other.stance.at != body.stance.at }
+  }
+
   (at, radius) = (body.stance.at, body.figure.footprint())
   if not tabletop.has_room_at(at, radius) { return :off_the_table }
   if not tabletop.lets_pass(Segment { from: at, to: at }, radius) { return :on_a_wall }

@@ -124,6 +124,15 @@ fn rehearse(
 }
 
 pub fn knowledge_for(state: State, player: Player, id: Str, turn: Int, now: Moment) -> Knowledge {
+  claim if succeeds {
+    state.games.row(id) is some(open)
+      and state.seat_of(player.id(), id) is some(own)
+      and result.tabletop == open.tabletop
+      and result.squad == own.squad
+      and result.roster.side != own.side
+      and result.roster.figures == open.figures.of(result.roster.side)
+  }
+
   (game, seat) = access.game_and_seat(state, player, id)
   check_open(game, turn, now)
 

@@ -53,6 +53,8 @@ None.
 - A turn can be rehearsed just while it takes orders, so not from its deadline on.
 - A rehearsal checks my orders first, and then each guess in the order given: its piece, its place
   (the edge, walls, other figures) and its orders. Otherwise the order of the guesses changes nothing.
+- A guess with a coordinate outside 0 to 3000 is a `bad_request`, as any such place is, and not
+  `off_the_table`.
 - In a rehearsal an empty list isn't a missing one. `"pieces":[]` gives no orders, whatever is saved,
   and `"enemies":[]` leaves every enemy off the tabletop.
 - A rehearsal ends early only when a side has nobody left. An enemy that's left off the tabletop still

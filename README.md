@@ -11,7 +11,7 @@ settles the throws, and gives each side a replay of what its own figures saw.
 
 The first start makes the sculptor's account. If she deletes it, start with a new `SCULPTOR_NAME`,
 since a name only works once. `HOST` (127.0.0.1), `PORT` (8080) and `DATA` (data) say where it listens
-and keeps its files. In another shell, this plays a turn:
+and keeps its files. In another shell, this rehearses a turn and plays it:
 
     url=http://127.0.0.1:8080
     field() { python3 -c "import json, sys; print(json.load(sys.stdin)['$1'])"; }
@@ -27,6 +27,8 @@ and keeps its files. In another shell, this plays a turn:
 
     as $ann /games/$game/turns/1/orders -X PUT --json '{"pieces":[{"piece":0,"orders":[
       {"move":{"x":180,"y":185}}, {"watch":10}, {"pause":8}, {"pose":"crouching"}]}]}'
+    as $ann /games/$game/turns/1/rehearsal --json '{"enemies":[{"piece":0,"at":{"x":180,"y":311}}]}' |
+      field report
     sleep 11
     as $ann /games/$game/turns/1/replay
 
@@ -67,6 +69,12 @@ clockwise from north.
     heights and in whole millimetres. That can be about 15 points out on a scout, and far more on a
     figure that's only a few millimetres wide or tall. The end of a wall or hedge is judged to a 64th of
     a cylinder's width.
+- **Rehearsing.** You can try the open turn against enemies that you guess, as often as you like. It
+  goes by every rule of a real turn, saves nothing, and your opponent isn't told. Your figures start as
+  they really are. A guess may stand anywhere that its footprint fits, and has its real sculpt and the
+  hits that you've landed on it. But it starts with no aim and a snowball in hand, since you can't know
+  better. So a real enemy that was aiming or packing as the last turn ended may throw sooner or later
+  than its guess does.
 - **Winning.** Three hits put a figure out. The last side standing wins, or at the turn limit the
   side that landed more hits. Either can be a draw.
 
@@ -84,6 +92,7 @@ NOTES.md has the finer points.
 | `POST /games/:id/accept` | opponent | Takes a `squad`, and starts the first turn. From the challenge's `accept_by` on, it's refused as `lapsed` |
 | `GET /games`, `/games/:id` | player | Your games, and one as you know it, with its `accept_by`, or its `open_turn` and `deadline` |
 | `PUT /games/:id/turns/:turn/orders` | player | Replaces all of your orders for the open turn |
+| `POST /games/:id/turns/:turn/rehearsal` | player | Plays the open turn at once, with optional `pieces` and `enemies`. Returns `turn`, `frames` and `report` |
 | `GET /games/:id/turns/:turn/replay` | player | Your replay of a turn that has been played |
 | `POST /games/:id/resign` | player | Gives the other side the win |
 | `DELETE /games/:id` | player | Withdraws or declines a challenge, or deletes your record of a finished game |
@@ -93,6 +102,20 @@ a `piece`, numbered from 0 in its squad. A replay has a frame for each step, wit
 whom each `sees`, the `enemies` in sight, and the snowballs `thrown` and `incoming`. A list takes
 `limit` and `from`, which is the last page's `next`. An error has a code, a message and often the
 `field` at fault. A value that doesn't apply, such as a draw's `winner`, is left out.
+
+In a rehearsal, `pieces` is your orders, and without it your saved ones are used. `enemies` is your
+guesses, each with a `piece` and an `at`, and optionally a `pose`, a `watch` and `orders`. Without it,
+the enemies in sight stand as they were seen. Any others are left off the tabletop. A guess can be
+refused as `not_in_play`, `ordered_twice`, `off_the_table`, `on_a_wall` or `on_another_figure`, or for
+its orders. The `frames` are as in a replay, and the `report` has an entry for each of your figures:
+
+- `piece`, and its `end` stance and `hits` in its last frame.
+- `steps_blocked`, and `steps_undone`: the steps of its orders, pauses included, that it never took.
+- `seen_by`: each guess that sees it, even one that you never see. That has its `piece`, the
+  `first_step` and number of `steps`, and `most_exposed`, the greatest share in percent, in range or not.
+
+The largest rehearsal takes about a second. Rehearsals share the machine's cores, so many large ones at
+once take longer, and a flood of them gets 503 or 504.
 
 The limits are 6 figures a side, 6 cylinders a pose (each 2 to 50 mm in radius and up to 300 tall),
 an allowance of 600 mm, a range of 5 m, 64 obstacles on a tabletop of 0.1 to 3 m a side, 30 turns of
@@ -142,6 +165,17 @@ an allowance of 600 mm, a range of 5 m, 64 obstacles on a tabletop of 0.1 to 3 m
   change too. How long a challenge is given, and that it can be accepted until then, are only tested.
 - A player's saved orders, positions and replays can be read only for that player, or to play a turn.
 
+**Proved, for a rehearsal**
+- It's a turn as above, between the player's own figures and one for each guess, and its frames are
+  that side's. It ends early just when a side has nobody left, on the tabletop or off it.
+- Each guess has the stance and orders that it was given, and no aim or packing. Only one squad fits a
+  set of guesses, whatever their order. That the game's sculpts and the replays' hits are those of
+  the real figures is only tested. So are the guesses that stand in for a missing `enemies`, the
+  refusals and the report.
+- What it reads from the store, or its refusal for the game or turn, is the same whatever the
+  opponent's placement, orders and replays are. The compiler checks that the reply is made from that
+  and the request alone, and that the handler can't change the store.
+
 **Proved, for some routes**
 - Orders that are accepted give the named figures routes along the ordered paths, and change nothing of
   the opponent's. They're refused as too far only if they are. That good orders are accepted is only
@@ -161,9 +195,12 @@ keeps at most 100 games.
   (src/rulebook.tests) on refusals, footprints, each step's timing, aim and targets.
 - For drawn sculpts, behind cover of any height and at any angle, the share is within 3 points of the
   outline that shows, and is 100% in the open. Nothing behind a figure's center gives it cover.
+- In such games, right guesses give just the frames of the replay, at every turn and for either side,
+  if no enemy is aiming or packing. The report agrees with the rulebook.
 - The order of submission and the choice of side make no difference, and the right side wins.
 - A squad's placement, its orders and a move behind a wall change nothing that the opponent is sent.
 - Acknowledged orders survive crashes and disk faults, and their turn is played once, when it's due.
 - A lapsed challenge is gone for both players within a minute, even after a restart, and a game that
   was accepted in time plays on.
-- The largest games run on the built server.
+- The largest games run on the built server, and so does the largest rehearsal, while orders are
+  saved. Its time was only measured by hand.

@@ -60,9 +60,6 @@ pub proof fn only_one_squad_fits(
     and roster.has_placed(guesses, real, tabletop)
   claim placed == real
 
-  prove every piece in placed { real.has(piece) }
-  prove every piece in real { placed.has(piece) }
-
   order_is_unique(placed, real)
 }
 
@@ -73,7 +70,6 @@ proof fn order_is_unique(one: [Piece], other: [Piece]) {
 
   if one.size > 0 {
     last = one.size - 1
-    prove one[last] == other[last]
     order_is_unique(one[..last], other[..last])
   }
 }

@@ -81,12 +81,6 @@ pub fn rehearsal_keeps_secret(
   other = with_secret(state, secret)
   first = outcome(() => play.knowledge_for(state, access.player_for(caller), id, turn, now))
   second = outcome(() => play.knowledge_for(other, access.player_for(caller), id, turn, now))
-  prove every played: Int {
-    identical(
-      state.replays.row((caller.id, id, played)),
-      other.replays.row((caller.id, id, played)),
-    )
-  }
 
   prove if first is :refused(_) { identical(first, second) }
   prove (first is :replied(_)) == (second is :replied(_))

@@ -1,7 +1,11 @@
 # Notes
 
 ## Open questions
-None.
+- **May a replay's report give away enemies that I didn't see?** The ticket's `seen_by` is every enemy
+  that had my figure in sight. For a hidden one, that would tell me which it is, when it looked my way
+  and, by the share, roughly where from. Rule 5 forbids that, and the ticket doesn't lift it. So at
+  each step the report goes by just the figures in my frame, and an empty `seen_by` doesn't mean that
+  nobody was watching. Telling more needs an exception to rule 5.
 
 ## Rules that must always hold
 1. Nobody throws at a figure unless some part of it is visible from the thrower's eyes.
@@ -17,6 +21,8 @@ None.
     beyond what I've already been shown.
 11. If I guess every enemy's stance and orders rightly, and none is aiming or packing, my replay of
     those orders has just the rehearsal's frames.
+12. A report never contradicts its replay's frames.
+13. A turn's report reads the same whenever I ask for it, whatever has happened since.
 
 ## Other rules
 - The allowance is measured along the ordered path, leg by leg, each rounded up to a millimetre. A
@@ -47,6 +53,11 @@ None.
   is in sight. They also learn that a figure was blocked, even by one that it can't see.
 - A frame's incoming snowballs are listed by thrower, unseen ones first, then by target, and misses
   before hits, so their order names nobody.
+- A replay's `seen_by` counts an enemy only at the steps when one of my figures sees it. That needn't
+  be the figure that it's watching.
+- An enemy that none of my figures sees at a step is no cover in that step's part of the report, since
+  that would show where it stood. So a watcher's `steps` and `most_exposed` can be more than it really
+  had, and its `first_step` earlier. Its throws are still settled by the real share.
 - Both players know the score and which figures are in each squad. The opponent sees the challenger's
   figures before choosing, but not where they stand.
 - A turn ends at its deadline, even if both sides have sent orders, so they can be changed until then.

@@ -1,8 +1,7 @@
-// A rehearsal's report: how the turn went for each of the player's figures. It draws on the
-// enemies' frames too, which is no secret only because those enemies are guesses.
+// A report: how a turn went for each of the player's figures.
 import ./body { Body, Stance }
 import ./piece { BySide, Piece, Side }
-import ./replay { Frame, Friend }
+import ./replay { Frame }
 import ./sight { Scene }
 import ./tabletop { Obstacle }
 
@@ -18,7 +17,9 @@ pub data Entry {
   seen_by: List<Watcher>,
 }
 
-// `pieces` is both sides' figures as the turn began.
+// A rehearsal's report. It draws on the enemies' frames too, which is no secret only because those
+// enemies are guesses, so a real turn's is made in recap.stet. `pieces` is both sides' figures as
+// the turn began.
 pub fn report_on(
   side: Side,
   pieces: [Piece],
@@ -36,23 +37,28 @@ pub fn report_on(
   enemies = pieces.filter(piece => piece.side != side)
   pieces.filter(piece => piece.side == side).map(piece => {
     seen_by = enemies.filter_map(enemy => watcher_of(piece, enemy, frames, scenes))
-    entry_for(piece, frames.of(side), seen_by)
+    entry_for(piece.number, piece.route.size, frames.of(side), seen_by)
   })
 }
 
-fn entry_for(piece: Piece, frames: [Frame], take seen_by: List<Watcher>) -> Entry {
-  trail = frames.filter_map(frame => shown_in(frame, piece))
+pub fn entry_for(
+  piece: Size,
+  steps_ordered: Size,
+  frames: [Frame],
+  take seen_by: List<Watcher>,
+) -> Entry {
+  trail = frames.filter_map(frame => frame.friend(piece))
   last = trail.last() else panic("a figure that begins a turn is in its first frame")
   steps_blocked = trail.count(friend => friend.is_blocked)
 
   // In each frame where it isn't blocked, it takes a step of its route if it has one left.
-  steps_done = min(trail.size - steps_blocked, piece.route.size)
+  steps_done = min(trail.size - steps_blocked, steps_ordered)
   Entry {
-    piece: piece.number,
+    piece,
     end: last.stance,
     hits: last.hits,
     steps_blocked,
-    steps_undone: piece.route.size - steps_done,
+    steps_undone: steps_ordered - steps_done,
     seen_by,
   }
 }
@@ -66,7 +72,7 @@ fn watcher_of(
 ) -> Watcher? {
   var found: Watcher? = none
   for index, frame in frames.of(enemy.side) {
-    viewer = shown_in(frame, enemy) else break
+    viewer = frame.friend(enemy.number) else break
     if not viewer.sees.has(piece.number) { continue }
 
     target = body_in(frames.of(piece.side)[index], piece) else panic("what's seen is in play")
@@ -81,11 +87,7 @@ fn watcher_of(
   found
 }
 
-// The frame is of the piece's own side. Returns none once the piece has left the tabletop.
-fn shown_in(frame: Frame, piece: Piece) -> Friend? {
-  frame.friends.first_where(friend => friend.piece == piece.number)
-}
-
+// The frame is of the piece's own side.
 fn body_in(frame: Frame, piece: Piece) -> Body? {
-  Body { ..piece.body, stance: (try shown_in(frame, piece)).stance }
+  Body { ..piece.body, stance: (try frame.friend(piece.number)).stance }
 }

@@ -21,6 +21,16 @@ pub data Frame {
   incoming: List<Snowball>,
 }
 
+// Returns none once the piece has left the tabletop.
+pub fn Frame.friend(self, piece: Size) -> Friend? {
+  @friends.first_where(friend => friend.piece == piece)
+}
+
+// Returns none unless the piece is in sight.
+pub fn Frame.enemy(self, piece: Size) -> Enemy? {
+  @enemies.first_where(enemy => enemy.piece == piece)
+}
+
 pub fn frame_for(
   side: Side,
   step: Int,

@@ -9,9 +9,11 @@ import server/saved_state { Tx }
 import server/store
 import server/verbs { Verbs }
 import ./access { Player }
+import ./debrief { Entry }
 import ./game { Game }
 import ./guesses { Roster }
 import ./piece { Side }
+import ./recap { Recap }
 import ./refusals { explain }
 import ./rehearsal { Knowledge, Plans, Rehearsal }
 import ./replay { Frame }
@@ -87,11 +89,29 @@ fn check_open(game: Game, turn: Int, now: Moment) {
   }
 }
 
-pub data ReplayView is Json { turn: Int, opponent: Text?, frames: List<Frame> }
+pub data ReplayView is Json {
+  turn: Int,
+  opponent: Text?,
+  frames: List<Frame>,
+  report: List<Entry>?,
+}
 
+// All that a replay's reply is made from.
+pub data PlayedTurn { opponent: Text?, frames: List<Frame>, recap: Recap? }
+
+// The largest report takes far longer than its turn. So it's made here, on a helper thread, and not
+// in the turn's change, where every other writer would wait for it.
 fn show_replay(caller: SignedIn<Text>, request: Request, id: Str, turn: Int) -> ReplayView {
   members = database.members()
-  database.read(request, state => replay_for(state, caller, id, turn, members))
+  PlayedTurn { opponent, frames, recap } =
+    database.read(request, state => replay_for(state, caller, id, turn, members))
+  report = if recap is some(known) {
+    some(request.compute(() => known.report(frames)))
+  } else {
+    none
+  }
+
+  ReplayView { turn, opponent, frames, report }
 }
 
 pub fn replay_for(
@@ -100,11 +120,18 @@ pub fn replay_for(
   id: Str,
   turn: Int,
   members: Members,
-) -> ReplayView {
+) -> PlayedTurn {
   player = access.player_for(caller)
   (game, seat) = access.game_and_seat(state, player, id)
-  frames = access.replay(state, player, id, turn).frames
-  ReplayView { turn, opponent: opponent_name(game, seat, members), frames }
+  replay = access.replay(state, player, id, turn)
+  recap = replay.steps_ordered.map(steps_ordered => Recap {
+    obstacles: game.tabletop.obstacles,
+    ours: game.figures.of(seat.side),
+    theirs: game.figures.of(seat.side.opponent()),
+    steps_ordered,
+  })
+
+  PlayedTurn { opponent: opponent_name(game, seat, members), frames: replay.frames, recap }
 }
 
 pub data RehearsalView is Json { turn: Int, rehearsal: Flat<Rehearsal> }

@@ -40,8 +40,8 @@ pub fn play_turn(edit state: State, edit tx: Tx, id: Str) {
   north = saved_pieces(state, game.players.north, id)
   reports = meet(game.tabletop, south, north)
   game.finish_turn(reports, tx.now)
-  save_report(edit state, id, game, :south, reports.south)
-  save_report(edit state, id, game, :north, reports.north)
+  save_report(edit state, id, game, :south, south, reports.south)
+  save_report(edit state, id, game, :north, north, reports.north)
 
   state.games.put(id, game)
 }
@@ -73,7 +73,7 @@ fn meet(tabletop: Tabletop, south: [Piece], north: [Piece]) -> BySide<Report> {
   reports
 }
 
-fn save_report(edit state: State, id: Str, game: Game, side: Side, report: Report) {
+fn save_report(edit state: State, id: Str, game: Game, side: Side, start: [Piece], report: Report) {
   spec before = (old state)
   spec owner = game.players.of(side)
   claim state.seat_of(owner, id) is some(seat) and is_left_by(report, side, seat)
@@ -86,6 +86,7 @@ fn save_report(edit state: State, id: Str, game: Game, side: Side, report: Repor
   state.seats.put((player, id), Private(player, seat_after(report, side)))
   state.replays.insert((player, id, game.turns_played), Private(player, Replay {
     frames: report.frames,
+    steps_ordered: start.map(piece => piece.route.size),
   }))
 }
 

@@ -1,6 +1,7 @@
 // Steps that the scenes in main.tests share.
 import json { Json }
 import server/scenarios { Reply, TestClient, anonymous, as_user }
+import ./debrief { Entry }
 import ./figure { Figure }
 import ./geometry { Point }
 import ./replay { Frame }
@@ -80,26 +81,42 @@ pub fn start_match(turn_seconds: Int = 60) -> Match {
 const example_scout: [u8] = embed "../examples/scout.json"
 const example_garden: [u8] = embed "../examples/garden.json"
 
-data Placement is Json { figure: Text, at: Point }
+data Placement is Json { figure: Text, at: Point, watch: Int? }
 
 // A game of the scouts in examples/, in its garden, with a minute for each turn.
-pub fn start_example(ann: TestClient, bo: TestClient, south: [Point], north: [Point]) -> Match {
+pub fn start_example(
+  ann: TestClient,
+  bo: TestClient,
+  south: [Point],
+  north: [Point],
+  face_away: Bool = false,
+) -> Match {
   sue = log_in("sue")
   figure = sue.post("/figures", example_scout.utf8_lossy()).text_at("id")
   challenge = json.object()
     .put("opponent", "bo")
     .put("tabletop", sue.post("/tabletops", example_garden.utf8_lossy()).text_at("id"))
     .put("turn_seconds", 60)
-    .put("squad", south.map(at => Placement { figure, at }))
+    .put("squad", south.map(at => Placement {
+      figure,
+      at,
+      watch: if face_away { 180 } else { none },
+    }))
+
   path = "/games/{ann.post("/games", challenge.finish()).text_at("id")}"
-  acceptance = json.object().put("squad", north.map(at => Placement { figure, at }))
+  acceptance = json.object().put("squad", north.map(at => Placement {
+    figure,
+    at,
+    watch: if face_away { 0 } else { none },
+  }))
+
   expect bo.post("{path}/accept", acceptance.finish()).status() == 200
   Match { ann, bo, path }
 }
 
-pub fn start_pairs() -> Match {
+pub fn start_pairs(face_away: Bool = false) -> Match {
   (south, north) = ([point(100, 20), point(200, 20)], [point(100, 580), point(200, 580)])
-  start_example(sign_up("ann"), sign_up("bo"), south, north)
+  start_example(sign_up("ann"), sign_up("bo"), south, north, face_away)
 }
 
 pub fn start_duel() -> Match {
@@ -127,8 +144,7 @@ pub fn duel_plans(orders: Str, x: Int, y: Int, their_orders: Str = "[]") -> Text
     .replace("THEIRS", their_orders)
 }
 
-// Returns each figure's x and y at the end of a rehearsal, its hits, and its steps blocked and
-// undone.
+// Returns each figure's x and y at the end of a report, its hits, and its steps blocked and undone.
 pub fn fates_in(reply: Reply) -> List<List<Int>> {
   fields = ["end.at.x", "end.at.y", "hits", "steps_blocked", "steps_undone"]
   List.filled_by(
@@ -137,6 +153,16 @@ pub fn fates_in(reply: Reply) -> List<List<Int>> {
   )
 }
 
+// Returns each figure's watchers, as their piece, first step, steps and most exposed.
+pub fn watchers_in(reply: Reply) -> List<List<(Int, Int, Int, Int)>> {
+  json.decode<Reported>(reply.body).report.map(
+    entry => entry.seen_by.map(
+      one => (Int(one.piece), one.first_step, Int(one.steps), one.most_exposed)
+    )
+  )
+}
+
+data Reported is Json { report: List<Entry> }
 data Frames is Json { frames: List<Frame> }
 
 // Returns the step of each snowball that's `thrown` or `incoming`, and whether it hit.

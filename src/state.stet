@@ -24,7 +24,9 @@ pub data Seat {
   enemies_in_sight: List<Enemy> = [],
 }
 
-pub data Replay { frames: List<Frame> }
+// `steps_ordered` is the length of each figure's orders, for the friends in the first frame.
+// Earlier releases didn't save it, so their turns have no report.
+pub data Replay { frames: List<Frame>, steps_ordered: List<Size>? = none }
 
 pub data SeatIndexes { joined_by: store.Index<Text> }
 

@@ -23,7 +23,11 @@ import ./views { opponent_name }
 
 pub fn add_routes(edit router: http.Router<Text>) {
   router.write("PUT /games/:id/turns/:turn/orders", give_orders)
-  router.read("GET /games/:id/turns/:turn/replay", show_replay)
+
+  // The largest report takes about a second. Only a few reads at once may pass their CPU limit.
+  router.with(http.Options { cpu: 10s }, group => {
+    group.read("GET /games/:id/turns/:turn/replay", show_replay)
+  })
 
   // A flood of rehearsals mustn't take the slots that orders need.
   router.with(http.Options { priority: :low, cancel_on_disconnect: true }, group => {

@@ -1,12 +1,13 @@
 // Plays the largest games that the limits allow through the built server, and kills it between the
-// orders and the deadline. Then it gives orders while the largest rehearsal runs.
+// orders and the deadline. Then it gives orders while the largest rehearsal runs, and while the
+// costliest report is made.
 import exec
 import json { Json }
 import settings
 import tasks
 import web
 import /src/debrief { Entry }
-import /src/figure { Cylinder, Figure, Shape, max_cylinders }
+import /src/figure { Cylinder, Figure, Height, Shape, max_cylinders }
 import /src/geometry { Point, max_coordinate }
 import /src/guesses { Guess }
 import /src/orders { Order, steps_per_turn }
@@ -34,7 +35,7 @@ data Challenge is Json {
 data Acceptance is Json { squad: List<Placement> }
 data Orders is Json { pieces: List<PieceOrders> }
 data Progress is Json { status: Text }
-data Replay is Json { frames: List<Frame> }
+data Replay is Json { frames: List<Frame>, report: List<Entry> }
 data Rehearsed is Json { report: List<Entry> }
 
 // Starts the server, and waits until it says that it's ready.
@@ -69,22 +70,22 @@ fn client_for(name: Str) -> web.Client {
   api
 }
 
-fn largest_figure() -> Figure {
+fn largest_figure(eye_height: Int = 1_800) -> Figure {
   shape = Shape {
     cylinders: List.filled(max_cylinders, Cylinder { radius: 50, height: 300 }),
-    eye_height: 1_800,
+    eye_height,
   }
 
   Figure { name: "Giant", allowance: 600, range: 5_000, standing: shape, crouching: shape }
 }
 
-// Every sight line crosses every obstacle, and none of them hides anything.
-fn largest_tabletop() -> Tabletop {
+// Every sight line crosses every obstacle. At a height of 1, none of them hides anything.
+fn largest_tabletop(height: Height = 1) -> Tabletop {
   obstacles = List.filled_by(max_obstacles, index => Obstacle {
     kind: :wall,
     from: Point { x: 0, y: 1_400 + index },
     to: Point { x: max_coordinate, y: 1_400 + index },
-    height: 1,
+    height,
   })
 
   Tabletop {
@@ -144,25 +145,49 @@ fn start_game(
   game
 }
 
-// Nobody is in range, so every guess sees every figure at all 60 steps. Returns when it was
-// answered.
-fn rehearse(ann: web.Client, game: Str) -> MonotonicTime {
+// Every enemy saw every figure for this many steps, and at most this much of it.
+fn check_watchers(report: [Entry], steps: Size, most_exposed: Int) {
+  if report.flat_map(entry => entry.seen_by.map(enemy => (enemy.steps, enemy.most_exposed)))
+      != List.filled(max_figures * max_figures, (steps, most_exposed)) {
+    panic("the report isn't of the turn that was ordered")
+  }
+}
+
+// Nobody is in range, so every guess sees every figure at all 60 steps.
+fn rehearse(ann: web.Client, game: Str) {
   enemies = marching_orders(2_900, stride: -10)
     .map(each => Guess { piece: each.piece, at: place(each.piece, 2_900), orders: each.orders })
   body = json.encode(Plans { pieces: marching_orders(100, stride: 10), enemies })
   report = ann.post_json<Rehearsed>("/games/{game}/turns/1/rehearsal", body).report
-  if report.flat_map(entry => entry.seen_by.map(enemy => (enemy.steps, enemy.most_exposed)))
-      != List.filled(max_figures * max_figures, (60, 100)) {
-    panic("the rehearsal wasn't played as it was ordered")
-  }
+  check_watchers(report, 60, 100)
+}
 
-  Clock.monotonic()
+// Its figures have low eyes, so the walls hide their feet, and each share has to be measured anew.
+fn start_costliest_report(sue: web.Client, ann: web.Client, bo: web.Client) -> Text {
+  peeper = Figure { ..largest_figure(eye_height: 40), range: 1 }
+  figure = sue.post_json<Saved>("/figures", json.encode(peeper)).id
+  tabletop = sue.post_json<Saved>("/tabletops", json.encode(largest_tabletop(height: 30))).id
+  start_marching(ann, bo, figure, tabletop)
+}
+
+fn start_marching(ann: web.Client, bo: web.Client, figure: Str, tabletop: Str) -> Text {
+  game = start_game(ann, bo, figure, tabletop, turn_seconds: 10)
+  march(ann, game, 100, stride: 10)
+  march(bo, game, 2_900, stride: -10)
+  game
+}
+
+fn replay_of(player: web.Client, game: Str) -> Replay {
+  player.get_json<Replay>("/games/{game}/turns/1/replay")
 }
 
 // Scripts run on a build that isn't optimized, so the two-second limit can't be judged here.
-fn order_during_rehearsal(ann: web.Client, bo: web.Client, game: Str) {
-  (rehearsed, ordered) = tasks.all(
-    () => rehearse(ann, game),
+fn order_during<E>(bo: web.Client, game: Str, long_request: fn() fails E) {
+  (answered, ordered) = tasks.all(
+    () => {
+      long_request()
+      Clock.monotonic()
+    },
     () => {
       _ = tasks.sleep(50ms)
       march(bo, game, 2_900, stride: -10)
@@ -170,7 +195,7 @@ fn order_during_rehearsal(ann: web.Client, bo: web.Client, game: Str) {
     },
   )
 
-  if ordered > rehearsed { panic("a rehearsal held up the opponent's orders") }
+  if ordered > answered { panic("a long request held up the opponent's orders") }
 }
 
 fn main() {
@@ -179,25 +204,24 @@ fn main() {
   figure = sue.post_json<Saved>("/figures", json.encode(largest_figure())).id
   tabletop = sue.post_json<Saved>("/tabletops", json.encode(largest_tabletop())).id
 
+  costliest = start_costliest_report(sue, ann, bo)
   var games = List<Text>()
-  for _ in 0..games_at_once {
-    game = start_game(ann, bo, figure, tabletop, turn_seconds: 10)
-    march(ann, game, 100, stride: 10)
-    march(bo, game, 2_900, stride: -10)
-    games.push(game)
-  }
+  for _ in 0..games_at_once { games.push(start_marching(ann, bo, figure, tabletop)) }
 
   _ = exec.stop(server, :kill, 0s)
   server = start()
   give_up = Clock.monotonic() + 50s
-  for game in games {
+  for game in games + [costliest] {
     while ann.get_json<Progress>("/games/{game}").status != "over" {
       if Clock.monotonic() > give_up { panic("a turn wasn't played") }
       _ = tasks.sleep(200ms)
     }
+  }
 
+  for game in games {
     // Each figure hits its opposite number at steps 8, 31 and 54.
-    frames = bo.get_json<Replay>("/games/{game}/turns/1/replay").frames
+    Replay { frames, report } = replay_of(bo, game)
+    check_watchers(report, 54, 100)
     if frames.size != 54
         or frames[53].enemies.map(enemy => (enemy.stance.at.y, enemy.hits))
           != List.filled(max_figures, (640, 3)) {
@@ -206,7 +230,9 @@ fn main() {
   }
 
   feeble = sue.post_json<Saved>("/figures", json.encode(Figure { ..largest_figure(), range: 1 })).id
-  order_during_rehearsal(ann, bo, start_game(ann, bo, feeble, tabletop, turn_seconds: 3_600))
+  open = start_game(ann, bo, feeble, tabletop, turn_seconds: 3_600)
+  order_during(bo, open, () => rehearse(ann, open))
+  order_during(bo, open, () => check_watchers(replay_of(ann, costliest).report, 60, 99))
 
   if exec.stop(server, :term, 10s) is not :exited(0) { panic("the server didn't stop cleanly") }
 }

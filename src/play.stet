@@ -106,9 +106,9 @@ pub data PlayedTurn { opponent: Text?, frames: List<Frame>, recap: Recap? }
 // The largest report takes far longer than its turn. So it's made here, on a helper thread, and not
 // in the turn's change, where every other writer would wait for it.
 fn show_replay(caller: SignedIn<Text>, request: Request, id: Str, turn: Int) -> ReplayView {
-  members = database.members()
+  (player, members) = (access.player_for(caller), database.members())
   PlayedTurn { opponent, frames, recap } =
-    database.read(request, state => replay_for(state, caller, id, turn, members))
+    database.read(request, state => replay_for(state, player, id, turn, members))
   report = if recap is some(known) {
     some(request.compute(() => known.report(frames)))
   } else {
@@ -120,12 +120,11 @@ fn show_replay(caller: SignedIn<Text>, request: Request, id: Str, turn: Int) -> 
 
 pub fn replay_for(
   state: State,
-  caller: SignedIn<Text>,
+  player: Player,
   id: Str,
   turn: Int,
   members: Members,
 ) -> PlayedTurn {
-  player = access.player_for(caller)
   (game, seat) = access.game_and_seat(state, player, id)
   replay = access.replay(state, player, id, turn)
   recap = replay.steps_ordered.map(steps_ordered => Recap {

@@ -44,6 +44,7 @@ pub fn game_keeps_secret(
   proof_only(identical(first, second))
 }
 
+// A replay's reply, with its report, is made from what this reads and the turn's number alone.
 pub fn replay_keeps_secret(
   state: State,
   secret: Secret,
@@ -56,8 +57,8 @@ pub fn replay_keeps_secret(
 
   if secret.owner == caller.id { return proof_only(true) }
   other = with_secret(state, secret)
-  first = outcome(() => play.replay_for(state, caller, id, turn, members))
-  second = outcome(() => play.replay_for(other, caller, id, turn, members))
+  first = outcome(() => play.replay_for(state, access.player_for(caller), id, turn, members))
+  second = outcome(() => play.replay_for(other, access.player_for(caller), id, turn, members))
   prove identical(
     state.replays.row((caller.id, id, turn)),
     other.replays.row((caller.id, id, turn)),

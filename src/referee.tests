@@ -1,9 +1,11 @@
 // Whole games of drawn figures, played through the functions that the server calls.
 import random { Rng }
+import ./debrief { Entry }
 import ./drawn { draw_order, draw_squad, draw_tabletop }
+import ./figure { Figure }
 import ./guesses { Guess }
 import ./orders { Order, plan }
-import ./play { knowledge_for, save_orders }
+import ./play { knowledge_for, replay_for, save_orders }
 import ./rehearsal { Plans }
 import ./replay { Frame }
 import ./rulebook { Followed, judge_orders, judge_step }
@@ -142,7 +144,7 @@ test "in drawn games, right guesses give the replay's frames and the rulebook's 
     var given = BySide { south: List<PieceOrders>(), north: List<PieceOrders>() }
     var guesses = List<Guess>()
     for edit one in figures {
-      (one.steps_blocked, one.seen_by) = (0, [])
+      one.begin_turn()
       wanted = orders_for(edit rng, edit one, game.tabletop)
       given.of(one.side).push(wanted)
       Stance { at, pose, watch } = one.body.stance
@@ -168,4 +170,81 @@ test "in drawn games, right guesses give the replay's frames and the rulebook's 
     ours = (out + figures).filter(one => one.side == side).sorted_by(one => one.number)
     expect rehearsed.report == ours.map(one => one.entry())
   }
+}
+
+// Returns the report of a turn in game "g", as the route makes it.
+fn report_of(state: State, side: Side, number: Int) -> List<Entry>? {
+  player = access.writer_for(saved_state.fake_tx(side.name, Moment.epoch()))
+  played = replay_for(state, player, "g", number, saved_state.fake_tx("", Moment.epoch()).members)
+  (try played.recap).report(played.frames)
+}
+
+// A snowball whose thrower is named shows that it had its target in sight, and enough of it to hit.
+fn expect_throwers_in(report: [Entry], frames: [Frame], enemies: [Figure]) {
+  for frame in frames {
+    for snowball in frame.incoming {
+      by = snowball.by else continue
+      entry =
+        report.first_where(each => each.piece == snowball.target) else panic("it began the turn")
+      watcher = entry.seen_by.first_where(each => each.piece == by) else panic("it saw its target")
+      (thrower, target) = (
+        frame.enemy(by) else panic("it's named"),
+        frame.friend(entry.piece) else panic("it's in play"),
+      )
+      expect watcher.first_step <= frame.step
+      if snowball.is_hit {
+        expect 100 * thrower.stance.at.distance(target.stance.at)
+          <= enemies[by].range * watcher.most_exposed
+      }
+    }
+  }
+}
+
+test "in drawn games, both sides' reports agree with the rulebook, and never change" (seed: u64) {
+  set_time_limit(120s)
+  var rng = random.new(seed), state = State {}, told = List<(Side, Int, List<Entry>)>()
+  var figures = start_game(edit rng, edit state)
+  while state.games.get("g") is some(game) and game.open_turn() is some(number) {
+    var given = BySide { south: List<PieceOrders>(), north: List<PieceOrders>() }
+    for edit one in figures {
+      one.begin_turn()
+      given.of(one.side).push(orders_for(edit rng, edit one, game.tabletop))
+    }
+
+    replays = play_out(edit state, :south, given)
+    var out = List<Followed>()
+    for step, south in replays.south {
+      out.append(
+        judge_step(edit figures, BySide { south, north: replays.north[step] }, game.tabletop)
+      )
+    }
+
+    for side in Side.all {
+      report = report_of(state, side, number) else panic("a new turn has a report")
+      ours = (out + figures).filter(one => one.side == side).sorted_by(one => one.number)
+      expect report == ours.map(one => one.replay_entry())
+      expect_throwers_in(report, replays.of(side), game.figures.of(side.opponent()))
+
+      // With no enemy ever hidden, nothing is kept back.
+      if replays.of(side).all(
+        frame => frame.enemies.size == replays.of(side.opponent())[frame.step - 1].friends.size
+      ) {
+        expect report == ours.map(one => one.entry())
+      }
+
+      told.push((side, number, report))
+    }
+  }
+
+  for (side, number, report) in told { expect report_of(state, side, number) == report }
+}
+
+test "a turn that an earlier release played has no report, and the next has one" {
+  var rng = random.new(1), state = State {}
+  _ = start_game(edit rng, edit state)
+  frames = play_out(edit state, :south, BySide { south: [], north: [] }).south
+  state.replays.put(("south", "g", 1), Private("south", Replay { frames }))
+
+  _ = play_out(edit state, :south, BySide { south: [], north: [] })
+  expect report_of(state, :south, 1) is none and report_of(state, :south, 2) is not none
 }

@@ -106,7 +106,8 @@ pub fn judge_orders(
 }
 
 // A figure, as followed from frame to frame and from turn to turn. `goal` is where its orders end,
-// unless it has been held up, and `beats` is what's left of them.
+// unless it has been held up, and `beats` is what's left of them. `seen_by` is who really saw it,
+// and `seemed_seen_by` who would have, with just the enemies that its side could see.
 pub data Followed {
   side: Side,
   number: Size,
@@ -119,6 +120,7 @@ pub data Followed {
   packing: Int = 0,
   steps_blocked: Size = 0,
   seen_by: List<Watcher> = [],
+  seemed_seen_by: List<Watcher> = [],
 }
 
 // What a rehearsal should report of the figure, if it has been followed since that began.
@@ -133,12 +135,19 @@ pub fn Followed.entry(self) -> Entry {
   }
 }
 
-fn Followed.note_watcher(edit self, piece: Size, step: Int, exposed: Int) {
-  if edit @seen_by.first_where(watcher => watcher.piece == piece) is some(watcher) {
+// What a replay should report of it.
+pub fn Followed.replay_entry(self) -> Entry {
+  Entry { ..@entry(), seen_by: @seemed_seen_by.sorted_by(watcher => watcher.piece) }
+}
+
+pub fn Followed.begin_turn(edit self) { (@steps_blocked, @seen_by, @seemed_seen_by) = (0, [], []) }
+
+fn note_watcher(edit seen_by: List<Watcher>, piece: Size, step: Int, exposed: Int) {
+  if edit seen_by.first_where(watcher => watcher.piece == piece) is some(watcher) {
     watcher.steps += 1
     if exposed > watcher.most_exposed { watcher.most_exposed = exposed }
   } else {
-    @seen_by.push(Watcher { piece, first_step: step, steps: 1, most_exposed: exposed })
+    seen_by.push(Watcher { piece, first_step: step, steps: 1, most_exposed: exposed })
   }
 }
 
@@ -158,6 +167,10 @@ pub fn judge_step(
   judge_moves(edit figures, frames, tabletop)
 
   scene = Scene(tabletop.obstacles, figures.map(each => each.body))
+  for side in Side.all {
+    note_seeming_watchers(edit figures, side, scene, frames.south.step)
+  }
+
   var thrown = BySide { south: List<Snowball>(), north: List<Snowball>() }
   for index, one in copy figures {
     seen = figures.filter(
@@ -166,7 +179,12 @@ pub fn judge_step(
     expect one.shown_in(frames).sees == seen.map(other => other.number)
     for edit other in figures {
       if other.side != one.side and seen.any(each => each.number == other.number) {
-        other.note_watcher(one.number, frames.south.step, scene.exposure(one.body, other.body))
+        note_watcher(
+          edit other.seen_by,
+          one.number,
+          frames.south.step,
+          scene.exposure(one.body, other.body),
+        )
       }
     }
 
@@ -185,6 +203,27 @@ pub fn judge_step(
   out = figures.filter(one => one.hits >= 3)
   figures.retain(one => one.hits < 3)
   out
+}
+
+fn note_seeming_watchers(edit figures: List<Followed>, side: Side, scene: Scene, step: Int) {
+  ours = figures.filter(one => one.side == side)
+  in_sight = figures.filter(
+    other => other.side != side and ours.any(one => scene.glimpse(one.body, other.body) is not none)
+  )
+
+  known = Scene(scene.obstacles, (ours + in_sight).map(each => each.body))
+  for edit one in figures {
+    for enemy in in_sight {
+      if one.side == side and known.glimpse(enemy.body, one.body) is not none {
+        note_watcher(
+          edit one.seemed_seen_by,
+          enemy.number,
+          step,
+          known.exposure(enemy.body, one.body),
+        )
+      }
+    }
+  }
 }
 
 fn judge_moves(edit figures: List<Followed>, frames: BySide<Frame>, tabletop: Tabletop) {

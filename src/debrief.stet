@@ -47,6 +47,9 @@ pub fn entry_for(
   frames: [Frame],
   take seen_by: List<Watcher>,
 ) -> Entry {
+  claim result.piece == piece and result.seen_by == old seen_by
+  claim result.agrees_with(frames)
+
   trail = frames.filter_map(frame => frame.friend(piece))
   last = trail.last() else panic("a figure that begins a turn is in its first frame")
   steps_blocked = trail.count(friend => friend.is_blocked)
@@ -61,6 +64,16 @@ pub fn entry_for(
     steps_undone: steps_ordered - steps_done,
     seen_by,
   }
+}
+
+// Its stance and hits are those of the last frame that it's in, and it's blocked as often as they
+// say.
+pub spec fn Entry.agrees_with(self, frames: [Frame]) -> Bool {
+  trail = frames.filter_map(frame => frame.friend(@piece))
+  last = trail.last() else return false
+  @end == last.stance
+    and @hits == last.hits
+    and @steps_blocked == trail.count(friend => friend.is_blocked)
 }
 
 // Returns none if the enemy never sees the piece.

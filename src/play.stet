@@ -125,6 +125,19 @@ pub fn replay_for(
   turn: Int,
   members: Members,
 ) -> PlayedTurn {
+  claim if succeeds {
+    state.games.row(id) is some(played)
+      and state.seat_of(player.id(), id) is some(own)
+      and state.replay_of(player.id(), id, turn) is some(saved)
+      and result.frames == saved.frames
+      and result.recap?.steps_ordered == saved.steps_ordered
+      and if result.recap is some(known) {
+        known.obstacles == played.tabletop.obstacles
+          and known.ours == played.figures.of(own.side)
+          and known.theirs == played.figures.of(own.side.opponent())
+      }
+  }
+
   (game, seat) = access.game_and_seat(state, player, id)
   replay = access.replay(state, player, id, turn)
   recap = replay.steps_ordered.map(steps_ordered => Recap {

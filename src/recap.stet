@@ -17,6 +17,14 @@ pub data Recap {
 }
 
 pub fn Recap.report(self, frames: [Frame]) -> List<Entry> {
+  claim frames.first() is some(first)
+    and result.size == first.friends.size
+    and every index in 0..result.size { result[index].piece == first.friends[index].piece }
+  claim every entry in result { entry.agrees_with(frames) }
+  claim every entry in result {
+    every watcher in entry.seen_by { was_in_sight(watcher, entry.piece, frames) }
+  }
+
   scenes = frames.map(frame => @scene_in(frame))
   starters = frames[0].friends
   List.filled_by(starters.size, index => {
@@ -26,6 +34,8 @@ pub fn Recap.report(self, frames: [Frame]) -> List<Entry> {
 }
 
 fn Recap.watchers_of(self, piece: Size, frames: [Frame], scenes: [Scene]) -> List<Watcher> {
+  claim every watcher in result { was_in_sight(watcher, piece, frames) }
+
   var watchers = List<Watcher>()
   for enemy in 0..@theirs.size {
     if @watcher_of(piece, enemy, frames, scenes) is some(watcher) { watchers.push(watcher) }
@@ -36,8 +46,14 @@ fn Recap.watchers_of(self, piece: Size, frames: [Frame], scenes: [Scene]) -> Lis
 
 // Returns none if the enemy never sees the piece while it's in sight itself.
 fn Recap.watcher_of(self, piece: Size, enemy: Size, frames: [Frame], scenes: [Scene]) -> Watcher? {
+  claim if result is some(watcher) { was_in_sight(watcher, piece, frames) }
+
   var found: Watcher? = none
   for index, frame in frames {
+    invariant if found is some(so_far) {
+      so_far.piece == enemy and was_in_sight(so_far, piece, frames[..index])
+    }
+
     target = @friend_body(frame.friend(piece) else break)
     viewer = @enemy_body(frame.enemy(enemy) else continue)
     if scenes[index].glimpse(viewer, target) is none { continue }
@@ -68,4 +84,15 @@ fn Recap.friend_body(self, friend: Friend) -> Body {
 
 fn Recap.enemy_body(self, enemy: Enemy) -> Body {
   Body { figure: @theirs[enemy.piece], stance: enemy.stance }
+}
+
+// The frames show the watcher, with the piece in play, at its first step and for at least as many.
+spec fn was_in_sight(watcher: Watcher, piece: Size, frames: [Frame]) -> Bool {
+  (any frame in frames {
+    frame.step == watcher.first_step and shows_both(frame, piece, watcher.piece)
+  }) and 0 < watcher.steps <= frames.count(frame => shows_both(frame, piece, watcher.piece))
+}
+
+spec fn shows_both(frame: Frame, piece: Size, enemy: Size) -> Bool {
+  frame.friends.any(each => each.piece == piece) and frame.enemies.any(each => each.piece == enemy)
 }

@@ -33,6 +33,14 @@ pub fn play_turn(edit state: State, edit tx: Tx, id: Str) {
       }
   }
 
+  claim before.games.row(id) is some(due)
+    and if due.players.south != due.players.north {
+      every side: Side {
+        state.replay_of(due.players.of(side), id, due.turns_played + 1) is some(replay)
+          and counts_orders_of(before.pieces_of(due.players.of(side), id), replay)
+      }
+    }
+
   claim if before.is_valid() { state.is_valid() }
 
   var game = state.games.get(id) else panic("a game that's due exists")
@@ -78,6 +86,8 @@ fn save_report(edit state: State, id: Str, game: Game, side: Side, start: [Piece
   spec owner = game.players.of(side)
   claim state.seat_of(owner, id) is some(seat) and is_left_by(report, side, seat)
   claim state.replay_of(owner, id, game.turns_played)?.frames == report.frames
+  claim state.replay_of(owner, id, game.turns_played) is some(replay)
+    and counts_orders_of(start, replay)
   claim identical(state.games, before.games)
     and state.seats.differs_only_at(before.seats, (owner, id))
   claim state.replays.differs_only_at(before.replays, (owner, id, game.turns_played))
@@ -149,4 +159,10 @@ spec fn is_left_by(report: Report, side: Side, seat: Seat) -> Bool {
     and seat.squad.pieces == report.survivors
     and seat.squad.orders.is_empty()
     and seat.enemies_in_sight == last.enemies.filter(enemy => enemy.hits < 3)
+}
+
+spec fn counts_orders_of(pieces: [Piece], replay: Replay) -> Bool {
+  replay.steps_ordered is some(steps)
+    and steps.size == pieces.size
+    and every index in 0..steps.size { steps[index] == pieces[index].route.size }
 }

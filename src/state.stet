@@ -164,6 +164,7 @@ pub State is saved_state.Stored {
     if not tx.skips_proof {
       proved require if before.is_valid() { after.is_valid() }
       proved require only_turns_move_figures(before, after)
+      proved require started_games_keep_their_setting(before, after)
     }
   }
 }

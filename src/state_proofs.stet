@@ -6,7 +6,7 @@ pub spec fn State.seat_of(self, player: Str, id: Str) -> Seat? {
   try stored.read(private_rows.read_as(player))
 }
 
-pub spec fn State.replay_of(self, player: Str, id: Str, turn: Size) -> Replay? {
+pub spec fn State.replay_of(self, player: Str, id: Str, turn: Int) -> Replay? {
   stored = try @replays.row((player, id, turn))
   try stored.read(private_rows.read_as(player))
 }
@@ -49,6 +49,19 @@ spec fn only_turns_move_figures(before: State, after: State) -> Bool {
       later.has_joined
         and (places(later.squad.pieces) == places(earlier.squad.pieces)
           or after.games.row(id)?.turns_played != before.games.row(id)?.turns_played)
+    }
+  }
+}
+
+// A turn's report is worked out from these each time that it's asked for.
+spec fn started_games_keep_their_setting(before: State, after: State) -> Bool {
+  every id: Text {
+    if before.games.row(id) is some(earlier)
+        and earlier.phase is not :challenged
+        and after.games.row(id) is some(later) {
+      later.phase is not :challenged
+        and later.tabletop == earlier.tabletop
+        and later.figures == earlier.figures
     }
   }
 }

@@ -63,7 +63,6 @@ pub fn replay_keeps_secret(
     state.replays.row((caller.id, id, turn)),
     other.replays.row((caller.id, id, turn)),
   )
-  prove if first is :refused(_) { identical(first, second) }
   proof_only(identical(first, second))
 }
 

@@ -5,7 +5,8 @@
   that had my figure in sight. For a hidden one, that would tell me which it is, when it looked my way
   and, by the share, roughly where from. Rule 5 forbids that, and the ticket doesn't lift it. So at
   each step the report goes by just the figures in my frame, and an empty `seen_by` doesn't mean that
-  nobody was watching. Telling more needs an exception to rule 5.
+  nobody was watching. A watcher can also miss where its `most_exposed` says that it would hit, if a
+  hidden enemy was in the way. Telling more needs an exception to rule 5.
 
 ## Rules that must always hold
 1. Nobody throws at a figure unless some part of it is visible from the thrower's eyes.

@@ -11,7 +11,7 @@ settles the throws, and gives each side a replay of what its own figures saw.
 
 The first start makes the sculptor's account. If she deletes it, start with a new `SCULPTOR_NAME`,
 since a name only works once. `HOST` (127.0.0.1), `PORT` (8080) and `DATA` (data) say where it listens
-and keeps its files. In another shell, this rehearses a turn and plays it:
+and keeps its files. In another shell, this rehearses a turn, plays it, and prints both reports:
 
     url=http://127.0.0.1:8080
     field() { python3 -c "import json, sys; print(json.load(sys.stdin)['$1'])"; }
@@ -30,7 +30,7 @@ and keeps its files. In another shell, this rehearses a turn and plays it:
     as $ann /games/$game/turns/1/rehearsal --json '{"enemies":[{"piece":0,"at":{"x":180,"y":311}}]}' |
       field report
     sleep 11
-    as $ann /games/$game/turns/1/replay
+    as $ann /games/$game/turns/1/replay | field report
 
 ## The game
 
@@ -93,7 +93,7 @@ NOTES.md has the finer points.
 | `GET /games`, `/games/:id` | player | Your games, and one as you know it, with its `accept_by`, or its `open_turn` and `deadline` |
 | `PUT /games/:id/turns/:turn/orders` | player | Replaces all of your orders for the open turn |
 | `POST /games/:id/turns/:turn/rehearsal` | player | Plays the open turn at once, with optional `pieces` and `enemies`. Returns `turn`, `frames` and `report` |
-| `GET /games/:id/turns/:turn/replay` | player | Your replay of a turn that has been played |
+| `GET /games/:id/turns/:turn/replay` | player | Your replay of a turn that has been played, with its `frames` and `report` |
 | `POST /games/:id/resign` | player | Gives the other side the win |
 | `DELETE /games/:id` | player | Withdraws or declines a challenge, or deletes your record of a finished game |
 
@@ -114,8 +114,16 @@ its orders. The `frames` are as in a replay, and the `report` has an entry for e
 - `seen_by`: each guess that sees it, even one that you never see. That has its `piece`, the
   `first_step` and number of `steps`, and `most_exposed`, the greatest share in percent, in range or not.
 
-The largest rehearsal takes about a second. Rehearsals share the machine's cores, so many large ones at
-once take longer, and a flood of them gets 503 or 504.
+A replay's `report` has the same form, with an entry for each of your figures that began the turn, and
+goes by the orders that were saved at the deadline. But it keeps your opponent's secrets. At each step
+an enemy counts, as a watcher or as cover, only if one of your figures sees it. So a figure can be
+watched and hit with an empty `seen_by`, and one that stood behind a hidden enemy is reported as if
+that enemy weren't there. A turn that was played before replays had reports has no `report`, since its
+orders are gone. A game that was under way then has reports from its next turn on.
+
+The largest rehearsal takes about a second, and so does the largest replay, whose report is worked out
+when it's asked for. They share the machine's cores, so many large ones at once take longer, and a
+flood of them gets 503 or 504.
 
 The limits are 6 figures a side, 6 cylinders a pose (each 2 to 50 mm in radius and up to 300 tall),
 an allowance of 600 mm, a range of 5 m, 64 obstacles on a tabletop of 0.1 to 3 m a side, 30 turns of
@@ -148,11 +156,11 @@ an allowance of 600 mm, a range of 5 m, 64 obstacles on a tabletop of 0.1 to 3 m
 - **Throws at one instant all count.** A figure throws just when its aim is ready and it sees an enemy
   in range, even if it's hit at that instant. Every hit counts against its target and in the score.
   Which target it chooses is only tested, and so is which steps of its route count as on the move.
-- **A replay names only enemies that were seen.** It lists one, or has it in `sees`, just at the steps
-  when it was sighted. An `incoming` snowball names its thrower only then, and their order tells
-  nothing more.
+- **A replay names only enemies that were seen.** A frame lists one, or has it in `sees`, just at the
+  steps when it was sighted. An `incoming` snowball names its thrower only then, and their order
+  tells nothing more.
 - **What's saved is that turn,** played on both sides' saved squads. Each player gets their own side's
-  replay and survivors.
+  replay and survivors, and the replay keeps the length of their own figures' orders.
 
 **Proved, for every route and job**
 - Each stored route keeps to the allowance and the walls, and no two figures of a game share a center.
@@ -163,6 +171,7 @@ an allowance of 600 mm, a range of 5 m, 64 obstacles on a tabletop of 0.1 to 3 m
   replay is never overwritten. These two are also checked at every change.
 - A challenge's `accept_by` never moves, and no game starts at or after it. That's checked at every
   change too. How long a challenge is given, and that it can be accepted until then, are only tested.
+- Once a game has started, its tabletop and sculpts never change.
 - A player's saved orders, positions and replays can be read only for that player, or to play a turn.
 
 **Proved, for a rehearsal**
@@ -176,13 +185,23 @@ an allowance of 600 mm, a range of 5 m, 64 obstacles on a tabletop of 0.1 to 3 m
   opponent's placement, orders and replays are. The compiler checks that the reply is made from that
   and the request alone, and that the handler can't change the store.
 
+**Proved, for a replay's report**
+- It's made from the player's own replay and side, and the game's tabletop and sculpts. The replay,
+  tabletop and sculpts never change (above). That it reads the same later is also tested, and a release
+  that changed how sight is measured would change old reports' `seen_by`.
+- It has an entry for each figure in the first frame, whose `end` and `hits` are those of its last
+  frame, and whose `steps_blocked` counts the frames in which it's blocked.
+- An enemy in `seen_by` is in the frame of its `first_step`, and in at least `steps` frames with that
+  figure. Which of those steps count, `most_exposed` and `steps_undone` are only tested.
+
 **Proved, for some routes**
 - Orders that are accepted give the named figures routes along the ordered paths, and change nothing of
   the opponent's. They're refused as too far only if they are. That good orders are accepted is only
   tested, and so are the pace, pauses, poses and directions to watch.
 - Showing a game or a replay, accepting a challenge and giving orders get the same reply or refusal,
   whatever the opponent's placement, orders and replays are (src/privacy.stet). That trusts each
-  handler to pass the real caller, and says nothing of timing. The other routes are only tested.
+  handler to pass the real caller, and the replay's to make its report from just what it read. It says
+  nothing of timing. The other routes are only tested.
 
 The proofs take the store's library at its word, and don't rule out a panic.
 
@@ -197,10 +216,14 @@ keeps at most 100 games.
   outline that shows, and is 100% in the open. Nothing behind a figure's center gives it cover.
 - In such games, right guesses give just the frames of the replay, at every turn and for either side,
   if no enemy is aiming or packing. The report agrees with the rulebook.
+- In such games, both sides' replays have the rulebook's report. If no enemy is ever hidden, it has
+  every real watcher and share. A named thrower is in its target's `seen_by`, with a share that's enough
+  for each hit.
+- A report is the same after later turns, a restart, and the opponent's deleting their account.
 - The order of submission and the choice of side make no difference, and the right side wins.
 - A squad's placement, its orders and a move behind a wall change nothing that the opponent is sent.
 - Acknowledged orders survive crashes and disk faults, and their turn is played once, when it's due.
 - A lapsed challenge is gone for both players within a minute, even after a restart, and a game that
   was accepted in time plays on.
-- The largest games run on the built server, and so does the largest rehearsal, while orders are
-  saved. Its time was only measured by hand.
+- The largest games run on the built server, and so do the largest rehearsal and report, while orders
+  are saved. Their times were only measured by hand.

@@ -137,20 +137,18 @@ an allowance of 600 mm, a range of 5 m, 64 obstacles on a tabletop of 0.1 to 3 m
 - **Eyes that meet are seen.** An enemy is seen if its eyes, or any of its spots, are in view and have
   a clear line. A line is only called blocked if it does touch a wall, hedge or third figure. Where
   the 96 spots of a cylinder lie on it is only tested, and so is the 60-degree field of view.
-- **Cover is real.** Each cylinder's outline is measured in 64 upright strips. A point of a strip is
-  covered, to the micron, just if its line touches a wall or hedge that isn't seen end on, at a place
-  outside that cylinder. What's left of the strip counts unless its spot is out of view or behind a
-  third figure. The share is the part that counts, rounded up to a percent, and is at least 1% for an
-  enemy that's seen. That share settles each hit. Where the strips and their spots lie is only tested,
-  and so is the bound of 3 points.
-- **Nobody goes too far.** A figure's route paces out straight legs that add up to at most its
-  allowance, to within a millimetre in each coordinate. At each step the figure follows that route or
-  is shown as blocked. It can't gain ground by going to and fro: if all the steps in its replay were
-  turned to the north-east, they'd still end within its allowance. The lengths of the rounded steps can
-  add up to more (NOTES.md).
-- **Nobody bumps, or waits for nothing.** No step brings two footprints into contact. A figure is only
-  blocked if its step would touch another, were that one to stay put or to take its own step. That
-  figures aren't placed touching is only tested.
+- **Cover is real.** Each cylinder's outline is measured in 64 upright strips. Walls and hedges cut each
+  strip at just the height that they hide, unless they're seen end on or are inside the cylinder. The
+  rest of the strip is exposed, unless one spot on it is out of view or behind a third figure. The
+  exposed share settles each hit. It's rounded up to a percent, and is at least 1% for an enemy that's
+  seen. Where the strips and their spots lie is only tested, and so is the bound of 3 points.
+- **Nobody goes too far.** A figure's path is straight legs that add up to at most its allowance. At each
+  step it follows that path, to within a millimetre in each coordinate, or is shown as blocked. The
+  rounding gains it no ground, though the lengths of the rounded steps can add up to more (NOTES.md).
+- **Nobody bumps.** No step brings two footprints into contact. A figure is only blocked if its step
+  would touch another, either where that one stands or on that one's own next step. So two figures can
+  block each other for the rest of a turn. That a footprint is as wide as the figure is only tested, and
+  so is that figures aren't placed touching.
 - **Nobody goes through a wall.** No step takes a figure's center across one. That the whole footprint
   stays clear is only tested.
 - **Throws at one instant all count.** A figure throws just when its aim is ready and it sees an enemy
@@ -163,27 +161,28 @@ an allowance of 600 mm, a range of 5 m, 64 obstacles on a tabletop of 0.1 to 3 m
   replay and survivors, and the replay keeps the length of their own figures' orders.
 
 **Proved, for every route and job**
-- Each stored route keeps to the allowance and the walls, and no two figures of a game share a center.
-  The proofs above rely on that for moves and for third figures. It's proved from an empty store on,
-  and isn't checked in data that's already there.
-- Only a turn moves a figure once it's placed. No turn is played before its deadline, or skipped.
+- Saved orders keep to the allowance and the walls, and no two figures of a game share a center. The
+  proofs above rely on that. It's proved from an empty store on, and isn't checked in data that's
+  already there.
+- Only a turn moves a figure once it's placed. Turns are played in order, and none before its deadline.
 - A player's orders are changed only by that player before the deadline, or cleared by the turn. A
   replay is never overwritten. These two are also checked at every change.
 - A challenge's `accept_by` never moves, and no game starts at or after it. That's checked at every
-  change too. How long a challenge is given, and that it can be accepted until then, are only tested.
+  change too.
 - Once a game has started, its tabletop and sculpts never change.
 - A player's saved orders, positions and replays can be read only for that player, or to play a turn.
 
+The timing in these rules is only tested: how long a turn or a challenge is given, the check of whether
+that time is up, and that a turn does get played once it's due.
+
 **Proved, for a rehearsal**
 - It's a turn as above, between the player's own figures and one for each guess, and its frames are
-  that side's. It ends early just when a side has nobody left, on the tabletop or off it.
+  the player's. It ends early just when a side has nobody left, on the tabletop or off it.
 - Each guess has the stance and orders that it was given, and no aim or packing. Only one squad fits a
   set of guesses, whatever their order. That the game's sculpts and the replays' hits are those of
   the real figures is only tested. So are the guesses that stand in for a missing `enemies`, the
   refusals and the report.
-- What it reads from the store, or its refusal for the game or turn, is the same whatever the
-  opponent's placement, orders and replays are. The compiler checks that the reply is made from that
-  and the request alone, and that the handler can't change the store.
+- It saves nothing: the compiler checks that its handler can't change the store.
 
 **Proved, for a replay's report**
 - It's made from the player's own replay and side, and the game's tabletop and sculpts. The replay,
@@ -191,17 +190,22 @@ an allowance of 600 mm, a range of 5 m, 64 obstacles on a tabletop of 0.1 to 3 m
   that changed how sight is measured would change old reports' `seen_by`.
 - It has an entry for each figure in the first frame, whose `end` and `hits` are those of its last
   frame, and whose `steps_blocked` counts the frames in which it's blocked.
-- An enemy in `seen_by` is in the frame of its `first_step`, and in at least `steps` frames with that
-  figure. Which of those steps count, `most_exposed` and `steps_undone` are only tested.
+- It names no enemy that the player didn't see. An enemy in `seen_by` is in the frame of its
+  `first_step`, and in at least `steps` frames with that figure.
+
+Who is listed in `seen_by`, for which steps and with what `most_exposed`, is only tested, and so is
+`steps_undone`. When an enemy is hidden, `seen_by` can differ from what really happened: it can say
+100% for a watcher whose throws miss in the frames (REVIEWS.md).
 
 **Proved, for some routes**
 - Orders that are accepted give the named figures routes along the ordered paths, and change nothing of
   the opponent's. They're refused as too far only if they are. That good orders are accepted is only
   tested, and so are the pace, pauses, poses and directions to watch.
-- Showing a game or a replay, accepting a challenge and giving orders get the same reply or refusal,
-  whatever the opponent's placement, orders and replays are (src/privacy.stet). That trusts each
-  handler to pass the real caller, and the replay's to make its report from just what it read. It says
-  nothing of timing. The other routes are only tested.
+- Showing a game, accepting a challenge and giving orders get the same reply or refusal, whatever the
+  opponent's placement, orders and replays are (src/privacy.stet). The same goes for the data that a
+  replay or a rehearsal is made from. That trusts each handler to pass the real caller, and to make its
+  reply from just that data and the request. It says nothing of how long a reply takes. The other routes
+  are only tested.
 
 The proofs take the store's library at its word, and don't rule out a panic.
 

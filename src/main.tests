@@ -4,12 +4,14 @@ import tasks
 import time
 import server/access_test { Customer }
 import server/request_search
-import server/scenarios { anonymous, checkpoint, day, kill, minute, start, wait }
+import server/scenarios {
+  anonymous, checkpoint, day, kill, minute, send_sigterm, set_disk_fault, start, wait,
+}
 import server/two_worlds
 import ./samples { point, scout }
 import ./scenes {
-  Match, duel_plans, fates_in, is_refused, log_in, sign_up, start_duel, start_example, start_match,
-  start_pairs, stock_catalog, stock_runners, throws_in, walled_garden, watchers_in,
+  Match, duel_plans, fates_in, is_refused, log_in, sign_up, start_ambush, start_duel, start_example,
+  start_match, start_pairs, stock_catalog, stock_runners, throws_in, walled_garden, watchers_in,
 }
 
 fn with_server(scenario: fn()) {
@@ -808,6 +810,62 @@ test "deleting an account resigns its games and ends its challenges" with scenar
     games = game.bo.get("/games")
     expect games.int_at("games.size") == 1 and games.text_at("games.0.outcome.winner") == "north"
     expect not games.contains(`"ann"`) and game.replay(game.bo, 1).status() == 200
+  })
+}
+
+fn expect_walkover(game: Match) {
+  view = game.ann.get(game.path)
+  expect view.json_at("outcome") == `{"winner":"south","reason":"resignation"}`
+  expect view.int_at("turns_played") == 0 and game.replay(game.ann, 1).status() == 404
+}
+
+test "a leaver's turn isn't played when the server comes back after its deadline" with scenarios {
+  is_killed = each(true, false)
+  with_server(() => {
+    game = start_ambush(finished_games: if is_killed { 5 } else { 20 })
+    wait(2s)
+    set_disk_fault(:slow(1ms))
+    expect game.bo.delete("/me").status() == 204
+    if is_killed { kill() } else { send_sigterm() }
+    wait(10s)
+    start([])
+    wait(minute)
+    expect_walkover(game)
+  })
+}
+
+test "a leaver's turn isn't played, though he left just before its deadline" with scenarios {
+  with_server(() => {
+    game = start_ambush(finished_games: 99)
+    deadline = time.parse(game.ann.get(game.path).text_at("deadline")) else panic("it's a time")
+    set_disk_fault(:slow(1ms))
+    wait(deadline - Moment.from_ms(checkpoint().at) - 30ms)
+    expect game.bo.delete("/me").status() == 204
+    wait(minute)
+    expect_walkover(game)
+  })
+}
+
+test "nobody can resign to a leaver" with scenarios {
+  with_server(() => {
+    game = start_ambush(finished_games: 5)
+    set_disk_fault(:slow(1ms))
+    expect game.bo.delete("/me").status() == 204
+    expect is_refused(game.ann.post("{game.path}/resign", ""), 409, "not_playing")
+    wait(minute)
+    expect_walkover(game)
+  })
+}
+
+test "a leaver's challenge can't be accepted" with scenarios {
+  with_server(() => {
+    (catalog, ann, bo) = (stock_catalog(), sign_up("ann"), sign_up("bo"))
+    path = "/games/{bo.post("/games", catalog.challenge("ann")).text_at("id")}"
+    set_disk_fault(:slow(1ms))
+    expect bo.delete("/me").status() == 204
+    expect ann.post("{path}/accept", catalog.acceptance()).status() == 404
+    wait(minute)
+    expect ann.get("/games").int_at("games.size") == 0
   })
 }
 

@@ -81,9 +81,41 @@ pub fn start_match(turn_seconds: Int = 60) -> Match {
 const example_scout: [u8] = embed "../examples/scout.json"
 const example_garden: [u8] = embed "../examples/garden.json"
 
-data Placement is Json { figure: Text, at: Point, watch: Int? }
+// The scout and the garden in examples/.
+pub fn stock_examples() -> Catalog {
+  sue = log_in("sue")
+  Catalog {
+    figure: sue.post("/figures", example_scout.utf8_lossy()).text_at("id"),
+    tabletop: sue.post("/tabletops", example_garden.utf8_lossy()).text_at("id"),
+  }
+}
 
-// A game of the scouts in examples/, in its garden, with a minute for each turn.
+pub data Placement is Json { figure: Text, at: Point, watch: Int? }
+
+pub fn Catalog.place(self, at: Point, watch: Int? = none) -> Placement {
+  Placement { figure: @figure, at, watch }
+}
+
+pub fn Catalog.start_placed(
+  self,
+  ann: TestClient,
+  bo: TestClient,
+  south: [Placement],
+  north: [Placement],
+  turn_seconds: Int = 10,
+) -> Match {
+  challenge = json.object()
+    .put("opponent", "bo")
+    .put("tabletop", @tabletop)
+    .put("turn_seconds", turn_seconds)
+    .put("squad", south)
+
+  path = "/games/{ann.post("/games", challenge.finish()).text_at("id")}"
+  expect bo.post("{path}/accept", json.object().put("squad", north).finish()).status() == 200
+  Match { ann, bo, path }
+}
+
+// A game of the example scouts and garden, with a minute for each turn.
 pub fn start_example(
   ann: TestClient,
   bo: TestClient,
@@ -91,27 +123,28 @@ pub fn start_example(
   north: [Point],
   face_away: Bool = false,
 ) -> Match {
-  sue = log_in("sue")
-  figure = sue.post("/figures", example_scout.utf8_lossy()).text_at("id")
-  challenge = json.object()
-    .put("opponent", "bo")
-    .put("tabletop", sue.post("/tabletops", example_garden.utf8_lossy()).text_at("id"))
-    .put("turn_seconds", 60)
-    .put("squad", south.map(at => Placement {
-      figure,
-      at,
-      watch: if face_away { 180 } else { none },
-    }))
+  catalog = stock_examples()
+  catalog.start_placed(
+    ann,
+    bo,
+    south.map(at => catalog.place(at, if face_away { 180 } else { none })),
+    north.map(at => catalog.place(at, if face_away { 0 } else { none })),
+    turn_seconds: 60,
+  )
+}
 
-  path = "/games/{ann.post("/games", challenge.finish()).text_at("id")}"
-  acceptance = json.object().put("squad", north.map(at => Placement {
-    figure,
-    at,
-    watch: if face_away { 0 } else { none },
-  }))
+// Bo resigns some games and keeps their records, which take a while to delete with his account.
+// Then he starts one whose first turn, in ten seconds, would put Ann out.
+pub fn start_ambush(finished_games: Int) -> Match {
+  (catalog, ann, bo) = (stock_examples(), sign_up("ann"), sign_up("bo"))
+  (south, north) = ([catalog.place(point(20, 80), watch: 180)], [catalog.place(point(20, 520))])
+  for _ in 0..finished_games {
+    expect bo.post("{catalog.start_placed(ann, bo, south, north).path}/resign", "").status() == 204
+  }
 
-  expect bo.post("{path}/accept", acceptance.finish()).status() == 200
-  Match { ann, bo, path }
+  game = catalog.start_placed(ann, bo, south, north)
+  expect game.order(bo, 1, `[{"move":{"x":20,"y":460}}]`).status() == 204
+  game
 }
 
 pub fn start_pairs(face_away: Bool = false) -> Match {

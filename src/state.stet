@@ -1,6 +1,7 @@
 // The stored data, and the rules that every change to it follows.
 part state_proofs, state_upgrades
 
+import server/members { Members }
 import server/private_rows { Private }
 import server/saved_state { Tx }
 import server/store
@@ -165,6 +166,7 @@ pub State is saved_state.Stored {
       proved require if before.is_valid() { after.is_valid() }
       proved require only_turns_move_figures(before, after)
       proved require started_games_keep_their_setting(before, after)
+      proved require leavers_only_lose(before, after, tx.members)
     }
   }
 }

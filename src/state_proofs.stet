@@ -65,3 +65,25 @@ spec fn started_games_keep_their_setting(before: State, after: State) -> Bool {
     }
   }
 }
+
+// Once a player's account is gone, their game neither starts nor plays a turn. It can only be
+// removed, or be resigned by a side whose account is gone.
+spec fn leavers_only_lose(before: State, after: State, members: Members) -> Bool {
+  every id: Text {
+    if before.games.row(id) is some(earlier)
+        and after.games.row(id) is some(later)
+        and (members.get(earlier.players.south) is none
+          or members.get(earlier.players.north) is none) {
+      later == earlier or is_lost_by_a_leaver(earlier, later, members)
+    }
+  }
+}
+
+spec fn is_lost_by_a_leaver(earlier: Game, later: Game, members: Members) -> Bool {
+  :over(outcome) = later.phase else return false
+  winner = outcome.winner else return false
+  earlier.phase is :playing(_)
+    and later.turns_played == earlier.turns_played
+    and outcome.reason is :resignation
+    and members.get(earlier.players.of(winner.opponent())) is none
+}

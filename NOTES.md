@@ -14,7 +14,8 @@
 3. No figure moves through a wall.
 4. Throws made at the same instant all count, whoever submitted first.
 5. My opponent never learns my orders, or where my figures are, beyond what their figures saw.
-6. A turn is played once, at its deadline, with the last orders that I was told were saved.
+6. A turn is played once, at its deadline, with the last orders that I was told were saved, unless the
+   game is resigned first.
 7. No game starts at or after its challenge's `accept_by`.
 8. A figure never looks an enemy in the eyes, within its field of view, without seeing it.
 9. A rehearsal saves nothing, and my opponent can't tell that I made one.
@@ -24,6 +25,8 @@
     those orders has just the rehearsal's frames.
 12. A report never contradicts its replay's frames.
 13. A turn's report reads the same whenever I ask for it, whatever has happened since.
+14. Once I'm told that my account is deleted, I win no game that was in play, and none of mine starts
+    or plays another turn.
 
 ## Other rules
 - The allowance is measured along the ordered path, leg by leg, each rounded up to a millimetre. A
@@ -82,4 +85,7 @@
 - There's one sculptor, named when the server starts, and anyone may field any figure.
 - Catalog entries aren't edited: the sculptor adds a new one and withdraws the old. A game keeps the
   figures and the tabletop that it was given.
-- Deleting an account resigns its games and ends its challenges. Opponents keep their own replays.
+- Deleting an account resigns its games, even one whose turn is overdue, and ends its challenges. From
+  the 204 on, accepting one gets 404, and the opponent's own resigning gets `not_playing`. The rest may
+  take a minute to show, and until then the game takes orders that are never played. Opponents keep
+  their own replays.

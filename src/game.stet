@@ -1,4 +1,5 @@
 // The course of a game, from the challenge to the result. Both players may know all of this.
+import server/members { Members }
 import ./figure { Figure }
 import ./piece { BySide, Side }
 import ./tabletop { Tabletop }
@@ -29,6 +30,12 @@ pub data Game {
 }
 
 pub fn Game.has_player(self, id: Str) -> Bool { @players.south == id or @players.north == id }
+
+// Returns a side whose player has deleted their account. They've given up the game from then on,
+// even if that hasn't been saved yet.
+pub fn Game.leaver(self, members: Members) -> Side? {
+  Side.all.first_where(side => members.get(@players.of(side)) is none)
+}
 
 pub fn lapse_time(made: Moment, turn_seconds: TurnSeconds) -> Moment {
   made + max(3 * Duration.from_seconds(turn_seconds), 5m)

@@ -25,7 +25,7 @@ pub fn add_routes(edit router: http.Router<Text>) {
 fn resign(caller: SignedIn<Text>, request: Request, id: Str) -> Response {
   database.write(request, caller, (state, tx) => {
     var (game, seat) = access.game_and_seat(state, access.writer_for(tx), id)
-    if game.phase is not :playing(_) {
+    if game.phase is not :playing(_) or game.leaver(tx.members) is not none {
       fail error.conflict("the game isn't in play", code: "not_playing")
     }
 
@@ -59,9 +59,9 @@ fn leave_one_game(edit state: State, edit tx: Tx, _member_id: Str) -> Bool {
   State { figures: _, tabletops: _, games: _, seats: _, replays: _ } = state
 
   [(_, id)] = state.seats.all().under(tx.user_id).limit(1).keys() else return false
-  var (game, seat) = access.game_and_seat(state, access.writer_for(tx), id)
+  var (game, _) = access.game_and_seat(state, access.writer_for(tx), id)
   if game.phase is :playing(_) {
-    game.resign(seat.side)
+    game.resign(game.leaver(tx.members) else panic("this player's account is gone"))
     state.games.put(id, game)
   }
 

@@ -869,6 +869,26 @@ test "a leaver's challenge can't be accepted" with scenarios {
   })
 }
 
+test "when one player resigns as the other becomes a leaver, the first loses" with scenarios {
+  with_server(() => {
+    game = start_ambush(finished_games: 2)
+    (left, resigned) = simulate(
+      only: [],
+      () => tasks.all(() => game.bo.delete("/me"), () => game.ann.post("{game.path}/resign", "")),
+    )
+
+    expect left.status() == 204
+    wait(minute)
+    if resigned.status() == 204 {
+      expect game.ann.get(game.path).json_at("outcome")
+        == `{"winner":"north","reason":"resignation"}`
+    } else {
+      expect is_refused(resigned, 409, "not_playing")
+      expect_walkover(game)
+    }
+  })
+}
+
 test "a game outlasts the catalog's entries" with scenarios {
   with_server(() => {
     (game, sue) = (start_match(), log_in("sue"))

@@ -13,8 +13,16 @@ import ./turn { Report }
 
 pub fn add_routes(edit router: http.Router<Text>) {
   router.background(
-    () => jobs.when_due(database, state => state.games.times(it => it.deadline), play_turn)
+    () => jobs.when_due(database, state => state.games.times(it => it.deadline), meet_deadline)
   )
+}
+
+// A deleted account's games are ended one at a time, so a deadline may come first.
+fn meet_deadline(edit state: State, edit tx: Tx, id: Str) {
+  var game = state.games.get(id) else panic("a game that's due exists")
+  leaver = game.leaver(tx.members) else return play_turn(edit state, edit tx, id)
+  game.resign(leaver)
+  state.games.put(id, game)
 }
 
 // The whole turn is one change, so a crash can't leave it half played, or play it twice.

@@ -58,7 +58,10 @@ fn leave_one_game(edit state: State, edit tx: Tx, _member_id: Str) -> Bool {
   // A new table won't compile until it's listed here.
   State { figures: _, tabletops: _, games: _, seats: _, replays: _ } = state
 
-  [(_, id)] = state.seats.all().under(tx.user_id).limit(1).keys() else return false
+  // Nothing bounds the challenges that they were sent, so those come last.
+  (_, id) = state.seats.all_with_key(it => it.joined_by, tx.user_id).limit(1).keys().first()
+    else state.seats.all().under(tx.user_id).limit(1).keys().first()
+    else return false
   var (game, _) = access.game_and_seat(state, access.writer_for(tx), id)
   if game.phase is :playing(_) {
     game.resign(game.leaver(tx.members) else panic("this player's account is gone"))

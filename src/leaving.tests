@@ -48,6 +48,17 @@ test "a removed member's rows are deleted, and nothing is left once both have go
   expect state.games.size() == 0 and state.seats.size() == 0 and state.replays.size() == 0
 }
 
+test "a removed member's own games are ended before the challenges that they were sent" {
+  var state = after_one_turn(), tx = saved_state.fake_tx("bo", Moment.epoch())
+  state.games.put("a", challenge())
+  state.seats.put(("bo", "a"), Private("bo", Seat { side: :north, has_joined: false }))
+  expect leave_one_game(edit state, edit tx, "bo")
+  expect state.games.get("g")?.outcome() is not none and state.games.has("a")
+
+  remove_member(edit state, "bo")
+  expect state.games.all().keys() == ["g"]
+}
+
 test "nothing is left of a lapsed challenge" {
   var state = seated(Game { ..challenge(), lapses_at: Moment.epoch() + 5m })
   var tx = saved_state.fake_tx("", Moment.epoch() + 5m)

@@ -5,7 +5,7 @@ import time
 import server/access_test { Customer }
 import server/request_search
 import server/scenarios {
-  anonymous, checkpoint, day, kill, minute, send_sigterm, set_disk_fault, start, wait,
+  TestClient, anonymous, checkpoint, day, kill, minute, send_sigterm, set_disk_fault, start, wait,
 }
 import server/two_worlds
 import ./samples { point, scout }
@@ -24,6 +24,38 @@ test "only the sculptor enters figures" with scenarios {
     expect anonymous().post("/figures", figure).status() == 401
     expect sign_up("ann").post("/figures", figure).status() == 403
     expect log_in("sue").post("/figures", figure).int_at("standing.cylinders.1.radius") == 4
+  })
+}
+
+// Restarts the server. An empty name leaves the setting out.
+fn start_with_sculptor(name: Str) {
+  start(["SCULPTOR_NAME={name}", "SCULPTOR_PASSWORD={name} password"])
+}
+
+fn adds_figure(player: TestClient) -> Bool {
+  status = player.post("/figures", json.encode(scout())).status()
+  expect status == 201 or status == 403
+  status == 201
+}
+
+test "a new sculptor replaces the old one, who plays on" with scenarios {
+  with_server(() => {
+    (catalog, sue, ann) = (stock_catalog(), log_in("sue"), sign_up("ann"))
+    game = catalog.start(sue, ann, "ann", turn_seconds: 3_600)
+    start_with_sculptor("sal")
+    sal = log_in("sal")
+    expect adds_figure(sal)
+    for session in [sue, log_in("sue")] {
+      expect not adds_figure(session)
+      expect session.delete("/figures/{catalog.figure}").status() == 403
+    }
+
+    expect sue.post("/games", catalog.challenge("ann")).status() == 201
+    expect game.order(sue, 1, "[]").status() == 204
+    for name in ["sue", "ann", ""] {
+      start_with_sculptor(name)
+      expect [sal, sue, ann].map(player => adds_figure(player)) == [true, false, false]
+    }
   })
 }
 

@@ -5,7 +5,8 @@ import time
 import server/access_test { Customer }
 import server/request_search
 import server/scenarios {
-  TestClient, anonymous, checkpoint, day, kill, minute, send_sigterm, set_disk_fault, start, wait,
+  TestClient, anonymous, checkpoint, day, kill, minute, run_command, send_sigterm, set_disk_fault,
+  start, wait,
 }
 import server/two_worlds
 import ./samples { point, scout }
@@ -55,6 +56,66 @@ test "a new sculptor replaces the old one, who plays on" with scenarios {
     for name in ["sue", "ann", ""] {
       start_with_sculptor(name)
       expect [sal, sue, ann].map(player => adds_figure(player)) == [true, false, false]
+    }
+  })
+}
+
+// Earlier releases started like this, so their data can have several sculptors.
+fn add_sculptor_beside_others(_program: Str) -> u8 {
+  {
+    with saved_state.Store = saved_state_disk.open(database) {
+      members.add_admin_from_env("SCULPTOR_NAME", "SCULPTOR_PASSWORD", database, sculptor_role)
+    }
+  } catch _ {
+    return 1
+  }
+
+  0
+}
+
+type Person = sue | sal | sid | ann
+type Restart = named(Person) | in_capitals(Person) | without_password(Person) | unnamed
+type Restarts = List<Restart> where it.size <= 5
+
+// Ann is an ordinary player, and the data starts with Sue as a sculptor, and perhaps Sal too.
+test "after any restarts, just the sculptor who was last named changes the catalog" (
+  has_two: Bool,
+  restarts: Restarts,
+) with scenarios {
+  set_time_limit(120s)
+  first = ["SCULPTOR_NAME=sue", "SCULPTOR_PASSWORD=sue password"]
+  scenarios.run(main, settings: first, other_programs: add_sculptor_beside_others, () => {
+    var sessions: List<(Person, TestClient)> = [(:sue, log_in("sue")), (:ann, sign_up("ann"))]
+    var sculptors: List<Person> = [:sue]
+    if has_two {
+      send_sigterm()
+      command = "SCULPTOR_NAME=sal SCULPTOR_PASSWORD='sal password'"
+      expect run_command(command, program: "earlier").exit_code == 0
+      start_with_sculptor("")
+      sessions.push((:sal, log_in("sal")))
+      sculptors.push(:sal)
+    }
+
+    for restart in restarts {
+      (name, password) = match restart {
+        :named(person) => ("{person}", "{person} password")
+        :in_capitals(person) => (person.name.upper_ascii(), "{person} password")
+        :without_password(person) => ("{person}", "")
+        :unnamed => ("", "")
+      }
+
+      start(["SCULPTOR_NAME={name}", "SCULPTOR_PASSWORD={password}"])
+      if Person.from_name(name.lower_ascii()) is some(person) {
+        is_new = not password.is_empty() and sessions.all(((known, _)) => known != person)
+        if is_new { sessions.push((person, log_in(person.name))) }
+        if is_new or sculptors.has(person) { sculptors = [person] }
+      }
+
+      for (person, session) in sessions {
+        expect adds_figure(session) == sculptors.has(person)
+        expect session.post("/tabletops", walled_garden()).status()
+          == if sculptors.has(person) { 201 } else { 403 }
+      }
     }
   })
 }

@@ -27,6 +27,7 @@
 13. A turn's report reads the same whenever I ask for it, whatever has happened since.
 14. Once I'm told that my account is deleted, I win no game that was in play, and none of mine starts
     or plays another turn.
+15. Only the current sculptor can change the catalog.
 
 ## Other rules
 - The allowance is measured along the ordered path, leg by leg, each rounded up to a millimetre. A
@@ -82,7 +83,10 @@
 - A challenge that was stored without an `accept_by` stays open.
 - A challenge counts only toward the challenger's 100 games.
 - Sign-up is open to anyone.
-- There's one sculptor, named when the server starts, and anyone may field any figure.
+- Anyone may field any figure.
+- A sculptor who has been replaced is an ordinary player for good, so a start with her name changes
+  nothing. A start with a sculptor's name needs no password, and ignores the name's case.
+- Data from an earlier release may have several sculptors, who all stay until a start names one.
 - Catalog entries aren't edited: the sculptor adds a new one and withdraws the old. A game keeps the
   figures and the tabletop that it was given.
 - Deleting an account resigns its games, even one whose turn is overdue, and ends its challenges. From

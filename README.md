@@ -9,9 +9,12 @@ settles the throws, and gives each side a replay of what its own figures saw.
     stet build
     SCULPTOR_NAME=sue SCULPTOR_PASSWORD='a long password' tmp/main
 
-The first start makes the sculptor's account. If she deletes it, start with a new `SCULPTOR_NAME`,
-since a name only works once. `HOST` (127.0.0.1), `PORT` (8080) and `DATA` (data) say where it listens
-and keeps its files. In another shell, this rehearses a turn, plays it, and prints both reports:
+The first start makes the sculptor's account. To replace her, start with a new `SCULPTOR_NAME`, since a
+name only works once. Every other sculptor then becomes an ordinary player, and keeps her login and
+games, and the catalog stays as it is. A start with no name, or a player's, changes nobody's rights.
+
+`HOST` (127.0.0.1), `PORT` (8080) and `DATA` (data) say where it listens and keeps its files. In another
+shell, this rehearses a turn, plays it, and prints both reports:
 
     url=http://127.0.0.1:8080
     field() { python3 -c "import json, sys; print(json.load(sys.stdin)['$1'])"; }

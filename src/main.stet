@@ -50,7 +50,7 @@ fn main() {
   // Check the settings first, since opening the data may upgrade it, and that can't be undone.
   http_config.validate(host)
   with saved_state.Store = saved_state_disk.open(database) {
-    members.add_admin_from_env("SCULPTOR_NAME", "SCULPTOR_PASSWORD", database, sculptor_role)
+    accounts.appoint_sculptor()
     cores.each(config.core_count(port), _ => {
       http.serve(
         host,

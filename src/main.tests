@@ -5,8 +5,8 @@ import time
 import server/access_test { Customer }
 import server/request_search
 import server/scenarios {
-  TestClient, anonymous, checkpoint, day, kill, minute, run_command, send_sigterm, set_disk_fault,
-  start, wait,
+  TestClient, anonymous, as_user, checkpoint, day, kill, minute, run_command, send_sigterm,
+  set_disk_fault, start, wait,
 }
 import server/two_worlds
 import ./samples { point, scout }
@@ -57,6 +57,18 @@ test "a new sculptor replaces the old one, who plays on" with scenarios {
       start_with_sculptor(name)
       expect [sal, sue, ann].map(player => adds_figure(player)) == [true, false, false]
     }
+  })
+}
+
+test "whatever fails as a new sculptor is named, just one can change the catalog" with scenarios {
+  set_time_limit(5m)
+  with_server(() => {
+    sue = log_in("sue")
+    simulate(() => start_with_sculptor("sal"))
+    start_with_sculptor("")
+    sal = anonymous().post("/login", "name=sal&password=sal+password", :form)
+    expect adds_figure(sue) != (sal.status() == 200)
+    if sal.status() == 200 { expect adds_figure(as_user("sal").with_login(sal)) }
   })
 }
 

@@ -12,7 +12,8 @@ import server/two_worlds
 import ./samples { point, scout }
 import ./scenes {
   Match, duel_plans, fates_in, is_refused, log_in, sign_up, start_ambush, start_duel, start_example,
-  start_match, start_pairs, stock_catalog, stock_runners, throws_in, walled_garden, watchers_in,
+  start_match, start_pairs, steps_seeing, stock_catalog, stock_runners, throws_in, walled_garden,
+  watchers_in,
 }
 
 fn with_server(scenario: fn()) {
@@ -861,6 +862,40 @@ test "a replay is the same whether or not an enemy that's never seen is watching
     expect [watched, alone].map(game => game.replay(game.bo, 1).int_at("frames.0.enemies.size"))
       == [1, 0]
     expect watched.replay(watched.ann, 1).body == alone.replay(alone.ann, 1).body
+  })
+}
+
+// The example garden's hedge runs through (300, 300). Returns the game after its second turn.
+fn walk_up_the_garden(y: Int) -> Match {
+  game = start_example(sign_up("ann"), sign_up("bo"), [point(300, 80)], [point(300, 520)])
+  expect game.order(game.ann, 1, `[{"move":{"x":300,"y":230}}]`).status() == 204
+  wait(minute + 5s)
+  expect game.order(game.ann, 2, `[{"move":{"x":300,"y":Y}}]`.replace("Y", "{y}")).status() == 204
+  rehearsed = game.rehearse(game.ann, 2, `{"enemies":[{"piece":0,"at":{"x":300,"y":520}}]}`)
+  wait(minute)
+  expect game.replay(game.ann, 2).json_at("frames") == rehearsed.json_at("frames")
+  game
+}
+
+test "a figure that stands right on a hedge sees out, and throws back" with scenarios {
+  with_server(() => {
+    game = walk_up_the_garden(y: 300)
+    south = game.replay(game.ann, 2)
+    expect steps_seeing(south) == List.filled_by(41, index => 12 + index)
+    expect throws_in(south, "thrown") == [(16, true), (35, true)]
+    expect throws_in(south, "incoming") == [(14, true), (33, true), (52, true)]
+    expect game.ann.get(game.path).json_at("outcome") == `{"winner":"north","reason":"knockout"}`
+    expect game.replay(game.bo, 2).json_at("report.0.seen_by")
+      == `[{"piece":0,"first_step":12,"steps":41,"most_exposed":100}]`
+  })
+}
+
+test "a figure that stands a millimetre behind a hedge sees nobody" with scenarios {
+  with_server(() => {
+    game = walk_up_the_garden(y: 299)
+    south = game.replay(game.ann, 2)
+    expect steps_seeing(south) == [] and throws_in(south, "thrown") == []
+    expect south.int_at("frames.size") == 52 and south.int_at("report.0.hits") == 3
   })
 }
 

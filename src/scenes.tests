@@ -206,6 +206,13 @@ pub fn throws_in(reply: Reply, list: Str) -> List<(Int, Bool)> {
   })
 }
 
+// Returns the steps at which the player's first figure sees their opponent's first.
+pub fn steps_seeing(reply: Reply) -> List<Int> {
+  json.decode<Frames>(reply.body).frames
+    .filter(frame => frame.friend(0) is some(friend) and friend.sees.has(0))
+    .map(frame => frame.step)
+}
+
 pub fn is_refused(reply: Reply, status: Int, code: Str) -> Bool {
   reply.status() == status and reply.text_at("error") == code
 }

@@ -172,6 +172,49 @@ test "a hedge that a figure stands in only hides what doesn't stick out of it" {
   expect exposure(viewer, target, [hedge(point(300, 280), point(300, 400), 60)]) == 100
 }
 
+// Returns a hedge that runs through the point, ends on it, stops short of it or passes a millimetre
+// from it, and whether the point is on it.
+fn draw_hedge_by(edit rng: random.Rng, at: Point) -> (Obstacle, Bool) {
+  run = Vector { x: rng.below(7) - 3, y: 1 + rng.below(3) }
+  (first, length, aside) = (rng.below(5) - 3, 1 + rng.below(4), [0, 0, 1][rng.below(3)])
+  (reach, is_turned) = ([1, 20][rng.below(2)], rng.below(2) == 0)
+  var ends = [first, first + length].map(along => {
+    (x, y) = (run.x * along * reach + aside, run.y * along * reach)
+    if is_turned { point(at.x + y, at.y + x) } else { point(at.x + x, at.y + y) }
+  })
+
+  rng.shuffle(edit ends)
+  (hedge(ends[0], ends[1], 1 + rng.below(60)), aside == 0 and first <= 0 <= first + length)
+}
+
+test "a hedge hides nothing from a figure that's on it, and otherwise hides as a wall does" (
+  seed: u64,
+) {
+  var rng = random.new(seed)
+  for _ in 0..20 {
+    at = point(500, 500)
+    other_at = draw_place_near(edit rng, at, 200)
+    if at.distance(other_at) <= 20 { continue }
+
+    one = placed(scout(), at, Pose.all[rng.below(2)], watch: rng.below(360))
+    other = placed(scout(), other_at, Pose.all[rng.below(2)], watch: rng.below(360))
+    var hedges = List<Obstacle>(), walls = List<Obstacle>(), walls_for_one = List<Obstacle>()
+    for _ in 0..=rng.below(3) {
+      (drawn, is_under_one) = draw_hedge_by(edit rng, at)
+      if not drawn.line().keeps_clear(Segment { from: other_at, to: other_at }, 0) { continue }
+
+      hedges.push(drawn)
+      walls.push(wall(drawn.from, drawn.to, drawn.height))
+      if not is_under_one { walls_for_one.push(wall(drawn.from, drawn.to, drawn.height)) }
+    }
+
+    expect sees(one, other, hedges) == sees(one, other, walls_for_one)
+    expect exposure(one, other, hedges) == exposure(one, other, walls_for_one)
+    expect sees(other, one, hedges) == sees(other, one, walls)
+    expect exposure(other, one, hedges) == exposure(other, one, walls)
+  }
+}
+
 // The hedges are drawn close to the target, so that many of them run through it.
 test "nothing behind a figure's center gives it cover" (seed: u64) {
   var rng = random.new(seed)

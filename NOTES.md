@@ -40,6 +40,8 @@
   late. Neither has priority, so two that meet head on both stop. What isn't done when the turn ends
   is dropped.
 - A sight line that grazes an edge is blocked.
+- A turn and a rehearsal go by today's sight, even in a game that began under an earlier release. A
+  played turn's report goes by the sight that it was played with.
 - Sight is tried to a figure's eyes, which are above its center at its pose's eye height, and to 96
   spots on each cylinder: 24 around it, at 4 heights from its top down.
 - An outline is the figure as seen from the side, without tops or undersides.

@@ -44,7 +44,8 @@ clockwise from north.
   has an `allowance`, which is how far it may move in a turn, and a throwing `range`. Its footprint
   is its widest cylinder in either pose.
 - **Tabletops.** Walls and hedges are straight and thin, and hide what's behind them up to their
-  height. A footprint may never touch a wall, but can push through a hedge.
+  height. A footprint may never touch a wall, but can push through a hedge. A hedge that a figure's
+  center is exactly on, ends included, hides nothing from that figure.
 - **Starting.** The challenger is south and the opponent north. Each secretly places the same number
   of figures within `home_depth` of their own edge. A challenge lapses after three turns' length, or
   five minutes if that's longer, and within a minute it's gone.

@@ -26,6 +26,10 @@ fn shadow(obstacle: Obstacle, viewer: Body, part: Solid, aside: F64) -> F64 {
     at => place_of(at, viewer.stance.at, part.center)
   ) else panic("there are three")
 
+  // A hedge hides nothing from a viewer whose center is on it.
+  (back, forth) = (viewer.stance.at.toward(obstacle.from), viewer.stance.at.toward(obstacle.to))
+  if obstacle.kind is :hedge and back.cross(forth) == 0 and back.dot(forth) <= 0 { return 0.0 }
+
   // How far each end of the obstacle is to one side of the sight line.
   [first, last] = [from, to].map(end => end.aside - aside * (1.0 - end.ahead / eyes.ahead))
     else panic("there are two")
@@ -38,11 +42,6 @@ fn shadow(obstacle: Obstacle, viewer: Body, part: Solid, aside: F64) -> F64 {
   }
 
   (eye_height, height) = (F64(viewer.eyes().z), F64(obstacle.height))
-  is_at_eyes = (eyes.ahead - met.ahead).abs() < 1e-9
-  if is_at_eyes {
-    return if height >= eye_height { F64.infinity() } else { 0.0 }
-  }
-
   is_inside = met.aside.powi(2) + met.ahead.powi(2) < F64(part.radius).powi(2)
   if is_inside or met.ahead < 0.0 or met.ahead > eyes.ahead { return 0.0 }
 

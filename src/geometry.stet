@@ -104,6 +104,14 @@ pub fn Segment.comes_within(self, radius: Int, center: Point, stretch: Stretch) 
   passes_within(@from.toward(@to), radius, @from.toward(center), stretch)
 }
 
+// Returns whether the point is exactly on the segment.
+pub fn Segment.contains(self, point: Point) -> Bool {
+  claim result == @holds(point)
+
+  proof containing_is_exact(self, point)
+  @comes_within(0, point, end_to_end)
+}
+
 // Two points slide along the segments in the same time. Returns whether they're ever `gap` or less
 // apart.
 pub fn Segment.closes_on(self, other: Segment, gap: Coordinate) -> Bool {

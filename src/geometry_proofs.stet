@@ -21,6 +21,20 @@ pub spec fn meet_at(a: Segment, i: Int, b: Segment, j: Int, whole: Int) -> Bool 
     and between(a.from.y, a.to.y, i, whole) == between(b.from.y, b.to.y, j, whole)
 }
 
+// The point is some fraction of the way along the segment, or at either end.
+pub spec fn Segment.holds(self, point: Point) -> Bool {
+  opaque
+
+  any i: Int, whole: Int { is_at(self, i, whole, point) }
+}
+
+spec fn is_at(line: Segment, i: Int, whole: Int, point: Point) -> Bool {
+  whole > 0
+    and 0 <= i <= whole
+    and between(line.from.x, line.to.x, i, whole) == point.x * whole
+    and between(line.from.y, line.to.y, i, whole) == point.y * whole
+}
+
 // The point `i / whole` of the way along `line` is in the circle.
 pub spec fn in_circle_at(line: Segment, i: Int, whole: Int, center: Point, radius: Int) -> Bool {
   x = between(line.from.x, line.to.x, i, whole) - center.x * whole
@@ -253,6 +267,34 @@ pub proof fn comes_within_misses_nothing(
   } else if ahead * stretch.whole >= stretch.high * length_squared {
     nearer_end_reaches(r.x, r.y, q.x, q.y, radius, i, whole, stretch.high, stretch.whole)
   }
+}
+
+proof fn containing_is_exact(line: Segment, point: Point) {
+  claim line.comes_within(0, point, end_to_end) == line.holds(point)
+
+  prove every i: Int, whole: Int {
+    if is_at(line, i, whole, point) { line.comes_within(0, point, end_to_end) }
+  } by {
+    comes_within_misses_nothing(line, 0, point, end_to_end, i, whole)
+  }
+
+  if line.comes_within(0, point, end_to_end) {
+    comes_within_is_real(line, 0, point, end_to_end)
+    prove every i: Int, whole: Int {
+      if whole > 0 and end_to_end.holds(i, whole) and in_circle_at(line, i, whole, point, 0) {
+        is_at(line, i, whole, point)
+      }
+    } by {
+      no_gap(
+        between(line.from.x, line.to.x, i, whole) - point.x * whole,
+        between(line.from.y, line.to.y, i, whole) - point.y * whole,
+      )
+    }
+  }
+}
+
+proof fn no_gap(x: Int, y: Int) {
+  claim if x * x + y * y <= 0 { x == 0 and y == 0 }
 }
 
 pub proof fn closeness_is_mutual(a: Segment, b: Segment, gap: Int) {

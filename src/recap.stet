@@ -4,7 +4,7 @@ import ./body { Body }
 import ./debrief { Entry, Watcher, entry_for }
 import ./figure { Figure }
 import ./replay { Enemy, Frame, Friend }
-import ./sight { Scene }
+import ./sight { Edition, Scene }
 import ./tabletop { Obstacle }
 
 // What a report needs besides the frames. Each side's figures are listed by piece, and
@@ -14,6 +14,7 @@ pub data Recap {
   ours: List<Figure>,
   theirs: List<Figure>,
   steps_ordered: List<Size>,
+  sight: Edition,
 }
 
 pub fn Recap.report(self, frames: [Frame]) -> List<Entry> {
@@ -75,7 +76,7 @@ fn Recap.watcher_of(self, piece: Size, enemy: Size, frames: [Frame], scenes: [Sc
 
 fn Recap.scene_in(self, frame: Frame) -> Scene {
   friends = frame.friends.map(friend => @friend_body(friend))
-  Scene(@obstacles, friends + frame.enemies.map(enemy => @enemy_body(enemy)))
+  Scene(@obstacles, friends + frame.enemies.map(enemy => @enemy_body(enemy)), @sight)
 }
 
 fn Recap.friend_body(self, friend: Friend) -> Body {

@@ -1,6 +1,7 @@
 import ./orders { Order, plan }
 import ./piece { Piece }
 import ./samples { garden, placed, point, post, scout_at }
+import ./sight
 import ./turn
 
 fn ordered(take piece: Piece, orders: [Order]) -> Piece {
@@ -16,6 +17,7 @@ fn south_replay(south: [Piece], north: [Piece]) -> (List<Frame>, List<Entry>) {
     ours: south.map(piece => piece.body.figure),
     theirs: north.map(piece => piece.body.figure),
     steps_ordered: south.map(piece => piece.route.size),
+    sight: sight.current_edition,
   }
 
   (frames, recap.report(frames))

@@ -6,6 +6,7 @@ import server/saved_state { Tx }
 import ./game { Game }
 import ./orders
 import ./piece { BySide, Piece, Side, puts_out }
+import ./sight { current_edition }
 import ./squad { Squad, is_fit, places, share_none }
 import ./state { database, Replay, Seat, State }
 import ./tabletop { Tabletop }
@@ -46,6 +47,7 @@ pub fn play_turn(edit state: State, edit tx: Tx, id: Str) {
       every side: Side {
         state.replay_of(due.players.of(side), id, due.turns_played + 1) is some(replay)
           and counts_orders_of(before.pieces_of(due.players.of(side), id), replay)
+          and replay.sight == current_edition
       }
     }
 
@@ -96,6 +98,7 @@ fn save_report(edit state: State, id: Str, game: Game, side: Side, start: [Piece
   claim state.replay_of(owner, id, game.turns_played)?.frames == report.frames
   claim state.replay_of(owner, id, game.turns_played) is some(replay)
     and counts_orders_of(start, replay)
+    and replay.sight == current_edition
   claim identical(state.games, before.games)
     and state.seats.differs_only_at(before.seats, (owner, id))
   claim state.replays.differs_only_at(before.replays, (owner, id, game.turns_played))
@@ -105,6 +108,7 @@ fn save_report(edit state: State, id: Str, game: Game, side: Side, start: [Piece
   state.replays.insert((player, id, game.turns_played), Private(player, Replay {
     frames: report.frames,
     steps_ordered: start.map(piece => piece.route.size),
+    sight: current_edition,
   }))
 }
 

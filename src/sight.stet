@@ -1,5 +1,6 @@
 // What one figure can see of another. A sight line runs from the viewer's eyes to a spot on the
-// target, and is blocked by any wall, hedge or third figure that it so much as touches.
+// target, and is blocked by any wall, hedge or third figure that it so much as touches, except for
+// a hedge that the viewer's center is on.
 part sight_proofs
 
 import ./body { Bearing, Body, Heading, Solid, Spot, heading, unit }
@@ -9,11 +10,21 @@ import ./geometry {
 import ./outline { Strip, microns, strip_count, strip_of }
 import ./tabletop { Obstacle }
 
-// Everything on the tabletop at one instant.
-pub data Scene { obstacles: List<Obstacle>, solids: List<Solid> }
+// The rules of sight. A turn's report goes by the edition that the turn was played by, so a change
+// to sight or cover needs a new one. In the first, a hedge also hides things from a figure on it.
+pub type Edition = first | second
 
-pub fn Scene.new(obstacles: [Obstacle], bodies: [Body]) -> Scene {
-  Scene { obstacles: copy obstacles, solids: bodies.flat_map(body => body.solids()) }
+pub const current_edition = Edition.second
+
+// Everything on the tabletop at one instant.
+pub data Scene { obstacles: List<Obstacle>, solids: List<Solid>, edition: Edition }
+
+pub fn Scene.new(
+  obstacles: [Obstacle],
+  bodies: [Body],
+  edition: Edition = current_edition,
+) -> Scene {
+  Scene { obstacles: copy obstacles, solids: bodies.flat_map(body => body.solids()), edition }
 }
 
 // Returns a spot of the target that the viewer can see: its eyes, or else one on its surface.
@@ -48,12 +59,29 @@ pub fn Scene.glimpse(self, viewer: Body, target: Body) -> Spot? {
 pub fn Scene.exposure(self, viewer: Body, target: Body) -> Int {
   claim 0 <= result <= 100
   claim if result == 0 { @hides(target, viewer) }
-  claim if @outline_share(viewer, target) returns share {
+  claim if @as_seen_from(viewer.stance.at).outline_share(viewer, target) returns share {
     result == if @hides(target, viewer) { share } else { max(share, 1) }
   }
 
-  share = @outline_share(viewer, target)
+  share = @as_seen_from(viewer.stance.at).outline_share(viewer, target)
   if share == 0 and @glimpse(viewer, target) is not none { 1 } else { share }
+}
+
+// Returns the scene without the hedges that hide nothing from a viewer there.
+fn Scene.as_seen_from(self, viewer: Point) -> Scene {
+  claim result.solids == @solids
+  claim every obstacle: Obstacle {
+    result.obstacles.has(obstacle)
+      == (@obstacles.has(obstacle) and not @is_underfoot(obstacle, viewer))
+  }
+
+  Scene { ..self, obstacles: @obstacles.filter(obstacle => not @sees_out_of(obstacle, viewer)) }
+}
+
+fn Scene.sees_out_of(self, obstacle: Obstacle, viewer: Point) -> Bool {
+  claim result == @is_underfoot(obstacle, viewer)
+
+  @edition is not :first and obstacle.kind is :hedge and obstacle.line().contains(viewer)
 }
 
 // Returns the percent of the target's outline that's exposed, rounded up.
@@ -188,7 +216,9 @@ fn Scene.blocker(self, eyes: Spot, spot: Spot, target: Point) -> Blocker? {
 
   proof hiding_is_exact(eyes, spot)
   for obstacle in @obstacles {
-    if obstacle_hides(obstacle, eyes, spot) { return :obstacle(obstacle) }
+    if obstacle_hides(obstacle, eyes, spot) and not @sees_out_of(obstacle, eyes.at) {
+      return :obstacle(obstacle)
+    }
   }
 
   :solid(try @figure_between(eyes, spot, target))

@@ -32,8 +32,16 @@ spec fn Scene.hides_all(self, spots: [Spot], viewer: Body, target: Body) -> Bool
 }
 
 spec fn Scene.is_clear(self, eyes: Spot, spot: Spot, target: Point) -> Bool {
-  (every obstacle in @obstacles { misses_obstacle(eyes, spot, obstacle) })
-    and @misses_third_figures(eyes, spot, target)
+  (every obstacle in @obstacles {
+    @is_underfoot(obstacle, eyes.at) or misses_obstacle(eyes, spot, obstacle)
+  }) and @misses_third_figures(eyes, spot, target)
+}
+
+// It's a hedge that the viewer's center is exactly on, and so hides nothing from that viewer.
+spec fn Scene.is_underfoot(self, obstacle: Obstacle, viewer: Point) -> Bool {
+  @edition is not :first
+    and obstacle.kind is :hedge
+    and Segment { from: obstacle.from, to: obstacle.to }.holds(viewer)
 }
 
 spec fn Scene.misses_third_figures(self, eyes: Spot, spot: Spot, target: Point) -> Bool {
@@ -57,7 +65,7 @@ spec fn Scene.is_exposed_height(self, height: Int, part: Solid, index: Int, view
 // A blocker that's remembered is in this scene, and is no part of the viewer or the target.
 spec fn Scene.could_block(self, blocker: Blocker?, viewer: Point, target: Point) -> Bool {
   match blocker {
-    some(:obstacle(obstacle)) => @obstacles.has(obstacle)
+    some(:obstacle(obstacle)) => @obstacles.has(obstacle) and not @is_underfoot(obstacle, viewer)
     some(:solid(solid)) => @solids.has(solid) and solid.center != viewer and solid.center != target
     none => true
   }

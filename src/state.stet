@@ -11,6 +11,7 @@ import ./game { Game }
 import ./orders { Step, steps_per_turn }
 import ./piece { Piece, Side }
 import ./replay { Enemy, Frame }
+import ./sight { Edition }
 import ./squad { PieceOrders, Squad, are_in_half, is_fit, places, share_none }
 import ./tabletop { Tabletop }
 
@@ -26,8 +27,9 @@ pub data Seat {
 }
 
 // `steps_ordered` is the length of each figure's orders, for the friends in the first frame.
-// Earlier releases didn't save it, so their turns have no report.
-pub data Replay { frames: List<Frame>, steps_ordered: List<Size>? = none }
+// Earlier releases didn't save it, so their turns have no report. `sight` is the rules that the
+// turn was played by.
+pub data Replay { frames: List<Frame>, steps_ordered: List<Size>? = none, sight: Edition = :first }
 
 pub data SeatIndexes { joined_by: store.Index<Text> }
 

@@ -3,7 +3,7 @@ import ./body { Spot }
 import ./geometry { is_within }
 import ./movement { Progress }
 import ./piece { Piece }
-import ./sight { Scene }
+import ./sight { Scene, current_edition }
 import ./tabletop { Obstacle }
 
 // A figure throws once its aim reaches this. It gains 2 for each step that it has a target in sight
@@ -190,9 +190,11 @@ pub spec fn is_fair_sighting(
     and scene.is_visible(spot, pieces[viewer].body, pieces[target].body)
 }
 
-// The scene has every obstacle and each figure's every cylinder, and nothing else.
+// The scene has every obstacle and each figure's every cylinder, and nothing else. It goes by
+// today's rules of sight.
 pub spec fn is_scene_of(scene: Scene, pieces: [Piece], obstacles: [Obstacle]) -> Bool {
   scene.obstacles == obstacles
+    and scene.edition == current_edition
     and (every piece in pieces {
       every index in 0..piece.body.stack().size {
         any solid in scene.solids { piece.body.has_solid(index, solid) }

@@ -9,11 +9,12 @@ import server/scenarios {
   set_disk_fault, start, wait,
 }
 import server/two_worlds
-import ./samples { point, scout }
+import ./figure { Figure }
+import ./samples { point, post, scout, tree }
 import ./scenes {
-  Match, duel_plans, fates_in, is_refused, log_in, sign_up, start_ambush, start_duel, start_example,
-  start_match, start_pairs, steps_seeing, stock_catalog, stock_runners, throws_in, walled_garden,
-  watchers_in,
+  Catalog, Match, duel_plans, fates_in, is_refused, log_in, sign_up, start_ambush, start_duel,
+  start_example, start_match, start_pairs, steps_seeing, stock_catalog, stock_examples,
+  stock_runners, throws_in, walled_garden, watchers_in,
 }
 
 fn with_server(scenario: fn()) {
@@ -896,6 +897,32 @@ test "a figure that stands a millimetre behind a hedge sees nobody" with scenari
     south = game.replay(game.ann, 2)
     expect steps_seeing(south) == [] and throws_in(south, "thrown") == []
     expect south.int_at("frames.size") == 52 and south.int_at("report.0.hits") == 3
+  })
+}
+
+test "a scout sees the foot of an enemy under a tree, and throws at it" with scenarios {
+  with_server(() => {
+    (examples, sue) = (stock_examples(), log_in("sue"))
+    bare = `{"name":"Bare","width":600,"depth":600,"home_depth":299,"obstacles":[]}`
+    catalog = Catalog { ..examples, tabletop: sue.post("/tabletops", bare).text_at("id") }
+    var tall = post(radius: 20, height: 170)
+    (tall.standing.eye_height, tall.crouching.eye_height) = (160, 160)
+    [trees, posts] = [tree(trunk: 35), tall].map(sculpt => Catalog {
+      ..catalog,
+      figure: sue.post("/figures", json.encode(Figure { ..sculpt, allowance: 150 })).text_at("id"),
+    }) else panic("there are two")
+
+    game = catalog.start_placed(
+      sign_up("ann"),
+      sign_up("bo"),
+      south: [catalog.place(point(300, 100)), trees.place(point(315, 162), watch: 180)],
+      north: [posts.place(point(300, 330), watch: 0), catalog.place(point(20, 580), watch: 0)],
+    )
+
+    wait(15s)
+    south = game.replay(game.ann, 1)
+    expect steps_seeing(south) == List.filled_by(60, index => 1 + index)
+    expect throws_in(south, "thrown") == [(4, false), (23, false), (42, false)]
   })
 }
 

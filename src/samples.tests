@@ -28,6 +28,16 @@ pub fn post(radius: Radius, height: Height) -> Figure {
   Figure { ..scout(), name: "Post", standing: shape, crouching: shape }
 }
 
+// A thin trunk under a wide crown, in either pose.
+pub fn tree(trunk: Height) -> Figure {
+  cylinders: List<Cylinder> = [
+    Cylinder { radius: 2, height: trunk },
+    Cylinder { radius: 50, height: 100 },
+  ]
+  shape = Shape { cylinders, eye_height: 100 }
+  Figure { ..scout(), name: "Tree", standing: shape, crouching: shape }
+}
+
 pub fn point(x: Coordinate, y: Coordinate) -> Point { Point { x, y } }
 
 pub fn placed(figure: Figure, at: Point, pose: Pose = :standing, watch: Bearing = 0) -> Body {

@@ -2,7 +2,7 @@ import random
 import ./body { Pose }
 import ./drawn { draw_place_near, draw_squad, draw_tabletop }
 import ./figure { Cylinder, Figure, Height, Shape }
-import ./samples { hedge, placed, point, post, scout, wall }
+import ./samples { hedge, placed, point, post, scout, tree, wall }
 
 fn sees(viewer: Body, target: Body, obstacles: [Obstacle] = [], others: List<Body> = []) -> Bool {
   Scene(obstacles, others + [viewer, target]).glimpse(viewer, target) is not none
@@ -156,6 +156,31 @@ test "sight over a wall agrees with similar triangles" (
     (placed(post(10, eyes), point(300, 100)), placed(post(10, top), point(300, 300)))
   expect sees(viewer, target, [across(200, wall_height)]) == is_visible
   expect (exposure(viewer, target, [across(200, wall_height)]) > 0) == is_visible
+}
+
+// A tree's crown hides the target from above, and a wall may hide it from below. A line is tried to
+// every millimetre of its height, to find what shows between them.
+test "a figure is seen if its top, its foot or any quarter of its height shows" (seed: u64) {
+  var rng = random.new(seed)
+  for _ in 0..50 {
+    (radius, height) = (2 + rng.below(30), 1 + rng.below(300))
+    viewer = placed(post(5, 1 + rng.below(60)), point(300, 100))
+    target = placed(post(radius, height), point(300, 400))
+    shade = placed(tree(trunk: 1 + rng.below(80)), point(315, 160 + rng.below(150)))
+    walls = List.filled(rng.below(2), across(365, 1 + rng.below(100)))
+    scene = Scene(walls, [viewer, target, shade])
+    shown = List.filled_by(height + 1, z => z).filter(z => {
+      spot = Spot { at: point(300, 400 - radius), z }
+      scene.blocker(viewer.eyes(), spot, target.stance.at) is none
+    })
+
+    quarter = height.ceil_div(4)
+    if shown.has(0)
+        or shown.has(height)
+        or shown.any(z => shown.count(other => z <= other < z + quarter) == quarter) {
+      expect scene.glimpse(viewer, target) is not none
+    }
+  }
 }
 
 // The target's radius is 10 mm, so its near side is at y = 290. Of its width, 46% sticks out of a

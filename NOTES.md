@@ -42,8 +42,8 @@
 - A sight line that grazes an edge is blocked.
 - A turn and a rehearsal go by today's sight, even in a game that began under an earlier release. A
   played turn's report goes by the sight that it was played with.
-- Sight is tried to a figure's eyes, which are above its center at its pose's eye height, and to 96
-  spots on each cylinder: 24 around it, at 4 heights from its top down.
+- Sight is tried to a figure's eyes, which are above its center at its pose's eye height, and to 120
+  spots on each cylinder: 24 around it, at its top, its bottom and each quarter of its height.
 - An outline is the figure as seen from the side, without tops or undersides.
 - A hedge that a figure stands in covers only what's behind it. What sticks out in front is exposed, so
   backing into a hedge gives no cover.

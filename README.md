@@ -55,8 +55,10 @@ clockwise from north.
   take too long, leave the table or touch a wall are refused. A figure with no orders stays as it is.
 - **Sight.** A figure sees 60 degrees to either side of where it watches, at any distance. Moving
   doesn't turn it. Other figures block its view, as walls and hedges do. It sees an enemy if it
-  has a clear line to that enemy's eyes, or to one of 96 spots on each of its cylinders. So a sliver
-  that shows between those, as through a narrow slit, can go unseen, and then draws no throw.
+  has a clear line to that enemy's eyes, or to one of 120 spots on each of its cylinders, which are
+  in five rings from the top edge to the bottom edge. So what shows between those can go unseen, and
+  then draws no throw: a sliver through a narrow slit, or a band that's under a quarter of a cylinder's
+  height. A wide figure can throw through a slit while it's unseen.
 - **Throws** are automatic. A figure throws after 4 steps with an enemy in sight and in range, or 8
   on the move, and then spends 15 steps packing a snowball. It hits if the distance is at most its
   range times the share of the target that it can see. So a scout with a range of 400 hits a figure
@@ -140,7 +142,7 @@ an allowance of 600 mm, a range of 5 m, 64 obstacles on a tabletop of 0.1 to 3 m
   enemy whose line from the thrower's eyes touches no wall, hedge or third figure.
 - **Eyes that meet are seen.** An enemy is seen if its eyes, or any of its spots, are in view and have
   a clear line. A line is only called blocked if it does touch a wall, hedge or third figure. Where
-  the 96 spots of a cylinder lie on it is only tested, and so is the 60-degree field of view.
+  the 120 spots of a cylinder lie on it is only tested, and so is the 60-degree field of view.
 - **Cover is real.** Each cylinder's outline is measured in 64 upright strips. Walls and hedges cut each
   strip at just the height that they hide, unless they're seen end on or are inside the cylinder. The
   rest of the strip is exposed, unless one spot on it is out of view or behind a third figure. The

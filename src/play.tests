@@ -87,10 +87,15 @@ fn digest_of_reports(saved_as: fn(List<Frame>) -> Replay) -> Text {
   codec.hex(sha256.sha256(reports)[..8])
 }
 
-// If a change to sight or cover fails this, it has changed turns that were already played.
+// If a change to sight or cover fails these, it has changed turns that were already played.
 test "replays that earlier releases saved keep their reports, word for word" {
   expect digest_of_reports(frames => Replay { frames, steps_ordered: [0, 0, 0, 0] })
     == "3c1b82338f5bca31"
+}
+
+test "replays of the second edition of sight keep their reports, word for word" {
+  expect digest_of_reports(frames => Replay { frames, steps_ordered: [0, 0, 0, 0], sight: :second })
+    == "89ebd8cac73d1f0c"
 }
 
 test "in a turn that an earlier release played, an enemy on a hedge is still no watcher" {

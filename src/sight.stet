@@ -11,7 +11,8 @@ import ./outline { Strip, microns, strip_count, strip_of }
 import ./tabletop { Obstacle }
 
 // The rules of sight. A turn's report goes by the edition that the turn was played by, so a change
-// to sight or cover needs a new one. In the first, a hedge also hides things from a figure on it.
+// to sight or cover needs a new one. In the first, a hedge also hides things from a figure on it,
+// and no spot is on a cylinder's bottom edge.
 pub type Edition = first | second
 
 pub const current_edition = Edition.second
@@ -43,7 +44,7 @@ pub fn Scene.glimpse(self, viewer: Body, target: Body) -> Spot? {
   for solid in reverse target.solids() {
     invariant @could_block(suspect, eyes.at, target.stance.at)
 
-    spots = surface(solid)
+    spots = surface(solid, @edition)
     for tried, spot in spots {
       invariant @hides_all(spots[..tried], viewer, target)
 
@@ -146,7 +147,7 @@ fn spot_on(strip: Strip, index: Int, part: Solid, shown: Int) -> Spot {
   Spot { at: strip.rounded_toward(part.center), z: part.top - depth / microns }
 }
 
-const rings = 4
+const bands = 4
 const degrees_between_spots = 15
 
 // Some headings are rounded up, which could put a spot outside its cylinder. These aren't.
@@ -159,11 +160,13 @@ const around: Ring = List.filled_by(
   index => Outward(heading(index * degrees_between_spots)),
 )
 
-// The spots that sight lines are tried to: rings around the cylinder, from its top down.
-fn surface(solid: Solid) -> List<Spot> {
-  claim result.size == 96
+// The spots that sight lines are tried to: rings around the cylinder, from its top down, at the
+// edges of equal bands.
+fn surface(solid: Solid, edition: Edition) -> List<Spot> {
+  claim result.size == if edition is :first { 96 } else { 120 }
   claim every spot in result { solid.holds(spot) }
 
+  rings = if edition is :first { bands } else { bands + 1 }
   var spots = List<Spot>()
   for index, outward in around {
     invariant spots.size == index * rings
@@ -176,7 +179,7 @@ fn surface(solid: Solid) -> List<Spot> {
     }
 
     for ring in 0..rings {
-      spots.push(Spot { at, z: solid.top - (solid.top - solid.bottom) * ring / rings })
+      spots.push(Spot { at, z: solid.top - (solid.top - solid.bottom) * ring / bands })
     }
   }
 

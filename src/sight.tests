@@ -277,16 +277,19 @@ test "the tallest figures see each other past a third, across the largest tablet
 
 // The claims take `surface` and `is_in_view` as they are, so the next two test them by
 // trigonometry.
-test "the spots are every 15 degrees around the rim, at each quarter of the height" {
+test "the spots are every 15 degrees around the rim, at the top, the bottom and each quarter" {
   for radius in 2..=50 {
-    spots = surface(Solid { center: point(100, 200), radius, bottom: 7, top: 17 })
-    expect spots.size == 96
+    solid = Solid { center: point(100, 200), radius, bottom: 7, top: 17 }
+    spots = surface(solid, current_edition)
+    expect spots.size == 120
     for index, spot in spots {
-      angle = F64(index / 4 * 15).to_radians()
+      angle = F64(index / 5 * 15).to_radians()
       expect (F64(spot.at.x - 100) - F64(radius) * angle.sin()).abs() < 1.0
       expect (F64(spot.at.y - 200) - F64(radius) * angle.cos()).abs() < 1.0
-      expect spot.z == [17, 15, 12, 10][index % 4]
+      expect spot.z == [17, 15, 12, 10, 7][index % 5]
     }
+
+    expect surface(solid, :first) == spots.filter(spot => spot.z > 7)
   }
 }
 

@@ -24,7 +24,7 @@ spec fn eyes_of(body: Body) -> Spot {
 // None of the spots that are tried is visible.
 spec fn Scene.hides(self, target: Body, viewer: Body) -> Bool {
   not @has_eye_contact(viewer, target)
-    and every solid in target.solids() { @hides_all(surface(solid), viewer, target) }
+    and every solid in target.solids() { @hides_all(surface(solid, @edition), viewer, target) }
 }
 
 spec fn Scene.hides_all(self, spots: [Spot], viewer: Body, target: Body) -> Bool {

@@ -373,6 +373,41 @@ test "a player keeps at most 100 games, however many challenges they're sent" wi
   })
 }
 
+test "a player may have three challenges open to the same opponent" with scenarios {
+  ending = each("accept", "decline", "withdraw")
+  with_server(() => {
+    (catalog, _, bo, cy) = (stock_catalog(), sign_up("ann"), sign_up("bo"), sign_up("cy"))
+    to_bo = catalog.challenge("bo")
+    paths = List.filled_by(3, _ => "/games/{cy.post("/games", to_bo).text_at("id")}")
+    expect is_refused(cy.post("/games", to_bo), 409, "too_many_challenges")
+    expect is_refused(cy.post("/games", catalog.challenge("BO")), 409, "too_many_challenges")
+    expect is_refused(cy.post("/games", catalog.challenge("bo", x: 595)), 400, "outside_home")
+    expect cy.post("/games", catalog.challenge("ann")).status() == 201
+    expect bo.post("/games", catalog.challenge("cy")).status() == 201
+
+    match ending {
+      "accept" => expect bo.post("{paths[1]}/accept", catalog.acceptance()).status() == 200
+      "decline" => expect bo.delete(paths[1]).status() == 204
+      else => expect cy.delete(paths[1]).status() == 204
+    }
+
+    expect cy.post("/games", to_bo).status() == 201
+    expect is_refused(cy.post("/games", to_bo), 409, "too_many_challenges")
+  })
+}
+
+test "of five challenges at once to one opponent, three count" with scenarios {
+  with_server(() => {
+    (catalog, ann, bo) = (stock_catalog(), sign_up("ann"), sign_up("bo"))
+    statuses = simulate(
+      only: [],
+      () => tasks.map_index(5, _ => ann.post("/games", catalog.challenge("bo")).status()),
+    )
+    expect statuses.sorted() == [201, 201, 201, 409, 409]
+    expect bo.get("/games").int_at("games.size") == 3
+  })
+}
+
 test "orders are kept until they're replaced, and bad ones change nothing" with scenarios {
   with_server(() => {
     game = start_match()

@@ -9,7 +9,7 @@ import ./body { Body, Stance }
 import ./figure { Figure }
 import ./game { Game }
 import ./orders { Step, steps_per_turn }
-import ./piece { Piece, Side }
+import ./piece { BySide, Piece, Side }
 import ./replay { Enemy, Frame }
 import ./sight { Edition }
 import ./squad { PieceOrders, Squad, are_in_half, is_fit, places, share_none }
@@ -40,12 +40,19 @@ pub SeatIndexes is store.Indexes<(Text, Text), Private<Seat>> {
 }
 
 pub data Lapse {}
-pub data GameIndexes { deadline: store.Due, accept_by: store.Due<Lapse> }
+
+// `challenge` is the challenger and the opponent, until the game starts.
+pub data GameIndexes {
+  deadline: store.Due,
+  accept_by: store.Due<Lapse>,
+  challenge: store.Index<(Text, Text)>,
+}
 
 pub GameIndexes is store.Indexes<Text, Game> {
   fn add_keys(edit self, _id: Text, game: Game) {
     @deadline.add(game.deadline())
     @accept_by.add(game.accept_by())
+    if game.phase is :challenged { @challenge.add((game.players.south, game.players.north)) }
   }
 }
 
@@ -65,6 +72,19 @@ pub State is store.Tables
 
 pub fn State.has_seats_at(self, id: Str, game: Game) -> Bool {
   Side.all.any(side => @seats.has((game.players.of(side), id)))
+}
+
+// Challenges that they haven't accepted don't count, so nobody else can use up a player's room.
+pub fn State.has_too_many_games(self, player: Str) -> Bool {
+  @seats.count_by(it => it.joined_by, player) > 100
+}
+
+// Counts south's to north. One that has lapsed doesn't count, even if it hasn't been removed yet.
+pub fn State.open_challenges(self, players: BySide<Text>, now: Moment) -> Int {
+  @games
+    .all_with_key(it => it.challenge, (players.south, players.north))
+    .values()
+    .count(game => not game.has_lapsed(now))
 }
 
 pub const database = saved_state.Database<State>.new()
@@ -155,13 +175,23 @@ pub State is saved_state.Stored {
     )
     tx.guard_rule("a game in play keeps both seats", stays_seated)
 
-    // Challenges that they haven't accepted don't count, so nobody else can use up a player's room.
-    has_room = seats.count_by(it => it.joined_by, tx.user_id) <= 100
+    has_room = not after.has_too_many_games(tx.user_id)
     tx.guard_rule(
       "a player keeps at most 100 games",
       has_room,
       message: "You have 100 games. Delete one first.",
     )
+
+    // Earlier releases saved more, and those stay. A change with no room is already refused.
+    few_challenges = not has_room
+      or games.all_changes(before.games, (_, old_game, game) => match (old_game, game) {
+        (none, some(added)) => after.open_challenges(added.players, tx.now) <= 3
+        else => true
+      })
+
+    kept_few_challenges =
+      tx.keeps_rule("a player opens at most three challenges to one opponent", few_challenges)
+    proved require kept_few_challenges
 
     // These are proved for every route and job, and never run.
     if not tx.skips_proof {

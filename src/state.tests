@@ -130,6 +130,32 @@ test "a game in play keeps both seats" {
   expect not is_allowed(in_play(), "ann", Moment.epoch(), state => state.seats.remove(("ann", "g")))
 }
 
+// Ann has sent Bo this many challenges, which are like "g".
+fn flooded(count: Int, lapses_at: Moment? = Moment.epoch() + 5m) -> State {
+  var state = challenged()
+  _ = state.games.update("g", game => { game.lapses_at = lapses_at })
+  game = state.games.get("g") else panic("it's there")
+  for index in 1..count { state.games.put("g{index}", game) }
+  state
+}
+
+fn challenge_again(edit state: State) {
+  game = state.games.get("g") else panic("it's there")
+  state.games.put("new", Game { ..game, lapses_at: Moment.epoch() + 10m })
+}
+
+test "a player opens at most three challenges to one opponent" {
+  (now, accept_by) = (Moment.epoch(), Moment.epoch() + 5m)
+  expect is_allowed(flooded(2), "ann", now, challenge_again)
+  expect not is_allowed(flooded(3), "ann", accept_by - 1ms, challenge_again)
+  expect is_allowed(flooded(3), "ann", accept_by, challenge_again)
+
+  // An earlier release saved these.
+  expect not is_allowed(flooded(3, lapses_at: none), "ann", accept_by, challenge_again)
+  expect is_allowed(flooded(100), "bo", now, start)
+  expect is_allowed(flooded(100), "bo", now, state => state.games.remove("g1"))
+}
+
 test "a route that was saved as stances walks wherever its place changes" {
   body = placed(scout(), point(100, 100))
   there = Stance { ..body.stance, at: point(105, 100) }

@@ -83,7 +83,9 @@
 - A restart doesn't extend a challenge's `accept_by`. Once it lapses it goes as a withdrawn one does,
   and no longer counts toward the 100 games.
 - A challenge that was stored without an `accept_by` stays open.
-- A challenge counts only toward the challenger's 100 games.
+- A challenge counts only toward the challenger's 100 games. A player who has 100 is told that, and not
+  `too_many_challenges`.
+- Challenges that an earlier release stored count toward the three, and stay even if there are more.
 - Sign-up is open to anyone.
 - Anyone may field any figure.
 - A sculptor who has been replaced is an ordinary player for good, so a start with her name changes

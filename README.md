@@ -48,7 +48,9 @@ clockwise from north.
   center is exactly on, ends included, hides nothing from that figure.
 - **Starting.** The challenger is south and the opponent north. Each secretly places the same number
   of figures within `home_depth` of their own edge. A challenge lapses after three turns' length, or
-  five minutes if that's longer, and within a minute it's gone.
+  five minutes if that's longer, and within a minute it's gone. A player may have three open to the
+  same opponent, and a fourth is refused as `too_many_challenges`. Sign-up is open, so many accounts can
+  still send a player many challenges.
 - **Orders.** A turn has 60 steps. `{"move":{"x":…,"y":…}}` goes in a straight line, at a pace that
   covers the whole allowance in 24 steps, or 48 when crouching. `{"pause":n}` takes n steps, and
   `{"watch":bearing}` and `{"pose":"standing"}` or `"crouching"` take one. Orders that go too far,

@@ -103,6 +103,15 @@ fn challenge(caller: SignedIn<Text>, request: Request, new: Challenge) -> Respon
       has_joined: false,
     }))
 
+    // At the limit of games, the store's rule refuses it instead.
+    if state.open_challenges(game.players, tx.now) > 3
+        and not state.has_too_many_games(tx.user_id) {
+      fail error.conflict(
+        "you have three challenges open to that player",
+        code: "too_many_challenges",
+      )
+    }
+
     Created(game_view(id, game, seat, tx.members)).respond()
   })
 }

@@ -291,18 +291,25 @@ test "a game that's accepted in time shows no accept_by, and plays on past it" w
   })
 }
 
+// There are enough for 100 challenges, at three each.
+fn sign_up_rivals() -> List<TestClient> { List.filled_by(34, index => sign_up("rival{index}")) }
+
 test "a lapsed challenge is gone for both players within a minute, and leaves room for another"
     with scenarios {
   with_server(() => {
-    (catalog, ann, bo) = (stock_catalog(), sign_up("ann"), sign_up("bo"))
-    paths =
-      List.filled_by(100, _ => "/games/{ann.post("/games", catalog.challenge("bo")).text_at("id")}")
+    (catalog, ann, _) = (stock_catalog(), sign_up("ann"), sign_up("bo"))
+    rivals = sign_up_rivals()
+    paths = List.filled_by(100, index => {
+      "/games/{ann.post("/games", catalog.challenge("rival{index / 3}")).text_at("id")}"
+    })
+
     expect ann.post("/games", catalog.challenge("bo")).status() == 409
 
     wait(6 * minute)
-    for player in [ann, bo] {
-      expect player.get("/games").int_at("games.size") == 0
-      expect player.get(paths[0]).status() == 404 and player.get(paths[99]).status() == 404
+    for player in [ann] + rivals { expect player.get("/games").int_at("games.size") == 0 }
+    for index in [0, 99] {
+      expect ann.get(paths[index]).status() == 404
+        and rivals[index / 3].get(paths[index]).status() == 404
     }
 
     expect ann.post("/games", catalog.challenge("bo")).status() == 201
@@ -335,8 +342,9 @@ test "an acceptance that races the lapse either starts a game that stays, or lea
   set_time_limit(120s)
   with_server(() => {
     (catalog, ann, bo) = (stock_catalog(), sign_up("ann"), sign_up("bo"))
+    challengers = [ann, ann, ann, sign_up("cy")]
     challenges =
-      List.filled_by(4, _ => ann.post("/games", catalog.challenge("bo", turn_seconds: 100)))
+      challengers.map(player => player.post("/games", catalog.challenge("bo", turn_seconds: 100)))
     wait(5 * minute - 1s)
     replies = simulate(only: [], () => tasks.map_index(4, index => {
       accept_by = time.parse(challenges[index].text_at("accept_by")) else panic("it's a time")
@@ -347,7 +355,7 @@ test "an acceptance that races the lapse either starts a game that stays, or lea
     expect replies[0].status() == 200 and replies[3].status() != 200
     wait(minute)
     for index, reply in replies {
-      game = ann.get("/games/{challenges[index].text_at("id")}")
+      game = challengers[index].get("/games/{challenges[index].text_at("id")}")
       if reply.status() == 200 {
         deadline = time.parse(game.text_at("deadline")) else panic("it's a time")
         expect time.parse(challenges[index].text_at("accept_by")) is some(accept_by)
@@ -363,11 +371,18 @@ test "an acceptance that races the lapse either starts a game that stays, or lea
 test "a player keeps at most 100 games, however many challenges they're sent" with scenarios {
   with_server(() => {
     (catalog, ann, bo) = (stock_catalog(), sign_up("ann"), sign_up("bo"))
-    for _ in 0..100 {
-      expect ann.post("/games", catalog.challenge("bo")).status() == 201
+    rivals = sign_up_rivals()
+    for index in 0..100 {
+      expect ann.post("/games", catalog.challenge("rival{index / 3}")).status() == 201
+      expect rivals[index / 3].post("/games", catalog.challenge("bo")).status() == 201
     }
 
-    expect ann.post("/games", catalog.challenge("bo")).status() == 409
+    // That's the reason given, even for a fourth challenge to one opponent.
+    for opponent in ["bo", "rival0"] {
+      refused = ann.post("/games", catalog.challenge(opponent))
+      expect is_refused(refused, 409, "conflict") and refused.contains("100 games")
+    }
+
     path = "/games/{bo.post("/games", catalog.challenge("ann")).text_at("id")}"
     expect ann.post("{path}/accept", catalog.acceptance()).status() == 409
   })

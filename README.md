@@ -98,7 +98,7 @@ NOTES.md has the finer points.
 | `POST /figures`, `/tabletops`, and `DELETE` with `/:id` | sculptor | Adds or withdraws an entry, as in examples/ |
 | `POST /games` | player | A challenge: `opponent`, `tabletop` and `squad`, and optionally `turn_seconds` (a day) and `turn_limit` (12) |
 | `POST /games/:id/accept` | opponent | Takes a `squad`, and starts the first turn. From the challenge's `accept_by` on, it's refused as `lapsed` |
-| `GET /games`, `/games/:id` | player | Your games, and one as you know it, with its `accept_by`, or its `open_turn` and `deadline` |
+| `GET /games`, `/games/:id` | player | Your games, and one as you know it, with its `accept_by`, or its `open_turn` and `deadline`. A `status` of `challenged`, `playing` or `over` lists just those games |
 | `PUT /games/:id/turns/:turn/orders` | player | Replaces all of your orders for the open turn |
 | `POST /games/:id/turns/:turn/rehearsal` | player | Plays the open turn at once, with optional `pieces` and `enemies`. Returns `turn`, `frames` and `report` |
 | `GET /games/:id/turns/:turn/replay` | player | Your replay of a turn that has been played, with its `frames` and `report` |

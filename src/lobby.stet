@@ -18,7 +18,7 @@ import ./refusals { about_field, explain }
 import ./squad { Squad, deploy, max_figures }
 import ./state { database, Seat, State }
 import ./tabletop { Tabletop }
-import ./views { GameView, Summary, game_view }
+import ./views { GameView, Status, Summary, game_view }
 
 pub fn add_routes(edit router: http.Router<Text>) {
   router.read("GET /games", list)
@@ -29,13 +29,17 @@ pub fn add_routes(edit router: http.Router<Text>) {
 
 data GamePage is Json { games: List<Summary>, next: Text? }
 
-fn list(caller: SignedIn<Text>, request: Request, wanted: Wanted) -> GamePage {
+data Filter { status: Status? }
+Filter is http.Query { null_is_none = false }
+
+fn list(caller: SignedIn<Text>, request: Request, wanted: Wanted, filter: Filter) -> GamePage {
   members = database.members()
   database.read(request, state => {
     player = access.player_for(caller)
     page = state.seats.all().under(player.id()).page(wanted.from, wanted.limit, ((_, id), _) => {
       (game, seat) = access.game_and_seat(state, player, id)
-      views.summary(id, game, seat, members)
+      summary = views.summary(id, game, seat, members)
+      if filter.status is none or filter.status == summary.status { some(summary) } else { none }
     })
 
     GamePage { games: page.items, next: page.next }

@@ -423,6 +423,41 @@ test "of five challenges at once to one opponent, three count" with scenarios {
   })
 }
 
+// Follows `next` to the end of the list, and returns the ids on each page.
+fn pages_of(player: TestClient, query: Str) -> List<List<Text>> {
+  var pages = List<List<Text>>(), from = ""
+  loop {
+    page = player.get("/games?{query}&from={from}")
+    pages.push(List.filled_by(page.int_at("games.size"), index => page.text_at("games.{index}.id")))
+    if not page.contains(`"next"`) { return pages }
+    from = page.text_at("next")
+  }
+}
+
+test "a player can list just the games that have one status, in full pages" with scenarios {
+  with_server(() => {
+    (catalog, ann, bo, cy) = (stock_catalog(), sign_up("ann"), sign_up("bo"), sign_up("cy"))
+    sent = List.filled_by(3, _ => cy.post("/games", catalog.challenge("bo")).text_at("id"))
+    games = List.filled_by(2, _ => catalog.start(ann, bo, "bo", turn_seconds: 60))
+    [first, second] = games.map(game => bo.get(game.path).text_at("id")) else panic("there are two")
+    expect bo.post("{games[0].path}/resign", "").status() == 204
+
+    expect pages_of(bo, "status=playing&limit=1") == [[second]]
+    expect pages_of(bo, "status=over") == [[first]]
+    expect pages_of(bo, "status=challenged&limit=2") == [[sent[0], sent[1]], [sent[2]]]
+    expect pages_of(bo, "limit=50") == [sent + [first, second]]
+    expect pages_of(cy, "status=playing") == [[]]
+    for status in ["won", "", "Over", "playing,over"] {
+      expect is_refused(bo.get("/games?status={status}"), 400, "bad_request")
+    }
+
+    later = ann.post("/games", catalog.challenge("bo")).text_at("id")
+    expect pages_of(bo, "status=challenged&limit=2") == [[sent[0], sent[1]], [sent[2], later]]
+    expect bo.delete(games[0].path).status() == 204
+    expect pages_of(bo, "status=over") == [[]] and pages_of(ann, "status=over") == [[first]]
+  })
+}
+
 test "orders are kept until they're replaced, and bad ones change nothing" with scenarios {
   with_server(() => {
     game = start_match()

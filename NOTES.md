@@ -1,12 +1,7 @@
 # Notes
 
 ## Open questions
-- **May a replay's report give away enemies that I didn't see?** The ticket's `seen_by` is every enemy
-  that had my figure in sight. For a hidden one, that would tell me which it is, when it looked my way
-  and, by the share, roughly where from. Rule 5 forbids that, and the ticket doesn't lift it. So at
-  each step the report goes by just the figures in my frame, and an empty `seen_by` doesn't mean that
-  nobody was watching. A watcher can also miss where its `most_exposed` says that it would hit, if a
-  hidden enemy was in the way. Telling more needs an exception to rule 5.
+None.
 
 ## Rules that must always hold
 1. Nobody throws at a figure unless some part of it is visible from the thrower's eyes.
@@ -23,8 +18,9 @@
     beyond what I've already been shown.
 11. If I guess every enemy's stance and orders rightly, and none is aiming or packing, my replay of
     those orders has just the rehearsal's frames.
-12. A report never contradicts its replay's frames.
-13. A turn's report reads the same whenever I ask for it, whatever has happened since.
+12. A report never contradicts its replay's frames, and never gives away an unseen enemy. Its shares are
+    for the tabletop as my side saw it, so a miss beside a share of 100 is no contradiction.
+13. A played turn keeps its replay and its report, word for word, whatever has happened since.
 14. Once I'm told that my account is deleted, I win no game that was in play, and none of mine starts
     or plays another turn.
 15. Only the current sculptor can change the catalog.

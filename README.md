@@ -131,7 +131,8 @@ orders are gone. A game that was under way then has reports from its next turn o
 
 The largest rehearsal takes about a second, and so does the largest replay, whose report is worked out
 when it's asked for. They share the machine's cores, so many large ones at once take longer, and a
-flood of them gets 503 or 504.
+flood of them gets 503 or 504. Turns are played one at a time, so thousands of large games at once can
+make everyone's turns over a minute late.
 
 The limits are 6 figures a side, 6 cylinders a pose (each 2 to 50 mm in radius and up to 300 tall),
 an allowance of 600 mm, a range of 5 m, 64 obstacles on a tabletop of 0.1 to 3 m a side, 30 turns of
@@ -141,15 +142,18 @@ an allowance of 600 mm, a range of 5 m, 64 obstacles on a tabletop of 0.1 to 3 m
 
 **Proved, for each turn that the server plays** (`turn.play` and `referee.play_turn`)
 - **Throws need sight.** A throw is only made at an enemy in range, and only if there's a spot on that
-  enemy whose line from the thrower's eyes touches no wall, hedge or third figure.
+  enemy whose line from the thrower's eyes touches no wall, hedge or third figure, apart from a hedge
+  that the thrower's center is exactly on.
 - **Eyes that meet are seen.** An enemy is seen if its eyes, or any of its spots, are in view and have
-  a clear line. A line is only called blocked if it does touch a wall, hedge or third figure. Where
-  the 120 spots of a cylinder lie on it is only tested, and so is the 60-degree field of view.
+  a clear line. A line is only called blocked if it does touch a wall, a third figure, or a hedge that
+  the viewer isn't on. Where the 120 spots of a cylinder lie on it is only tested, and so is the
+  60-degree field of view.
 - **Cover is real.** Each cylinder's outline is measured in 64 upright strips. Walls and hedges cut each
-  strip at just the height that they hide, unless they're seen end on or are inside the cylinder. The
-  rest of the strip is exposed, unless one spot on it is out of view or behind a third figure. The
-  exposed share settles each hit. It's rounded up to a percent, and is at least 1% for an enemy that's
-  seen. Where the strips and their spots lie is only tested, and so is the bound of 3 points.
+  strip at just the height that they hide, unless they're seen end on, are inside the cylinder, or are a
+  hedge that the viewer is on. The rest of the strip is exposed, unless one spot on it is out of view or
+  behind a third figure. The exposed share settles each hit. It's rounded up to a percent, and is at
+  least 1% for an enemy that's seen. Where the strips and their spots lie is only tested, and so is the
+  bound of 3 points.
 - **Nobody goes too far.** A figure's path is straight legs that add up to at most its allowance. At each
   step it follows that path, to within a millimetre in each coordinate, or is shown as blocked. The
   rounding gains it no ground, though the lengths of the rounded steps can add up to more (NOTES.md).
@@ -166,7 +170,8 @@ an allowance of 600 mm, a range of 5 m, 64 obstacles on a tabletop of 0.1 to 3 m
   steps when it was sighted. An `incoming` snowball names its thrower only then, and their order
   tells nothing more.
 - **What's saved is that turn,** played on both sides' saved squads. Each player gets their own side's
-  replay and survivors, and the replay keeps the length of their own figures' orders.
+  replay and survivors, and the replay keeps the length of their own figures' orders, and the edition of
+  the rules of sight that the turn was played by.
 
 **Proved, for every route and job**
 - Saved orders keep to the allowance and the walls, and no two figures of a game share a center. The
@@ -178,6 +183,11 @@ an allowance of 600 mm, a range of 5 m, 64 obstacles on a tabletop of 0.1 to 3 m
 - A challenge's `accept_by` never moves, and no game starts at or after it. That's checked at every
   change too.
 - Once a game has started, its tabletop and sculpts never change.
+- Once a player's account is deleted, no game of theirs starts or plays a turn. One that's in play can
+  only end by the resignation of a player whose account is gone. That it does end, within a minute, is
+  only tested.
+- A new challenge never leaves more than three open to that opponent. That's checked at every change
+  too. Which challenges count as open is only tested, and so is that the first three are taken.
 - A player's saved orders, positions and replays can be read only for that player, or to play a turn.
 
 The timing in these rules is only tested: how long a turn or a challenge is given, the check of whether
@@ -194,8 +204,8 @@ that time is up, and that a turn does get played once it's due.
 
 **Proved, for a replay's report**
 - It's made from the player's own replay and side, and the game's tabletop and sculpts. The replay,
-  tabletop and sculpts never change (above). That it reads the same later is also tested, and a release
-  that changed how sight is measured would change old reports' `seen_by`.
+  tabletop and sculpts never change (above). That it goes by the sight that the turn was played with,
+  and so reads the same in later releases, is only tested.
 - It has an entry for each figure in the first frame, whose `end` and `hits` are those of its last
   frame, and whose `steps_blocked` counts the frames in which it's blocked.
 - It names no enemy that the player didn't see. An enemy in `seen_by` is in the frame of its
@@ -203,7 +213,8 @@ that time is up, and that a turn does get played once it's due.
 
 Who is listed in `seen_by`, for which steps and with what `most_exposed`, is only tested, and so is
 `steps_undone`. When an enemy is hidden, `seen_by` can differ from what really happened: it can say
-100% for a watcher whose throws miss in the frames (REVIEWS.md).
+100% for a watcher whose throws miss in the frames, since its shares are for the tabletop as the
+player's side saw it.
 
 **Proved, for some routes**
 - Orders that are accepted give the named figures routes along the ordered paths, and change nothing of
@@ -217,7 +228,7 @@ Who is listed in `seen_by`, for which steps and with what `most_exposed`, is onl
 
 The proofs take the store's library at its word, and don't rule out a panic.
 
-**Checked at every change to the data:** only the sculptor changes the catalog; a seat belongs to one
+**Checked at every change to the data:** only a sculptor changes the catalog; a seat belongs to one
 of its game's players; a game in play keeps both seats; a result is never rewritten; and a player
 keeps at most 100 games.
 
@@ -226,12 +237,16 @@ keeps at most 100 games.
   (src/rulebook.tests) on refusals, footprints, each step's timing, aim and targets.
 - For drawn sculpts, behind cover of any height and at any angle, the share is within 3 points of the
   outline that shows, and is 100% in the open. Nothing behind a figure's center gives it cover.
-- In such games, right guesses give just the frames of the replay, at every turn and for either side,
+- A hedge hides nothing from a figure that's on it, and otherwise hides as a wall does. A figure that's
+  between a wall and a tree's crown is seen if its top, its foot or a quarter of its height shows.
+- In drawn games, right guesses give just the frames of the replay, at every turn and for either side,
   if no enemy is aiming or packing. The report agrees with the rulebook.
 - In such games, both sides' replays have the rulebook's report. If no enemy is ever hidden, it has
   every real watcher and share. A named thrower is in its target's `seen_by`, with a share that's enough
   for each hit.
-- A report is the same after later turns, a restart, and the opponent's deleting their account.
+- A report is the same after later turns, a restart, and the opponent's deleting their account. The
+  reports of 500 drawn scenes are pinned, word for word, for each edition of sight.
+- After any restarts, just the sculptor who was last named changes the catalog, even if a start crashes.
 - The order of submission and the choice of side make no difference, and the right side wins.
 - A squad's placement, its orders and a move behind a wall change nothing that the opponent is sent.
 - Acknowledged orders survive crashes and disk faults, and their turn is played once, when it's due.

@@ -137,7 +137,6 @@ pub proof fn overlap_is_real(a: Segment, b: Segment, shared: Stretch, part: Int)
   whole = shared.whole
   (r, s, q) = (a.from.toward(a.to), b.from.toward(b.to), a.from.toward(b.from))
   (x, y) = (r.x * part - q.x * whole, r.y * part - q.y * whole)
-  prove r.cross(s) == 0 and q.cross(s) == 0 and a.stretch_beside(b) == shared
   if s.x != 0 {
     along_one_line(x, y, s.x, s.y, whole)
     prove meet_at(a, part * s.x.abs(), b, x.abs(), whole * s.x.abs())

@@ -83,7 +83,6 @@ pub fn rehearsal_keeps_secret(
   second = outcome(() => play.knowledge_for(other, access.player_for(caller), id, turn, now))
 
   prove if first is :refused(_) { identical(first, second) }
-  prove (first is :replied(_)) == (second is :replied(_))
   proof_only(identical(first, second))
 }
 

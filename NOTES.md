@@ -85,7 +85,7 @@ None.
 - Sign-up is open to anyone.
 - Anyone may field any figure.
 - A sculptor who has been replaced is an ordinary player for good, so a start with her name changes
-  nothing. A start with a sculptor's name needs no password, and ignores the name's case.
+  nothing. Naming someone who is still a sculptor needs no password, and ignores the name's case.
 - Data from an earlier release may have several sculptors, who all stay until a start names one.
 - Catalog entries aren't edited: the sculptor adds a new one and withdraws the old. A game keeps the
   figures and the tabletop that it was given.

@@ -13,8 +13,8 @@ import ./figure { Figure }
 import ./samples { point, post, scout, tree }
 import ./scenes {
   Catalog, Match, duel_plans, fates_in, is_refused, log_in, sign_up, start_ambush, start_duel,
-  start_example, start_match, start_pairs, steps_seeing, stock_catalog, stock_examples,
-  stock_runners, throws_in, walled_garden, watchers_in,
+  start_example, start_match, start_pairs, steps_seeing, stock_bare_tabletop, stock_catalog,
+  stock_examples, stock_runners, throws_in, walled_garden, watchers_in,
 }
 
 fn with_server(scenario: fn()) {
@@ -385,6 +385,32 @@ test "a player keeps at most 100 games, however many challenges they're sent" wi
 
     path = "/games/{bo.post("/games", catalog.challenge("ann")).text_at("id")}"
     expect ann.post("{path}/accept", catalog.acceptance()).status() == 409
+  })
+}
+
+test "a player who has 100 games is told that first, until she deletes one" with scenarios {
+  with_server(() => {
+    (catalog, ann, bo, cy) = (stock_catalog(), sign_up("ann"), sign_up("bo"), sign_up("cy"))
+    finished = List.filled_by(96, _ => {
+      game = catalog.start(ann, cy, "cy", turn_seconds: 60)
+      expect ann.post("{game.path}/resign", "").status() == 204
+      game.path
+    })
+
+    (to_bo, to_cy) = (catalog.challenge("bo"), catalog.challenge("cy"))
+    for _ in 0..3 { expect ann.post("/games", to_bo).status() == 201 }
+    expect is_refused(ann.post("/games", to_bo), 409, "too_many_challenges")
+    expect ann.post("/games", to_cy).status() == 201
+    for challenge in [to_bo, to_cy] {
+      refused = ann.post("/games", challenge)
+      expect is_refused(refused, 409, "conflict")
+      expect refused.text_at("message") == "You have 100 games. Delete one first."
+    }
+
+    expect ann.delete(finished[0]).status() == 204
+    expect is_refused(ann.post("/games", to_bo), 409, "too_many_challenges")
+    expect ann.post("/games", to_cy).status() == 201
+    expect bo.get("/games").int_at("games.size") == 3
   })
 }
 
@@ -779,6 +805,8 @@ fn bad_plans() -> List<(Text, Text, Text)> {
   (into_wall, good) = (`[{"move":{"x":180,"y":190}}]`, duel_plans("[]", 180, 311))
   [
     (duel_plans("[]", 9, 300), "off_the_table", "enemies[0].at"),
+    (duel_plans("[]", 3_000, 300), "off_the_table", "enemies[0].at"),
+    (duel_plans("[]", 3_001, 300), "bad_request", "enemies[0].at.x"),
     (duel_plans("[]", 180, 210), "on_a_wall", "enemies[0].at"),
     (duel_plans("[]", 180, 100), "on_another_figure", "enemies[0].at"),
     (good.replace(`0,"at"`, `1,"at"`), "not_in_play", "enemies[0].piece"),
@@ -951,6 +979,51 @@ test "a replay is the same whether or not an enemy that's never seen is watching
   })
 }
 
+// North's piece 1 stands just behind south's piece 0, where neither of south's figures looks.
+fn start_behind_a_screen() -> Match {
+  catalog = stock_bare_tabletop()
+  catalog.start_placed(
+    sign_up("ann"),
+    sign_up("bo"),
+    south: [catalog.place(point(300, 280), watch: 180), catalog.place(point(20, 20), watch: 332)],
+    north: [catalog.place(point(300, 590), watch: 170), catalog.place(point(300, 311), watch: 0)],
+    turn_seconds: 60,
+  )
+}
+
+test "an unseen enemy gives cover in a rehearsal's report, but not in a replay's" with scenarios {
+  with_server(() => {
+    game = start_behind_a_screen()
+    guesses = `{"enemies":[{"piece":0,"at":{"x":300,"y":590},"watch":170},`
+      + `{"piece":1,"at":{"x":300,"y":311},"watch":0}]}`
+    rehearsed = game.rehearse(game.ann, 1, guesses)
+    wait(minute + 5s)
+    played = game.replay(game.ann, 1)
+    expect played.json_at("frames") == rehearsed.json_at("frames")
+    expect watchers_in(rehearsed) == [[(0, 1, 60, 1)], [(0, 1, 60, 100)]]
+    expect watchers_in(played) == [[(0, 1, 60, 100)], [(0, 1, 60, 100)]]
+  })
+}
+
+test "a restart changes no list, game or replay, and keeps the players' tokens" with scenarios {
+  with_server(() => {
+    (resigned, catalog) = (start_behind_a_screen(), stock_catalog())
+    (ann, bo) = (resigned.ann, resigned.bo)
+    wait(minute + 5s)
+    expect ann.post("{resigned.path}/resign", "").status() == 204
+    in_play = catalog.start(ann, bo, "bo", turn_seconds: 3_600)
+    expect in_play.order(ann, 1, south_steps_out).status() == 204
+    challenge = "/games/{ann.post("/games", catalog.challenge("bo")).text_at("id")}"
+
+    paths = ["/games", challenge, in_play.path, resigned.path, "{resigned.path}/turns/1/replay"]
+    earlier = [ann, bo].flat_map(player => paths.map(path => player.get(path)))
+    expect earlier.all(reply => reply.status() == 200)
+    start([])
+    expect [ann, bo].flat_map(player => paths.map(path => player.get(path).body))
+      == earlier.map(reply => reply.body)
+  })
+}
+
 // The example garden's hedge runs through (300, 300). Returns the game after its second turn.
 fn walk_up_the_garden(y: Int) -> Match {
   game = start_example(sign_up("ann"), sign_up("bo"), [point(300, 80)], [point(300, 520)])
@@ -985,11 +1058,27 @@ test "a figure that stands a millimetre behind a hedge sees nobody" with scenari
   })
 }
 
+test "a guess that's right on a hedge, or on its end, sees out" with scenarios {
+  with_server(() => {
+    game = start_example(sign_up("ann"), sign_up("bo"), [point(300, 80)], [point(300, 520)])
+    three_hits: List<(Int, Bool)> = [(4, true), (23, true), (42, true)]
+    for (x, y) in [(300, 300), (360, 280)] {
+      on_it = game.rehearse(game.ann, 1, duel_plans("[]", x, y))
+      expect on_it.int_at("frames.size") == 42
+      expect throws_in(on_it, "thrown") == three_hits and throws_in(on_it, "incoming") == three_hits
+      expect on_it.json_at("report.0.seen_by")
+        == `[{"piece":0,"first_step":1,"steps":42,"most_exposed":100}]`
+    }
+
+    behind = game.rehearse(game.ann, 1, duel_plans("[]", 300, 301))
+    expect throws_in(behind, "thrown") == three_hits and throws_in(behind, "incoming") == []
+    expect behind.json_at("report.0.seen_by") == "[]"
+  })
+}
+
 test "a scout sees the foot of an enemy under a tree, and throws at it" with scenarios {
   with_server(() => {
-    (examples, sue) = (stock_examples(), log_in("sue"))
-    bare = `{"name":"Bare","width":600,"depth":600,"home_depth":299,"obstacles":[]}`
-    catalog = Catalog { ..examples, tabletop: sue.post("/tabletops", bare).text_at("id") }
+    (catalog, sue) = (stock_bare_tabletop(), log_in("sue"))
     var tall = post(radius: 20, height: 170)
     (tall.standing.eye_height, tall.crouching.eye_height) = (160, 160)
     [trees, posts] = [tree(trunk: 35), tall].map(sculpt => Catalog {
@@ -1121,6 +1210,23 @@ test "a leaver's challenge can't be accepted" with scenarios {
   })
 }
 
+test "a leaver can't be challenged, and keeps a win from before he left" with scenarios {
+  with_server(() => {
+    (game, catalog) = (start_match(), stock_catalog())
+    expect game.ann.post("{game.path}/resign", "").status() == 204
+    path = "/games/{game.ann.post("/games", catalog.challenge("bo")).text_at("id")}"
+    set_disk_fault(:slow(1ms))
+    expect game.bo.delete("/me").status() == 204
+    expect game.ann.post("{path}/accept", catalog.acceptance()).status() == 404
+    expect is_refused(game.ann.post("/games", catalog.challenge("bo")), 400, "unknown_player")
+
+    wait(minute)
+    games = game.ann.get("/games")
+    expect games.int_at("games.size") == 1 and not games.contains(`"opponent"`)
+    expect games.json_at("games.0.outcome") == `{"winner":"north","reason":"resignation"}`
+  })
+}
+
 test "when one player resigns as the other becomes a leaver, the first loses" with scenarios {
   with_server(() => {
     game = start_ambush(finished_games: 2)
@@ -1151,6 +1257,32 @@ test "a game outlasts the catalog's entries" with scenarios {
     expect game.order(game.ann, 1, south_steps_out).status() == 204
     wait(minute + 5s)
     expect game.ann.get(game.path).int_at("friends.0.stance.at.x") == 350
+  })
+}
+
+test "a challenge keeps its withdrawn tabletop, but can't be accepted with a withdrawn figure"
+    with scenarios {
+  with_server(() => {
+    (catalog, sue, ann, bo) = (stock_examples(), log_in("sue"), sign_up("ann"), sign_up("bo"))
+    challenge = json.object()
+      .put("opponent", "bo")
+      .put("tabletop", catalog.tabletop)
+      .put("squad", [catalog.place(point(180, 80))])
+
+    path = "/games/{ann.post("/games", challenge.finish()).text_at("id")}"
+    expect sue.delete("/figures/{catalog.figure}").status() == 204
+    expect sue.delete("/tabletops/{catalog.tabletop}").status() == 204
+
+    [refused, accepted] = [catalog, stock_examples()].map(entries => {
+      squad = [entries.place(point(180, 520))]
+      bo.post("{path}/accept", json.object().put("squad", squad).finish())
+    }) else panic("there are two")
+
+    expect is_refused(refused, 400, "unknown_figure")
+      and refused.text_at("field") == "squad[0].figure"
+    expect accepted.status() == 200 and accepted.text_at("status") == "playing"
+    expect accepted.text_at("tabletop.name") == "Garden"
+    expect accepted.int_at("turn_seconds") == 86_400 and accepted.int_at("turn_limit") == 12
   })
 }
 

@@ -90,6 +90,12 @@ pub fn stock_examples() -> Catalog {
   }
 }
 
+// The example scout, and a tabletop with no obstacles whose homes all but meet.
+pub fn stock_bare_tabletop() -> Catalog {
+  bare = `{"name":"Bare","width":600,"depth":600,"home_depth":299,"obstacles":[]}`
+  Catalog { ..stock_examples(), tabletop: log_in("sue").post("/tabletops", bare).text_at("id") }
+}
+
 pub data Placement is Json { figure: Text, at: Point, watch: Int? }
 
 pub fn Catalog.place(self, at: Point, watch: Int? = none) -> Placement {

@@ -3,7 +3,7 @@ import server/members { Members }
 import ./figure { Figure }
 import ./piece { BySide, Side }
 import ./tabletop { Tabletop }
-import ./turn { Report }
+import ./turn { SideResult }
 
 pub type TurnSeconds = Int where 10 <= it <= 30 * 24 * 60 * 60
 pub type TurnLimit = Int where 1 <= it <= 30
@@ -77,17 +77,17 @@ pub fn Game.start(edit self, take north_figures: List<Figure>, now: Moment) {
   @set_deadline(now)
 }
 
-pub fn Game.finish_turn(edit self, reports: BySide<Report>, now: Moment) {
+pub fn Game.finish_turn(edit self, results: BySide<SideResult>, now: Moment) {
   require @is_due(now)
   claim @players == old @players and @tabletop == old @tabletop
   claim @turns_played == old @turns_played + 1 and @phase is not :challenged
-  claim @hits_landed.south == old @hits_landed.south + reports.south.hits_landed
-  claim @hits_landed.north == old @hits_landed.north + reports.north.hits_landed
+  claim @hits_landed.south == old @hits_landed.south + results.south.hits_landed
+  claim @hits_landed.north == old @hits_landed.north + results.north.hits_landed
 
   @turns_played += 1
-  for side in Side.all { @hits_landed.of(side) += reports.of(side).hits_landed }
+  for side in Side.all { @hits_landed.of(side) += results.of(side).hits_landed }
 
-  (south_left, north_left) = (reports.south.survivors.size, reports.north.survivors.size)
+  (south_left, north_left) = (results.south.survivors.size, results.north.survivors.size)
   if south_left == 0 or north_left == 0 {
     @phase = :over(Outcome { winner: leader(south_left, north_left), reason: :knockout })
   } else if @turns_played == @turn_limit {

@@ -10,7 +10,7 @@ import ./sight { current_edition }
 import ./squad { Squad, is_fit, places, share_none }
 import ./state { database, Replay, Seat, State }
 import ./tabletop { Tabletop }
-import ./turn { Report }
+import ./turn { SideResult }
 
 pub fn add_routes(edit router: http.Router<Text>) {
   router.background(
@@ -29,16 +29,16 @@ fn meet_deadline(edit state: State, edit tx: Tx, id: Str) {
 // The whole turn is one change, so a crash can't leave it half played, or play it twice.
 pub fn play_turn(edit state: State, edit tx: Tx, id: Str) {
   spec before = (old state)
-  claim before.games.row(id) is some(due) and any reports: BySide<Report> {
+  claim before.games.row(id) is some(due) and any results: BySide<SideResult> {
     is_fair_meeting(
       due.tabletop,
       before.pieces_of(due.players.south, id),
       before.pieces_of(due.players.north, id),
-      reports,
+      results,
     )
       and if due.players.south != due.players.north {
-        has_saved(state, id, due, :south, reports.south)
-          and has_saved(state, id, due, :north, reports.north)
+        has_saved(state, id, due, :south, results.south)
+          and has_saved(state, id, due, :north, results.north)
       }
   }
 
@@ -56,10 +56,10 @@ pub fn play_turn(edit state: State, edit tx: Tx, id: Str) {
   var game = state.games.get(id) else panic("a game that's due exists")
   south = saved_pieces(state, game.players.south, id)
   north = saved_pieces(state, game.players.north, id)
-  reports = meet(game.tabletop, south, north)
-  game.finish_turn(reports, tx.now)
-  save_report(edit state, id, game, :south, south, reports.south)
-  save_report(edit state, id, game, :north, north, reports.north)
+  results = meet(game.tabletop, south, north)
+  game.finish_turn(results, tx.now)
+  save_result(edit state, id, game, :south, south, results.south)
+  save_result(edit state, id, game, :north, north, results.north)
 
   state.games.put(id, game)
 }
@@ -72,30 +72,37 @@ fn saved_pieces(state: State, player: Str, id: Str) -> List<Piece> {
     else panic("a seat is stored under its owner")
 }
 
-fn meet(tabletop: Tabletop, south: [Piece], north: [Piece]) -> BySide<Report> {
+fn meet(tabletop: Tabletop, south: [Piece], north: [Piece]) -> BySide<SideResult> {
   claim is_fair_meeting(tabletop, south, north, result)
   claim if can_meet(tabletop, south, north) {
     can_meet(tabletop, result.south.survivors, result.north.survivors)
   }
 
-  reports = turn.play(tabletop, south + north)
+  results = turn.play(tabletop, south + north)
   prove if can_meet(tabletop, south, north) { turn.are_distinct(south + north) } by {
     squad.distinct_if_apart(south, north)
   }
 
-  proof squad.distinct_if_apart(reports.south.survivors, reports.north.survivors)
+  proof squad.distinct_if_apart(results.south.survivors, results.north.survivors)
   prove every piece: Piece { orders.is_fair_route([], piece.body, tabletop) } by {
     orders.staying_is_fair(piece.body, tabletop)
   }
 
-  reports
+  results
 }
 
-fn save_report(edit state: State, id: Str, game: Game, side: Side, start: [Piece], report: Report) {
+fn save_result(
+  edit state: State,
+  id: Str,
+  game: Game,
+  side: Side,
+  start: [Piece],
+  side_result: SideResult,
+) {
   spec before = (old state)
   spec owner = game.players.of(side)
-  claim state.seat_of(owner, id) is some(seat) and is_left_by(report, side, seat)
-  claim state.replay_of(owner, id, game.turns_played)?.frames == report.frames
+  claim state.seat_of(owner, id) is some(seat) and is_left_by(side_result, side, seat)
+  claim state.replay_of(owner, id, game.turns_played)?.frames == side_result.frames
   claim state.replay_of(owner, id, game.turns_played) is some(replay)
     and counts_orders_of(start, replay)
     and replay.sight == current_edition
@@ -104,22 +111,22 @@ fn save_report(edit state: State, id: Str, game: Game, side: Side, start: [Piece
   claim state.replays.differs_only_at(before.replays, (owner, id, game.turns_played))
 
   player = game.players.of(side)
-  state.seats.put((player, id), Private(player, seat_after(report, side)))
+  state.seats.put((player, id), Private(player, seat_after(side_result, side)))
   state.replays.insert((player, id, game.turns_played), Private(player, Replay {
-    frames: report.frames,
+    frames: side_result.frames,
     steps_ordered: start.map(piece => piece.route.size),
     sight: current_edition,
   }))
 }
 
-fn seat_after(report: Report, side: Side) -> Seat {
-  claim is_left_by(report, side, result)
+fn seat_after(side_result: SideResult, side: Side) -> Seat {
+  claim is_left_by(side_result, side, result)
 
-  in_sight = report.frames.last()?.enemies else panic("a turn has a step")
+  in_sight = side_result.frames.last()?.enemies else panic("a turn has a step")
   Seat {
     side,
     has_joined: true,
-    squad: Squad { pieces: report.survivors },
+    squad: Squad { pieces: side_result.survivors },
     enemies_in_sight: in_sight.filter(enemy => not puts_out(enemy.hits)),
   }
 }
@@ -143,32 +150,32 @@ spec fn is_fair_meeting(
   tabletop: Tabletop,
   south: [Piece],
   north: [Piece],
-  reports: BySide<Report>,
+  results: BySide<SideResult>,
 ) -> Bool {
   opaque
 
-  turn.is_fair_turn(tabletop, south + north, none, reports)
+  turn.is_fair_turn(tabletop, south + north, none, results)
     and if can_meet(tabletop, south, north) {
-      every piece in south + north { reports.of(piece.side).shows_fair_trail(piece, tabletop) }
+      every piece in south + north { results.of(piece.side).shows_fair_trail(piece, tabletop) }
     }
 }
 
-// The player's seat, replay and score are those of their own side's report. `game` is as it was.
-spec fn has_saved(state: State, id: Str, game: Game, side: Side, report: Report) -> Bool {
+// The player's seat, replay and score are those of their own side's result. `game` is as it was.
+spec fn has_saved(state: State, id: Str, game: Game, side: Side, side_result: SideResult) -> Bool {
   player = game.players.of(side)
   later = state.games.row(id) else return false
   seat = state.seat_of(player, id) else return false
   later.turns_played == game.turns_played + 1
-    and later.hits_landed.of(side) == game.hits_landed.of(side) + report.hits_landed
-    and state.replay_of(player, id, later.turns_played)?.frames == report.frames
-    and is_left_by(report, side, seat)
+    and later.hits_landed.of(side) == game.hits_landed.of(side) + side_result.hits_landed
+    and state.replay_of(player, id, later.turns_played)?.frames == side_result.frames
+    and is_left_by(side_result, side, seat)
 }
 
-spec fn is_left_by(report: Report, side: Side, seat: Seat) -> Bool {
-  last = report.frames.last() else return false
+spec fn is_left_by(side_result: SideResult, side: Side, seat: Seat) -> Bool {
+  last = side_result.frames.last() else return false
   seat.side == side
     and seat.has_joined
-    and seat.squad.pieces == report.survivors
+    and seat.squad.pieces == side_result.survivors
     and seat.squad.orders.is_empty()
     and seat.enemies_in_sight == last.enemies.filter(enemy => enemy.hits < 3)
 }

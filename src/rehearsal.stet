@@ -7,7 +7,7 @@ import ./piece { BySide, Piece, Side }
 import ./replay { Enemy, Frame }
 import ./squad { PieceOrders, Refusal, Squad, are_rerouted, is_fit }
 import ./tabletop { Tabletop }
-import ./turn { Report }
+import ./turn { SideResult }
 
 // What a player knows as a turn opens. The squad has their saved orders.
 pub data Knowledge { tabletop: Tabletop, squad: Squad, roster: Roster, in_sight: List<Enemy> }
@@ -34,13 +34,13 @@ pub fn Knowledge.rehearse(self, plans: Plans) -> Rehearsal {
   side = @roster.side.opponent()
   pieces = if side is :south { friends + enemies } else { enemies + friends }
   absent = if @roster.has_more_than(enemies) { some(@roster.side) } else { none }
-  reports = turn.play(@tabletop, pieces, absent)
+  results = turn.play(@tabletop, pieces, absent)
   prove @is_fair_rehearsal(
     plans,
-    Run { friends: ours, enemies: theirs, reports },
-    reports.of(side).frames,
+    Run { friends: ours, enemies: theirs, results },
+    results.of(side).frames,
   )
-  frames = BySide { south: reports.south.frames, north: reports.north.frames }
+  frames = BySide { south: results.south.frames, north: results.north.frames }
   Rehearsal {
     frames: frames.of(side),
     report: report_on(side, pieces, frames, @tabletop.obstacles),
@@ -52,11 +52,11 @@ fn Knowledge.friends(self, plans: Plans) -> List<Piece> {
   @squad.with_orders(given, @tabletop).pieces
 }
 
-spec data Run { friends: List<Piece>, enemies: List<Piece>, reports: BySide<Report> }
+spec data Run { friends: List<Piece>, enemies: List<Piece>, results: BySide<SideResult> }
 
 // The frames are the player's own, from a fair turn between their real figures and their guesses.
 spec fn Knowledge.is_fair_rehearsal(self, plans: Plans, run: Run, frames: [Frame]) -> Bool {
-  Run { friends, enemies, reports } = run
+  Run { friends, enemies, results } = run
   side = @roster.side.opponent()
   start = if side is :south { friends + enemies } else { enemies + friends }
   absent = if @roster.leaves_out_some(enemies) { some(@roster.side) } else { none }
@@ -66,9 +66,9 @@ spec fn Knowledge.is_fair_rehearsal(self, plans: Plans, run: Run, frames: [Frame
     friends == @squad.pieces
   })
     and @roster.has_placed(plans.enemies else @in_sight.map(as_seen), enemies, @tabletop)
-    and turn.is_fair_turn(@tabletop, start, absent, reports)
-    and frames == reports.of(side).frames
+    and turn.is_fair_turn(@tabletop, start, absent, results)
+    and frames == results.of(side).frames
     and if is_fit(@squad.pieces, side, @tabletop) {
-      every piece in start { reports.of(piece.side).shows_fair_trail(piece, @tabletop) }
+      every piece in start { results.of(piece.side).shows_fair_trail(piece, @tabletop) }
     }
 }

@@ -3,7 +3,7 @@ part of turn
 
 // As its own side's replay shows it, the figure keeps to its route, crosses no wall and goes no
 // farther than its allowance. It starts the next turn where its trail ends.
-pub spec fn Report.shows_fair_trail(self, piece: Piece, tabletop: Tabletop) -> Bool {
+pub spec fn SideResult.shows_fair_trail(self, piece: Piece, tabletop: Tabletop) -> Bool {
   (start, trail) = (piece.body.stance, trail_of(piece.number, @frames))
   (any taken in 0..=piece.route.size { dawdles_along(piece, taken, trail) })
     and crosses_no_wall(start.at, trail, tabletop)
@@ -210,17 +210,17 @@ proof fn trail_is_fair(
   tabletop: Tabletop,
   start: [Piece],
   instants: [Instant],
-  report: Report,
+  side_result: SideResult,
 ) {
   require are_distinct(start)
     and start.has(piece)
     and is_fair_route(piece.route, piece.body, tabletop)
-  require unfolds(tabletop, start, instants) and report.tells(piece.side, start, instants)
-  claim report.shows_fair_trail(piece, tabletop)
+  require unfolds(tabletop, start, instants) and side_result.tells(piece.side, start, instants)
+  claim side_result.shows_fair_trail(piece, tabletop)
 
   taken = steps_taken(piece, instants)
-  trail_keeps_to_route(piece, tabletop, start, instants, report.frames)
-  waiting_adds_nothing(piece, taken, trail_of(piece.number, report.frames), tabletop)
+  trail_keeps_to_route(piece, tabletop, start, instants, side_result.frames)
+  waiting_adds_nothing(piece, taken, trail_of(piece.number, side_result.frames), tabletop)
   orders.part_is_no_longer(
     piece.body.figure.allowance,
     piece.body.stance.at,

@@ -13,11 +13,15 @@ import ./tabletop { Tabletop }
 import ./throwing { Exchange }
 
 // How a turn went for one side.
-pub data Report { survivors: List<Piece> = [], frames: List<Frame> = [], hits_landed: Int = 0 }
+pub data SideResult { survivors: List<Piece> = [], frames: List<Frame> = [], hits_landed: Int = 0 }
 
 // It ends early if a side has nobody left. `absent` is a side that has more figures in play than
 // these, as when a rehearsal leaves some off the tabletop.
-pub fn play(tabletop: Tabletop, take pieces: List<Piece>, absent: Side? = none) -> BySide<Report> {
+pub fn play(
+  tabletop: Tabletop,
+  take pieces: List<Piece>,
+  absent: Side? = none,
+) -> BySide<SideResult> {
   spec start = (old pieces)
   claim is_fair_turn(tabletop, start, absent, result)
   claim every piece in result.south.survivors { piece.side is :south and piece.route.is_empty() }
@@ -33,7 +37,7 @@ pub fn play(tabletop: Tabletop, take pieces: List<Piece>, absent: Side? = none) 
   }
 
   spec var instants = List<Instant>()
-  var south = Report {}, north = Report {}
+  var south = SideResult {}, north = SideResult {}
   for done in 0..steps_per_turn {
     invariant instants.size == done and both_sides_last(instants, absent)
     invariant unfolds(tabletop, start, instants) and pieces == left_after(start, instants)
@@ -68,12 +72,12 @@ pub fn play(tabletop: Tabletop, take pieces: List<Piece>, absent: Side? = none) 
 
   south.survivors = survivors(:south, pieces)
   north.survivors = survivors(:north, pieces)
-  reports = BySide { south, north }
-  proof history_is_fair(tabletop, start, absent, reports, History { instants })
-  reports
+  results = BySide { south, north }
+  proof history_is_fair(tabletop, start, absent, results, History { instants })
+  results
 }
 
-fn Report.record(edit self, take frame: Frame) {
+fn SideResult.record(edit self, take frame: Frame) {
   @hits_landed += frame.thrown.count(snowball => snowball.is_hit)
   @frames.push(frame)
 }

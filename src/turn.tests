@@ -11,10 +11,12 @@ fn ordered(take piece: Piece, orders: [Order], tabletop: Tabletop) -> Piece {
 }
 
 test "an even duel puts both figures out at the same instant" {
-  reports =
+  results =
     play(garden([]), [scout_at(:south, 0, point(300, 50)), scout_at(:north, 0, point(300, 350))])
-  for report in [reports.south, reports.north] {
-    expect report.survivors == [] and report.hits_landed == 3 and report.frames.size == 42
+  for side_result in [results.south, results.north] {
+    expect side_result.survivors == []
+      and side_result.hits_landed == 3
+      and side_result.frames.size == 42
   }
 }
 
@@ -76,7 +78,7 @@ test "a figure that's out no longer blocks the way, and a route isn't carried ov
 }
 
 // A turn with no orders, in which each side's one figure faces the other's edge.
-fn duel(obstacles: Obstacles, south: Body, north: Body) -> BySide<Report> {
+fn duel(obstacles: Obstacles, south: Body, north: Body) -> BySide<SideResult> {
   var pieces: List<Piece> = [
     Piece { side: :south, number: 0, body: south },
     Piece { side: :north, number: 0, body: north },
@@ -93,11 +95,11 @@ fn drum(radius: Radius, height: Height, eye_height: Height) -> Figure {
 }
 
 // Returns the step of each of the side's throws, and whether it hit.
-fn Report.throws(self) -> List<(Int, Bool)> {
+fn SideResult.throws(self) -> List<(Int, Bool)> {
   @frames.flat_map(frame => frame.thrown.map(snowball => (frame.step, snowball.is_hit)))
 }
 
-fn Report.steps_in_sight(self) -> Int { @frames.count(frame => not frame.enemies.is_empty()) }
+fn SideResult.steps_in_sight(self) -> Int { @frames.count(frame => not frame.enemies.is_empty()) }
 
 const three_hits: List<(Int, Bool)> = [(4, true), (23, true), (42, true)]
 const three_misses: List<(Int, Bool)> = [(4, false), (23, false), (42, false)]
@@ -129,8 +131,8 @@ test "figures that show 1 mm of 40 see each other, and miss" {
     placed(figure, point(300, 350)),
   )
 
-  for report in [south, north] {
-    expect report.steps_in_sight() == 60 and report.throws() == three_misses
+  for side_result in [south, north] {
+    expect side_result.steps_in_sight() == 60 and side_result.throws() == three_misses
   }
 }
 
@@ -195,23 +197,23 @@ fn DrawnTurn.pieces(self) -> List<Piece> {
 }
 
 test "it doesn't matter who comes first, or which side is which" (drawn: DrawnTurn) {
-  reports = play(drawn.tabletop(), drawn.pieces())
+  results = play(drawn.tabletop(), drawn.pieces())
   [a, b, c, d] = drawn.pieces() else panic("there are four")
-  expect play(drawn.tabletop(), [c, d, a, b]) == reports
+  expect play(drawn.tabletop(), [c, d, a, b]) == results
 
   swapped = play(
     drawn.tabletop(),
     drawn.pieces().map(piece => Piece { ..piece, side: piece.side.opponent() }),
   )
-  expect swapped.south.frames == reports.north.frames
-    and swapped.north.frames == reports.south.frames
+  expect swapped.south.frames == results.north.frames
+    and swapped.north.frames == results.south.frames
 }
 
 test "the replays keep the rules, and agree with each other" (drawn: DrawnTurn) {
   (tabletop, pieces) = (drawn.tabletop(), drawn.pieces())
-  reports = play(tabletop, pieces)
+  results = play(tabletop, pieces)
   for piece in pieces {
-    (ours, theirs) = (reports.of(piece.side).frames, reports.of(piece.side.opponent()).frames)
+    (ours, theirs) = (results.of(piece.side).frames, results.of(piece.side.opponent()).frames)
     var at = piece.body.stance.at, hits = 0
     for index, frame in ours {
       friend = frame.friends.first_where(each => each.piece == piece.number) else break

@@ -12,18 +12,18 @@ pub spec data Instant {
 
 pub spec data History { instants: List<Instant> }
 
-// The reports tell the truth about a run of steps, each of which kept the rules.
+// The results tell the truth about a run of steps, each of which kept the rules.
 pub spec fn is_fair_turn(
   tabletop: Tabletop,
   start: [Piece],
   absent: Side?,
-  reports: BySide<Report>,
+  results: BySide<SideResult>,
 ) -> Bool {
   any history: History {
     unfolds(tabletop, start, history.instants)
       and is_whole(history.instants, absent)
-      and reports.south.tells(:south, start, history.instants)
-      and reports.north.tells(:north, start, history.instants)
+      and results.south.tells(:south, start, history.instants)
+      and results.north.tells(:north, start, history.instants)
   }
 }
 
@@ -67,7 +67,7 @@ spec fn is_whole(instants: [Instant], absent: Side?) -> Bool {
     and (instants.size == 60 or not both_sides_last(instants, absent))
 }
 
-spec fn Report.tells(self, side: Side, start: [Piece], instants: [Instant]) -> Bool {
+spec fn SideResult.tells(self, side: Side, start: [Piece], instants: [Instant]) -> Bool {
   are_true_to(@frames, side, instants)
     and @hits_landed == hits_by(side, instants)
     and @survivors == at_rest(side, left_after(start, instants))
@@ -106,23 +106,23 @@ proof fn history_is_fair(
   tabletop: Tabletop,
   start: [Piece],
   absent: Side?,
-  reports: BySide<Report>,
+  results: BySide<SideResult>,
   history: History,
 ) {
   require unfolds(tabletop, start, history.instants) and is_whole(history.instants, absent)
-  require reports.south.tells(:south, start, history.instants)
-  require reports.north.tells(:north, start, history.instants)
-  claim is_fair_turn(tabletop, start, absent, reports)
+  require results.south.tells(:south, start, history.instants)
+  require results.north.tells(:north, start, history.instants)
+  claim is_fair_turn(tabletop, start, absent, results)
   claim if are_distinct(start) {
-    are_distinct(reports.south.survivors + reports.north.survivors)
+    are_distinct(results.south.survivors + results.north.survivors)
   }
 
   claim every piece in start {
     if are_distinct(start) and is_fair_route(piece.route, piece.body, tabletop) {
-      reports.of(piece.side).shows_fair_trail(piece, tabletop)
+      results.of(piece.side).shows_fair_trail(piece, tabletop)
     }
   } by {
-    trail_is_fair(piece, tabletop, start, history.instants, reports.of(piece.side))
+    trail_is_fair(piece, tabletop, start, history.instants, results.of(piece.side))
   }
 
   if are_distinct(start) {

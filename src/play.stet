@@ -9,14 +9,14 @@ import server/saved_state { Tx }
 import server/store
 import server/verbs { Verbs }
 import ./access { Player }
-import ./debrief { Entry }
 import ./game { Game }
 import ./guesses { Roster }
 import ./piece { Side }
-import ./recap { Recap }
 import ./refusals { explain }
 import ./rehearsal { Knowledge, Plans, Rehearsal }
 import ./replay { Frame }
+import ./replay_report { TurnFacts }
+import ./report { Entry }
 import ./squad { PieceOrders, are_rerouted }
 import ./state { database, State }
 import ./views { opponent_name }
@@ -101,15 +101,15 @@ pub data ReplayView is Json {
 }
 
 // All that a replay's reply is made from.
-pub data PlayedTurn { opponent: Text?, frames: List<Frame>, recap: Recap? }
+pub data PlayedTurn { opponent: Text?, frames: List<Frame>, facts: TurnFacts? }
 
 // The largest report takes far longer than its turn. So it's made here, on a helper thread, and not
 // in the turn's change, where every other writer would wait for it.
 fn show_replay(caller: SignedIn<Text>, request: Request, id: Str, turn: Int) -> ReplayView {
   (player, members) = (access.player_for(caller), database.members())
-  PlayedTurn { opponent, frames, recap } =
+  PlayedTurn { opponent, frames, facts } =
     database.read(request, state => replay_for(state, player, id, turn, members))
-  report = if recap is some(known) {
+  report = if facts is some(known) {
     some(request.compute(() => known.report(frames)))
   } else {
     none
@@ -130,8 +130,8 @@ pub fn replay_for(
       and state.seat_of(player.id(), id) is some(own)
       and state.replay_of(player.id(), id, turn) is some(saved)
       and result.frames == saved.frames
-      and result.recap?.steps_ordered == saved.steps_ordered
-      and if result.recap is some(known) {
+      and result.facts?.steps_ordered == saved.steps_ordered
+      and if result.facts is some(known) {
         known.obstacles == played.tabletop.obstacles
           and known.ours == played.figures.of(own.side)
           and known.theirs == played.figures.of(own.side.opponent())
@@ -141,7 +141,7 @@ pub fn replay_for(
 
   (game, seat) = access.game_and_seat(state, player, id)
   replay = access.replay(state, player, id, turn)
-  recap = replay.steps_ordered.map(steps_ordered => Recap {
+  facts = replay.steps_ordered.map(steps_ordered => TurnFacts {
     obstacles: game.tabletop.obstacles,
     ours: game.figures.of(seat.side),
     theirs: game.figures.of(seat.side.opponent()),
@@ -149,7 +149,7 @@ pub fn replay_for(
     sight: replay.sight,
   })
 
-  PlayedTurn { opponent: opponent_name(game, seat, members), frames: replay.frames, recap }
+  PlayedTurn { opponent: opponent_name(game, seat, members), frames: replay.frames, facts }
 }
 
 pub data RehearsalView is Json { turn: Int, rehearsal: Flat<Rehearsal> }

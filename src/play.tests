@@ -30,7 +30,7 @@ fn report_for(
   state.replays.put(("ann", "g", 1), Private("ann", replay))
   tx = saved_state.fake_tx("ann", Moment.epoch())
   played = replay_for(state, access.writer_for(tx), "g", 1, tx.members)
-  (played.recap else panic("it has a report")).report(played.frames)
+  (played.facts else panic("it has a report")).report(played.frames)
 }
 
 // Everyone stands, and every enemy is in sight.

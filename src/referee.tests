@@ -1,6 +1,7 @@
 // Whole games of drawn figures, played through the functions that the server calls.
 import random { Rng }
-import ./debrief { Entry }
+import ./access
+import ./body { Stance }
 import ./drawn { draw_order, draw_squad, draw_tabletop }
 import ./figure { Figure }
 import ./guesses { Guess }
@@ -8,10 +9,9 @@ import ./orders { Order, plan }
 import ./play { knowledge_for, replay_for, save_orders }
 import ./rehearsal { Plans }
 import ./replay { Frame }
+import ./report { Entry }
 import ./rulebook { Followed, judge_orders, judge_step }
 import ./squad { PieceOrders, max_figures }
-import ./access
-import ./body { Stance }
 
 const turns = 4
 
@@ -176,7 +176,7 @@ test "in drawn games, right guesses give the replay's frames and the rulebook's 
 fn report_of(state: State, side: Side, number: Int) -> List<Entry>? {
   player = access.writer_for(saved_state.fake_tx(side.name, Moment.epoch()))
   played = replay_for(state, player, "g", number, saved_state.fake_tx("", Moment.epoch()).members)
-  (try played.recap).report(played.frames)
+  (try played.facts).report(played.frames)
 }
 
 // A snowball whose thrower is named shows that it had its target in sight, and enough of it to hit.

@@ -1,10 +1,11 @@
 // A turn that one player tries out against guessed enemies. It's played by the code that plays a
 // real one, and from nothing but what that player knows.
 import json { Json }
-import ./debrief { Entry, report_on }
 import ./guesses { Guess, Roster, as_seen }
 import ./piece { BySide, Piece, Side }
+import ./rehearsal_report { report_on }
 import ./replay { Enemy, Frame }
+import ./report { Entry }
 import ./squad { PieceOrders, Refusal, Squad, are_rerouted, is_fit }
 import ./tabletop { Tabletop }
 import ./turn { SideResult }

@@ -1,11 +1,11 @@
 // README.md's rules, written plainly, to judge orders and replays by. It measures with floats, and
 // takes only sight from the real code.
 import ./body { Body, Stance }
-import ./debrief { Entry, Watcher }
 import ./geometry { Point }
 import ./orders { Fault, Order }
 import ./piece { BySide, Side }
 import ./replay { Frame, Friend, Snowball }
+import ./report { Entry, Watcher }
 import ./sight { Scene }
 import ./tabletop { Tabletop }
 

@@ -1,10 +1,10 @@
 // Steps that the scenes in main.tests share.
 import json { Json }
 import server/scenarios { Reply, TestClient, anonymous, as_user }
-import ./debrief { Entry }
 import ./figure { Figure }
 import ./geometry { Point }
 import ./replay { Frame }
+import ./report { Entry }
 import ./samples { garden, hedge, point, scout, wall }
 
 pub fn sign_up(name: Str) -> TestClient {

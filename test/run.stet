@@ -6,13 +6,13 @@ import json { Json }
 import settings
 import tasks
 import web
-import /src/debrief { Entry }
 import /src/figure { Cylinder, Figure, Height, Shape, max_cylinders }
 import /src/geometry { Point, max_coordinate }
 import /src/guesses { Guess }
 import /src/orders { Order, steps_per_turn }
 import /src/rehearsal { Plans }
 import /src/replay { Frame }
+import /src/report { Entry }
 import /src/squad { PieceOrders, max_figures }
 import /src/tabletop { Obstacle, Tabletop, max_obstacles }
 

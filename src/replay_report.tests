@@ -12,7 +12,7 @@ fn ordered(take piece: Piece, orders: [Order]) -> Piece {
 // Plays a turn in the open. Each side's pieces are numbered from 0.
 fn south_replay(south: [Piece], north: [Piece]) -> (List<Frame>, List<Entry>) {
   frames = turn.play(garden([]), south + north).south.frames
-  recap = Recap {
+  facts = TurnFacts {
     obstacles: [],
     ours: south.map(piece => piece.body.figure),
     theirs: north.map(piece => piece.body.figure),
@@ -20,7 +20,7 @@ fn south_replay(south: [Piece], north: [Piece]) -> (List<Frame>, List<Entry>) {
     sight: sight.current_edition,
   }
 
-  (frames, recap.report(frames))
+  (frames, facts.report(frames))
 }
 
 // Scouts at (20, 20) and (590, 390) see each other, but are out of range.

@@ -1,15 +1,15 @@
-// A played turn's report. It's worked out from the player's own frames and what both players know,
+// A replay's report. It's worked out from the player's own frames and what both players know,
 // so an enemy that's out of sight plays no part in it, either as a watcher or as cover.
 import ./body { Body }
-import ./debrief { Entry, Watcher, entry_for }
 import ./figure { Figure }
 import ./replay { Enemy, Frame, Friend }
+import ./report { Entry, Watcher, entry_for }
 import ./sight { Edition, Scene }
 import ./tabletop { Obstacle }
 
 // What a report needs besides the frames. Each side's figures are listed by piece, and
 // `steps_ordered` has an item for each friend in the first frame.
-pub data Recap {
+pub data TurnFacts {
   obstacles: List<Obstacle>,
   ours: List<Figure>,
   theirs: List<Figure>,
@@ -17,7 +17,7 @@ pub data Recap {
   sight: Edition,
 }
 
-pub fn Recap.report(self, frames: [Frame]) -> List<Entry> {
+pub fn TurnFacts.report(self, frames: [Frame]) -> List<Entry> {
   claim frames.first() is some(first)
     and result.size == first.friends.size
     and every index in 0..result.size { result[index].piece == first.friends[index].piece }
@@ -34,7 +34,7 @@ pub fn Recap.report(self, frames: [Frame]) -> List<Entry> {
   })
 }
 
-fn Recap.watchers_of(self, piece: Size, frames: [Frame], scenes: [Scene]) -> List<Watcher> {
+fn TurnFacts.watchers_of(self, piece: Size, frames: [Frame], scenes: [Scene]) -> List<Watcher> {
   claim every watcher in result { was_in_sight(watcher, piece, frames) }
 
   var watchers = List<Watcher>()
@@ -46,7 +46,13 @@ fn Recap.watchers_of(self, piece: Size, frames: [Frame], scenes: [Scene]) -> Lis
 }
 
 // Returns none if the enemy never sees the piece while it's in sight itself.
-fn Recap.watcher_of(self, piece: Size, enemy: Size, frames: [Frame], scenes: [Scene]) -> Watcher? {
+fn TurnFacts.watcher_of(
+  self,
+  piece: Size,
+  enemy: Size,
+  frames: [Frame],
+  scenes: [Scene],
+) -> Watcher? {
   claim if result is some(watcher) { was_in_sight(watcher, piece, frames) }
 
   var found: Watcher? = none
@@ -74,16 +80,16 @@ fn Recap.watcher_of(self, piece: Size, enemy: Size, frames: [Frame], scenes: [Sc
   found
 }
 
-fn Recap.scene_in(self, frame: Frame) -> Scene {
+fn TurnFacts.scene_in(self, frame: Frame) -> Scene {
   friends = frame.friends.map(friend => @friend_body(friend))
   Scene(@obstacles, friends + frame.enemies.map(enemy => @enemy_body(enemy)), @sight)
 }
 
-fn Recap.friend_body(self, friend: Friend) -> Body {
+fn TurnFacts.friend_body(self, friend: Friend) -> Body {
   Body { figure: @ours[friend.piece], stance: friend.stance }
 }
 
-fn Recap.enemy_body(self, enemy: Enemy) -> Body {
+fn TurnFacts.enemy_body(self, enemy: Enemy) -> Body {
   Body { figure: @theirs[enemy.piece], stance: enemy.stance }
 }
 

@@ -3,7 +3,7 @@
 import ./body { Body }
 import ./piece { BySide, Piece, Side }
 import ./replay { Frame }
-import ./report { Entry, Watcher, entry_for }
+import ./report { Entry, Look, entry_for, watcher_of }
 import ./sight { Scene }
 import ./tabletop { Obstacle }
 
@@ -24,33 +24,30 @@ pub fn report_on(
 
   enemies = pieces.filter(piece => piece.side != side)
   pieces.filter(piece => piece.side == side).map(piece => {
-    seen_by = enemies.filter_map(enemy => watcher_of(piece, enemy, frames, scenes))
+    seen_by =
+      enemies.filter_map(enemy => watcher_of(enemy.number, looks_at(piece, enemy, frames, scenes)))
     entry_for(piece.number, piece.route.size, frames.of(side), seen_by)
   })
 }
 
-// Returns none if the enemy never sees the piece.
-fn watcher_of(
+// The enemy counts whenever its own side's frame says that it sees the piece.
+fn looks_at(
   piece: Piece,
   enemy: Piece,
   frames: BySide<List<Frame>>,
   scenes: [Scene],
-) -> Watcher? {
-  var found: Watcher? = none
+) -> List<Look> {
+  var looks = List<Look>()
   for index, frame in frames.of(enemy.side) {
-    viewer = frame.friend(enemy.number) else break
-    if not viewer.sees.has(piece.number) { continue }
+    guess = frame.friend(enemy.number) else break
+    if not guess.sees.has(piece.number) { continue }
 
+    viewer = Body { ..enemy.body, stance: guess.stance }
     target = body_in(frames.of(piece.side)[index], piece) else panic("what's seen is in play")
-    exposed = scenes[index].exposure(Body { ..enemy.body, stance: viewer.stance }, target)
-    var watcher = found
-      else Watcher { piece: enemy.number, first_step: frame.step, steps: 0, most_exposed: 0 }
-    watcher.steps += 1
-    watcher.most_exposed = max(watcher.most_exposed, exposed)
-    found = watcher
+    looks.push(Look { step: frame.step, scene: scenes[index], viewer, target })
   }
 
-  found
+  looks
 }
 
 // The frame is of the piece's own side.

@@ -1,4 +1,5 @@
 import ./orders { Order, plan }
+import ./report { Watcher }
 import ./samples { garden, placed, point, post, scout_at }
 import ./turn
 

@@ -3,7 +3,7 @@
 import ./body { Body }
 import ./figure { Figure }
 import ./replay { Enemy, Frame, Friend }
-import ./report { Entry, Watcher, entry_for }
+import ./report { Entry, Look, Watcher, entry_for, watcher_of }
 import ./sight { Edition, Scene }
 import ./tabletop { Obstacle }
 
@@ -39,45 +39,39 @@ fn TurnFacts.watchers_of(self, piece: Size, frames: [Frame], scenes: [Scene]) ->
 
   var watchers = List<Watcher>()
   for enemy in 0..@theirs.size {
-    if @watcher_of(piece, enemy, frames, scenes) is some(watcher) { watchers.push(watcher) }
+    looks = @looks_at(piece, enemy, frames, scenes)
+    if watcher_of(enemy, looks) is some(watcher) { watchers.push(watcher) }
   }
 
   watchers
 }
 
-// Returns none if the enemy never sees the piece while it's in sight itself.
-fn TurnFacts.watcher_of(
+// The enemy counts only at the steps when it's in sight itself.
+fn TurnFacts.looks_at(
   self,
   piece: Size,
   enemy: Size,
   frames: [Frame],
   scenes: [Scene],
-) -> Watcher? {
-  claim if result is some(watcher) { was_in_sight(watcher, piece, frames) }
-
-  var found: Watcher? = none
-  for index, frame in frames {
-    invariant if found is some(so_far) {
-      so_far.piece == enemy and was_in_sight(so_far, piece, frames[..index])
-    }
-
-    target = @friend_body(frame.friend(piece) else break)
-    viewer = @enemy_body(frame.enemy(enemy) else continue)
-    if scenes[index].glimpse(viewer, target) is none { continue }
-
-    var watcher = found
-      else Watcher { piece: enemy, first_step: frame.step, steps: 0, most_exposed: 0 }
-    watcher.steps += 1
-
-    // Measuring the share takes most of a report's time.
-    if watcher.most_exposed < 100 {
-      watcher.most_exposed = max(watcher.most_exposed, scenes[index].exposure(viewer, target))
-    }
-
-    found = watcher
+) -> List<Look> {
+  claim result.size <= frames.count(frame => shows_both(frame, piece, enemy))
+  claim every look in result {
+    any frame in frames { frame.step == look.step and shows_both(frame, piece, enemy) }
   }
 
-  found
+  var looks = List<Look>()
+  for index, frame in frames {
+    invariant looks.size <= frames[..index].count(each => shows_both(each, piece, enemy))
+
+    friend = frame.friend(piece) else break
+    in_sight = frame.enemy(enemy) else continue
+    (viewer, target) = (@enemy_body(in_sight), @friend_body(friend))
+    if scenes[index].glimpse(viewer, target) is not none {
+      looks.push(Look { step: frame.step, scene: scenes[index], viewer, target })
+    }
+  }
+
+  looks
 }
 
 fn TurnFacts.scene_in(self, frame: Frame) -> Scene {

@@ -1,6 +1,6 @@
 // Plays the largest games that the limits allow through the built server, and kills it between the
-// orders and the deadline. Then it gives orders while the largest rehearsal runs, and while the
-// costliest report is made.
+// orders and the deadline. Then it gives orders while the costliest rehearsal runs, and while the
+// costliest replay's report is made.
 import exec
 import json { Json }
 import settings
@@ -154,20 +154,20 @@ fn check_watchers(report: [Entry], steps: Size, most_exposed: Int) {
 }
 
 // Nobody is in range, so every guess sees every figure at all 60 steps.
-fn rehearse(ann: web.Client, game: Str) {
+fn rehearse(ann: web.Client, game: Str) -> List<Entry> {
   enemies = marching_orders(2_900, stride: -10)
     .map(each => Guess { piece: each.piece, at: place(each.piece, 2_900), orders: each.orders })
   body = json.encode(Plans { pieces: marching_orders(100, stride: 10), enemies })
-  report = ann.post_json<Rehearsed>("/games/{game}/turns/1/rehearsal", body).report
-  check_watchers(report, 60, 100)
+  ann.post_json<Rehearsed>("/games/{game}/turns/1/rehearsal", body).report
 }
 
-// Its figures have low eyes, so the walls hide their feet, and each share has to be measured anew.
-fn start_costliest_report(sue: web.Client, ann: web.Client, bo: web.Client) -> Text {
+// Returns the ids of a figure and a tabletop. The figure has low eyes, so the walls hide its
+// enemies' feet, and a report has to measure each share anew.
+fn stock_costliest(sue: web.Client) -> (Text, Text) {
   peeper = Figure { ..largest_figure(eye_height: 40), range: 1 }
   figure = sue.post_json<Saved>("/figures", json.encode(peeper)).id
   tabletop = sue.post_json<Saved>("/tabletops", json.encode(largest_tabletop(height: 30))).id
-  start_marching(ann, bo, figure, tabletop)
+  (figure, tabletop)
 }
 
 fn start_marching(ann: web.Client, bo: web.Client, figure: Str, tabletop: Str) -> Text {
@@ -204,7 +204,8 @@ fn main() {
   figure = sue.post_json<Saved>("/figures", json.encode(largest_figure())).id
   tabletop = sue.post_json<Saved>("/tabletops", json.encode(largest_tabletop())).id
 
-  costliest = start_costliest_report(sue, ann, bo)
+  (peeper, ridges) = stock_costliest(sue)
+  costliest = start_marching(ann, bo, peeper, ridges)
   var games = List<Text>()
   for _ in 0..games_at_once { games.push(start_marching(ann, bo, figure, tabletop)) }
 
@@ -231,7 +232,10 @@ fn main() {
 
   feeble = sue.post_json<Saved>("/figures", json.encode(Figure { ..largest_figure(), range: 1 })).id
   open = start_game(ann, bo, feeble, tabletop, turn_seconds: 3_600)
-  order_during(bo, open, () => rehearse(ann, open))
+  check_watchers(rehearse(ann, open), 60, 100)
+
+  ridged = start_game(ann, bo, peeper, ridges, turn_seconds: 3_600)
+  order_during(bo, ridged, () => check_watchers(rehearse(ann, ridged), 60, 99))
   order_during(bo, open, () => check_watchers(replay_of(ann, costliest).report, 60, 99))
 
   if exec.stop(server, :term, 10s) is not :exited(0) { panic("the server didn't stop cleanly") }

@@ -1,5 +1,5 @@
 // The stored data, and the rules that every change to it follows.
-part state_proofs, state_upgrades
+part state_proofs, state_rules, state_upgrades
 
 import server/members { Members }
 import server/private_rows { Private }
@@ -94,103 +94,54 @@ pub State is saved_state.Stored {
 
   fn rules(before: State, after: State, edit tx: Tx) {
     // A new table won't compile until it's listed here.
-    State { figures, tabletops, games, seats, replays } = after
+    State { figures: _, tabletops: _, games: _, seats: _, replays: _ } = after
 
-    is_sculptor = tx.role >= sculptor_role
-    only_sculptor = figures.all_changes(before.figures, (_, _, _) => is_sculptor)
-      and tabletops.all_changes(before.tabletops, (_, _, _) => is_sculptor)
-    tx.guard_rule("only the sculptor changes the catalog", only_sculptor)
-
-    // A row's owner decides who can read it.
-    true_owners = seats.all_changes(before.seats, ((player, id), _, seat) => {
-      seat is none
-        or (seat?.owner == player and games.get(id) is some(game) and game.has_player(player))
-    })
-
-    tx.guard_rule("a seat belongs to one of its game's players", true_owners)
-
-    seats_in_time = seats.all_changes(before.seats, ((player, id), old_seat, seat) => {
-      if old_seat is none or seat is none { return true }
-
-      old_game = before.games.get(id) else return false
-      if old_game.is_due(tx.now) {
-        games.get(id)?.turns_played == old_game.turns_played + 1
-      } else {
-        player == tx.user_id
-      }
-    })
+    tx.guard_rule(
+      "only the sculptor changes the catalog",
+      only_sculptor_changes_catalog(before, after, tx.role),
+    )
+    tx.guard_rule(
+      "a seat belongs to one of its game's players",
+      seats_have_true_owners(before, after),
+    )
 
     kept_seats_in_time = tx.keeps_rule(
       "a seat is changed by its player before the deadline, or by the turn",
-      seats_in_time,
+      seats_change_in_time(before, after, tx.user_id, tx.now),
     )
     proved require kept_seats_in_time
 
-    starts_in_time = games.all_changes(before.games, (_, old_game, game) => match (old_game, game) {
-      (some(earlier), some(later)) => later.lapses_at == earlier.lapses_at
-        and (later.phase is :challenged or not earlier.has_lapsed(tx.now))
-      else => true
-    })
-
     kept_starts_in_time = tx.keeps_rule(
       "a challenge's accept_by never moves, and no game starts from then on",
-      starts_in_time,
+      games_start_in_time(before, after, tx.now),
     )
     proved require kept_starts_in_time
 
-    turns_on_time = games.all_changes(before.games, (_, old_game, game) => match (old_game, game) {
-      (some(earlier), some(later)) => later.turns_played == earlier.turns_played
-        or (later.turns_played == earlier.turns_played + 1 and earlier.is_due(tx.now))
-      else => true
-    })
-
     kept_turns_on_time = tx.keeps_rule(
       "turns are played one at a time, and never before their deadline",
-      turns_on_time,
+      turns_are_on_time(before, after, tx.now),
     )
     proved require kept_turns_on_time
 
-    replays_stand = replays.all_changes(before.replays, ((player, _, _), old_replay, replay) => {
-      replay is none or (old_replay is none and replay?.owner == player)
-    })
-
     kept_replays_stand =
-      tx.keeps_rule("a replay is written once, for its own player", replays_stand)
+      tx.keeps_rule("a replay is written once, for its own player", replays_stand(before, after))
     proved require kept_replays_stand
-
-    results_stand = games.all_changes(before.games, (id, old_game, game) => match (old_game, game) {
-      (some(earlier), some(later)) => earlier.outcome() is none or later == earlier
-      (some(earlier), none) => not after.has_seats_at(id, earlier)
-      (none, _) => true
-    })
 
     tx.guard_rule(
       "a result is final, and a game is kept while anyone has a seat at it",
-      results_stand,
+      results_stand(before, after),
     )
-
-    stays_seated = seats.all_changes(
-      before.seats,
-      ((_, id), _, seat) => seat is not none or games.get(id)?.deadline() is none,
-    )
-    tx.guard_rule("a game in play keeps both seats", stays_seated)
-
-    has_room = not after.has_too_many_games(tx.user_id)
+    tx.guard_rule("a game in play keeps both seats", games_in_play_keep_seats(before, after))
     tx.guard_rule(
       "a player keeps at most 100 games",
-      has_room,
+      keeps_few_games(after, tx.user_id),
       message: "You have 100 games. Delete one first.",
     )
 
-    // Earlier releases saved more, and those stay. A change with no room is already refused.
-    few_challenges = not has_room
-      or games.all_changes(before.games, (_, old_game, game) => match (old_game, game) {
-        (none, some(added)) => after.open_challenges(added.players, tx.now) <= 3
-        else => true
-      })
-
-    kept_few_challenges =
-      tx.keeps_rule("a player opens at most three challenges to one opponent", few_challenges)
+    kept_few_challenges = tx.keeps_rule(
+      "a player opens at most three challenges to one opponent",
+      not keeps_few_games(after, tx.user_id) or opens_few_challenges(before, after, tx.now),
+    )
     proved require kept_few_challenges
 
     // These are proved for every route and job, and never run.

@@ -107,17 +107,27 @@ fn challenge(caller: SignedIn<Text>, request: Request, new: Challenge) -> Respon
       has_joined: false,
     }))
 
-    // At the limit of games, the store's rule refuses it instead.
-    if state.open_challenges(game.players, tx.now) > 3
-        and not state.has_too_many_games(tx.user_id) {
-      fail error.conflict(
-        "you have three challenges open to that player",
-        code: "too_many_challenges",
-      )
-    }
-
+    check_limits(state, game.players, tx.now)
     Created(game_view(id, game, seat, tx.members)).respond()
   })
+}
+
+const max_games = 100
+const max_open_challenges = 3
+
+// The counts include south's new challenge to north, which a refusal undoes. If it's over both
+// limits, the first is the reason given.
+fn check_limits(state: State, players: BySide<Text>, now: Moment) {
+  if state.games_joined(players.south) > max_games {
+    fail error.conflict("You have 100 games. Delete one first.")
+  }
+
+  if state.open_challenges(players, now) > max_open_challenges {
+    fail error.conflict(
+      "you have three challenges open to that player",
+      code: "too_many_challenges",
+    )
+  }
 }
 
 data Acceptance is Json { squad: Placements }

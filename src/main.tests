@@ -384,7 +384,9 @@ test "a player keeps at most 100 games, however many challenges they're sent" wi
     }
 
     path = "/games/{bo.post("/games", catalog.challenge("ann")).text_at("id")}"
-    expect ann.post("{path}/accept", catalog.acceptance()).status() == 409
+    unaccepted = ann.post("{path}/accept", catalog.acceptance())
+    expect is_refused(unaccepted, 409, "conflict")
+    expect unaccepted.text_at("message") == "You have 100 games. Delete one first."
   })
 }
 

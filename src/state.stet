@@ -75,9 +75,7 @@ pub fn State.has_seats_at(self, id: Str, game: Game) -> Bool {
 }
 
 // Challenges that they haven't accepted don't count, so nobody else can use up a player's room.
-pub fn State.has_too_many_games(self, player: Str) -> Bool {
-  @seats.count_by(it => it.joined_by, player) > 100
-}
+pub fn State.games_joined(self, player: Str) -> Int { @seats.count_by(it => it.joined_by, player) }
 
 // Counts south's to north. One that has lapsed doesn't count, even if it hasn't been removed yet.
 pub fn State.open_challenges(self, players: BySide<Text>, now: Moment) -> Int {
@@ -132,6 +130,8 @@ pub State is saved_state.Stored {
       results_stand(before, after),
     )
     tx.guard_rule("a game in play keeps both seats", games_in_play_keep_seats(before, after))
+
+    // Accepting a challenge leaves this refusal to the rule, which is why it has a message.
     tx.guard_rule(
       "a player keeps at most 100 games",
       keeps_few_games(after, tx.user_id),
@@ -140,7 +140,7 @@ pub State is saved_state.Stored {
 
     kept_few_challenges = tx.keeps_rule(
       "a player opens at most three challenges to one opponent",
-      not keeps_few_games(after, tx.user_id) or opens_few_challenges(before, after, tx.now),
+      opens_few_challenges(before, after, tx.now),
     )
     proved require kept_few_challenges
 

@@ -130,6 +130,20 @@ test "a game in play keeps both seats" {
   expect not is_allowed(in_play(), "ann", Moment.epoch(), state => state.seats.remove(("ann", "g")))
 }
 
+// Ann takes a seat at a game that's like "g".
+fn join_copy(edit state: State, id: Str) {
+  game = state.games.get("g") else panic("it's there")
+  state.games.put(id, game)
+  state.seats.put(("ann", id), seat_of("ann"))
+}
+
+test "a player keeps at most 100 games" {
+  (count, is_room) = each((99, true), (100, false))
+  var busy = in_play()
+  for index in 1..count { join_copy(edit busy, "g{index}") }
+  expect is_allowed(busy, "ann", Moment.epoch(), state => join_copy(edit state, "new")) == is_room
+}
+
 // Ann has sent Bo this many challenges, which are like "g".
 fn flooded(count: Int, lapses_at: Moment? = Moment.epoch() + 5m) -> State {
   var state = challenged()

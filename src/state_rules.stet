@@ -64,7 +64,7 @@ fn games_in_play_keep_seats(before: State, after: State) -> Bool {
   )
 }
 
-fn keeps_few_games(after: State, user_id: Str) -> Bool { not after.has_too_many_games(user_id) }
+fn keeps_few_games(after: State, user_id: Str) -> Bool { after.games_joined(user_id) <= 100 }
 
 // It looks only at new games, since earlier releases saved more challenges, and those stay.
 fn opens_few_challenges(before: State, after: State, now: Moment) -> Bool {

@@ -31,10 +31,19 @@ pub data Game {
 
 pub fn Game.has_player(self, id: Str) -> Bool { @players.south == id or @players.north == id }
 
-// Returns a side whose player has deleted their account. They've given up the game from then on,
-// even if that hasn't been saved yet.
-pub fn Game.leaver(self, members: Members) -> Side? {
-  Side.all.first_where(side => members.get(@players.of(side)) is none)
+// A leaver is a player who has deleted their account. That withdraws each of their challenges, sent
+// or received, and resigns each of their games in play.
+pub type Forfeit = withdrawal | resignation(Side)
+
+// A forfeit holds from the moment that the account goes, but leaving.stet saves them one at a time.
+// So whatever could start, play or end a game asks this first, and acts as if it were saved.
+pub fn Game.unsaved_forfeit(self, members: Members) -> Forfeit? {
+  leaver = try Side.all.first_where(side => members.get(@players.of(side)) is none)
+  match @phase {
+    :challenged => :withdrawal
+    :playing(_) => :resignation(leaver)
+    :over(_) => none
+  }
 }
 
 pub fn lapse_time(made: Moment, turn_seconds: TurnSeconds) -> Moment {

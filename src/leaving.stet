@@ -2,7 +2,7 @@
 import error
 import server/http { Request, Response, SignedIn }
 import server/jobs
-import server/members
+import server/members { Members }
 import server/saved_state { Tx }
 import server/verbs { Verbs }
 import ./access
@@ -25,7 +25,9 @@ pub fn add_routes(edit router: http.Router<Text>) {
 fn resign(caller: SignedIn<Text>, request: Request, id: Str) -> Response {
   database.write(request, caller, (state, tx) => {
     var (game, seat) = access.game_and_seat(state, access.writer_for(tx), id)
-    if game.phase is not :playing(_) or game.leaver(tx.members) is not none {
+
+    // A leaver has resigned first, so that game is as good as over.
+    if game.phase is not :playing(_) or game.unsaved_forfeit(tx.members) is some(:resignation(_)) {
       fail error.conflict("the game isn't in play", code: "not_playing")
     }
 
@@ -62,13 +64,19 @@ fn leave_one_game(edit state: State, edit tx: Tx, _member_id: Str) -> Bool {
   (_, id) = state.seats.all_with_key(it => it.joined_by, tx.user_id).limit(1).keys().first()
     else state.seats.all().under(tx.user_id).limit(1).keys().first()
     else return false
-  var (game, _) = access.game_and_seat(state, access.writer_for(tx), id)
-  if game.phase is :playing(_) {
-    game.resign(game.leaver(tx.members) else panic("this player's account is gone"))
-    state.games.put(id, game)
-  }
-
+  _ = resign_for_leaver(edit state, id, tx.members)
+  (game, _) = access.game_and_seat(state, access.writer_for(tx), id)
   give_up_seat(edit state, tx.user_id, id, game)
+  true
+}
+
+// Saves a leaver's resignation. Returns false if the game isn't in play, or has no leaver.
+pub fn resign_for_leaver(edit state: State, id: Str, everyone: Members) -> Bool {
+  game = state.games.get(id) else panic("a game that's due, or has a seat, exists")
+  some(:resignation(leaver)) = game.unsaved_forfeit(everyone) else return false
+  var resigned = copy game
+  resigned.resign(leaver)
+  state.games.put(id, resigned)
   true
 }
 

@@ -149,7 +149,9 @@ pub fn join_game(edit state: State, tx: Tx, id: Str, placements: [Placement]) ->
 
   var (game, seat) = access.game_and_seat(state, access.writer_for(tx), id)
   prove state.seat_of(tx.user_id, id) == seat and state.games.row(id) == game
-  if game.phase is :challenged and game.leaver(tx.members) is not none { fail error.not_found() }
+
+  // A leaver's challenge is as good as gone.
+  if game.unsaved_forfeit(tx.members) is some(:withdrawal) { fail error.not_found() }
   if game.has_lapsed(tx.now) {
     fail error.conflict("the challenge has lapsed", code: "lapsed")
   }

@@ -4,6 +4,7 @@ import server/jobs
 import server/private_rows { Private }
 import server/saved_state { Tx }
 import ./game { Game }
+import ./leaving
 import ./orders
 import ./piece { BySide, Piece, Side, puts_out }
 import ./sight { current_edition }
@@ -20,10 +21,9 @@ pub fn add_routes(edit router: http.Router<Text>) {
 
 // A deleted account's games are ended one at a time, so a deadline may come first.
 fn meet_deadline(edit state: State, edit tx: Tx, id: Str) {
-  var game = state.games.get(id) else panic("a game that's due exists")
-  leaver = game.leaver(tx.members) else return play_turn(edit state, edit tx, id)
-  game.resign(leaver)
-  state.games.put(id, game)
+  if not leaving.resign_for_leaver(edit state, id, tx.members) {
+    play_turn(edit state, edit tx, id)
+  }
 }
 
 // The whole turn is one change, so a crash can't leave it half played, or play it twice.

@@ -60,46 +60,50 @@ pub fn Scene.glimpse(self, viewer: Body, target: Body) -> Spot? {
 pub fn Scene.exposure(self, viewer: Body, target: Body) -> Int {
   claim 0 <= result <= 100
   claim if result == 0 { @hides(target, viewer) }
-  claim if @as_seen_from(viewer.stance.at).outline_share(viewer, target) returns share {
+  claim if @outline_share(viewer, target) returns share {
     result == if @hides(target, viewer) { share } else { max(share, 1) }
   }
 
-  share = @as_seen_from(viewer.stance.at).outline_share(viewer, target)
+  share = @outline_share(viewer, target)
   if share == 0 and @glimpse(viewer, target) is not none { 1 } else { share }
 }
 
-// Returns the scene without the hedges that hide nothing from a viewer there.
-fn Scene.as_seen_from(self, viewer: Point) -> Scene {
-  claim result.solids == @solids
-  claim every obstacle: Obstacle {
-    result.obstacles.has(obstacle)
-      == (@obstacles.has(obstacle) and not @is_underfoot(obstacle, viewer))
-  }
+// Returns whether the obstacle counts for a viewer there, both for sight lines and for the share.
+fn Scene.can_hide(self, obstacle: Obstacle, viewer: Point) -> Bool {
+  claim result == not @is_underfoot(obstacle, viewer)
 
-  Scene { ..self, obstacles: @obstacles.filter(obstacle => not @sees_out_of(obstacle, viewer)) }
+  @edition is :first or obstacle.kind is :wall or not obstacle.line().contains(viewer)
 }
 
-fn Scene.sees_out_of(self, obstacle: Obstacle, viewer: Point) -> Bool {
-  claim result == @is_underfoot(obstacle, viewer)
+// Lists the obstacles that count. That pays for a share, which tries each on hundreds of strips,
+// but it would make a turn half as slow again if every sight line did it.
+fn Scene.cover_from(self, viewer: Point) -> List<Obstacle> {
+  claim every obstacle: Obstacle {
+    result.has(obstacle) == (@obstacles.has(obstacle) and not @is_underfoot(obstacle, viewer))
+  }
 
-  @edition is not :first and obstacle.kind is :hedge and obstacle.line().contains(viewer)
+  @obstacles.filter(obstacle => @can_hide(obstacle, viewer))
 }
 
 // Returns the percent of the target's outline that's exposed, rounded up.
 fn Scene.outline_share(self, viewer: Body, target: Body) -> Int {
   // Each cylinder counts by its width, and by the microns in its 64 strips.
   spec outline = target.solids().sum(solid => solid.radius * (solid.top - solid.bottom) * 64_000)
-  spec exposed = target.solids().sum(solid => solid.radius * @exposed_strips(solid, viewer))
+  spec exposed = target.solids().sum(solid => {
+    solid.radius * @exposed_strips(solid, viewer, @cover_from(viewer.stance.at))
+  })
+
   claim (result - 1) * outline < 100 * exposed <= result * outline
   claim 0 <= result <= 100
 
   var seen = 0, whole = 0
-  solids = target.solids()
+  (solids, cover) = (target.solids(), @cover_from(viewer.stance.at))
   for index, solid in solids {
     invariant 0 <= seen <= whole
-    invariant seen == solids[..index].sum(each => each.radius * @exposed_strips(each, viewer))
+    invariant seen
+      == solids[..index].sum(each => each.radius * @exposed_strips(each, viewer, cover))
 
-    seen += solid.radius * @exposed_strips(solid, viewer)
+    seen += solid.radius * @exposed_strips(solid, viewer, cover)
     whole += solid.radius * strips_height(solid)
   }
 
@@ -109,15 +113,16 @@ fn Scene.outline_share(self, viewer: Body, target: Body) -> Int {
 // The heights of all the cylinder's strips, added up.
 fn strips_height(part: Solid) -> Int { strip_count * (part.top - part.bottom) * microns }
 
-fn Scene.exposed_strips(self, part: Solid, viewer: Body) -> Int {
-  claim result == range_list(0, strip_count).sum(index => @exposed_height(part, index, viewer))
+fn Scene.exposed_strips(self, part: Solid, viewer: Body, cover: [Obstacle]) -> Int {
+  claim result
+    == range_list(0, strip_count).sum(index => @exposed_height(part, index, viewer, cover))
   claim 0 <= result <= strips_height(part)
 
   var total = 0
   for index in 0..strip_count {
     invariant 0 <= total <= index * (part.top - part.bottom) * microns
 
-    total += @exposed_height(part, index, viewer)
+    total += @exposed_height(part, index, viewer, cover)
   }
 
   total
@@ -125,14 +130,14 @@ fn Scene.exposed_strips(self, part: Solid, viewer: Body) -> Int {
 
 // Walls and hedges cut a strip at their exact height. What's left of it is out of view, or behind
 // another figure, if one spot on it is.
-fn Scene.exposed_height(self, part: Solid, index: Int, viewer: Body) -> Int {
+fn Scene.exposed_height(self, part: Solid, index: Int, viewer: Body, cover: [Obstacle]) -> Int {
   claim 0 <= result <= (part.top - part.bottom) * microns
-  claim @is_exposed_height(result, part, index, viewer)
+  claim @is_exposed_height(result, part, index, viewer, cover)
 
   eyes = viewer.eyes()
   prove eyes == eyes_of(viewer)
   strip = strip_of(part, eyes.at, index)
-  shown = strip.height_shown(part, eyes, @obstacles)
+  shown = strip.height_shown(part, eyes, cover)
   spot = spot_on(strip, index, part, shown)
   proof hiding_is_exact(eyes, spot)
   if shown == 0 or not is_in_view(eyes.at, viewer.stance.watch, spot.at) { return 0 }
@@ -219,7 +224,7 @@ fn Scene.blocker(self, eyes: Spot, spot: Spot, target: Point) -> Blocker? {
 
   proof hiding_is_exact(eyes, spot)
   for obstacle in @obstacles {
-    if obstacle_hides(obstacle, eyes, spot) and not @sees_out_of(obstacle, eyes.at) {
+    if obstacle_hides(obstacle, eyes, spot) and @can_hide(obstacle, eyes.at) {
       return :obstacle(obstacle)
     }
   }

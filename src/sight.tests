@@ -197,6 +197,12 @@ test "a hedge that a figure stands in only hides what doesn't stick out of it" {
   expect exposure(viewer, target, [hedge(point(300, 280), point(300, 400), 60)]) == 100
 }
 
+test "the share of an outline leaves out a hedge that the viewer is on" {
+  scene = Scene([hedge(point(0, 100), point(600, 100), 60)], [lookout(), quarry()])
+  expect scene.outline_share(lookout(), quarry()) == 100
+  expect Scene { ..scene, edition: :first }.outline_share(lookout(), quarry()) == 0
+}
+
 // Returns a hedge that runs through the point, ends on it, stops short of it or passes a millimetre
 // from it, and whether the point is on it.
 fn draw_hedge_by(edit rng: random.Rng, at: Point) -> (Obstacle, Bool) {

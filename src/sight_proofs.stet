@@ -50,12 +50,19 @@ spec fn Scene.misses_third_figures(self, eyes: Spot, spot: Spot, target: Point) 
   }
 }
 
-// It's all of the strip that shows over the obstacles, unless the line to its spot is out of view
+// It's all of the strip that shows over the cover, unless the line to its spot is out of view
 // or touches a third figure.
-spec fn Scene.is_exposed_height(self, height: Int, part: Solid, index: Int, viewer: Body) -> Bool {
+spec fn Scene.is_exposed_height(
+  self,
+  height: Int,
+  part: Solid,
+  index: Int,
+  viewer: Body,
+  cover: [Obstacle],
+) -> Bool {
   eyes = eyes_of(viewer)
   strip = strip_of(part, eyes.at, index)
-  shown = strip.height_shown(part, eyes, @obstacles)
+  shown = strip.height_shown(part, eyes, cover)
   spot = spot_on(strip, index, part, shown)
   is_open = is_in_view(eyes.at, viewer.stance.watch, spot.at)
     and @misses_third_figures(eyes, spot, part.center)

@@ -135,7 +135,7 @@ pub fn replay_for(
         known.obstacles == played.tabletop.obstacles
           and known.ours == played.figures.of(own.side)
           and known.theirs == played.figures.of(own.side.opponent())
-          and known.sight == saved.sight
+          and known.edition == saved.edition
       }
   }
 
@@ -146,7 +146,7 @@ pub fn replay_for(
     ours: game.figures.of(seat.side),
     theirs: game.figures.of(seat.side.opponent()),
     steps_ordered,
-    sight: replay.sight,
+    edition: replay.edition,
   })
 
   PlayedTurn { opponent: opponent_name(game, seat, members), frames: replay.frames, facts }

@@ -94,8 +94,11 @@ test "replays that earlier releases saved keep their reports, word for word" {
 }
 
 test "replays of the second edition of sight keep their reports, word for word" {
-  expect digest_of_reports(frames => Replay { frames, steps_ordered: [0, 0, 0, 0], sight: :second })
-    == "89ebd8cac73d1f0c"
+  expect digest_of_reports(frames => Replay {
+    frames,
+    steps_ordered: [0, 0, 0, 0],
+    edition: :second,
+  }) == "89ebd8cac73d1f0c"
 }
 
 test "in a turn that an earlier release played, an enemy on a hedge is still no watcher" {

@@ -47,7 +47,7 @@ pub fn play_turn(edit state: State, edit tx: Tx, id: Str) {
       every side: Side {
         state.replay_of(due.players.of(side), id, due.turns_played + 1) is some(replay)
           and counts_orders_of(before.pieces_of(due.players.of(side), id), replay)
-          and replay.sight == current_edition
+          and replay.edition == current_edition
       }
     }
 
@@ -105,7 +105,7 @@ fn save_result(
   claim state.replay_of(owner, id, game.turns_played)?.frames == side_result.frames
   claim state.replay_of(owner, id, game.turns_played) is some(replay)
     and counts_orders_of(start, replay)
-    and replay.sight == current_edition
+    and replay.edition == current_edition
   claim identical(state.games, before.games)
     and state.seats.differs_only_at(before.seats, (owner, id))
   claim state.replays.differs_only_at(before.replays, (owner, id, game.turns_played))
@@ -115,7 +115,7 @@ fn save_result(
   state.replays.insert((player, id, game.turns_played), Private(player, Replay {
     frames: side_result.frames,
     steps_ordered: start.map(piece => piece.route.size),
-    sight: current_edition,
+    edition: current_edition,
   }))
 }
 

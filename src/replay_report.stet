@@ -14,7 +14,7 @@ pub data TurnFacts {
   ours: List<Figure>,
   theirs: List<Figure>,
   steps_ordered: List<Size>,
-  sight: Edition,
+  edition: Edition,
 }
 
 pub fn TurnFacts.report(self, frames: [Frame]) -> List<Entry> {
@@ -76,7 +76,7 @@ fn TurnFacts.looks_at(
 
 fn TurnFacts.scene_in(self, frame: Frame) -> Scene {
   friends = frame.friends.map(friend => @friend_body(friend))
-  Scene(@obstacles, friends + frame.enemies.map(enemy => @enemy_body(enemy)), @sight)
+  Scene(@obstacles, friends + frame.enemies.map(enemy => @enemy_body(enemy)), @edition)
 }
 
 fn TurnFacts.friend_body(self, friend: Friend) -> Body {

@@ -17,7 +17,7 @@ fn south_replay(south: [Piece], north: [Piece]) -> (List<Frame>, List<Entry>) {
     ours: south.map(piece => piece.body.figure),
     theirs: north.map(piece => piece.body.figure),
     steps_ordered: south.map(piece => piece.route.size),
-    sight: sight.current_edition,
+    edition: sight.current_edition,
   }
 
   (frames, facts.report(frames))

@@ -11,9 +11,13 @@ import ./outline { Strip, microns, strip_count, strip_of }
 import ./tabletop { Obstacle }
 
 // The rules of sight. A turn's report goes by the edition that the turn was played by, so a change
-// to sight or cover needs a new one. In the first, a hedge also hides things from a figure on it,
-// and no spot is on a cylinder's bottom edge.
-pub type Edition = first | second
+// to sight or cover needs a new row, and a column that leaves the old rows as they were.
+// `sees_out_of_hedges` is whether a hedge hides nothing from a figure that's on it. `rings` is how
+// many rings of spots a cylinder has, from its top down, so the fifth is on its bottom edge.
+pub table Edition | sees_out_of_hedges: Bool | rings: Int {
+  first           | false                    | 4
+  second          | true                     | 5
+}
 
 pub const current_edition = Edition.second
 
@@ -31,7 +35,6 @@ pub fn Scene.new(
 // Returns a spot of the target that the viewer can see: its eyes, or else one on its surface.
 pub fn Scene.glimpse(self, viewer: Body, target: Body) -> Spot? {
   claim if result is some(spot) { @is_visible(spot, viewer, target) }
-  claim if @has_eye_contact(viewer, target) { result is not none }
   claim (result is none) == @hides(target, viewer)
 
   (eyes, their_eyes) = (viewer.eyes(), target.eyes())
@@ -72,7 +75,7 @@ pub fn Scene.exposure(self, viewer: Body, target: Body) -> Int {
 fn Scene.can_hide(self, obstacle: Obstacle, viewer: Point) -> Bool {
   claim result == not @is_underfoot(obstacle, viewer)
 
-  @edition is :first or obstacle.kind is :wall or not obstacle.line().contains(viewer)
+  not (@edition.sees_out_of_hedges and obstacle.kind is :hedge and obstacle.line().contains(viewer))
 }
 
 // Lists the obstacles that count. That pays for a share, which tries each on hundreds of strips,
@@ -171,7 +174,7 @@ fn surface(solid: Solid, edition: Edition) -> List<Spot> {
   claim result.size == if edition is :first { 96 } else { 120 }
   claim every spot in result { solid.holds(spot) }
 
-  rings = if edition is :first { bands } else { bands + 1 }
+  rings = edition.rings
   var spots = List<Spot>()
   for index, outward in around {
     invariant spots.size == index * rings

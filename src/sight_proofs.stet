@@ -21,7 +21,7 @@ spec fn eyes_of(body: Body) -> Spot {
   Spot { at: body.stance.at, z: shape.eye_height }
 }
 
-// None of the spots that are tried is visible.
+// Their eyes don't meet, and none of the spots that are tried is visible.
 spec fn Scene.hides(self, target: Body, viewer: Body) -> Bool {
   not @has_eye_contact(viewer, target)
     and every solid in target.solids() { @hides_all(surface(solid, @edition), viewer, target) }

@@ -27,9 +27,13 @@ pub data Seat {
 }
 
 // `steps_ordered` is the length of each figure's orders, for the friends in the first frame.
-// Earlier releases didn't save it, so their turns have no report. `sight` is the rules that the
-// turn was played by.
-pub data Replay { frames: List<Frame>, steps_ordered: List<Size>? = none, sight: Edition = :first }
+// Earlier releases didn't save it, so their turns have no report. `edition` is the rules of sight
+// that the turn was played by.
+pub data Replay {
+  frames: List<Frame>,
+  steps_ordered: List<Size>? = none,
+  edition: Edition = :first,
+}
 
 pub data SeatIndexes { joined_by: store.Index<Text> }
 

@@ -1,6 +1,9 @@
 // How rows that an earlier release saved are read.
 part of state
 
+// The field keeps the name that it was first saved under.
+pub Replay is store.Row { edition as "sight" }
+
 pub Seat is store.Row {
   version = 2
 

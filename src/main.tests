@@ -44,7 +44,7 @@ fn adds_figure(player: TestClient) -> Bool {
 test "a new sculptor replaces the old one, who plays on" with scenarios {
   with_server(() => {
     (catalog, sue, ann) = (stock_catalog(), log_in("sue"), sign_up("ann"))
-    game = catalog.start(sue, ann, "ann", turn_seconds: 3_600)
+    game = catalog.start(sue, ann, turn_seconds: 3_600)
     start_with_sculptor("sal")
     sal = log_in("sal")
     expect adds_figure(sal)
@@ -215,20 +215,18 @@ test "a game starts when the challenge is accepted, and is only for its two play
 test "a bad challenge or acceptance says what's wrong" with scenarios {
   with_server(() => {
     (catalog, ann, bo) = (stock_catalog(), sign_up("ann"), sign_up("bo"))
-    good = catalog.challenge("bo")
     for (body, code, field) in [
       (catalog.challenge("nobody"), "unknown_player", "opponent"),
       (catalog.challenge("ann"), "own_opponent", "opponent"),
-      (good.replace(catalog.tabletop, "gone"), "unknown_tabletop", "tabletop"),
-      (good.replace(catalog.figure, "gone"), "unknown_figure", "squad[0].figure"),
-      (catalog.challenge("bo", x: 595), "outside_home", "squad[0].at"),
+      (Catalog { ..catalog, tabletop: "gone" }.challenge("bo"), "unknown_tabletop", "tabletop"),
+      (Catalog { ..catalog, figure: "gone" }.challenge("bo"), "unknown_figure", "squad[0].figure"),
+      (catalog.challenge("bo", [catalog.place(point(595, 50))]), "outside_home", "squad[0].at"),
     ] {
       reply = ann.post("/games", body)
       expect is_refused(reply, 400, code) and reply.text_at("field") == field
     }
 
-    pair =
-      good.replace("}}]", `}},{"figure":"ID","at":{"x":50,"y":50}}]`.replace("ID", catalog.figure))
+    pair = catalog.challenge("bo", [catalog.place(point(250, 50)), catalog.place(point(50, 50))])
     path = "/games/{ann.post("/games", pair).text_at("id")}"
     expect is_refused(bo.post("{path}/accept", catalog.acceptance()), 400, "uneven_squads")
   })
@@ -238,10 +236,9 @@ test "of two acceptances at once, one counts" with scenarios {
   with_server(() => {
     (catalog, ann, bo) = (stock_catalog(), sign_up("ann"), sign_up("bo"))
     path = "/games/{ann.post("/games", catalog.challenge("bo")).text_at("id")}"
-    statuses = simulate(
-      only: [],
-      () => tasks.map_index(2, i => bo.post("{path}/accept", catalog.acceptance(100 + i)).status()),
-    )
+    bodies = [100, 101].map(x => catalog.acceptance([catalog.place(point(x, 350))]))
+    statuses =
+      simulate(only: [], () => tasks.map(bodies, body => bo.post("{path}/accept", body).status()))
     expect statuses.sorted() == [200, 409]
     expect bo.get(path).int_at("friends.0.stance.at.x")
       == if statuses[0] == 200 { 100 } else { 101 }
@@ -255,7 +252,7 @@ test "both players see that a challenge lapses after three turns, or at least fi
     for (body, allowed) in [
       (catalog.challenge("bo", turn_seconds: 10), 5m),
       (catalog.challenge("bo", turn_seconds: 101), 303s),
-      (catalog.challenge("bo").replace(`"turn_seconds":60,`, ""), 3 * day),
+      (catalog.challenge("bo", turn_seconds: none), 3 * day),
       (catalog.challenge("bo", turn_seconds: 30 * 24 * 60 * 60), 90 * day),
     ] {
       sent = Moment.from_ms(checkpoint().at)
@@ -394,7 +391,7 @@ test "a player who has 100 games is told that first, until she deletes one" with
   with_server(() => {
     (catalog, ann, bo, cy) = (stock_catalog(), sign_up("ann"), sign_up("bo"), sign_up("cy"))
     finished = List.filled_by(96, _ => {
-      game = catalog.start(ann, cy, "cy", turn_seconds: 60)
+      game = catalog.start(ann, cy)
       expect ann.post("{game.path}/resign", "").status() == 204
       game.path
     })
@@ -424,7 +421,11 @@ test "a player may have three challenges open to the same opponent" with scenari
     paths = List.filled_by(3, _ => "/games/{cy.post("/games", to_bo).text_at("id")}")
     expect is_refused(cy.post("/games", to_bo), 409, "too_many_challenges")
     expect is_refused(cy.post("/games", catalog.challenge("BO")), 409, "too_many_challenges")
-    expect is_refused(cy.post("/games", catalog.challenge("bo", x: 595)), 400, "outside_home")
+    expect is_refused(
+      cy.post("/games", catalog.challenge("bo", [catalog.place(point(595, 50))])),
+      400,
+      "outside_home",
+    )
     expect cy.post("/games", catalog.challenge("ann")).status() == 201
     expect bo.post("/games", catalog.challenge("cy")).status() == 201
 
@@ -466,7 +467,7 @@ test "a player can list just the games that have one status, in full pages" with
   with_server(() => {
     (catalog, ann, bo, cy) = (stock_catalog(), sign_up("ann"), sign_up("bo"), sign_up("cy"))
     sent = List.filled_by(3, _ => cy.post("/games", catalog.challenge("bo")).text_at("id"))
-    games = List.filled_by(2, _ => catalog.start(ann, bo, "bo", turn_seconds: 60))
+    games = List.filled_by(2, _ => catalog.start(ann, bo))
     [first, second] = games.map(game => bo.get(game.path).text_at("id")) else panic("there are two")
     expect bo.post("{games[0].path}/resign", "").status() == 204
 
@@ -632,11 +633,11 @@ test "Bo can't tell where Ann placed her squad, even by ordering a move to that 
   set_time_limit(5m)
   two_worlds.run(with_server, worlds => {
     (catalog, ann, bo) = (stock_runners(), sign_up("ann"), sign_up("bo"))
-    elsewhere = catalog.challenge("bo", x: 40).replace(`"at"`, `"pose":"crouching","watch":90,"at"`)
+    elsewhere = catalog.challenge("bo", [catalog.place(point(40, 50), watch: 90, pose: :crouching)])
     challenge = worlds.secretly_either(
       owner: ann,
       outsiders: [bo, anonymous()],
-      () => ann.post("/games", catalog.challenge("bo", x: 250)),
+      () => ann.post("/games", catalog.challenge("bo", [catalog.place(point(250, 50))])),
       () => ann.post("/games", elsewhere),
     )
 
@@ -663,8 +664,8 @@ test "Ann can't tell where Bo placed his squad" with scenarios {
     _ = worlds.secretly_either(
       owner: bo,
       outsiders: [ann, anonymous()],
-      () => bo.post("{game.path}/accept", catalog.acceptance(250)),
-      () => bo.post("{game.path}/accept", catalog.acceptance(40)),
+      () => bo.post("{game.path}/accept", catalog.acceptance([catalog.place(point(250, 350))])),
+      () => bo.post("{game.path}/accept", catalog.acceptance([catalog.place(point(40, 350))])),
     )
 
     expect ann.get(game.path).text_at("status") == "playing"
@@ -984,12 +985,11 @@ test "a replay is the same whether or not an enemy that's never seen is watching
 // North's piece 1 stands just behind south's piece 0, where neither of south's figures looks.
 fn start_behind_a_screen() -> Match {
   catalog = stock_bare_tabletop()
-  catalog.start_placed(
+  catalog.start(
     sign_up("ann"),
     sign_up("bo"),
     south: [catalog.place(point(300, 280), watch: 180), catalog.place(point(20, 20), watch: 332)],
     north: [catalog.place(point(300, 590), watch: 170), catalog.place(point(300, 311), watch: 0)],
-    turn_seconds: 60,
   )
 }
 
@@ -1013,7 +1013,7 @@ test "a restart changes no list, game or replay, and keeps the players' tokens" 
     (ann, bo) = (resigned.ann, resigned.bo)
     wait(minute + 5s)
     expect ann.post("{resigned.path}/resign", "").status() == 204
-    in_play = catalog.start(ann, bo, "bo", turn_seconds: 3_600)
+    in_play = catalog.start(ann, bo, turn_seconds: 3_600)
     expect in_play.order(ann, 1, south_steps_out).status() == 204
     challenge = "/games/{ann.post("/games", catalog.challenge("bo")).text_at("id")}"
 
@@ -1088,11 +1088,12 @@ test "a scout sees the foot of an enemy under a tree, and throws at it" with sce
       figure: sue.post("/figures", json.encode(Figure { ..sculpt, allowance: 150 })).text_at("id"),
     }) else panic("there are two")
 
-    game = catalog.start_placed(
+    game = catalog.start(
       sign_up("ann"),
       sign_up("bo"),
       south: [catalog.place(point(300, 100)), trees.place(point(315, 162), watch: 180)],
       north: [posts.place(point(300, 330), watch: 0), catalog.place(point(20, 580), watch: 0)],
+      turn_seconds: 10,
     )
 
     wait(15s)
@@ -1266,18 +1267,14 @@ test "a challenge keeps its withdrawn tabletop, but can't be accepted with a wit
     with scenarios {
   with_server(() => {
     (catalog, sue, ann, bo) = (stock_examples(), log_in("sue"), sign_up("ann"), sign_up("bo"))
-    challenge = json.object()
-      .put("opponent", "bo")
-      .put("tabletop", catalog.tabletop)
-      .put("squad", [catalog.place(point(180, 80))])
-
-    path = "/games/{ann.post("/games", challenge.finish()).text_at("id")}"
+    challenge =
+      catalog.challenge("bo", [catalog.place(point(180, 80))], turn_seconds: none, turn_limit: none)
+    path = "/games/{ann.post("/games", challenge).text_at("id")}"
     expect sue.delete("/figures/{catalog.figure}").status() == 204
     expect sue.delete("/tabletops/{catalog.tabletop}").status() == 204
 
     [refused, accepted] = [catalog, stock_examples()].map(entries => {
-      squad = [entries.place(point(180, 520))]
-      bo.post("{path}/accept", json.object().put("squad", squad).finish())
+      bo.post("{path}/accept", entries.acceptance([entries.place(point(180, 520))]))
     }) else panic("there are two")
 
     expect is_refused(refused, 400, "unknown_figure")
@@ -1293,10 +1290,10 @@ test "a challenge keeps its withdrawn tabletop, but can't be accepted with a wit
 fn set_up_customer(name: Str) -> Customer {
   (catalog, host, guest, spare) = (stock_catalog(), sign_up(name), sign_up("{name}2"), log_in(name))
   _ = guest.post("/games", catalog.challenge(name))
-  finished = catalog.start(host, guest, "{name}2", turn_seconds: 10)
+  finished = catalog.start(host, guest, turn_seconds: 10, turn_limit: 2)
   wait(15s)
   _ = guest.post("{finished.path}/resign", "")
-  in_play = catalog.start(host, guest, "{name}2", turn_seconds: 3_600)
+  in_play = catalog.start(host, guest, turn_seconds: 3_600, turn_limit: 2)
   _ = in_play.order(host, 1, south_steps_out)
   _ = in_play.rehearse(host, 1, duel_plans(south_steps_out, 250, 350, north_steps_out))
   Customer {

@@ -1,6 +1,7 @@
 // Steps that the scenes in main.tests share.
 import json { Json }
 import server/scenarios { Reply, TestClient, anonymous, as_user }
+import ./body { Pose }
 import ./figure { Figure }
 import ./geometry { Point }
 import ./replay { Frame }
@@ -42,40 +43,66 @@ pub fn stock_runners() -> Catalog {
   }
 }
 
-fn Catalog.squad(self, x: Int, y: Int) -> Text {
-  `"squad":[{"figure":"ID","at":{"x":X,"y":Y}}]`
-    .replace("X", "{x}")
-    .replace("Y", "{y}")
-    .replace("ID", @figure)
+pub data Placement is Json { figure: Text, at: Point, pose: Pose?, watch: Int? }
+
+pub fn Catalog.place(self, at: Point, watch: Int? = none, pose: Pose? = none) -> Placement {
+  Placement { figure: @figure, at, pose, watch }
 }
 
-// A challenge to two turns, with one scout a side.
-pub fn Catalog.challenge(self, opponent: Str, x: Int = 250, turn_seconds: Int = 60) -> Text {
-  terms = "\"opponent\":\"{opponent}\",\"tabletop\":\"{@tabletop}\",\"turn_seconds\":{turn_seconds},\"turn_limit\":2"
-  "\{{terms},{@squad(x, 50)}}"
+data Challenge is Json {
+  opponent: Text,
+  tabletop: Text,
+  squad: List<Placement>,
+  turn_seconds: Int?,
+  turn_limit: Int?,
 }
 
-pub fn Catalog.acceptance(self, x: Int = 250) -> Text { "\{{@squad(x, 350)}}" }
+// Returns a challenge's body, without the terms that are none. In the walled garden, the squads
+// that this and `acceptance` default to can't see each other.
+pub fn Catalog.challenge(
+  self,
+  opponent: Str,
+  take squad: List<Placement>? = none,
+  turn_seconds: Int? = 60,
+  turn_limit: Int? = 2,
+) -> Text {
+  json.encode(Challenge {
+    opponent,
+    tabletop: @tabletop,
+    squad: squad else [@place(point(250, 50))],
+    turn_seconds,
+    turn_limit,
+  })
+}
 
-// Ann has the south side and Bo the north.
+data Acceptance is Json { squad: List<Placement> }
+
+pub fn Catalog.acceptance(self, take squad: List<Placement>? = none) -> Text {
+  json.encode(Acceptance { squad: squad else [@place(point(250, 350))] })
+}
+
+// Ann has the south side and Bo the north, though any two players can take their parts.
 pub data Match { ann: TestClient, bo: TestClient, path: Text }
 
-// Neither scout can see the other.
+// Ann challenges Bo, and he accepts.
 pub fn Catalog.start(
   self,
   ann: TestClient,
   bo: TestClient,
-  bo_name: Str,
-  turn_seconds: Int,
+  take south: List<Placement>? = none,
+  take north: List<Placement>? = none,
+  turn_seconds: Int = 60,
+  turn_limit: Int = 12,
 ) -> Match {
-  challenge = ann.post("/games", @challenge(bo_name, turn_seconds: turn_seconds))
+  challenge = ann.post("/games", @challenge(bo.name, south, turn_seconds, turn_limit))
   path = "/games/{challenge.text_at("id")}"
-  expect bo.post("{path}/accept", @acceptance()).status() == 200
+  expect bo.post("{path}/accept", @acceptance(north)).status() == 200
   Match { ann, bo, path }
 }
 
+// A game of two turns in the walled garden, with one scout a side.
 pub fn start_match(turn_seconds: Int = 60) -> Match {
-  stock_catalog().start(sign_up("ann"), sign_up("bo"), "bo", turn_seconds)
+  stock_catalog().start(sign_up("ann"), sign_up("bo"), turn_seconds: turn_seconds, turn_limit: 2)
 }
 
 const example_scout: [u8] = embed "../examples/scout.json"
@@ -96,31 +123,6 @@ pub fn stock_bare_tabletop() -> Catalog {
   Catalog { ..stock_examples(), tabletop: log_in("sue").post("/tabletops", bare).text_at("id") }
 }
 
-pub data Placement is Json { figure: Text, at: Point, watch: Int? }
-
-pub fn Catalog.place(self, at: Point, watch: Int? = none) -> Placement {
-  Placement { figure: @figure, at, watch }
-}
-
-pub fn Catalog.start_placed(
-  self,
-  ann: TestClient,
-  bo: TestClient,
-  south: [Placement],
-  north: [Placement],
-  turn_seconds: Int = 10,
-) -> Match {
-  challenge = json.object()
-    .put("opponent", "bo")
-    .put("tabletop", @tabletop)
-    .put("turn_seconds", turn_seconds)
-    .put("squad", south)
-
-  path = "/games/{ann.post("/games", challenge.finish()).text_at("id")}"
-  expect bo.post("{path}/accept", json.object().put("squad", north).finish()).status() == 200
-  Match { ann, bo, path }
-}
-
 // A game of the example scouts and garden, with a minute for each turn.
 pub fn start_example(
   ann: TestClient,
@@ -130,12 +132,11 @@ pub fn start_example(
   face_away: Bool = false,
 ) -> Match {
   catalog = stock_examples()
-  catalog.start_placed(
+  catalog.start(
     ann,
     bo,
     south.map(at => catalog.place(at, if face_away { 180 } else { none })),
     north.map(at => catalog.place(at, if face_away { 0 } else { none })),
-    turn_seconds: 60,
   )
 }
 
@@ -143,12 +144,13 @@ pub fn start_example(
 // Then he starts one whose first turn, in ten seconds, would put Ann out.
 pub fn start_ambush(finished_games: Int) -> Match {
   (catalog, ann, bo) = (stock_examples(), sign_up("ann"), sign_up("bo"))
-  (south, north) = ([catalog.place(point(20, 80), watch: 180)], [catalog.place(point(20, 520))])
+  south: List<Placement> = [catalog.place(point(20, 80), watch: 180)]
+  north: List<Placement> = [catalog.place(point(20, 520))]
   for _ in 0..finished_games {
-    expect bo.post("{catalog.start_placed(ann, bo, south, north).path}/resign", "").status() == 204
+    expect bo.post("{catalog.start(ann, bo, south, north).path}/resign", "").status() == 204
   }
 
-  game = catalog.start_placed(ann, bo, south, north)
+  game = catalog.start(ann, bo, south, north, turn_seconds: 10)
   expect game.order(bo, 1, `[{"move":{"x":20,"y":460}}]`).status() == 204
   game
 }

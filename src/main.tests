@@ -11,23 +11,14 @@ import server/scenarios {
 import server/two_worlds
 import ./figure { Figure }
 import ./samples { point, post, scout, tree }
-import ./scenes {
-  Catalog, Match, duel_plans, fates_in, is_refused, log_in, sign_up, start_ambush, start_duel,
-  start_example, start_match, start_pairs, steps_seeing, stock_bare_tabletop, stock_catalog,
-  stock_examples, stock_runners, throws_in, walled_garden, watchers_in,
+import ./scenes/steps {
+  Catalog, Match, duel_plans, fates_in, is_refused, log_in, north_steps_out, sign_up,
+  south_steps_out, start_ambush, start_duel, start_example, start_match, start_pairs, steps_seeing,
+  stock_bare_tabletop, stock_catalog, stock_runners, throws_in, walled_garden, watchers_in,
 }
 
-fn with_server(scenario: fn()) {
+pub fn with_server(scenario: fn()) {
   scenarios.run(main, settings: ["SCULPTOR_NAME=sue", "SCULPTOR_PASSWORD=sue password"], scenario)
-}
-
-test "only the sculptor enters figures" with scenarios {
-  with_server(() => {
-    figure = json.encode(scout())
-    expect anonymous().post("/figures", figure).status() == 401
-    expect sign_up("ann").post("/figures", figure).status() == 403
-    expect log_in("sue").post("/figures", figure).int_at("standing.cylinders.1.radius") == 4
-  })
 }
 
 // Restarts the server. An empty name leaves the setting out.
@@ -134,356 +125,12 @@ test "after any restarts, just the sculptor who was last named changes the catal
   })
 }
 
-test "a figure's eyes can't be above its head" with scenarios {
-  with_server(() => {
-    (sue, figure) = (log_in("sue"), json.encode(scout()))
-    expect sue.post("/figures", figure.replace(`"eye_height":29`, `"eye_height":32`)).status()
-      == 201
-    expect sue.post("/figures", figure.replace(`"eye_height":29`, `"eye_height":33`)).status()
-      == 400
-  })
-}
-
-test "anyone can look through the catalog, until the sculptor withdraws an entry" with scenarios {
-  with_server(() => {
-    (sue, ann) = (log_in("sue"), sign_up("ann"))
-    for (kind, body) in [("figures", json.encode(scout())), ("tabletops", walled_garden())] {
-      expect ann.post("/{kind}", body).status() == 403
-      (first, second) = (sue.post("/{kind}", body), sue.post("/{kind}", body))
-      path = "/{kind}/{first.text_at("id")}"
-      expect anonymous().get(path).body == first.body
-      next = anonymous().get("/{kind}?limit=1").text_at("next")
-      expect anonymous().get("/{kind}?from={next}").int_at("{kind}.size") == 1
-
-      expect ann.delete(path).status() == 403
-      expect sue.delete(path).status() == 204
-      expect anonymous().get(path).status() == 404
-      expect anonymous().get("/{kind}").text_at("{kind}.0.id") == second.text_at("id")
-    }
-  })
-}
-
-test "a tabletop has to hold its obstacles, and keep the two homes apart" with scenarios {
-  with_server(() => {
-    sue = log_in("sue")
-    for (good, bad, why) in [
-      (`"x":300`, `"x":601`, "beyond its edge"),
-      (`"x":300`, `"x":0`, "has no length"),
-      (`"home_depth":100`, `"home_depth":200`, "home_depth"),
-    ] {
-      reply = sue.post("/tabletops", walled_garden().replace(good, bad))
-      expect reply.status() == 400 and reply.contains(why)
-    }
-  })
-}
-
-test "a home may reach to half a millimetre from the middle" with scenarios {
-  with_server(() => {
-    tabletop = `{"name":"Odd","width":600,"depth":601,"home_depth":300,"obstacles":[]}`
-    expect log_in("sue").post("/tabletops", tabletop).status() == 201
-  })
-}
-
 test "an old session needs the password to delete the account" with scenarios {
   with_server(() => {
     ann = sign_up("ann")
     wait(day)
     expect ann.delete("/me").status() == 403
     expect ann.call("DELETE", "/me", `{"password":"ann password"}`).status() == 204
-  })
-}
-
-test "a game starts when the challenge is accepted, and is only for its two players"
-    with scenarios {
-  with_server(() => {
-    (catalog, ann, bo, cy) = (stock_catalog(), sign_up("ann"), sign_up("bo"), sign_up("cy"))
-    path = "/games/{ann.post("/games", catalog.challenge("bo")).text_at("id")}"
-    expect bo.get("/games").text_at("games.0.opponent") == "ann"
-    expect bo.get(path).text_at("status") == "challenged"
-      and bo.get(path).int_at("friends.size") == 0
-    expect cy.get(path).status() == 404 and cy.get("/games").int_at("games.size") == 0
-    expect cy.post("{path}/accept", catalog.acceptance()).status() == 404
-    expect is_refused(ann.post("{path}/accept", catalog.acceptance()), 409, "already_joined")
-
-    accepted = bo.post("{path}/accept", catalog.acceptance())
-    expect accepted.int_at("friends.0.stance.watch") == 180
-      and accepted.is_time_near("deadline", minute)
-    expect ann.get(path).text_at("status") == "playing"
-  })
-}
-
-test "a bad challenge or acceptance says what's wrong" with scenarios {
-  with_server(() => {
-    (catalog, ann, bo) = (stock_catalog(), sign_up("ann"), sign_up("bo"))
-    for (body, code, field) in [
-      (catalog.challenge("nobody"), "unknown_player", "opponent"),
-      (catalog.challenge("ann"), "own_opponent", "opponent"),
-      (Catalog { ..catalog, tabletop: "gone" }.challenge("bo"), "unknown_tabletop", "tabletop"),
-      (Catalog { ..catalog, figure: "gone" }.challenge("bo"), "unknown_figure", "squad[0].figure"),
-      (catalog.challenge("bo", [catalog.place(point(595, 50))]), "outside_home", "squad[0].at"),
-    ] {
-      reply = ann.post("/games", body)
-      expect is_refused(reply, 400, code) and reply.text_at("field") == field
-    }
-
-    pair = catalog.challenge("bo", [catalog.place(point(250, 50)), catalog.place(point(50, 50))])
-    path = "/games/{ann.post("/games", pair).text_at("id")}"
-    expect is_refused(bo.post("{path}/accept", catalog.acceptance()), 400, "uneven_squads")
-  })
-}
-
-test "of two acceptances at once, one counts" with scenarios {
-  with_server(() => {
-    (catalog, ann, bo) = (stock_catalog(), sign_up("ann"), sign_up("bo"))
-    path = "/games/{ann.post("/games", catalog.challenge("bo")).text_at("id")}"
-    bodies = [100, 101].map(x => catalog.acceptance([catalog.place(point(x, 350))]))
-    statuses =
-      simulate(only: [], () => tasks.map(bodies, body => bo.post("{path}/accept", body).status()))
-    expect statuses.sorted() == [200, 409]
-    expect bo.get(path).int_at("friends.0.stance.at.x")
-      == if statuses[0] == 200 { 100 } else { 101 }
-  })
-}
-
-test "both players see that a challenge lapses after three turns, or at least five minutes"
-    with scenarios {
-  with_server(() => {
-    (catalog, ann, bo) = (stock_catalog(), sign_up("ann"), sign_up("bo"))
-    for (body, allowed) in [
-      (catalog.challenge("bo", turn_seconds: 10), 5m),
-      (catalog.challenge("bo", turn_seconds: 101), 303s),
-      (catalog.challenge("bo", turn_seconds: none), 3 * day),
-      (catalog.challenge("bo", turn_seconds: 30 * 24 * 60 * 60), 90 * day),
-    ] {
-      sent = Moment.from_ms(checkpoint().at)
-      challenge = ann.post("/games", body)
-      (path, accept_by) = ("/games/{challenge.text_at("id")}", challenge.text_at("accept_by"))
-      expect time.parse(accept_by) is some(moment)
-        and sent <= moment - allowed <= Moment.from_ms(checkpoint().at)
-      for player in [ann, bo] {
-        expect player.get(path).text_at("accept_by") == accept_by
-        expect player.get("/games").text_at("games.0.accept_by") == accept_by
-      }
-
-      expect ann.delete(path).status() == 204
-    }
-  })
-}
-
-test "a game that's accepted in time shows no accept_by, and plays on past it" with scenarios {
-  with_server(() => {
-    (catalog, ann, bo) = (stock_catalog(), sign_up("ann"), sign_up("bo"))
-    path = "/games/{ann.post("/games", catalog.challenge("bo")).text_at("id")}"
-    wait(5 * minute - 1s)
-    accepted = bo.post("{path}/accept", catalog.acceptance())
-    expect accepted.status() == 200 and not accepted.contains("accept_by")
-
-    wait(minute + 5s)
-    expect is_refused(bo.post("{path}/accept", catalog.acceptance()), 409, "already_joined")
-    for player in [ann, bo] {
-      expect player.get(path).int_at("open_turn") == 2
-      expect not player.get(path).contains("accept_by")
-      expect not player.get("/games").contains("accept_by")
-    }
-  })
-}
-
-// There are enough for 100 challenges, at three each.
-fn sign_up_rivals() -> List<TestClient> { List.filled_by(34, index => sign_up("rival{index}")) }
-
-test "a lapsed challenge is gone for both players within a minute, and leaves room for another"
-    with scenarios {
-  with_server(() => {
-    (catalog, ann, _) = (stock_catalog(), sign_up("ann"), sign_up("bo"))
-    rivals = sign_up_rivals()
-    paths = List.filled_by(100, index => {
-      "/games/{ann.post("/games", catalog.challenge("rival{index / 3}")).text_at("id")}"
-    })
-
-    expect ann.post("/games", catalog.challenge("bo")).status() == 409
-
-    wait(6 * minute)
-    for player in [ann] + rivals { expect player.get("/games").int_at("games.size") == 0 }
-    for index in [0, 99] {
-      expect ann.get(paths[index]).status() == 404
-        and rivals[index / 3].get(paths[index]).status() == 404
-    }
-
-    expect ann.post("/games", catalog.challenge("bo")).status() == 201
-  })
-}
-
-test "a restart doesn't extend a challenge" with scenarios {
-  is_back_in_time = each(true, false)
-  with_server(() => {
-    (catalog, ann, bo) = (stock_catalog(), sign_up("ann"), sign_up("bo"))
-    challenge = ann.post("/games", catalog.challenge("bo"))
-    path = "/games/{challenge.text_at("id")}"
-    kill()
-    wait(if is_back_in_time { 4 * minute } else { 5 * minute })
-    start([])
-    if is_back_in_time {
-      expect bo.get(path).text_at("accept_by") == challenge.text_at("accept_by")
-      wait(minute)
-    }
-
-    late = bo.post("{path}/accept", catalog.acceptance())
-    expect late.status() == 404 or is_refused(late, 409, "lapsed")
-    wait(minute)
-    expect ann.get(path).status() == 404 and bo.get(path).status() == 404
-  })
-}
-
-test "an acceptance that races the lapse either starts a game that stays, or leaves nothing"
-    with scenarios {
-  set_time_limit(120s)
-  with_server(() => {
-    (catalog, ann, bo) = (stock_catalog(), sign_up("ann"), sign_up("bo"))
-    challengers = [ann, ann, ann, sign_up("cy")]
-    challenges =
-      challengers.map(player => player.post("/games", catalog.challenge("bo", turn_seconds: 100)))
-    wait(5 * minute - 1s)
-    replies = simulate(only: [], () => tasks.map_index(4, index => {
-      accept_by = time.parse(challenges[index].text_at("accept_by")) else panic("it's a time")
-      wait(accept_by - Moment.from_ms(checkpoint().at) - [500ms, 2ms, 1ms, 0ms][index])
-      bo.post("/games/{challenges[index].text_at("id")}/accept", catalog.acceptance())
-    }))
-
-    expect replies[0].status() == 200 and replies[3].status() != 200
-    wait(minute)
-    for index, reply in replies {
-      game = challengers[index].get("/games/{challenges[index].text_at("id")}")
-      if reply.status() == 200 {
-        deadline = time.parse(game.text_at("deadline")) else panic("it's a time")
-        expect time.parse(challenges[index].text_at("accept_by")) is some(accept_by)
-          and deadline - 100s < accept_by
-      } else {
-        expect reply.status() == 404 or is_refused(reply, 409, "lapsed")
-        expect game.status() == 404
-      }
-    }
-  })
-}
-
-test "a player keeps at most 100 games, however many challenges they're sent" with scenarios {
-  with_server(() => {
-    (catalog, ann, bo) = (stock_catalog(), sign_up("ann"), sign_up("bo"))
-    rivals = sign_up_rivals()
-    for index in 0..100 {
-      expect ann.post("/games", catalog.challenge("rival{index / 3}")).status() == 201
-      expect rivals[index / 3].post("/games", catalog.challenge("bo")).status() == 201
-    }
-
-    // That's the reason given, even for a fourth challenge to one opponent.
-    for opponent in ["bo", "rival0"] {
-      refused = ann.post("/games", catalog.challenge(opponent))
-      expect is_refused(refused, 409, "conflict") and refused.contains("100 games")
-    }
-
-    path = "/games/{bo.post("/games", catalog.challenge("ann")).text_at("id")}"
-    unaccepted = ann.post("{path}/accept", catalog.acceptance())
-    expect is_refused(unaccepted, 409, "conflict")
-    expect unaccepted.text_at("message") == "You have 100 games. Delete one first."
-  })
-}
-
-test "a player who has 100 games is told that first, until she deletes one" with scenarios {
-  with_server(() => {
-    (catalog, ann, bo, cy) = (stock_catalog(), sign_up("ann"), sign_up("bo"), sign_up("cy"))
-    finished = List.filled_by(96, _ => {
-      game = catalog.start(ann, cy)
-      expect ann.post("{game.path}/resign", "").status() == 204
-      game.path
-    })
-
-    (to_bo, to_cy) = (catalog.challenge("bo"), catalog.challenge("cy"))
-    for _ in 0..3 { expect ann.post("/games", to_bo).status() == 201 }
-    expect is_refused(ann.post("/games", to_bo), 409, "too_many_challenges")
-    expect ann.post("/games", to_cy).status() == 201
-    for challenge in [to_bo, to_cy] {
-      refused = ann.post("/games", challenge)
-      expect is_refused(refused, 409, "conflict")
-      expect refused.text_at("message") == "You have 100 games. Delete one first."
-    }
-
-    expect ann.delete(finished[0]).status() == 204
-    expect is_refused(ann.post("/games", to_bo), 409, "too_many_challenges")
-    expect ann.post("/games", to_cy).status() == 201
-    expect bo.get("/games").int_at("games.size") == 3
-  })
-}
-
-test "a player may have three challenges open to the same opponent" with scenarios {
-  ending = each("accept", "decline", "withdraw")
-  with_server(() => {
-    (catalog, _, bo, cy) = (stock_catalog(), sign_up("ann"), sign_up("bo"), sign_up("cy"))
-    to_bo = catalog.challenge("bo")
-    paths = List.filled_by(3, _ => "/games/{cy.post("/games", to_bo).text_at("id")}")
-    expect is_refused(cy.post("/games", to_bo), 409, "too_many_challenges")
-    expect is_refused(cy.post("/games", catalog.challenge("BO")), 409, "too_many_challenges")
-    expect is_refused(
-      cy.post("/games", catalog.challenge("bo", [catalog.place(point(595, 50))])),
-      400,
-      "outside_home",
-    )
-    expect cy.post("/games", catalog.challenge("ann")).status() == 201
-    expect bo.post("/games", catalog.challenge("cy")).status() == 201
-
-    match ending {
-      "accept" => expect bo.post("{paths[1]}/accept", catalog.acceptance()).status() == 200
-      "decline" => expect bo.delete(paths[1]).status() == 204
-      else => expect cy.delete(paths[1]).status() == 204
-    }
-
-    expect cy.post("/games", to_bo).status() == 201
-    expect is_refused(cy.post("/games", to_bo), 409, "too_many_challenges")
-  })
-}
-
-test "of five challenges at once to one opponent, three count" with scenarios {
-  with_server(() => {
-    (catalog, ann, bo) = (stock_catalog(), sign_up("ann"), sign_up("bo"))
-    statuses = simulate(
-      only: [],
-      () => tasks.map_index(5, _ => ann.post("/games", catalog.challenge("bo")).status()),
-    )
-    expect statuses.sorted() == [201, 201, 201, 409, 409]
-    expect bo.get("/games").int_at("games.size") == 3
-  })
-}
-
-// Follows `next` to the end of the list, and returns the ids on each page.
-fn pages_of(player: TestClient, query: Str) -> List<List<Text>> {
-  var pages = List<List<Text>>(), from = ""
-  loop {
-    page = player.get("/games?{query}&from={from}")
-    pages.push(List.filled_by(page.int_at("games.size"), index => page.text_at("games.{index}.id")))
-    if not page.contains(`"next"`) { return pages }
-    from = page.text_at("next")
-  }
-}
-
-test "a player can list just the games that have one status, in full pages" with scenarios {
-  with_server(() => {
-    (catalog, ann, bo, cy) = (stock_catalog(), sign_up("ann"), sign_up("bo"), sign_up("cy"))
-    sent = List.filled_by(3, _ => cy.post("/games", catalog.challenge("bo")).text_at("id"))
-    games = List.filled_by(2, _ => catalog.start(ann, bo))
-    [first, second] = games.map(game => bo.get(game.path).text_at("id")) else panic("there are two")
-    expect bo.post("{games[0].path}/resign", "").status() == 204
-
-    expect pages_of(bo, "status=playing&limit=1") == [[second]]
-    expect pages_of(bo, "status=over") == [[first]]
-    expect pages_of(bo, "status=challenged&limit=2") == [[sent[0], sent[1]], [sent[2]]]
-    expect pages_of(bo, "limit=50") == [sent + [first, second]]
-    expect pages_of(cy, "status=playing") == [[]]
-    for status in ["won", "", "Over", "playing,over"] {
-      expect is_refused(bo.get("/games?status={status}"), 400, "bad_request")
-    }
-
-    later = ann.post("/games", catalog.challenge("bo")).text_at("id")
-    expect pages_of(bo, "status=challenged&limit=2") == [[sent[0], sent[1]], [sent[2], later]]
-    expect bo.delete(games[0].path).status() == 204
-    expect pages_of(bo, "status=over") == [[]] and pages_of(ann, "status=over") == [[first]]
   })
 }
 
@@ -523,10 +170,6 @@ test "nobody else can tell that Ann has given orders" with scenarios {
     )
   })
 }
-
-// Each of these brings a scout out from behind the wall.
-const south_steps_out = `[{"move":{"x":350,"y":50}}]`
-const north_steps_out = `[{"move":{"x":350,"y":350}}]`
 
 test "both sides' throws count, whoever submitted first" with scenarios {
   is_ann_first = each(true, false)
@@ -1103,18 +746,6 @@ test "a scout sees the foot of an enemy under a tree, and throws at it" with sce
   })
 }
 
-test "either player can end a challenge, for both of them" with scenarios {
-  with_server(() => {
-    (catalog, ann, bo) = (stock_catalog(), sign_up("ann"), sign_up("bo"))
-    for player in [ann, bo] {
-      path = "/games/{ann.post("/games", catalog.challenge("bo")).text_at("id")}"
-      expect is_refused(player.post("{path}/resign", ""), 409, "not_playing")
-      expect player.delete(path).status() == 204
-      expect ann.get(path).status() == 404 and bo.get(path).status() == 404
-    }
-  })
-}
-
 test "a player who resigns and deletes the game leaves the other's record alone" with scenarios {
   with_server(() => {
     game = start_match()
@@ -1247,41 +878,6 @@ test "when one player resigns as the other becomes a leaver, the first loses" wi
       expect is_refused(resigned, 409, "not_playing")
       expect_walkover(game)
     }
-  })
-}
-
-test "a game outlasts the catalog's entries" with scenarios {
-  with_server(() => {
-    (game, sue) = (start_match(), log_in("sue"))
-    for kind in ["figures", "tabletops"] {
-      expect sue.delete("/{kind}/{sue.get("/{kind}").text_at("{kind}.0.id")}").status() == 204
-    }
-
-    expect game.order(game.ann, 1, south_steps_out).status() == 204
-    wait(minute + 5s)
-    expect game.ann.get(game.path).int_at("friends.0.stance.at.x") == 350
-  })
-}
-
-test "a challenge keeps its withdrawn tabletop, but can't be accepted with a withdrawn figure"
-    with scenarios {
-  with_server(() => {
-    (catalog, sue, ann, bo) = (stock_examples(), log_in("sue"), sign_up("ann"), sign_up("bo"))
-    challenge =
-      catalog.challenge("bo", [catalog.place(point(180, 80))], turn_seconds: none, turn_limit: none)
-    path = "/games/{ann.post("/games", challenge).text_at("id")}"
-    expect sue.delete("/figures/{catalog.figure}").status() == 204
-    expect sue.delete("/tabletops/{catalog.tabletop}").status() == 204
-
-    [refused, accepted] = [catalog, stock_examples()].map(entries => {
-      bo.post("{path}/accept", entries.acceptance([entries.place(point(180, 520))]))
-    }) else panic("there are two")
-
-    expect is_refused(refused, 400, "unknown_figure")
-      and refused.text_at("field") == "squad[0].figure"
-    expect accepted.status() == 200 and accepted.text_at("status") == "playing"
-    expect accepted.text_at("tabletop.name") == "Garden"
-    expect accepted.int_at("turn_seconds") == 86_400 and accepted.int_at("turn_limit") == 12
   })
 }
 

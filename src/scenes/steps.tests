@@ -1,12 +1,12 @@
-// Steps that the scenes in main.tests share.
+// Steps that the scenes share.
 import json { Json }
 import server/scenarios { Reply, TestClient, anonymous, as_user }
-import ./body { Pose }
-import ./figure { Figure }
-import ./geometry { Point }
-import ./replay { Frame }
-import ./report { Entry }
-import ./samples { garden, hedge, point, scout, wall }
+import ../body { Pose }
+import ../figure { Figure }
+import ../geometry { Point }
+import ../replay { Frame }
+import ../report { Entry }
+import ../samples { garden, hedge, point, scout, wall }
 
 pub fn sign_up(name: Str) -> TestClient {
   as_user(name).with_login(anonymous().post("/join", "name={name}&password={name}+password", :form))
@@ -105,8 +105,8 @@ pub fn start_match(turn_seconds: Int = 60) -> Match {
   stock_catalog().start(sign_up("ann"), sign_up("bo"), turn_seconds: turn_seconds, turn_limit: 2)
 }
 
-const example_scout: [u8] = embed "../examples/scout.json"
-const example_garden: [u8] = embed "../examples/garden.json"
+const example_scout: [u8] = embed "../../examples/scout.json"
+const example_garden: [u8] = embed "../../examples/garden.json"
 
 // The scout and the garden in examples/.
 pub fn stock_examples() -> Catalog {
@@ -163,6 +163,10 @@ pub fn start_pairs(face_away: Bool = false) -> Match {
 pub fn start_duel() -> Match {
   start_example(sign_up("ann"), sign_up("bo"), [point(180, 80)], [point(180, 520)])
 }
+
+// In the walled garden, each of these brings a scout out from behind the wall.
+pub const south_steps_out = `[{"move":{"x":350,"y":50}}]`
+pub const north_steps_out = `[{"move":{"x":350,"y":350}}]`
 
 // Gives the player's one figure these orders, which are a JSON list.
 pub fn Match.order(self, player: TestClient, turn: Int, orders: Str) -> Reply {

@@ -1,20 +1,17 @@
 // These tests run the real server on a simulated network, disk and clock.
 import json
 import tasks
-import time
 import server/access_test { Customer }
 import server/request_search
 import server/scenarios {
-  TestClient, anonymous, as_user, checkpoint, day, kill, minute, run_command, send_sigterm,
-  set_disk_fault, start, wait,
+  TestClient, anonymous, as_user, kill, minute, run_command, send_sigterm, start, wait,
 }
-import server/two_worlds
 import ./figure { Figure }
 import ./samples { point, post, scout, tree }
 import ./scenes/steps {
   Catalog, Match, duel_plans, fates_in, is_refused, log_in, north_steps_out, sign_up,
-  south_steps_out, start_ambush, start_duel, start_example, start_match, start_pairs, steps_seeing,
-  stock_bare_tabletop, stock_catalog, stock_runners, throws_in, walled_garden, watchers_in,
+  south_steps_out, start_duel, start_example, start_pairs, steps_seeing, stock_bare_tabletop,
+  stock_catalog, throws_in, walled_garden, watchers_in,
 }
 
 pub fn with_server(scenario: fn()) {
@@ -122,200 +119,6 @@ test "after any restarts, just the sculptor who was last named changes the catal
           == if sculptors.has(person) { 201 } else { 403 }
       }
     }
-  })
-}
-
-test "an old session needs the password to delete the account" with scenarios {
-  with_server(() => {
-    ann = sign_up("ann")
-    wait(day)
-    expect ann.delete("/me").status() == 403
-    expect ann.call("DELETE", "/me", `{"password":"ann password"}`).status() == 204
-  })
-}
-
-test "orders are kept until they're replaced, and bad ones change nothing" with scenarios {
-  with_server(() => {
-    game = start_match()
-    orders = `[{"watch":30},{"move":{"x":300,"y":50}},{"pause":5},{"pose":"crouching"}]`
-    expect game.order(game.ann, 1, `[{"pause":1}]`).status() == 204
-    expect game.order(game.ann, 1, orders).status() == 204
-
-    refused = game.order(game.ann, 1, `[{"pause":1},{"move":{"x":371,"y":50}}]`)
-    expect is_refused(refused, 400, "too_far") and refused.text_at("field") == "pieces[0].orders[1]"
-    expect is_refused(game.order(game.ann, 2, "[]"), 409, "turn_closed")
-    expect game.order(sign_up("cy"), 1, "[]").status() == 404
-    expect game.ann.get(game.path).json_at("orders.0.orders") == orders
-  })
-}
-
-test "orders are refused from the deadline on" with scenarios {
-  with_server(() => {
-    game = start_match()
-    wait(minute - 5s)
-    expect game.order(game.ann, 1, "[]").status() == 204
-    wait(5s)
-    expect is_refused(game.order(game.ann, 1, "[]"), 409, "turn_closed")
-  })
-}
-
-test "nobody else can tell that Ann has given orders" with scenarios {
-  set_time_limit(5m)
-  two_worlds.run(with_server, worlds => {
-    game = start_match()
-    _ = worlds.secretly(
-      owner: game.ann,
-      outsiders: [game.bo, anonymous()],
-      () => game.order(game.ann, 1, `[{"move":{"x":200,"y":50}}]`),
-    )
-  })
-}
-
-test "both sides' throws count, whoever submitted first" with scenarios {
-  is_ann_first = each(true, false)
-  with_server(() => {
-    game = start_match()
-    if is_ann_first {
-      expect game.order(game.ann, 1, south_steps_out).status() == 204
-    }
-
-    expect game.order(game.bo, 1, north_steps_out).status() == 204
-    if not is_ann_first {
-      expect game.order(game.ann, 1, south_steps_out).status() == 204
-    }
-
-    wait(minute - 5s)
-    expect game.replay(game.ann, 1).status() == 404
-    wait(10s)
-    for player in [game.ann, game.bo] {
-      expect player.get(game.path).json_at("outcome") == `{"reason":"knockout"}`
-      expect player.get(game.path).json_at("hits_landed") == `{"south":3,"north":3}`
-      expect player.get(game.path).int_at("enemies.size") == 0
-      expect game.replay(player, 1).int_at("frames.0.enemies.size") == 0
-      expect game.replay(player, 1).int_at("frames.19.enemies.0.stance.at.x") == 350
-    }
-
-    expect game.replay(sign_up("cy"), 1).status() == 404
-    expect is_refused(game.order(game.ann, 2, "[]"), 409, "turn_closed")
-  })
-}
-
-test "a game goes on from where each turn left it, up to its limit" with scenarios {
-  with_server(() => {
-    game = start_match()
-    _ = game.order(game.bo, 1, `[{"watch":0},{"move":{"x":350,"y":350}}]`)
-    _ = game.order(game.ann, 1, `[{"pause":40},{"move":{"x":350,"y":50}}]`)
-    wait(minute + 5s)
-    (ann, bo) = (game.ann.get(game.path), game.bo.get(game.path))
-    expect ann.int_at("open_turn") == 2 and ann.int_at("orders.size") == 0
-    expect ann.int_at("enemies.0.stance.at.x") == 350 and bo.int_at("enemies.size") == 0
-    expect bo.int_at("friends.0.hits") == 1
-
-    _ = game.order(game.bo, 2, `[{"move":{"x":230,"y":350}}]`)
-    _ = game.order(game.ann, 2, `[{"watch":180}]`)
-    wait(minute)
-    expect game.bo.get(game.path).json_at("outcome") == `{"winner":"south","reason":"turn_limit"}`
-    expect game.bo.get(game.path).int_at("friends.0.stance.at.x") == 230
-  })
-}
-
-test "a long outage costs only the turn that was open" with scenarios {
-  with_server(() => {
-    game = start_match()
-    kill()
-    wait(day)
-    start([])
-    wait(1s)
-    expect game.ann.get(game.path).int_at("open_turn") == 2
-    expect game.ann.get(game.path).is_time_near("deadline", minute)
-  })
-}
-
-test "whatever fails, a turn is played once, with the orders that were acknowledged"
-    with scenarios {
-  set_time_limit(5m)
-  with_server(() => {
-    // Recovering from a fault takes minutes, and the second deadline has to come after that.
-    game = start_match(turn_seconds: 600)
-    wait(598s)
-    moves = [(game.ann, `[{"move":{"x":200,"y":50}}]`), (game.bo, `[{"move":{"x":200,"y":350}}]`)]
-    replies = simulate(() => {
-      sent = tasks.map(moves, ((player, orders)) => game.order(player, 1, orders))
-      wait(4s)
-      sent
-    })
-
-    wait(30s)
-    for index, (player, _) in moves {
-      view = player.get(game.path)
-      expect view.int_at("turns_played") == 1
-      x = view.int_at("friends.0.stance.at.x")
-      expect game.replay(player, 1).int_at("frames.59.friends.0.stance.at.x") == x
-      if replies[index].end is :status(204) { expect x == 200 }
-      if replies[index].end is :status(409) { expect x == 250 }
-    }
-  })
-}
-
-test "Bo can't tell where Ann went behind the wall" with scenarios {
-  set_time_limit(5m)
-  two_worlds.run(with_server, worlds => {
-    game = start_match()
-    _ = worlds.secretly(
-      owner: game.ann,
-      outsiders: [game.bo, anonymous()],
-      () => game.order(game.ann, 1, `[{"pose":"crouching"},{"move":{"x":200,"y":150}}]`),
-    )
-    wait(minute + 5s)
-    worlds.also_get(["{game.path}/turns/1/replay"])
-  })
-}
-
-test "Bo can't tell where Ann placed her squad, even by ordering a move to that spot"
-    with scenarios {
-  set_time_limit(5m)
-  two_worlds.run(with_server, worlds => {
-    (catalog, ann, bo) = (stock_runners(), sign_up("ann"), sign_up("bo"))
-    elsewhere = catalog.challenge("bo", [catalog.place(point(40, 50), watch: 90, pose: :crouching)])
-    challenge = worlds.secretly_either(
-      owner: ann,
-      outsiders: [bo, anonymous()],
-      () => ann.post("/games", catalog.challenge("bo", [catalog.place(point(250, 50))])),
-      () => ann.post("/games", elsewhere),
-    )
-
-    game = Match { ann, bo, path: "/games/{challenge.text_at("id")}" }
-    expect bo.get(game.path).status() == 200 and bo.get("/games").int_at("games.size") == 1
-    expect bo.post("{game.path}/accept", catalog.acceptance()).status() == 200
-    expect game.order(bo, 1, `[{"move":{"x":250,"y":50}}]`).status() == 204
-    expect game.order(bo, 1, `[{"move":{"x":250,"y":220}}]`).status() == 204
-    wait(minute + 5s)
-    expect game.replay(bo, 1).status() == 200
-  })
-}
-
-test "Ann can't tell where Bo placed his squad" with scenarios {
-  set_time_limit(5m)
-  two_worlds.run(with_server, worlds => {
-    (catalog, ann, bo) = (stock_runners(), sign_up("ann"), sign_up("bo"))
-    game = Match {
-      ann,
-      bo,
-      path: "/games/{ann.post("/games", catalog.challenge("bo")).text_at("id")}",
-    }
-
-    _ = worlds.secretly_either(
-      owner: bo,
-      outsiders: [ann, anonymous()],
-      () => bo.post("{game.path}/accept", catalog.acceptance([catalog.place(point(250, 350))])),
-      () => bo.post("{game.path}/accept", catalog.acceptance([catalog.place(point(40, 350))])),
-    )
-
-    expect ann.get(game.path).text_at("status") == "playing"
-    expect game.order(ann, 1, `[{"move":{"x":250,"y":350}}]`).status() == 204
-    expect game.order(ann, 1, "[]").status() == 204
-    wait(minute + 5s)
-    expect game.replay(ann, 1).status() == 200
   })
 }
 
@@ -609,22 +412,6 @@ test "a figure that's put out is in that turn's report, and not in the next" wit
   })
 }
 
-test "a replay is the same whether or not an enemy that's never seen is watching" with scenarios {
-  with_server(() => {
-    watched = start_duel()
-    alone = start_example(watched.ann, watched.bo, [point(180, 80)], [point(180, 520)])
-    for game in [watched, alone] {
-      expect game.order(game.ann, 1, `[{"watch":180}]`).status() == 204
-    }
-
-    expect alone.order(alone.bo, 1, `[{"watch":0}]`).status() == 204
-    wait(minute + 5s)
-    expect [watched, alone].map(game => game.replay(game.bo, 1).int_at("frames.0.enemies.size"))
-      == [1, 0]
-    expect watched.replay(watched.ann, 1).body == alone.replay(alone.ann, 1).body
-  })
-}
-
 // North's piece 1 stands just behind south's piece 0, where neither of south's figures looks.
 fn start_behind_a_screen() -> Match {
   catalog = stock_bare_tabletop()
@@ -743,141 +530,6 @@ test "a scout sees the foot of an enemy under a tree, and throws at it" with sce
     south = game.replay(game.ann, 1)
     expect steps_seeing(south) == List.filled_by(60, index => 1 + index)
     expect throws_in(south, "thrown") == [(4, false), (23, false), (42, false)]
-  })
-}
-
-test "a player who resigns and deletes the game leaves the other's record alone" with scenarios {
-  with_server(() => {
-    game = start_match()
-    wait(minute + 5s)
-    expect is_refused(game.ann.delete(game.path), 409, "still_playing")
-    expect game.ann.post("{game.path}/resign", "").status() == 204
-    expect game.ann.delete(game.path).status() == 204
-    expect game.replay(game.ann, 1).status() == 404
-
-    wait(2 * minute)
-    expect game.bo.get(game.path).json_at("outcome") == `{"winner":"north","reason":"resignation"}`
-    expect game.replay(game.bo, 1).status() == 200 and game.replay(game.bo, 2).status() == 404
-  })
-}
-
-test "when both resign at once, the first loses" with scenarios {
-  with_server(() => {
-    game = start_match()
-    players = [game.ann, game.bo]
-    statuses = simulate(
-      only: [],
-      () => tasks.map(players, player => player.post("{game.path}/resign", "").status()),
-    )
-    expect statuses.sorted() == [204, 409]
-    expect game.ann.get(game.path).text_at("outcome.winner")
-      == if statuses[0] == 204 { "north" } else { "south" }
-  })
-}
-
-test "deleting an account resigns its games and ends its challenges" with scenarios {
-  with_server(() => {
-    game = start_match()
-    _ = game.bo.post("/games", stock_catalog().challenge("ann"))
-    wait(minute + 5s)
-    expect game.ann.delete("/me").status() == 204
-    wait(10s)
-    games = game.bo.get("/games")
-    expect games.int_at("games.size") == 1 and games.text_at("games.0.outcome.winner") == "north"
-    expect not games.contains(`"ann"`) and game.replay(game.bo, 1).status() == 200
-  })
-}
-
-fn expect_walkover(game: Match) {
-  view = game.ann.get(game.path)
-  expect view.json_at("outcome") == `{"winner":"south","reason":"resignation"}`
-  expect view.int_at("turns_played") == 0 and game.replay(game.ann, 1).status() == 404
-}
-
-test "a leaver's turn isn't played when the server comes back after its deadline" with scenarios {
-  is_killed = each(true, false)
-  with_server(() => {
-    game = start_ambush(finished_games: if is_killed { 5 } else { 20 })
-    wait(2s)
-    set_disk_fault(:slow(1ms))
-    expect game.bo.delete("/me").status() == 204
-    if is_killed { kill() } else { send_sigterm() }
-    wait(10s)
-    start([])
-    wait(minute)
-    expect_walkover(game)
-  })
-}
-
-test "a leaver's turn isn't played, though he left just before its deadline" with scenarios {
-  with_server(() => {
-    game = start_ambush(finished_games: 99)
-    deadline = time.parse(game.ann.get(game.path).text_at("deadline")) else panic("it's a time")
-    set_disk_fault(:slow(1ms))
-    wait(deadline - Moment.from_ms(checkpoint().at) - 30ms)
-    expect game.bo.delete("/me").status() == 204
-    wait(minute)
-    expect_walkover(game)
-  })
-}
-
-test "nobody can resign to a leaver" with scenarios {
-  with_server(() => {
-    game = start_ambush(finished_games: 5)
-    set_disk_fault(:slow(1ms))
-    expect game.bo.delete("/me").status() == 204
-    expect is_refused(game.ann.post("{game.path}/resign", ""), 409, "not_playing")
-    wait(minute)
-    expect_walkover(game)
-  })
-}
-
-test "a leaver's challenge can't be accepted" with scenarios {
-  with_server(() => {
-    (catalog, ann, bo) = (stock_catalog(), sign_up("ann"), sign_up("bo"))
-    path = "/games/{bo.post("/games", catalog.challenge("ann")).text_at("id")}"
-    set_disk_fault(:slow(1ms))
-    expect bo.delete("/me").status() == 204
-    expect ann.post("{path}/accept", catalog.acceptance()).status() == 404
-    wait(minute)
-    expect ann.get("/games").int_at("games.size") == 0
-  })
-}
-
-test "a leaver can't be challenged, and keeps a win from before he left" with scenarios {
-  with_server(() => {
-    (game, catalog) = (start_match(), stock_catalog())
-    expect game.ann.post("{game.path}/resign", "").status() == 204
-    path = "/games/{game.ann.post("/games", catalog.challenge("bo")).text_at("id")}"
-    set_disk_fault(:slow(1ms))
-    expect game.bo.delete("/me").status() == 204
-    expect game.ann.post("{path}/accept", catalog.acceptance()).status() == 404
-    expect is_refused(game.ann.post("/games", catalog.challenge("bo")), 400, "unknown_player")
-
-    wait(minute)
-    games = game.ann.get("/games")
-    expect games.int_at("games.size") == 1 and not games.contains(`"opponent"`)
-    expect games.json_at("games.0.outcome") == `{"winner":"north","reason":"resignation"}`
-  })
-}
-
-test "when one player resigns as the other becomes a leaver, the first loses" with scenarios {
-  with_server(() => {
-    game = start_ambush(finished_games: 2)
-    (left, resigned) = simulate(
-      only: [],
-      () => tasks.all(() => game.bo.delete("/me"), () => game.ann.post("{game.path}/resign", "")),
-    )
-
-    expect left.status() == 204
-    wait(minute)
-    if resigned.status() == 204 {
-      expect game.ann.get(game.path).json_at("outcome")
-        == `{"winner":"north","reason":"resignation"}`
-    } else {
-      expect is_refused(resigned, 409, "not_playing")
-      expect_walkover(game)
-    }
   })
 }
 

@@ -164,9 +164,23 @@ pub fn start_duel() -> Match {
   start_example(sign_up("ann"), sign_up("bo"), [point(180, 80)], [point(180, 520)])
 }
 
+// North's piece 1 stands just behind south's piece 0, where neither of south's figures looks.
+pub fn start_behind_a_screen() -> Match {
+  catalog = stock_bare_tabletop()
+  catalog.start(
+    sign_up("ann"),
+    sign_up("bo"),
+    south: [catalog.place(point(300, 280), watch: 180), catalog.place(point(20, 20), watch: 332)],
+    north: [catalog.place(point(300, 590), watch: 170), catalog.place(point(300, 311), watch: 0)],
+  )
+}
+
 // In the walled garden, each of these brings a scout out from behind the wall.
 pub const south_steps_out = `[{"move":{"x":350,"y":50}}]`
 pub const north_steps_out = `[{"move":{"x":350,"y":350}}]`
+
+// In a duel, this has south crouch behind the wall.
+pub const take_cover = `[{"move":{"x":180,"y":185}},{"pose":"crouching"}]`
 
 // Gives the player's one figure these orders, which are a JSON list.
 pub fn Match.order(self, player: TestClient, turn: Int, orders: Str) -> Reply {

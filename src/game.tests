@@ -1,14 +1,7 @@
-import ./samples { garden, point, scout, scout_at }
+import ./samples { challenge_to_bo, point, scout, scout_at }
 
 fn started(turn_limit: TurnLimit) -> Game {
-  var game = Game {
-    players: BySide { south: "ann", north: "bo" },
-    tabletop: garden([]),
-    figures: BySide { south: [scout()], north: [] },
-    turn_seconds: 60,
-    turn_limit,
-  }
-
+  var game = Game { ..challenge_to_bo(), turn_limit }
   game.start([scout()], Moment.epoch())
   game
 }

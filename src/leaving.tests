@@ -1,17 +1,6 @@
 import server/private_rows { Private }
-import ./piece { BySide }
-import ./samples { garden, scout }
+import ./samples { challenge_to_bo }
 import ./state { Replay, Seat }
-
-fn challenge() -> Game {
-  Game {
-    players: BySide { south: "ann", north: "bo" },
-    tabletop: garden([]),
-    figures: BySide { south: [scout()], north: [scout()] },
-    turn_seconds: 60,
-    turn_limit: 2,
-  }
-}
 
 // Both players have a seat at game "g", and a replay of each turn that it has had.
 fn seated(game: Game) -> State {
@@ -29,7 +18,7 @@ fn seated(game: Game) -> State {
 }
 
 fn after_one_turn() -> State {
-  seated(Game { ..challenge(), phase: :playing(Moment.epoch() + 120s), turns_played: 1 })
+  seated(Game { ..challenge_to_bo(), phase: :playing(Moment.epoch() + 120s), turns_played: 1 })
 }
 
 fn remove_member(edit state: State, id: Str) {
@@ -50,7 +39,7 @@ test "a removed member's rows are deleted, and nothing is left once both have go
 
 test "a removed member's own games are ended before the challenges that they were sent" {
   var state = after_one_turn(), tx = saved_state.fake_tx("bo", Moment.epoch())
-  state.games.put("a", challenge())
+  state.games.put("a", challenge_to_bo())
   state.seats.put(("bo", "a"), Private("bo", Seat { side: :north, has_joined: false }))
   expect leave_one_game(edit state, edit tx, "bo")
   expect state.games.get("g")?.outcome() is not none and state.games.has("a")
@@ -60,7 +49,7 @@ test "a removed member's own games are ended before the challenges that they wer
 }
 
 test "nothing is left of a lapsed challenge" {
-  var state = seated(Game { ..challenge(), lapses_at: Moment.epoch() + 5m })
+  var state = seated(Game { ..challenge_to_bo(), lapses_at: Moment.epoch() + 5m })
   var tx = saved_state.fake_tx("", Moment.epoch() + 5m)
   remove_lapsed(edit state, edit tx, "g")
   expect state.games.size() == 0 and state.seats.size() == 0

@@ -1,4 +1,4 @@
-import ./samples { garden, point, scout }
+import ./samples { challenge_to_bo, point, scout }
 
 // Ann has challenged Bo to game "g", and he accepts.
 fn accept_at(now: Moment, lapses_at: Moment?) -> Summary {
@@ -6,15 +6,8 @@ fn accept_at(now: Moment, lapses_at: Moment?) -> Summary {
   ann = members.add_account(edit tx, "ann", members.no_password(), database).id
   bo = members.add_account(edit tx, "bo", members.no_password(), database).id
   state.figures.put("scout", scout())
-  state.games.put("g", Game {
-    players: BySide { south: ann, north: bo },
-    tabletop: garden([]),
-    figures: BySide { south: [scout()], north: [] },
-    turn_seconds: 10,
-    turn_limit: 2,
-    lapses_at,
-  })
-
+  players = BySide { south: ann, north: bo }
+  state.games.put("g", Game { ..challenge_to_bo(), players, lapses_at })
   state.seats.put((bo, "g"), Private(bo, Seat { side: :north, has_joined: false }))
   saved_state.act_as(edit tx, bo)
   placement = Placement { figure: "scout", at: point(250, 350), watch: none }

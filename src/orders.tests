@@ -38,7 +38,6 @@ test "a figure may move its whole allowance, and no more" {
   }
 }
 
-// NOTES.md asks the owner about this.
 test "the allowance is measured along the leg, and not along its rounded steps" {
   (start, slow) = (point(100, 100), figure.Figure { ..scout(), allowance: 24 })
   route = plan(placed(slow, start, :crouching), [:move(point(118, 115))], garden([]))

@@ -7,7 +7,7 @@ import ./figure { Cylinder, Figure, Shape }
 import ./geometry { Point }
 import ./piece { BySide }
 import ./replay { Enemy, Friend }
-import ./samples { garden, hedge, point, scout }
+import ./samples { challenge_to_bo, garden, hedge, point, scout }
 import ./state { Replay, Seat }
 import ./tabletop { Obstacle }
 
@@ -18,14 +18,7 @@ fn report_for(
   obstacles: List<Obstacle>,
 ) -> List<Entry> {
   var state = State {}
-  state.games.put("g", Game {
-    players: BySide { south: "ann", north: "bo" },
-    tabletop: garden(obstacles),
-    figures,
-    turn_seconds: 10,
-    turn_limit: 2,
-  })
-
+  state.games.put("g", Game { ..challenge_to_bo(), tabletop: garden(obstacles), figures })
   state.seats.put(("ann", "g"), Private("ann", Seat { side: :south, has_joined: true }))
   state.replays.put(("ann", "g", 1), Private("ann", replay))
   tx = saved_state.fake_tx("ann", Moment.epoch())

@@ -1,12 +1,6 @@
-import ./orders { Order, plan }
 import ./report { Watcher }
-import ./samples { garden, placed, point, post, scout_at }
+import ./samples { garden, ordered, placed, point, post, scout_at }
 import ./turn
-
-fn ordered(take piece: Piece, orders: [Order]) -> Piece {
-  piece.route = plan(piece.body, orders, garden([]))
-  piece
-}
 
 fn south_report(pieces: [Piece]) -> List<Entry> {
   BySide { south, north } = turn.play(garden([]), copy pieces)

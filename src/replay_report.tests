@@ -1,13 +1,7 @@
-import ./orders { Order, plan }
 import ./piece { Piece }
-import ./samples { garden, placed, point, post, scout_at }
+import ./samples { garden, ordered, placed, point, post, scout_at }
 import ./sight
 import ./turn
-
-fn ordered(take piece: Piece, orders: [Order]) -> Piece {
-  piece.route = plan(piece.body, orders, garden([]))
-  piece
-}
 
 // Plays a turn in the open. Each side's pieces are numbered from 0.
 fn south_replay(south: [Piece], north: [Piece]) -> (List<Frame>, List<Entry>) {

@@ -1,8 +1,10 @@
-// Figures and tabletops that several modules' tests use.
+// Figures, tabletops and a game that several modules' tests use.
 import ./body { Bearing, Body, Pose, Stance }
 import ./figure { Cylinder, Figure, Height, Radius, Shape }
+import ./game { Game }
 import ./geometry { Coordinate, Point }
-import ./piece { Piece, Side }
+import ./orders { Order, plan }
+import ./piece { BySide, Piece, Side }
 import ./tabletop { Obstacle, Obstacles, Tabletop }
 
 // It's 32 mm tall when it stands, and 18 mm when it crouches.
@@ -22,9 +24,9 @@ pub fn scout() -> Figure {
   }
 }
 
-// One cylinder in either pose, with its eyes at the top.
-pub fn post(radius: Radius, height: Height) -> Figure {
-  shape = Shape { cylinders: [Cylinder { radius, height }], eye_height: height }
+// One cylinder in either pose, with its eyes at the top unless they're given a height.
+pub fn post(radius: Radius, height: Height, eye_height: Height? = none) -> Figure {
+  shape = Shape { cylinders: [Cylinder { radius, height }], eye_height: eye_height else height }
   Figure { ..scout(), name: "Post", standing: shape, crouching: shape }
 }
 
@@ -49,6 +51,11 @@ pub fn scout_at(side: Side, number: Size, at: Point) -> Piece {
   Piece { side, number, body: placed(scout(), at, watch: side.forward()) }
 }
 
+pub fn ordered(take piece: Piece, orders: [Order], tabletop: Tabletop = garden([])) -> Piece {
+  piece.route = plan(piece.body, orders, tabletop)
+  piece
+}
+
 pub fn wall(from: Point, to: Point, height: Height) -> Obstacle {
   Obstacle { kind: :wall, from, to, height }
 }
@@ -59,4 +66,15 @@ pub fn hedge(from: Point, to: Point, height: Height) -> Obstacle {
 
 pub fn garden(obstacles: Obstacles) -> Tabletop {
   Tabletop { name: "Garden", width: 600, depth: 400, home_depth: 100, obstacles }
+}
+
+// Ann has challenged Bo to two turns of a minute each, with one scout a side in a bare garden.
+pub fn challenge_to_bo() -> Game {
+  Game {
+    players: BySide { south: "ann", north: "bo" },
+    tabletop: garden([]),
+    figures: BySide { south: [scout()], north: [] },
+    turn_seconds: 60,
+    turn_limit: 2,
+  }
 }

@@ -1,7 +1,6 @@
 // These tests break each rule in `State.rules` on purpose. The routes never do, so nothing else
 // would notice if a rule were weakened or removed.
-import ./piece { BySide }
-import ./samples { garden, placed, point, scout }
+import ./samples { challenge_to_bo, garden, placed, point, scout }
 
 // Returns whether the rules let `user_id` make this edit at the time `now`.
 fn is_allowed(before: State, user_id: Str, now: Moment, make_edit: fn(edit State)) -> Bool {
@@ -28,15 +27,7 @@ fn seat_of(player: Str) -> Private<Seat> {
 // Ann has challenged Bo to game "g", which lapses five minutes after the epoch.
 fn challenged() -> State {
   var state = State {}
-  state.games.put("g", Game {
-    players: BySide { south: "ann", north: "bo" },
-    tabletop: garden([]),
-    figures: BySide { south: [scout()], north: [] },
-    turn_seconds: 60,
-    turn_limit: 2,
-    lapses_at: Moment.epoch() + 5m,
-  })
-
+  state.games.put("g", Game { ..challenge_to_bo(), lapses_at: Moment.epoch() + 5m })
   state.seats.put(("ann", "g"), seat_of("ann"))
   state
 }

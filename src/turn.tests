@@ -1,14 +1,9 @@
 import ./body { Bearing, Body, Pose }
-import ./figure { Cylinder, Figure, Height, Radius, Shape }
+import ./figure { Figure }
 import ./geometry { Point, Segment }
 import ./orders { Order, plan }
-import ./samples { garden, hedge, placed, point, scout, scout_at, wall }
+import ./samples { garden, hedge, ordered, placed, point, post, scout, scout_at, wall }
 import ./tabletop { Obstacle, Obstacles }
-
-fn ordered(take piece: Piece, orders: [Order], tabletop: Tabletop) -> Piece {
-  piece.route = plan(piece.body, orders, tabletop)
-  piece
-}
 
 test "an even duel puts both figures out at the same instant" {
   results =
@@ -54,7 +49,7 @@ test "a slow figure aims for 8 steps on the move, though some steps gain under a
   var crawler = scout_at(:south, 0, point(300, 100)), quarry = scout_at(:north, 0, point(300, 350))
   (crawler.body.figure.allowance, crawler.body.stance.pose) = (40, :crouching)
   quarry.body.stance.watch = 0
-  crawling = ordered(crawler, [:move(point(328, 128))], garden([]))
+  crawling = ordered(crawler, [:move(point(328, 128))])
   frames = play(garden([]), [crawling, quarry]).south.frames
   expect frames.first_where(frame => not frame.thrown.is_empty())?.step == 8
 }
@@ -88,12 +83,6 @@ fn duel(obstacles: Obstacles, south: Body, north: Body) -> BySide<SideResult> {
   play(Tabletop { name: "Square", width: 600, depth: 600, home_depth: 299, obstacles }, pieces)
 }
 
-// One cylinder in either pose, with a range of 1000.
-fn drum(radius: Radius, height: Height, eye_height: Height) -> Figure {
-  shape = Shape { cylinders: [Cylinder { radius, height }], eye_height }
-  Figure { ..scout(), range: 1_000, standing: shape, crouching: shape }
-}
-
 // Returns the step of each of the side's throws, and whether it hit.
 fn SideResult.throws(self) -> List<(Int, Bool)> {
   @frames.flat_map(frame => frame.thrown.map(snowball => (frame.step, snowball.is_hit)))
@@ -124,7 +113,7 @@ test "a kerb saves a scout from the longest throws" {
 }
 
 test "figures that show 1 mm of 40 see each other, and miss" {
-  figure = drum(radius: 8, height: 40, eye_height: 39)
+  figure = Figure { ..post(radius: 8, height: 40, eye_height: 39), range: 1_000 }
   BySide { south, north } = duel(
     [wall(point(0, 300), point(600, 300), 39)],
     placed(figure, point(300, 250)),
@@ -137,9 +126,10 @@ test "figures that show 1 mm of 40 see each other, and miss" {
 }
 
 test "a wide figure that throws through a slit is seen through it" {
+  wide = Figure { ..post(radius: 50, height: 40, eye_height: 35), range: 1_000 }
   BySide { south, north } = duel(
     [wall(point(0, 152), point(303, 152), 60), wall(point(311, 152), point(600, 152), 60)],
-    placed(drum(radius: 50, height: 40, eye_height: 35), point(300, 100)),
+    placed(wide, point(300, 100)),
     placed(scout(), point(340, 400)),
   )
 

@@ -64,8 +64,7 @@ test "a guess that's right on a hedge, or on its end, sees out" with scenarios {
 test "a scout sees the foot of an enemy under a tree, and throws at it" with scenarios {
   with_server(() => {
     (catalog, sue) = (stock_bare_tabletop(), log_in("sue"))
-    var tall = post(radius: 20, height: 170)
-    (tall.standing.eye_height, tall.crouching.eye_height) = (160, 160)
+    tall = post(radius: 20, height: 170, eye_height: 160)
     [trees, posts] = [tree(trunk: 35), tall].map(sculpt => Catalog {
       ..catalog,
       figure: sue.post("/figures", json.encode(Figure { ..sculpt, allowance: 150 })).text_at("id"),

@@ -63,6 +63,21 @@ fn orders_for(edit rng: Rng, edit one: Followed, tabletop: Tabletop) -> PieceOrd
   PieceOrders { piece: one.number, orders: kept }
 }
 
+// Begins a turn, and returns each side's orders in the order of its figures.
+fn draw_orders(
+  edit rng: Rng,
+  edit figures: List<Followed>,
+  tabletop: Tabletop,
+) -> BySide<List<PieceOrders>> {
+  var given = BySide { south: List<PieceOrders>(), north: List<PieceOrders>() }
+  for edit one in figures {
+    one.begin_turn()
+    given.of(one.side).push(orders_for(edit rng, edit one, tabletop))
+  }
+
+  given
+}
+
 // Has `first` and then the other side send their orders, and plays the turn.
 fn play_out(
   edit state: State,
@@ -91,26 +106,38 @@ fn frames_of(state: State, player: Str, number: Int) -> List<Frame> {
   stored.read(private_rows.read_as(player))?.frames else panic("it's the player's own")
 }
 
+// Judges every step of a turn. Returns each side's figures that began it, by number, even those
+// that it put out.
+fn judge_turn(
+  edit figures: List<Followed>,
+  replays: BySide<List<Frame>>,
+  tabletop: Tabletop,
+) -> BySide<List<Followed>> {
+  expect replays.south.size == replays.north.size
+  var out = List<Followed>()
+  for step, south in replays.south {
+    out.append(judge_step(edit figures, BySide { south, north: replays.north[step] }, tabletop))
+  }
+
+  began = (out + figures).sorted_by(one => one.number)
+  BySide {
+    south: began.filter(one => one.side is :south),
+    north: began.filter(one => one.side is :north),
+  }
+}
+
 test "drawn games go by the rulebook, whoever submits first" (seed: u64) {
   set_time_limit(120s)
   var rng = random.new(seed), state = State {}
   var figures = start_game(edit rng, edit state)
   while state.games.get("g") is some(game) and game.outcome() is none {
-    var given = BySide { south: List<PieceOrders>(), north: List<PieceOrders>() }
-    for edit one in figures {
-      given.of(one.side).push(orders_for(edit rng, edit one, game.tabletop))
-    }
-
+    given = draw_orders(edit rng, edit figures, game.tabletop)
     var other_way = copy state
     replays = play_out(edit state, :south, given)
     expect play_out(edit other_way, :north, given) == replays
     expect other_way.games.get("g") == state.games.get("g")
 
-    expect replays.south.size == replays.north.size
-    for step, south in replays.south {
-      _ = judge_step(edit figures, BySide { south, north: replays.north[step] }, game.tabletop)
-    }
-
+    _ = judge_turn(edit figures, replays, game.tabletop)
     is_knockout = Side.all.any(side => figures.all(one => one.side != side))
     is_over = state.games.get("g")?.outcome() is not none
     expect is_over == (is_knockout or game.turns_played + 1 == turns)
@@ -141,17 +168,13 @@ test "in drawn games, right guesses give the replay's frames and the rulebook's 
   while state.games.get("g") is some(game) and game.open_turn() is some(number) {
     side = Side.all[rng.below(2)]
     rest_arms(edit state, edit figures, side.opponent())
-    var given = BySide { south: List<PieceOrders>(), north: List<PieceOrders>() }
-    var guesses = List<Guess>()
-    for edit one in figures {
-      one.begin_turn()
-      wanted = orders_for(edit rng, edit one, game.tabletop)
-      given.of(one.side).push(wanted)
-      Stance { at, pose, watch } = one.body.stance
-      if one.side != side {
-        guesses.push(Guess { piece: one.number, at, pose, watch, orders: wanted.orders })
-      }
-    }
+    given = draw_orders(edit rng, edit figures, game.tabletop)
+    enemies = figures.filter(one => one.side != side)
+    var guesses = List.filled_by(enemies.size, index => {
+      Stance { at, pose, watch } = enemies[index].body.stance
+      wanted = given.of(side.opponent())[index]
+      Guess { piece: wanted.piece, at, pose, watch, orders: wanted.orders }
+    })
 
     rng.shuffle(edit guesses)
     player = access.writer_for(saved_state.fake_tx(side.name, Moment.epoch()))
@@ -160,14 +183,7 @@ test "in drawn games, right guesses give the replay's frames and the rulebook's 
     replays = play_out(edit state, side, given)
     expect rehearsed.frames == replays.of(side)
 
-    var out = List<Followed>()
-    for step, south in replays.south {
-      out.append(
-        judge_step(edit figures, BySide { south, north: replays.north[step] }, game.tabletop)
-      )
-    }
-
-    ours = (out + figures).filter(one => one.side == side).sorted_by(one => one.number)
+    ours = judge_turn(edit figures, replays, game.tabletop).of(side)
     expect rehearsed.report == ours.map(one => one.entry())
   }
 }
@@ -205,23 +221,12 @@ test "in drawn games, both sides' reports agree with the rulebook, and never cha
   var rng = random.new(seed), state = State {}, told = List<(Side, Int, List<Entry>)>()
   var figures = start_game(edit rng, edit state)
   while state.games.get("g") is some(game) and game.open_turn() is some(number) {
-    var given = BySide { south: List<PieceOrders>(), north: List<PieceOrders>() }
-    for edit one in figures {
-      one.begin_turn()
-      given.of(one.side).push(orders_for(edit rng, edit one, game.tabletop))
-    }
-
+    given = draw_orders(edit rng, edit figures, game.tabletop)
     replays = play_out(edit state, :south, given)
-    var out = List<Followed>()
-    for step, south in replays.south {
-      out.append(
-        judge_step(edit figures, BySide { south, north: replays.north[step] }, game.tabletop)
-      )
-    }
-
+    judged = judge_turn(edit figures, replays, game.tabletop)
     for side in Side.all {
       report = report_of(state, side, number) else panic("a new turn has a report")
-      ours = (out + figures).filter(one => one.side == side).sorted_by(one => one.number)
+      ours = judged.of(side)
       expect report == ours.map(one => one.replay_entry())
       expect_throwers_in(report, replays.of(side), game.figures.of(side.opponent()))
 

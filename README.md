@@ -1,48 +1,78 @@
 # Miniature Snowball Skirmish
 
-An HTTP service for snowball fights between sculpted figures. A sculptor enters figures and
-tabletops. Two players give secret orders, and at each deadline the service moves everyone together,
-settles the throws, and gives each side a replay of what its own figures saw.
+This is an HTTP service for snowball fights between sculpted figures, so that collectors can play with
+a sculptor's figures between conventions. She enters each figure's shape, and lays out tabletops with
+walls and hedges. Two players give secret orders. At each deadline the service moves everyone together,
+settles the throws, and gives each side a replay of what its own figures saw. A figure's height and
+pose decide what it can see, and what it can hide behind.
 
 ## Running it
 
     stet build
     SCULPTOR_NAME=sue SCULPTOR_PASSWORD='a long password' tmp/main
 
+`HOST` (127.0.0.1), `PORT` (8080) and `DATA` (data) say where it listens and keeps its files.
+
 The first start makes the sculptor's account. To replace her, start with a new `SCULPTOR_NAME`, since a
 name only works once. Every other sculptor then becomes an ordinary player, and keeps her login and
 games, and the catalog stays as it is. A start with no name, or a player's, changes nobody's rights.
 
-`HOST` (127.0.0.1), `PORT` (8080) and `DATA` (data) say where it listens and keeps its files. In another
-shell, this rehearses a turn, plays it, and prints both reports:
+## Playing a game
+
+One player challenges another, and each secretly places a squad. The game starts when the challenge is
+accepted. In each turn you send orders for your figures, and you can rehearse them against a guess at
+what the enemy will do. After the deadline you read the turn's replay, and the next turn is open.
+
+To play a turn, start the server on new data, and run this in another shell, from this folder. It
+needs curl and Python.
 
     url=http://127.0.0.1:8080
     field() { python3 -c "import json, sys; print(json.load(sys.stdin)['$1'])"; }
+    report() { python3 -c "import json, sys; print(json.dumps(json.load(sys.stdin)['report']))"; }
     token() { curl -s $url/$1 --json '{"name":"'$2'","password":"a long password"}' | field token; }
     as() { who=$1 route=$2; shift 2; curl -s -H "Authorization: Bearer $who" $url$route "$@"; }
-    sue=$(token login sue) ann=$(token join ann) bo=$(token join bo)
 
+    # Sue enters a figure and a tabletop, and Ann and Bo sign up.
+    sue=$(token login sue) ann=$(token join ann) bo=$(token join bo)
     scout=$(as $sue /figures --json @examples/scout.json | field id)
     garden=$(as $sue /tabletops --json @examples/garden.json | field id)
+
+    # Ann challenges Bo to a game with ten-second turns, and he accepts.
     game=$(as $ann /games --json '{"opponent":"bo","tabletop":"'$garden'","turn_seconds":10,
       "squad":[{"figure":"'$scout'","at":{"x":180,"y":80}}]}' | field id)
-    as $bo /games/$game/accept --json '{"squad":[{"figure":"'$scout'","at":{"x":180,"y":520}}]}'
+    as $bo /games/$game/accept --json '{"squad":[{"figure":"'$scout'","at":{"x":180,"y":520}}]}' |
+      field status
 
+    # Ann orders her scout up to a low wall, to look over it for a while and then crouch.
     as $ann /games/$game/turns/1/orders -X PUT --json '{"pieces":[{"piece":0,"orders":[
       {"move":{"x":180,"y":185}}, {"watch":10}, {"pause":8}, {"pose":"crouching"}]}]}'
-    as $ann /games/$game/turns/1/rehearsal --json '{"enemies":[{"piece":0,"at":{"x":180,"y":311}}]}' |
-      field report
-    sleep 11
-    as $ann /games/$game/turns/1/replay | field report
 
-## The game
+    # She rehearses that against a guess, and reads the replay once the deadline has passed.
+    as $ann /games/$game/turns/1/rehearsal --json '{"enemies":[{"piece":0,"at":{"x":180,"y":311}}]}' |
+      report
+    sleep 11
+    as $ann /games/$game/turns/1/replay | report
+
+It prints three lines:
+
+    playing
+    [{"piece": 0, "end": {"at": {"x": 180, "y": 185}, "pose": "crouching", "watch": 10}, "hits": 0, "steps_blocked": 0, "steps_undone": 0, "seen_by": [{"piece": 0, "first_step": 1, "steps": 26, "most_exposed": 48}]}]
+    [{"piece": 0, "end": {"at": {"x": 180, "y": 185}, "pose": "crouching", "watch": 10}, "hits": 0, "steps_blocked": 0, "steps_undone": 0, "seen_by": [{"piece": 0, "first_step": 1, "steps": 26, "most_exposed": 31}]}]
+
+The first says that the game has started. The second is the rehearsal's report, and the third is the
+real turn's. In both, Ann's scout (`piece` 0) carried out all of its orders, took no hits, and ended up
+crouching behind the wall. Bo's scout could see it for the first 26 of the turn's 60 steps, until it
+crouched. From where Ann guessed that he'd be, at most 48% of it would have shown. He really stayed
+farther back, and saw at most 31%.
+
+## The rules
 
 Lengths are whole millimetres. x grows to the east and y to the north, and a bearing is in degrees
 clockwise from north.
 
 - **Figures.** Each pose is a stack of cylinders, from the ground up, with an eye height. A figure
   has an `allowance`, which is how far it may move in a turn, and a throwing `range`. Its footprint
-  is its widest cylinder in either pose.
+  is its widest cylinder in either pose. Footprints never touch, so a figure waits if its way is blocked.
 - **Tabletops.** Walls and hedges are straight and thin, and hide what's behind them up to their
   height. A footprint may never touch a wall, but can push through a hedge. A hedge that a figure's
   center is exactly on, ends included, hides nothing from that figure.
@@ -58,17 +88,18 @@ clockwise from north.
 - **Sight.** A figure sees 60 degrees to either side of where it watches, at any distance. Moving
   doesn't turn it. Other figures block its view, as walls and hedges do. It sees an enemy if it
   has a clear line to that enemy's eyes, or to one of 120 spots on each of its cylinders, which are
-  in five rings from the top edge to the bottom edge. So what shows between those can go unseen, and
-  then draws no throw: a sliver through a narrow slit, or a band that's under a quarter of a cylinder's
-  height. A wide figure can throw through a slit while it's unseen.
-- **Throws** are automatic. A figure throws after 4 steps with an enemy in sight and in range, or 8
-  on the move, and then spends 15 steps packing a snowball. It hits if the distance is at most its
-  range times the share of the target that it can see. So a scout with a range of 400 hits a figure
-  that's a quarter exposed from 100 mm.
+  in five evenly spaced rings from the top edge to the bottom edge. So what shows between those can go
+  unseen, and then draws no throw: a sliver through a narrow slit, or a band that's under a quarter of a
+  cylinder's height. A wide figure can throw through a slit while it's unseen.
+- **Throws** are automatic, and there are no dice. A figure throws after 4 steps with an enemy in sight
+  and in range, or 8 on the move, and then spends 15 steps packing a snowball. It hits if the distance
+  is at most its range times the share of the target that it can see. So a scout with a range of 400
+  hits a figure that's a quarter exposed from 100 mm.
 - **Cover.** The share is of the figure's outline: its cylinders as seen from the side, standing at its
-  center. Where a wall or hedge cuts across the whole figure, it's within 3 points of the part that
-  shows. A figure in the open counts as 100%, and one that's seen as at least 1%. It's rougher in
-  two cases:
+  center. What's outside the field of view isn't exposed. What sticks out in front of a hedge is, and a
+  wall or hedge that's seen end on covers nothing. A figure in the open counts as 100%, and one that's
+  seen as at least 1%. Where a wall or hedge cuts across the whole figure, the share is within 3 points
+  of the part that shows. It's rougher in two cases:
   - A line that slopes also shows tops and undersides, which the outline leaves out. That matters more
     the steeper the line, and the lower and wider the figure. A scout's share can be 7 points above
     what another scout's eyes take in from 100 mm, and 3 from 300 mm, or twice that if it crouches. A
@@ -125,9 +156,12 @@ its orders. The `frames` are as in a replay, and the `report` has an entry for e
 A replay's `report` has the same form, with an entry for each of your figures that began the turn, and
 goes by the orders that were saved at the deadline. But it keeps your opponent's secrets. At each step
 an enemy counts, as a watcher or as cover, only if one of your figures sees it. So a figure can be
-watched and hit with an empty `seen_by`, and one that stood behind a hidden enemy is reported as if
-that enemy weren't there. A turn that was played before replays had reports has no `report`, since its
-orders are gone. A game that was under way then has reports from its next turn on.
+watched and hit with an empty `seen_by`, and one that stood behind a hidden enemy is reported as if that
+enemy weren't there. A watcher can then have a share of 100% though its throws miss. A turn that was
+played before replays had reports has no `report`, since its orders are gone. A game that was under way
+then has reports from its next turn on.
+
+## Limits
 
 The largest rehearsal takes about a second, and so does the largest replay, whose report is worked out
 when it's asked for. They share the machine's cores, so many large ones at once take longer, and a
@@ -138,119 +172,122 @@ The limits are 6 figures a side, 6 cylinders a pose (each 2 to 50 mm in radius a
 an allowance of 600 mm, a range of 5 m, 64 obstacles on a tabletop of 0.1 to 3 m a side, 30 turns of
 10 seconds to 30 days, and 100 games for each player, counting finished ones.
 
-## What's proved, and what's tested
+## What's proved, and what's only tested
 
-**Proved, for each turn that the server plays** (`turn.play` and `referee.play_turn`)
-- **Throws need sight.** A throw is only made at an enemy in range, and only if there's a spot on that
-  enemy whose line from the thrower's eyes touches no wall, hedge or third figure, apart from a hedge
-  that the thrower's center is exactly on.
-- **Eyes that meet are seen.** An enemy is seen if its eyes, or any of its spots, are in view and have
-  a clear line. A line is only called blocked if it does touch a wall, a third figure, or a hedge that
-  the viewer isn't on. Where the 120 spots of a cylinder lie on it is only tested, and so is the
-  60-degree field of view.
-- **Cover is real.** Each cylinder's outline is measured in 64 upright strips. Walls and hedges cut each
-  strip at just the height that they hide, unless they're seen end on, are inside the cylinder, or are a
-  hedge that the viewer is on. The rest of the strip is exposed, unless one spot on it is out of view or
-  behind a third figure. The exposed share settles each hit. It's rounded up to a percent, and is at
-  least 1% for an enemy that's seen. Where the strips and their spots lie is only tested, and so is the
-  bound of 3 points.
-- **Nobody goes too far.** A figure's path is straight legs that add up to at most its allowance. At each
-  step it follows that path, to within a millimetre in each coordinate, or is shown as blocked. The
-  rounding gains it no ground, though the lengths of the rounded steps can add up to more (NOTES.md).
-- **Nobody bumps.** No step brings two footprints into contact. A figure is only blocked if its step
-  would touch another, either where that one stands or on that one's own next step. So two figures can
-  block each other for the rest of a turn. That a footprint is as wide as the figure is only tested, and
-  so is that figures aren't placed touching.
-- **Nobody goes through a wall.** No step takes a figure's center across one. That the whole footprint
-  stays clear is only tested.
-- **Throws at one instant all count.** A figure throws just when its aim is ready and it sees an enemy
-  in range, even if it's hit at that instant. Every hit counts against its target and in the score.
-  Which target it chooses is only tested, and so is which steps of its route count as on the move.
-- **A replay names only enemies that were seen.** A frame lists one, or has it in `sees`, just at the
-  steps when it was sighted. An `incoming` snowball names its thrower only then, and their order
-  tells nothing more.
-- **What's saved is that turn,** played on both sides' saved squads. Each player gets their own side's
-  replay and survivors, and the replay keeps the length of their own figures' orders, and the edition of
-  the rules of sight that the turn was played by.
+What's proved holds for every input, and what's only tested has held for the inputs that were tried.
+The first three rules here are those of SPEC.md.
 
-**Proved, for every route and job**
-- Saved orders keep to the allowance and the walls, and no two figures of a game share a center. The
-  proofs above rely on that. It's proved from an empty store on, and isn't checked in data that's
-  already there.
-- Only a turn moves a figure once it's placed. Turns are played in order, and none before its deadline.
-- A player's orders are changed only by that player before the deadline, or cleared by the turn. A
-  replay is never overwritten. These two are also checked at every change.
-- A challenge's `accept_by` never moves, and no game starts at or after it. That's checked at every
-  change too.
-- Once a game has started, its tabletop and sculpts never change.
-- Once a player's account is deleted, no game of theirs starts or plays a turn. One that's in play can
-  only end by the resignation of a player whose account is gone. That it does end, within a minute, is
-  only tested.
-- A new challenge never leaves more than three open to that opponent. That's checked at every change
-  too. Which challenges count as open is only tested, and so is that the first three are taken.
+| Rule | Proved | Only tested |
+|-|-|-|
+| **A throw needs sight.** | A throw is made only at an enemy in range, and only if the thrower's eyes have a clear line to some spot on it. | The field of view is 60 degrees to either side. |
+| **Nobody moves too far, or through a wall.** | A figure follows a path that's within its allowance, and its center never crosses a wall. | Its whole footprint stays clear of walls. |
+| **Throws at one instant all count.** | A figure that's ready throws even if it's hit at that instant, and every hit counts. Neither player's orders change the other's. | Whole games come out the same whoever submits first. |
+| **Orders and places are secret.** | A replay names only enemies that were seen. Showing a game, accepting and giving orders don't depend on the opponent's secrets, and nor does the data for a replay or a rehearsal. | The handlers add nothing to that, and the other routes give nothing away. |
+
+The proofs take the store's library at its word, and don't rule out a panic. Those about a turn rely
+on saved orders keeping to the allowance and the walls, and on no two figures sharing a center. That's
+proved from an empty store on, and isn't checked in data that's already there.
+
+### Sight and throws
+
+Proved:
+- A line is clear just if it touches no wall, hedge or third figure, apart from a hedge that the
+  viewer's center is exactly on. An enemy is seen if its eyes, or any of its spots, are in view and have
+  a clear line.
+- Each cylinder's outline is measured in 64 upright strips. Walls and hedges cut each at just the height
+  that they hide, unless they're seen end on, are inside the cylinder, or are a hedge that the viewer is
+  on. The rest of a strip is exposed, unless one spot on it is out of view or behind a third figure.
+- That share settles each hit. It's rounded up to a percent, and is at least 1% for an enemy that's seen.
+- A figure throws just when its aim is ready and it sees an enemy in range. Every hit counts against its
+  target and in the score.
+
+Only tested:
+- The field of view, the 120 spots, and the strips and their spots are where they should be. A figure
+  between a wall and a tree's crown is seen if its top, its foot or a quarter of its height shows.
+- For random sculpts and cover, the share is within 3 points of the outline that shows, and is 100% in
+  the open. Nothing behind a figure's center gives it cover.
+- A figure chooses the right target, and the right steps of its route count as on the move.
+
+### Movement
+
+Proved:
+- A figure's path is straight legs that add up to at most its allowance. At each step it follows that
+  path, to within a millimetre in each coordinate, or is shown as blocked. The rounding gains it no
+  ground, though the lengths of the rounded steps can add up to more (NOTES.md).
+- Orders that are accepted give the named figures routes along the ordered paths. They're refused as too
+  far only if they are. Only a turn moves a figure once it's placed.
+- No step brings two footprints into contact. A figure is only blocked if its step would touch another,
+  where that one stands or on its next step. So two can block each other for the rest of a turn.
+
+Only tested:
+- A footprint is as wide as its figure, and figures aren't placed touching.
+- Good orders are accepted, and the pace, pauses, poses and directions to watch are right. Random games
+  of up to four turns and six a side are judged by a plain rulebook, src/rulebook.tests.
+
+### Secrecy
+
+Proved:
 - A player's saved orders, positions and replays can be read only for that player, or to play a turn.
+- A frame lists an enemy, or has it in `sees`, just at the steps when it was sighted. An `incoming`
+  snowball names its thrower only then, and their order tells nothing more.
+- The replies, refusals and data that the table names are the same whatever the opponent's placement,
+  orders and replays are (src/privacy.stet). That trusts each handler to pass the real caller, and to make
+  its reply from just that data and the request. It says nothing of how long a reply takes.
 
-The timing in these rules is only tested: how long a turn or a challenge is given, the check of whether
-that time is up, and that a turn does get played once it's due.
+Only tested:
+- On any route, a squad's placement, its orders and a move behind a wall change nothing that the opponent
+  is sent.
 
-**Proved, for a rehearsal**
-- It's a turn as above, between the player's own figures and one for each guess, and its frames are
-  the player's. It ends early just when a side has nobody left, on the tabletop or off it.
+### Rehearsals and reports
+
+Proved:
+- A rehearsal is a turn as above, between the player's own figures and one for each guess, and its frames
+  are the player's. It ends early just when a side has nobody left, on the tabletop or off it.
+- It saves nothing, since the compiler checks that its handler can't change the store.
 - Each guess has the stance and orders that it was given, and no aim or packing. Only one squad fits a
-  set of guesses, whatever their order. That the game's sculpts and the replays' hits are those of
-  the real figures is only tested. So are the guesses that stand in for a missing `enemies`, the
-  refusals and the report.
-- It saves nothing: the compiler checks that its handler can't change the store.
-
-**Proved, for a replay's report**
-- It's made from the player's own replay and side, and the game's tabletop and sculpts. The replay,
-  tabletop and sculpts never change (above). That it goes by the sight that the turn was played with,
-  and so reads the same in later releases, is only tested.
-- It has an entry for each figure in the first frame, whose `end` and `hits` are those of its last
-  frame, and whose `steps_blocked` counts the frames in which it's blocked.
-- It names no enemy that the player didn't see. An enemy in `seen_by` is in the frame of its
+  set of guesses, whatever their order.
+- A replay's report is made from the player's own replay and side, and the game's tabletop and sculpts.
+  It has an entry for each figure in the first frame, whose `end`, `hits` and `steps_blocked` agree with
+  the frames.
+- That report names no enemy that the player didn't see. An enemy in `seen_by` is in the frame of its
   `first_step`, and in at least `steps` frames with that figure.
 
-Who is listed in `seen_by`, for which steps and with what `most_exposed`, is only tested, and so is
-`steps_undone`. When an enemy is hidden, `seen_by` can differ from what really happened: it can say
-100% for a watcher whose throws miss in the frames, since its shares are for the tabletop as the
-player's side saw it.
+Only tested:
+- A guess has its real figure's sculpt and hits. A rehearsal's refusals and report are right, and so are
+  the guesses that stand in for a missing `enemies`.
+- Right guesses give just the frames of the replay, if no enemy is aiming or packing.
+- A replay's report has the right `steps_undone`, and the right watchers, steps and shares in `seen_by`.
+  If no enemy is ever hidden, those are the real ones.
+- A report goes by the sight that its turn was played with, and reads the same after later turns, a
+  restart, a new release or the opponent's leaving. The reports of 500 scenes are pinned for each edition
+  of sight.
 
-**Proved, for some routes**
-- Orders that are accepted give the named figures routes along the ordered paths, and change nothing of
-  the opponent's. They're refused as too far only if they are. That good orders are accepted is only
-  tested, and so are the pace, pauses, poses and directions to watch.
-- Showing a game, accepting a challenge and giving orders get the same reply or refusal, whatever the
-  opponent's placement, orders and replays are (src/privacy.stet). The same goes for the data that a
-  replay or a rehearsal is made from. That trusts each handler to pass the real caller, and to make its
-  reply from just that data and the request. It says nothing of how long a reply takes. The other routes
-  are only tested.
+### Games and stored data
 
-The proofs take the store's library at its word, and don't rule out a panic.
+Proved:
+- A turn is played on both sides' saved squads. Each player gets their own side's survivors and replay,
+  which keeps the length of their orders and the edition of sight.
+- Turns are played in order, and none before its deadline. A player's orders are changed only by that
+  player before the deadline, or cleared by the turn.
+- A replay is never overwritten, and a game's tabletop and sculpts never change once it has started.
+- A challenge's `accept_by` never moves, and no game starts at or after it. A new challenge never leaves
+  more than three open to that opponent.
+- Once a player's account is deleted, no game of theirs starts or plays a turn. One that's in play can
+  only end by the resignation of a player whose account is gone.
 
-**Checked at every change to the data:** only a sculptor changes the catalog; a seat belongs to one
-of its game's players; a game in play keeps both seats; a result is never rewritten; and a player
-keeps at most 100 games.
+The rules above on deadlines, orders, overwriting and challenges are also checked at every change to the
+data. These are checked in that way, and aren't proved:
+- Only a sculptor changes the catalog, and a result is never rewritten.
+- A seat belongs to one of its game's players, a game in play keeps both seats, and a player keeps at
+  most 100 games.
 
-**Tested**
-- Drawn games of up to four turns, with drawn sculpts and up to six a side, agree with a plain rulebook
-  (src/rulebook.tests) on refusals, footprints, each step's timing, aim and targets.
-- For drawn sculpts, behind cover of any height and at any angle, the share is within 3 points of the
-  outline that shows, and is 100% in the open. Nothing behind a figure's center gives it cover.
-- A hedge hides nothing from a figure that's on it, and otherwise hides as a wall does. A figure that's
-  between a wall and a tree's crown is seen if its top, its foot or a quarter of its height shows.
-- In drawn games, right guesses give just the frames of the replay, at every turn and for either side,
-  if no enemy is aiming or packing. The report agrees with the rulebook.
-- In such games, both sides' replays have the rulebook's report. If no enemy is ever hidden, it has
-  every real watcher and share. A named thrower is in its target's `seen_by`, with a share that's enough
-  for each hit.
-- A report is the same after later turns, a restart, and the opponent's deleting their account. The
-  reports of 500 drawn scenes are pinned, word for word, for each edition of sight.
+Only tested:
+- Turns and challenges are given the right time, and the check of whether it's up is right. A turn does
+  get played when it's due, with the orders that were acknowledged, despite crashes and disk faults.
+- The right side wins, and the choice of side makes no difference.
+- The right challenges count as open, and the first three are taken.
+- Within a minute a lapsed challenge is gone, even after a restart, and a deleted account's games end. A
+  game that was accepted in time plays on.
 - After any restarts, just the sculptor who was last named changes the catalog, even if a start crashes.
-- The order of submission and the choice of side make no difference, and the right side wins.
-- A squad's placement, its orders and a move behind a wall change nothing that the opponent is sent.
-- Acknowledged orders survive crashes and disk faults, and their turn is played once, when it's due.
-- A lapsed challenge is gone for both players within a minute, even after a restart, and a game that
-  was accepted in time plays on.
-- The largest games run on the built server, and so do the largest rehearsal and report, while orders
-  are saved. Their times were only measured by hand.
+- The largest games, rehearsal and report run on the built server, the last two while orders are saved.
+  Their times were only measured by hand.
